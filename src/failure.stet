@@ -1,0 +1,39 @@
+// The ways that a problem can be refused.
+
+pub type Failure =
+  // The field, as in "layers[1].thickness", and what it has to be.
+  | invalid(Text, Need)
+
+pub table Need | wording: Str {
+  finite       | "be a finite number"
+  positive     | "be finite and above 0"
+  not_negative | "be finite and at least 0"
+  not_empty    | "have at least one item"
+  resolvable   | "be large enough for a float to tell its two ends apart"
+}
+
+Failure is Shown {
+  fn text(self) -> Text {
+    match self {
+      :invalid(field, need) => "{field} must {need.wording}"
+    }
+  }
+}
+
+pub fn check(is_met: Bool, field: Str, need: Need) fails Failure {
+  claim succeeds == is_met
+
+  if not is_met { fail :invalid(field, need) }
+}
+
+pub fn check_finite(number: F64, field: Str) fails Failure {
+  check(number.is_finite(), field, :finite)
+}
+
+pub fn check_positive(number: F64, field: Str) fails Failure {
+  check(number.is_finite() and number > 0.0, field, :positive)
+}
+
+pub fn check_not_negative(number: F64, field: Str) fails Failure {
+  check(number.is_finite() and number >= 0.0, field, :not_negative)
+}
