@@ -4,9 +4,11 @@ pub module
 
 import ./src/failure
 import ./src/grid
+import ./src/schedule
 import ./src/shape
 
 pub type Shape = shape.Shape
+pub type Schedule = schedule.Schedule
 pub type Grid = grid.Grid
 pub type Cell = grid.Cell
 pub type Span = grid.Span

@@ -9,6 +9,7 @@ pub table Need | wording: Str {
   positive     | "be finite and above 0"
   not_negative | "be finite and at least 0"
   not_empty    | "have at least one item"
+  in_order     | "be no earlier than the time before it"
   resolvable   | "be large enough for a float to tell its two ends apart"
 }
 
