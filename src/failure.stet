@@ -10,6 +10,8 @@ pub table Need | wording: Str {
   not_negative | "be finite and at least 0"
   not_empty    | "have at least one item"
   in_order     | "be no earlier than the time before it"
+  one_per_cell | "have one value for each cell"
+  no_contact   | "be 0, since no layer comes before it"
   resolvable   | "be large enough for a float to tell its two ends apart"
 }
 

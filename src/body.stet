@@ -1,0 +1,86 @@
+// A problem's layers, checked and turned into a chain of capacities and resistances.
+
+import ./failure { Failure, check, check_finite, check_not_negative }
+import ./grid { Cell, Cut, Grid, Span, cut_layers }
+import ./material { check_material }
+import ./problem { Initial, Layer, Problem }
+import ./shape { Shape }
+
+// A cell's part in the chain. Each resistance is from the cell's center to that edge.
+pub data Node { volume: F64, capacity: F64, inner_resistance: F64, outer_resistance: F64 }
+
+pub data Body {
+  shape: Shape,
+  grid: Grid,
+  nodes: List<Node>,
+  // For each layer, the resistance of its whole contact with the layer before it.
+  contacts: List<F64>,
+  // Each cell's value at time 0.
+  initial: List<F64>,
+}
+
+pub fn Body.new(problem: Problem) -> Body fails Failure {
+  shape = problem.shape
+  check_finite(problem.inner_position, "inner_position")
+  if shape != :slab { check_not_negative(problem.inner_position, "inner_position") }
+  cuts = problem.layers.map(layer => Cut { thickness: layer.thickness, cells: layer.cells })
+  grid = cut_layers(problem.inner_position, cuts)
+
+  var nodes = List<Node>(), contacts = List<F64>(), initial = List<F64>()
+  for index, layer in problem.layers {
+    field = "layers[{index}]"
+    span = grid.layers[index]
+    check_material(layer.material, "{field}.material")
+    for cell in grid.cells[span.first..span.end] { nodes.push(node_of(shape, layer, span, cell)) }
+    contacts.push(contact_of(layer, index, shape.area(span.inner)))
+    initial.append(initial_values(layer, "{field}.initial"))
+  }
+
+  Body { shape, grid, nodes, contacts, initial }
+}
+
+fn node_of(shape: Shape, layer: Layer, span: Span, cell: Cell) -> Node {
+  center = cell.center()
+
+  // A shell's formula is exact for a flow that passes through it. Nothing passes through the center
+  // of a core, where the profile is a parabola and the area of the edge gives the exact flow.
+  (inner, outer) = if not shape.is_center(span.inner) {
+    (shape.resistance(cell.inner, center), shape.resistance(center, cell.outer))
+  } else {
+    inward = if cell.inner == 0.0 { 0.0 } else { (center - cell.inner) / shape.area(cell.inner) }
+    (inward, (cell.outer - center) / shape.area(cell.outer))
+  }
+
+  volume = shape.volume(cell.inner, cell.outer)
+  Node {
+    volume,
+    capacity: volume * layer.material.density * layer.material.specific_heat,
+    inner_resistance: inner / layer.material.conductivity,
+    outer_resistance: outer / layer.material.conductivity,
+  }
+}
+
+fn contact_of(layer: Layer, index: Size, area: F64) -> F64 fails Failure {
+  field = "layers[{index}].contact_resistance"
+  check_not_negative(layer.contact_resistance, field)
+  if index > 0 { return layer.contact_resistance / area }
+
+  // Someone who sets this probably means the contact with the next layer, and wouldn't get it.
+  check(layer.contact_resistance == 0.0, field, :no_contact)
+  0.0
+}
+
+fn initial_values(layer: Layer, field: Str) -> List<F64> fails Failure {
+  values = match layer.initial {
+    :uniform(value) => List.filled(layer.cells, value)
+    :linear(inner, outer) => List.filled_by(
+      layer.cells,
+      i => inner + (outer - inner) * ((F64(i) + 0.5) / F64(layer.cells)),
+    )
+    :per_cell(given) => copy given
+  }
+
+  check(values.size == layer.cells, field, :one_per_cell)
+  for value in values { check_finite(value, field) }
+  values
+}

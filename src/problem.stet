@@ -1,0 +1,47 @@
+// What the user describes. A "value" is a temperature or a concentration, and time starts at 0.
+
+import ./material { Material }
+import ./schedule { Schedule }
+import ./shape { Shape }
+
+pub data Problem {
+  shape: Shape = :slab,
+  // Where the first layer begins. Above 0, this is the radius of a cylinder's or sphere's hollow.
+  inner_position: F64 = 0.0,
+  // From the inside out.
+  layers: List<Layer>,
+  inner: Boundary = :insulated,
+  outer: Boundary = :insulated,
+  // Boundaries that take over later, in any order.
+  changes: List<Change> = [],
+}
+
+pub data Layer {
+  thickness: F64,
+  material: Material,
+  initial: Initial,
+  cells: Int = 50,
+  // Between this layer and the one before it, in m² K/W.
+  contact_resistance: F64 = 0.0,
+  // In W/m³. A negative source is a sink.
+  source: Schedule = :constant(0.0),
+}
+
+pub type Initial =
+  | uniform(F64)
+  // The values at the layer's inner and outer faces.
+  | linear(F64, F64)
+  | per_cell(List<F64>)
+
+pub type Boundary =
+  | insulated
+  // The surface is held at this value.
+  | held(Schedule)
+  // This much enters the body, in W/m².
+  | flux(Schedule)
+  // A film coefficient in W/(m² K), and the value of the fluid beyond the film.
+  | convective(F64, Schedule)
+
+pub type Side = inner | outer
+
+pub data Change { time: F64, side: Side, boundary: Boundary }

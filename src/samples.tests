@@ -1,0 +1,18 @@
+// Pieces of problems that many tests use.
+
+import ./material { Material }
+import ./problem { Layer }
+
+pub fn material_of(conductivity: F64, capacity: F64 = 1.0) -> Material {
+  Material { conductivity, density: 2.0, specific_heat: capacity / 2.0 }
+}
+
+// A layer whose thickness, conductivity and heat capacity are all 1.
+pub fn unit_layer(value: F64 = 0.0, cells: Int = 50) -> Layer {
+  Layer { thickness: 1.0, material: material_of(1.0), initial: :uniform(value), cells }
+}
+
+pub fn are_near(found: [F64], expected: [F64], tolerance: F64) -> Bool {
+  found.size == expected.size
+    and every i in 0..found.size { found[i].is_near(expected[i], tolerance) }
+}
