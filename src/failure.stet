@@ -4,15 +4,16 @@ pub type Failure =
   // The field, as in "layers[1].thickness", and what it has to be.
   | invalid(Text, Need)
 
-pub table Need | wording: Str {
-  finite       | "be a finite number"
-  positive     | "be finite and above 0"
-  not_negative | "be finite and at least 0"
-  not_empty    | "have at least one item"
-  in_order     | "be no earlier than the time before it"
-  one_per_cell | "have one value for each cell"
-  no_contact   | "be 0, since no layer comes before it"
-  resolvable   | "be large enough for a float to tell its two ends apart"
+pub table Need     | wording: Str {
+  finite           | "be a finite number"
+  positive         | "be finite and above 0"
+  not_negative     | "be finite and at least 0"
+  not_empty        | "have at least one item"
+  in_order         | "be no earlier than the time before it"
+  one_per_cell     | "have one value for each cell"
+  no_contact       | "be 0, since no layer comes before it"
+  insulated_center | "be insulated, since a solid cylinder or sphere has no inner surface"
+  resolvable       | "be large enough for a float to tell its two ends apart"
 }
 
 Failure is Shown {
