@@ -13,6 +13,10 @@ pub type Link =
   // A value outside, and the resistance between it and the surface.
   | resisted(F64, F64)
 
+pub fn Link.held_value(self) -> F64? {
+  if self is :resisted(value, resistance) and resistance == 0.0 { value } else { none }
+}
+
 // There's a source for each layer, per unit of volume.
 pub data Conditions { inner: Link, outer: Link, sources: List<F64> }
 

@@ -1,0 +1,114 @@
+// Solves one backward Euler stage, which is what every step is made of.
+//
+// The system is tridiagonal, and is eliminated as an electrical ladder would be. Going outward, all
+// that lies inside a point is reduced to one value behind one resistance. Coming back, each cell's
+// gain follows from the flow that leaves it. No pivot comes from a subtraction, and each flow is
+// the next one plus a gain, so heat is conserved however long the stage is and however thin the
+// cells.
+
+import ./body { Body }
+import ./surroundings { Conditions }
+
+// The values at a layer's two faces.
+pub data Faces { inner: F64, outer: F64 }
+
+// The body at the end of a stage.
+pub data Stage {
+  values: List<F64>,
+  faces: List<Faces>,
+  // The outward flow through each layer's inner face, and then through the outer surface.
+  flows: List<F64>,
+}
+
+// What lies inside a point. The flow there is `supplied`, which is what sources and a given flux
+// have put in so far, plus an unknown excess. The value there is `value - resistance * excess`.
+// Keeping the two flows apart stops a long stage from magnifying their rounding.
+data Upstream { value: F64, resistance: F64, supplied: F64 }
+
+// A cell gains heat at the rate `drive - leak * excess`, for the excess that leaves it.
+data Gain { drive: F64, leak: F64 }
+
+data Elimination { gains: List<Gain>, supplied: List<F64>, outermost: Upstream }
+
+// A stage that takes no time leaves the cells as they are, and finds their faces and flows.
+pub fn solve_stage(body: Body, base: [F64], duration: F64, conditions: Conditions) -> Stage {
+  elimination = eliminate(body, base, duration, conditions)
+  last = elimination.outermost
+  var excess = match conditions.outer {
+    :supplied(rate) => 0.0 - rate - last.supplied
+    :resisted(value, resistance) =>
+      (last.value - value - resistance * last.supplied) / (last.resistance + resistance)
+  }
+
+  var values = copy base, flows = List.filled(elimination.supplied.size + 1, 0.0)
+  flows[flows.size - 1] = last.supplied + excess
+  for layer, span in reverse body.grid.layers {
+    for i in reverse span.first..span.end {
+      gain = elimination.gains[i].drive - elimination.gains[i].leak * excess
+      values[i] += gain * (duration / body.nodes[i].capacity)
+      excess += gain
+    }
+
+    flows[layer] = elimination.supplied[layer] + excess
+  }
+
+  faces = faces_of(body, values, flows, conditions)
+  Stage { values, faces, flows }
+}
+
+fn eliminate(body: Body, base: [F64], duration: F64, conditions: Conditions) -> Elimination {
+  var upstream = match conditions.inner {
+    :supplied(rate) => Upstream { value: 0.0, resistance: 0.0, supplied: rate }
+    :resisted(value, resistance) => Upstream { value, resistance, supplied: 0.0 }
+  }
+
+  var gains = List<Gain>(), supplied = List<F64>()
+  gains.reserve(base.size)
+  for layer, span in body.grid.layers {
+    supplied.push(upstream.supplied)
+    upstream.pass(body.contacts[layer])
+    for i in span.first..span.end {
+      node = body.nodes[i]
+      upstream.pass(node.inner_resistance)
+      rise = duration / node.capacity
+      gain = if i == 0 and conditions.inner is :supplied(_) {
+        Gain { drive: 0.0, leak: 1.0 }  // No excess can come in.
+      } else {
+        total = upstream.resistance + rise
+        Gain { drive: (upstream.value - base[i]) / total, leak: upstream.resistance / total }
+      }
+
+      gains.push(gain)
+      upstream = Upstream {
+        value: base[i] + rise * gain.drive,
+        resistance: rise * gain.leak,
+        supplied: upstream.supplied + conditions.sources[layer] * node.volume,
+      }
+
+      upstream.pass(node.outer_resistance)
+    }
+  }
+
+  Elimination { gains, supplied, outermost: upstream }
+}
+
+fn Upstream.pass(edit self, resistance: F64) {
+  @value -= resistance * @supplied
+  @resistance += resistance
+}
+
+fn faces_of(body: Body, values: [F64], flows: [F64], conditions: Conditions) -> List<Faces> {
+  var faces = List<Faces>()
+  for layer, span in body.grid.layers {
+    last = span.end - 1
+    faces.push(Faces {
+      inner: values[span.first] + flows[layer] * body.nodes[span.first].inner_resistance,
+      outer: values[last] - flows[layer + 1] * body.nodes[last].outer_resistance,
+    })
+  }
+
+  // A held surface has exactly its value, and not one that's off by a rounding.
+  if conditions.inner.held_value() is some(value) { faces[0].inner = value }
+  if conditions.outer.held_value() is some(value) { faces[faces.size - 1].outer = value }
+  faces
+}
