@@ -2,12 +2,18 @@
 
 pub module
 
-import ./src/failure
+import ./src/body { Body }
+import ./src/conduction
+import ./src/failure { check_not_negative }
 import ./src/grid
-import ./src/schedule
-import ./src/problem
 import ./src/material
+import ./src/pace { Pace }
+import ./src/problem
+import ./src/profile
+import ./src/run { Run }
+import ./src/schedule
 import ./src/shape
+import ./src/surroundings { Surroundings }
 
 pub type Shape = shape.Shape
 pub type Schedule = schedule.Schedule
@@ -18,8 +24,44 @@ pub type Boundary = problem.Boundary
 pub type Side = problem.Side
 pub type Change = problem.Change
 pub type Material = material.Material
+pub type Steps = pace.Steps
+pub type Profile = profile.Profile
+pub type Faces = conduction.Faces
 pub type Grid = grid.Grid
 pub type Cell = grid.Cell
 pub type Span = grid.Span
 pub type Failure = failure.Failure
 pub type Need = failure.Need
+
+pub data Solution {
+  grid: Grid,
+  // One for each requested time, in the order of the request.
+  profiles: List<Profile>,
+  step_count: Int,
+}
+
+// Advances the problem from time 0 to the latest of `times`, which may be in any order.
+pub fn solve(problem: Problem, times: [F64], steps: Steps) -> Solution fails Failure {
+  claim if succeeds {
+    result.profiles.size == times.size
+      and every i in 0..times.size { result.profiles[i].time == times[i] }
+  }
+
+  for index, time in times { check_not_negative(time, "times[{index}]") }
+  body = Body.new(problem)
+  var run = Run.new(body, Surroundings.new(problem, body), Pace.new(steps, times.max() else 0.0))
+
+  var slots: List<Profile?> = List.filled(times.size, none)
+  for index in List.filled_by(times.size, i => i).sorted_by(i => times[i]) {
+    invariant slots.size == times.size
+    invariant every i in 0..times.size {
+      if slots[i] is some(found) { found.time == times[i] }
+    }
+
+    run.advance_to(times[index])
+    slots[index] = run.profile()
+  }
+
+  profiles = slots.map(slot => slot else panic("sorting keeps every index"))
+  Solution { grid: body.grid, profiles, step_count: run.step_count }
+}

@@ -1,8 +1,10 @@
-// The ways that a problem can be refused.
+// The ways that a problem can be refused, or a run can fail.
 
 pub type Failure =
   // The field, as in "layers[1].thickness", and what it has to be.
   | invalid(Text, Need)
+  // At this time, a number left the range of a float.
+  | overflow(F64)
 
 pub table Need     | wording: Str {
   finite           | "be a finite number"
@@ -20,6 +22,7 @@ Failure is Shown {
   fn text(self) -> Text {
     match self {
       :invalid(field, need) => "{field} must {need.wording}"
+      :overflow(time) => "a number left the range of a float at time {time}"
     }
   }
 }

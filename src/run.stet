@@ -1,0 +1,69 @@
+// Carries a body forward in time.
+
+import ./body { Body }
+import ./conduction { solve_stage }
+import ./failure { Failure }
+import ./pace { Pace }
+import ./profile { Profile }
+import ./step { take_step }
+import ./surroundings { Surroundings }
+
+pub type Run {
+  body: Body,
+  surroundings: Surroundings,
+  corners: List<F64>,
+  pace: Pace,
+  values: List<F64>,
+  pub readonly time: F64 = 0.0,
+  last_step_start: F64 = 0.0,
+  pub readonly step_count: Int = 0,
+}
+
+pub fn Run.new(take body: Body, take surroundings: Surroundings, pace: Pace) -> Run {
+  Run { corners: surroundings.corners().sorted(), values: body.initial, body, surroundings, pace }
+}
+
+pub fn Run.advance_to(edit self, time: F64) fails Failure {
+  require @time <= time
+  claim if succeeds { @time == time }
+
+  while @time < time {
+    invariant @time <= time
+
+    corner = @corners.get(@corners.partition_point(each => each <= @time)) else time
+    stop = min(corner, time)
+    while @time < stop {
+      invariant @time <= time
+
+      @step_toward(stop)
+    }
+  }
+}
+
+fn Run.step_toward(edit self, stop: F64) fails Failure {
+  require @time < stop
+  claim if succeeds { @time <= stop }
+
+  end = @pace.next_end(@time, stop)
+  step = take_step(@body, @surroundings, @values, @time, end)
+  if not are_finite(step.values) { fail :overflow(@time) }
+  @values = step.values
+  @last_step_start = @time
+  @time = end
+  @step_count += 1
+}
+
+// At the time of an abrupt change, this shows the body just before it.
+pub fn Run.profile(self) -> Profile fails Failure {
+  claim if succeeds { identical(result.time, @time) }
+
+  now = solve_stage(@body, @values, 0.0, @surroundings.at(@last_step_start, @time))
+  faces = now.faces.flat_map(each => [each.inner, each.outer])
+  if not (are_finite(now.values) and are_finite(now.flows) and are_finite(faces)) {
+    fail :overflow(@time)
+  }
+
+  Profile { time: @time, values: now.values, faces: now.faces, flows: now.flows }
+}
+
+fn are_finite(numbers: [F64]) -> Bool { numbers.all(number => number.is_finite()) }
