@@ -6,6 +6,7 @@ import ./src/body { Body }
 import ./src/conduction
 import ./src/failure { check_not_negative }
 import ./src/grid
+import ./src/ledger
 import ./src/material
 import ./src/pace { Pace }
 import ./src/problem
@@ -27,6 +28,9 @@ pub type Material = material.Material
 pub type Steps = pace.Steps
 pub type Profile = profile.Profile
 pub type Faces = conduction.Faces
+pub type Ledger = ledger.Ledger
+pub type Account = ledger.Account
+pub type Tally = ledger.Tally
 pub type Grid = grid.Grid
 pub type Cell = grid.Cell
 pub type Span = grid.Span
@@ -47,6 +51,10 @@ pub fn solve(problem: Problem, times: [F64], steps: Steps) -> Solution fails Fai
       and every i in 0..times.size { result.profiles[i].time == times[i] }
   }
 
+  claim if succeeds {
+    every found in result.profiles { found.ledger.is_balanced() }
+  }
+
   for index, time in times { check_not_negative(time, "times[{index}]") }
   body = Body.new(problem)
   var run = Run.new(body, Surroundings.new(problem, body), Pace.new(steps, times.max() else 0.0))
@@ -55,7 +63,7 @@ pub fn solve(problem: Problem, times: [F64], steps: Steps) -> Solution fails Fai
   for index in List.filled_by(times.size, i => i).sorted_by(i => times[i]) {
     invariant slots.size == times.size
     invariant every i in 0..times.size {
-      if slots[i] is some(found) { found.time == times[i] }
+      if slots[i] is some(found) { found.time == times[i] and found.ledger.is_balanced() }
     }
 
     run.advance_to(times[index])

@@ -5,6 +5,8 @@ pub type Failure =
   | invalid(Text, Need)
   // At this time, a number left the range of a float.
   | overflow(F64)
+  // At this time, rounding had put the ledger out by more than its tolerance.
+  | unbalanced(F64)
 
 pub table Need     | wording: Str {
   finite           | "be a finite number"
@@ -23,6 +25,7 @@ Failure is Shown {
     match self {
       :invalid(field, need) => "{field} must {need.wording}"
       :overflow(time) => "a number left the range of a float at time {time}"
+      :unbalanced(time) => "the ledger doesn't balance at time {time}"
     }
   }
 }

@@ -1,6 +1,7 @@
 // The body at one time.
 
 import ./conduction { Faces }
+import ./ledger { Ledger }
 
 pub data Profile {
   time: F64,
@@ -10,4 +11,5 @@ pub data Profile {
   faces: List<Faces>,
   // The outward rate of flow through the inner surface, each interface and the outer surface.
   flows: List<F64>,
+  ledger: Ledger,
 }

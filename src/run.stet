@@ -3,6 +3,7 @@
 import ./body { Body }
 import ./conduction { solve_stage }
 import ./failure { Failure }
+import ./ledger { Account, Ledger, close_ledger, enter_step }
 import ./pace { Pace }
 import ./profile { Profile }
 import ./step { take_step }
@@ -14,13 +15,22 @@ pub type Run {
   corners: List<F64>,
   pace: Pace,
   values: List<F64>,
+  accounts: List<Account>,
   pub readonly time: F64 = 0.0,
   last_step_start: F64 = 0.0,
   pub readonly step_count: Int = 0,
 }
 
 pub fn Run.new(take body: Body, take surroundings: Surroundings, pace: Pace) -> Run {
-  Run { corners: surroundings.corners().sorted(), values: body.initial, body, surroundings, pace }
+  accounts = List.filled(body.grid.layers.size, Account {})
+  Run {
+    accounts,
+    corners: surroundings.corners().sorted(),
+    values: body.initial,
+    body,
+    surroundings,
+    pace,
+  }
 }
 
 pub fn Run.advance_to(edit self, time: F64) fails Failure {
@@ -47,6 +57,7 @@ fn Run.step_toward(edit self, stop: F64) fails Failure {
   end = @pace.next_end(@time, stop)
   step = take_step(@body, @surroundings, @values, @time, end)
   if not are_finite(step.values) { fail :overflow(@time) }
+  enter_step(edit @accounts, step.passed, step.generated)
   @values = step.values
   @last_step_start = @time
   @time = end
@@ -55,7 +66,9 @@ fn Run.step_toward(edit self, stop: F64) fails Failure {
 
 // At the time of an abrupt change, this shows the body just before it.
 pub fn Run.profile(self) -> Profile fails Failure {
-  claim if succeeds { identical(result.time, @time) }
+  claim if succeeds {
+    identical(result.time, @time) and result.ledger.is_balanced()
+  }
 
   now = solve_stage(@body, @values, 0.0, @surroundings.at(@last_step_start, @time))
   faces = now.faces.flat_map(each => [each.inner, each.outer])
@@ -63,7 +76,21 @@ pub fn Run.profile(self) -> Profile fails Failure {
     fail :overflow(@time)
   }
 
-  Profile { time: @time, values: now.values, faces: now.faces, flows: now.flows }
+  ledger = @ledger()
+  if not ledger.tolerance.is_finite() { fail :overflow(@time) }
+  if not ledger.is_balanced() { fail :unbalanced(@time) }
+  Profile { time: @time, values: now.values, faces: now.faces, flows: now.flows, ledger }
+}
+
+fn Run.ledger(self) -> Ledger {
+  var accounts = @accounts, held = 0.0
+  for i, cell in @body.grid.cells {
+    capacity = @body.nodes[i].capacity
+    accounts[cell.layer].sensible += capacity * (@values[i] - @body.initial[i])
+    held += capacity * max(@values[i].abs(), @body.initial[i].abs())
+  }
+
+  close_ledger(accounts, held)
 }
 
 fn are_finite(numbers: [F64]) -> Bool { numbers.all(number => number.is_finite()) }

@@ -1,0 +1,74 @@
+// The record of all the heat that has come, gone or stayed since time 0.
+
+// The most that a ledger may be out by, as a share of the heat that the body holds and has
+// exchanged.
+const tolerated_share = 1e-9
+
+// Neither total is ever negative.
+pub data Tally { gained: F64 = 0.0, lost: F64 = 0.0 }
+
+pub fn Tally.net(self) -> F64 { @gained - @lost }
+
+fn Tally.add(edit self, heat: F64) {
+  if heat >= 0.0 { @gained += heat } else { @lost -= heat }
+}
+
+// One layer's heat. The tallies are added up from the flows, and what's stored is measured from the
+// cells, so each checks the other.
+pub data Account {
+  inner: Tally = Tally {},
+  outer: Tally = Tally {},
+  source: Tally = Tally {},
+  // The change in stored heat that shows as a change in value.
+  sensible: F64 = 0.0,
+}
+
+pub fn Account.stored(self) -> F64 { @sensible }
+
+// The stored heat that the flows and the source don't explain.
+pub fn Account.imbalance(self) -> F64 { @stored() - (@inner.net() + @outer.net() + @source.net()) }
+
+fn Account.turnover(self) -> F64 {
+  @inner.gained + @inner.lost + @outer.gained + @outer.lost + @source.gained + @source.lost
+}
+
+pub data Ledger {
+  layers: List<Account>,
+  // The largest imbalance that's put down to rounding.
+  tolerance: F64,
+}
+
+// What came and went through the body's inner surface.
+pub fn Ledger.inner(self) -> Tally { @layers[0].inner }
+
+// What came and went through the body's outer surface.
+pub fn Ledger.outer(self) -> Tally { @layers[@layers.size - 1].outer }
+
+// What the sources made, less what the sinks took.
+pub fn Ledger.generated(self) -> F64 { @layers.sum(layer => layer.source.net()) }
+
+pub fn Ledger.stored(self) -> F64 { @layers.sum(layer => layer.stored()) }
+
+pub fn Ledger.imbalance(self) -> F64 {
+  @stored() - (@inner().net() + @outer().net() + @generated())
+}
+
+pub fn Ledger.is_balanced(self) -> Bool {
+  @imbalance().abs() <= @tolerance and @layers.all(layer => layer.imbalance().abs() <= @tolerance)
+}
+
+// Enters one step's heat: what passed outward through each surface, and what each layer generated.
+pub fn enter_step(edit accounts: [Account], passed: [F64], generated: [F64]) {
+  for layer in 0..accounts.size {
+    edit account = accounts[layer]
+    account.inner.add(passed[layer])
+    account.outer.add(-passed[layer + 1])
+    account.source.add(generated[layer])
+  }
+}
+
+// `held` is the size of the body's whole heat content, which sets the size of its rounding.
+pub fn close_ledger(take accounts: List<Account>, held: F64) -> Ledger {
+  tolerance = tolerated_share * (held + accounts.sum(account => account.turnover()))
+  Ledger { layers: accounts, tolerance }
+}

@@ -1,0 +1,66 @@
+// Checks the ledger against heat that's counted here, from the profiles alone.
+
+import diffusion { Layer, Material, Problem, Profile, Solution, solve }
+import math { pi }
+import ../src/samples { unit_layer }
+import ./drawn { DrawnProblem, Power, decade }
+
+fn cell_heats(problem: Problem, solution: Solution, profile: Profile) -> List<F64> {
+  List.filled_by(profile.values.size, i => {
+    cell = solution.grid.cells[i]
+    volume = match problem.shape {
+      :slab => cell.outer - cell.inner
+      :cylinder => pi * (cell.outer.powi(2) - cell.inner.powi(2))
+      :sphere => 4.0 / 3.0 * pi * (cell.outer.powi(3) - cell.inner.powi(3))
+    }
+
+    material = problem.layers[cell.layer].material
+    volume * material.density * material.specific_heat * profile.values[i]
+  })
+}
+
+test "the heat in the profiles changes by what came in" (drawn: DrawnProblem, step: Power) {
+  problem = drawn.build()
+  solution = solve(problem, [0.0, 2.5, 10.0], steps: :fixed(10.0 * decade(step)))
+  before = cell_heats(problem, solution, solution.profiles[0])
+  for profile in solution.profiles {
+    after = cell_heats(problem, solution, profile)
+    ledger = profile.ledger
+    scale = (before + after).sum(heat => heat.abs())
+      + ledger.inner().gained
+      + ledger.outer().gained
+      + ledger.layers.sum(layer => layer.source.gained)
+    came_in = ledger.inner().net() + ledger.outer().net() + ledger.generated()
+    expect (after.sum() - before.sum()).is_near(came_in, 1e-9 * scale)
+    expect ledger.stored().is_near(came_in, 1e-9 * scale)
+  }
+}
+
+test "a given flux and a source are counted exactly, however long the steps" {
+  problem = Problem {
+    layers: [unit_layer(), Layer { ..unit_layer(), source: :linear([(0.0, 0.0), (4.0, 2.0)]) }],
+    inner: :flux(:linear([(0.0, 3.0), (2.0, 0.0), (4.0, -1.0)])),
+  }
+
+  ledger = solve(problem, [5.0], steps: :fixed(each(0.1, 100.0))).profiles[0].ledger
+  expect ledger.inner().gained.is_near(3.0, 1e-12) and ledger.inner().lost.is_near(2.0, 1e-12)
+  expect ledger.outer().gained == 0.0 and ledger.outer().lost == 0.0
+  expect ledger.layers[0].source.net() == 0.0 and ledger.layers[1].source.gained.is_near(6.0, 1e-12)
+  expect ledger.layers[0].outer.gained == ledger.layers[1].inner.lost
+  expect ledger.stored().is_near(7.0, 1e-12)
+}
+
+test "a held foil on foam loses nothing to rounding in thirty years" {
+  copper = Material { conductivity: 400.0, density: 8960.0, specific_heat: 385.0 }
+  foam = Material { conductivity: 0.02, density: 30.0, specific_heat: 1400.0 }
+  problem = Problem {
+    layers: [
+      Layer { thickness: 1e-6, material: copper, initial: :uniform(300.0) },
+      Layer { thickness: 0.1, material: foam, initial: :uniform(300.0) },
+    ],
+    inner: :held(:constant(350.0)),
+  }
+
+  ledger = solve(problem, [1e9], steps: :fixed(1e7)).profiles[0].ledger
+  expect ledger.inner().net().is_near(50.0 * (1e-6 * 8960.0 * 385.0 + 0.1 * 30.0 * 1400.0), 1e-6)
+}
