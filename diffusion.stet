@@ -42,6 +42,7 @@ pub data Solution {
   // One for each requested time, in the order of the request.
   profiles: List<Profile>,
   step_count: Int,
+  damped_step_count: Int,
 }
 
 // Advances the problem from time 0 to the latest of `times`, which may be in any order.
@@ -71,5 +72,10 @@ pub fn solve(problem: Problem, times: [F64], steps: Steps) -> Solution fails Fai
   }
 
   profiles = slots.map(slot => slot else panic("sorting keeps every index"))
-  Solution { grid: body.grid, profiles, step_count: run.step_count }
+  Solution {
+    grid: body.grid,
+    profiles,
+    step_count: run.step_count,
+    damped_step_count: run.damped_step_count,
+  }
 }

@@ -19,6 +19,7 @@ pub type Run {
   pub readonly time: F64 = 0.0,
   last_step_start: F64 = 0.0,
   pub readonly step_count: Int = 0,
+  pub readonly damped_step_count: Int = 0,
 }
 
 pub fn Run.new(take body: Body, take surroundings: Surroundings, pace: Pace) -> Run {
@@ -62,6 +63,7 @@ fn Run.step_toward(edit self, stop: F64) fails Failure {
   @last_step_start = @time
   @time = end
   @step_count += 1
+  if step.is_damped { @damped_step_count += 1 }
 }
 
 // At the time of an abrupt change, this shows the body just before it.

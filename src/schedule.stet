@@ -66,6 +66,13 @@ pub fn Curve.value(self, start: F64, time: F64) -> F64 {
   before.value + (after.value - before.value) * ((time - before.time) / (after.time - before.time))
 }
 
+// Whether a change that took less than `duration` ended after `since`, and by `now`.
+pub fn Curve.has_jumped(self, since: F64, now: F64, duration: F64) -> Bool {
+  any i in max(@count_until(since), 1)..@count_until(now) {
+    @points[i].value != @points[i - 1].value and @points[i].time - @points[i - 1].time < duration
+  }
+}
+
 fn Curve.count_until(self, time: F64) -> Size {
   @points.partition_point(point => point.time <= time)
 }

@@ -1,14 +1,22 @@
 // One step in time, made of two implicit stages of equal length.
 
 import ./body { Body }
+import ./bounds { overshoots }
 import ./conduction { solve_stage }
 import ./surroundings { Surroundings }
 
-// With this share of the step for each stage, the scheme is Alexander's, which is of second order
-// and L-stable.
-const share = 1.0 - 0.5.sqrt()
+// `share` is each stage's length, as a part of the step. Fluxes and sources are read at the other
+// two parts, which makes their totals exact.
+table Scheme | share: F64       | early_supply: F64 | late_supply: F64 {
+  // Two halves of backward Euler. It's of first order, and never overshoots.
+  damped     | 0.5              | 0.25              | 0.75
+  // Alexander's scheme. It's of second order and L-stable, but a sharp profile can make it
+  // overshoot.
+  accurate   | 1.0 - 0.5.sqrt() | 1.0 - 0.5.sqrt()  | 1.0
+}
 
 pub data Step {
+  is_damped: Bool,
   values: List<F64>,
   // The heat that passed outward through each surface, and that each layer generated.
   passed: List<F64>,
@@ -22,14 +30,36 @@ pub fn take_step(
   start: F64,
   end: F64,
 ) -> Step {
+  claim if surroundings.is_unsettled(start, end - start) { result.is_damped }
+
+  if not surroundings.is_unsettled(start, end - start) {
+    step = step_by(:accurate, body, surroundings, values, start, end)
+    limits = [surroundings.at(start, start), surroundings.at(start, end)]
+    if not overshoots(values, step.values, limits) { return step }
+  }
+
+  step_by(:damped, body, surroundings, values, start, end)
+}
+
+fn step_by(
+  scheme: Scheme,
+  body: Body,
+  surroundings: Surroundings,
+  values: [F64],
+  start: F64,
+  end: F64,
+) -> Step {
+  claim result.is_damped == (scheme == :damped)
+
   length = end - start
-  early = surroundings.at(start, start + share * length)
+  share = scheme.share
+  early = surroundings.during(start, start + share * length, start + scheme.early_supply * length)
   first = solve_stage(body, values, share * length, early)
 
   // The first stage's rates carry the body to where the second stage begins.
   reach = (1.0 - share) / share
   base = List.filled_by(values.size, i => values[i] + reach * (first.values[i] - values[i]))
-  late = surroundings.at(start, end)
+  late = surroundings.during(start, end, end - (1.0 - scheme.late_supply) * length)
   second = solve_stage(body, base, share * length, late)
 
   var generated = integrate(early.sources, late.sources, share, length)
@@ -38,6 +68,7 @@ pub fn take_step(
   }
 
   Step {
+    is_damped: scheme == :damped,
     values: second.values,
     passed: integrate(first.flows, second.flows, share, length),
     generated,

@@ -100,6 +100,21 @@ pub fn Surroundings.during(self, start: F64, value_time: F64, supply_time: F64) 
 // The conditions at one time, within a step that begins at `start`.
 pub fn Surroundings.at(self, start: F64, time: F64) -> Conditions { @during(start, time, time) }
 
+// Whether a step of this length would be one of the first two after an abrupt change. That's the
+// start, a new boundary, a jump, or a ramp so much shorter than the step that it acts as a jump.
+// Going by time, and not by a count, stops two tiny steps from using up the damping.
+pub fn Surroundings.is_unsettled(self, start: F64, length: F64) -> Bool {
+  since = start - 1.5 * length
+  has_jumped = @sources.any(curve => curve.has_jumped(since, start, length / 2.0))
+  has_jumped
+    or period_at(@inner, start).is_unsettled(since, start, length)
+    or period_at(@outer, start).is_unsettled(since, start, length)
+}
+
+fn Period.is_unsettled(self, since: F64, start: F64, length: F64) -> Bool {
+  @from > since or @curve.has_jumped(since, start, length / 2.0)
+}
+
 fn period_at(periods: [Period], time: F64) -> read Period {
   periods[periods.partition_point(period => period.from <= time) - 1]
 }

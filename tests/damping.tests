@@ -1,0 +1,79 @@
+// Abrupt changes, met with steps that are far longer than a cell's own time scale.
+
+import diffusion { Change, Layer, Problem, Schedule, solve }
+import ../src/samples { unit_layer }
+import ./drawn { DrawnProblem, Power, decade }
+
+fn jump_at_one() -> Schedule { :steps([(0.0, 0.0), (1.0, 1.0)]) }
+
+// Ways to warm the outer side suddenly, at time 1.
+fn shocks() -> List<Problem> {
+  still = Problem { layers: [unit_layer(), unit_layer()] }
+  [
+    Problem { ..still, outer: :held(jump_at_one()) },
+    Problem { ..still, outer: :held(:linear([(0.999, 0.0), (1.0, 1.0)])) },
+    Problem { ..still, outer: :convective(1e3, jump_at_one()) },
+    Problem { ..still, outer: :flux(jump_at_one()) },
+    Problem {
+      ..still,
+      changes: [Change { time: 1.0, side: :outer, boundary: :held(:constant(1.0)) }],
+    },
+    Problem { layers: [unit_layer(), Layer { ..unit_layer(), source: jump_at_one() }] },
+  ]
+}
+
+test "after a shock, values rise steadily in time and toward the warm side" {
+  problem = each(shocks())
+
+  // Two very short steps come first, which mustn't use up the damping.
+  times = [1.00001, 1.00002] + List.filled_by(10, i => 1.05 + 0.05 * F64(i))
+  profiles = solve(problem, times, steps: :fixed(0.05)).profiles
+  for n, profile in profiles {
+    for i, value in profile.values {
+      expect i == 0 or value >= profile.values[i - 1] - 1e-12
+      expect n == 0 or value >= profiles[n - 1].values[i] - 1e-12
+    }
+  }
+}
+
+test "the start and each shock get two damped steps" {
+  solution = solve(each(shocks()), [1.5], steps: :fixed(0.01))
+  expect solution.damped_step_count == 4
+}
+
+test "the inner side's shocks are damped too" {
+  problem = Problem { layers: [unit_layer()], inner: :flux(jump_at_one()) }
+  expect solve(problem, [1.5], steps: :fixed(0.01)).damped_step_count == 4
+}
+
+test "a gentle ramp and a repeated value aren't shocks" {
+  schedule = each(
+    Schedule.linear([(0.0, 0.0), (0.5, 1.0), (1.0, 3.0)]),
+    Schedule.steps([(0.0, 1.0), (1.0, 1.0)]),
+  )
+  problem = Problem { layers: [unit_layer()], outer: :flux(schedule) }
+  expect solve(problem, [1.5], steps: :fixed(0.01)).damped_step_count == 2
+}
+
+test "a body that's nearly settled doesn't swing past its surroundings" {
+  sign = each(1.0, -1.0)
+  problem = Problem { layers: [unit_layer(sign)], outer: :held(:constant(0.0)) }
+  for profile in solve(problem, [3.0, 6.0, 9.0, 12.0], steps: :fixed(3.0)).profiles {
+    expect profile.values.all(value => value * sign > 0.0)
+  }
+}
+
+test "with no heater or cooler, there's never a new high or low" (
+  drawn: DrawnProblem,
+  step: Power,
+) {
+  times = List.filled_by(12, i => F64(i))
+  for profile in solve(
+    drawn.build(is_passive: true),
+    times,
+    steps: :fixed(10.0 * decade(step)),
+  ).profiles {
+    expect profile.values.all(value => value.abs() <= 5.0 + 1e-11)
+    expect profile.faces.all(faces => max(faces.inner.abs(), faces.outer.abs()) <= 5.0 + 1e-9)
+  }
+}
