@@ -46,7 +46,8 @@ pub data Solution {
 }
 
 // Advances the problem from time 0 to the latest of `times`, which may be in any order.
-pub fn solve(problem: Problem, times: [F64], steps: Steps) -> Solution fails Failure {
+pub fn solve(problem: Problem, times: [F64], steps: Steps = :adaptive(1e-4)) -> Solution
+    fails Failure {
   claim if succeeds {
     result.profiles.size == times.size
       and every i in 0..times.size { result.profiles[i].time == times[i] }
@@ -58,7 +59,11 @@ pub fn solve(problem: Problem, times: [F64], steps: Steps) -> Solution fails Fai
 
   for index, time in times { check_not_negative(time, "times[{index}]") }
   body = Body.new(problem)
-  var run = Run.new(body, Surroundings.new(problem, body), Pace.new(steps, times.max() else 0.0))
+  var run = Run.new(
+    body,
+    Surroundings.new(problem, body),
+    Pace.new(steps, times.max() else 0.0, body.quickest_time()),
+  )
 
   var slots: List<Profile?> = List.filled(times.size, none)
   for index in List.filled_by(times.size, i => i).sorted_by(i => times[i]) {

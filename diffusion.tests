@@ -7,7 +7,7 @@ fn clock() -> Problem {
 
 test "each time gets its own profile, in any order and with repeats" (tenths: [u8]) {
   times = tenths.map(tenth => F64(tenth) / 10.0)
-  profiles = solve(clock(), times, steps: :fixed(0.7)).profiles
+  profiles = solve(clock(), times, steps: each(Steps.fixed(0.7), Steps.adaptive(1e-4))).profiles
   expect profiles.map(profile => profile.time) == times
   expect profiles.all(profile => profile.values[0].is_near(profile.time, 1e-9))
 }

@@ -39,6 +39,11 @@ pub fn Body.new(problem: Problem) -> Body fails Failure {
   Body { shape, grid, nodes, contacts, initial }
 }
 
+// About how long the quickest cell takes to follow its neighbors.
+pub fn Body.quickest_time(self) -> F64 {
+  @nodes.map(node => node.capacity * node.outer_resistance).min() else panic("a body has cells")
+}
+
 fn node_of(shape: Shape, layer: Layer, span: Span, cell: Cell) -> Node {
   center = cell.center()
 

@@ -1,22 +1,40 @@
 // Chooses how long each step is.
 
+import ./bounds { Range, rounding }
+import ./conduction { Faces }
 import ./failure { Failure, check, check_positive }
 
 pub type Steps =
+  // Each step's estimated error is kept below this share of the range of values seen so far.
+  | adaptive(F64)
   // Steps are of this length, or a little shorter so as to end on each requested time and change.
   | fixed(F64)
 
-pub type Pace { wanted: F64 }
+pub type Pace {
+  // This is none for fixed steps.
+  tolerance: F64?,
+  wanted: F64,
+  // The time scale of the body's quickest cell.
+  quickest: F64,
+  seen: Range = Range {},
+}
 
-pub fn Pace.new(steps: Steps, horizon: F64) -> Pace fails Failure {
-  :fixed(length) = steps
-  check_positive(length, "steps.fixed")
-  check(length >= shortest_step(horizon), "steps.fixed", :resolvable)
-  Pace { wanted: length }
+pub fn Pace.new(steps: Steps, horizon: F64, quickest: F64) -> Pace fails Failure {
+  match steps {
+    :adaptive(tolerance) => {
+      check_positive(tolerance, "steps.adaptive")
+      Pace { tolerance, wanted: F64.infinity(), quickest }
+    }
+    :fixed(length) => {
+      check_positive(length, "steps.fixed")
+      check(length >= clock_limit(horizon), "steps.fixed", :resolvable)
+      Pace { tolerance: none, wanted: length, quickest }
+    }
+  }
 }
 
 // The clock's rounding would be a large part of any shorter step.
-fn shortest_step(time: F64) -> F64 { 16.0 * F64.epsilon() * time }
+fn clock_limit(time: F64) -> F64 { max(16.0 * F64.epsilon() * time, F64.smallest_normal()) }
 
 // When the next step should end. The time until `stop` is shared evenly, so that no sliver is left.
 pub fn Pace.next_end(self, time: F64, stop: F64) -> F64 {
@@ -27,4 +45,35 @@ pub fn Pace.next_end(self, time: F64, stop: F64) -> F64 {
   count = ((stop - time) / @wanted - 1e-6).ceil()
   end = time + (stop - time) / count
   if count > 1.0 and end < stop { end } else { stop }
+}
+
+// Only give this states that the body has really been in. A trial step that was far too long would
+// otherwise excuse its own error.
+pub fn Pace.observe(edit self, values: [F64], faces: [Faces]) {
+  for value in values { @seen.include(value) }
+  for each in faces {
+    @seen.include(each.inner)
+    @seen.include(each.outer)
+  }
+}
+
+// Decides whether to keep a step, from its cells' estimated errors, and plans the next try.
+pub fn Pace.accepts(edit self, errors: [F64], start: F64, end: F64, stop: F64) -> Bool {
+  tolerance = @tolerance else return true
+  allowed =
+    tolerance * (@seen.high - @seen.low) + rounding * @seen.magnitude() + F64.smallest_normal()
+  ratio = Range.of(errors).magnitude() / allowed
+
+  // A body that starts at 0 all through has no range yet, so no step would ever be short enough.
+  shortest = max(clock_limit(end), F64.epsilon() * min(@quickest, stop))
+  length = end - start
+  is_accepted = ratio <= 1.0 or min(length, @wanted) <= shortest
+
+  // The estimate grows as the square of the length.
+  growth = (0.9 / ratio.sqrt()).clamp(0.1, 4.0)
+
+  // A step that was cut short by its stop is no reason to slow down.
+  next = if end == stop and growth >= 1.0 { max(length * growth, @wanted) } else { length * growth }
+  @wanted = max(next, shortest)
+  is_accepted
 }

@@ -43,6 +43,9 @@ pub fn Run.advance_to(edit self, time: F64) fails Failure {
 
     corner = @corners.get(@corners.partition_point(each => each <= @time)) else time
     stop = min(corner, time)
+
+    // A surface can jump here, before any cell has moved.
+    @pace.observe(@values, solve_stage(@body, @values, 0.0, @surroundings.at(@time, @time)).faces)
     while @time < stop {
       invariant @time <= time
 
@@ -51,13 +54,17 @@ pub fn Run.advance_to(edit self, time: F64) fails Failure {
   }
 }
 
+// Tries one step. If it isn't accurate enough, only the pace changes.
 fn Run.step_toward(edit self, stop: F64) fails Failure {
   require @time < stop
   claim if succeeds { @time <= stop }
 
   end = @pace.next_end(@time, stop)
   step = take_step(@body, @surroundings, @values, @time, end)
-  if not are_finite(step.values) { fail :overflow(@time) }
+  if not are_finite(step.errors) { fail :overflow(@time) }
+  if not @pace.accepts(step.errors, @time, end, stop) { return }
+
+  @pace.observe(step.values, step.faces)
   enter_step(edit @accounts, step.passed, step.generated)
   @values = step.values
   @last_step_start = @time

@@ -2,7 +2,7 @@
 
 import ./body { Body }
 import ./bounds { overshoots }
-import ./conduction { solve_stage }
+import ./conduction { Faces, solve_stage }
 import ./surroundings { Surroundings }
 
 // `share` is each stage's length, as a part of the step. Fluxes and sources are read at the other
@@ -18,6 +18,10 @@ table Scheme | share: F64       | early_supply: F64 | late_supply: F64 {
 pub data Step {
   is_damped: Bool,
   values: List<F64>,
+  faces: List<Faces>,
+  // For each cell, how much the second stage's change differs from the first's. That's about the
+  // error of a first-order step.
+  errors: List<F64>,
   // The heat that passed outward through each surface, and that each layer generated.
   passed: List<F64>,
   generated: List<F64>,
@@ -69,7 +73,12 @@ fn step_by(
 
   Step {
     is_damped: scheme == :damped,
+    errors: List.filled_by(
+      values.size,
+      i => (second.values[i] - base[i]) - (first.values[i] - values[i]),
+    ),
     values: second.values,
+    faces: second.faces,
     passed: integrate(first.flows, second.flows, share, length),
     generated,
   }

@@ -3,7 +3,7 @@
 import diffusion { Layer, Material, Problem, Profile, Solution, solve }
 import math { pi }
 import ../src/samples { unit_layer }
-import ./drawn { DrawnProblem, Power, decade }
+import ./drawn { DrawnProblem, DrawnSteps }
 
 fn cell_heats(problem: Problem, solution: Solution, profile: Profile) -> List<F64> {
   List.filled_by(profile.values.size, i => {
@@ -19,9 +19,9 @@ fn cell_heats(problem: Problem, solution: Solution, profile: Profile) -> List<F6
   })
 }
 
-test "the heat in the profiles changes by what came in" (drawn: DrawnProblem, step: Power) {
+test "the heat in the profiles changes by what came in" (drawn: DrawnProblem, steps: DrawnSteps) {
   problem = drawn.build()
-  solution = solve(problem, [0.0, 2.5, 10.0], steps: :fixed(10.0 * decade(step)))
+  solution = solve(problem, [0.0, 2.5, 10.0], steps: steps.build())
   before = cell_heats(problem, solution, solution.profiles[0])
   for profile in solution.profiles {
     after = cell_heats(problem, solution, profile)

@@ -2,7 +2,7 @@
 
 import diffusion { Change, Layer, Problem, Schedule, solve }
 import ../src/samples { unit_layer }
-import ./drawn { DrawnProblem, Power, decade }
+import ./drawn { DrawnProblem, DrawnSteps }
 
 fn jump_at_one() -> Schedule { :steps([(0.0, 0.0), (1.0, 1.0)]) }
 
@@ -65,14 +65,10 @@ test "a body that's nearly settled doesn't swing past its surroundings" {
 
 test "with no heater or cooler, there's never a new high or low" (
   drawn: DrawnProblem,
-  step: Power,
+  steps: DrawnSteps,
 ) {
   times = List.filled_by(12, i => F64(i))
-  for profile in solve(
-    drawn.build(is_passive: true),
-    times,
-    steps: :fixed(10.0 * decade(step)),
-  ).profiles {
+  for profile in solve(drawn.build(is_passive: true), times, steps: steps.build()).profiles {
     expect profile.values.all(value => value.abs() <= 5.0 + 1e-11)
     expect profile.faces.all(faces => max(faces.inner.abs(), faces.outer.abs()) <= 5.0 + 1e-9)
   }

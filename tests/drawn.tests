@@ -1,6 +1,6 @@
 // Generated problems, of every shape and with every kind of boundary.
 
-import diffusion { Boundary, Change, Layer, Problem, Schedule, Shape, Side }
+import diffusion { Boundary, Change, Layer, Problem, Schedule, Shape, Side, Steps }
 import ../src/samples { material_of }
 
 pub type Level = Int where -5 <= it <= 5
@@ -8,7 +8,17 @@ pub type Tick = Int where 0 <= it <= 8
 pub type Count = Int where 1 <= it <= 6
 pub type Power = Int where -2 <= it <= 2
 
-pub fn decade(power: Power) -> F64 { 10.0.powi(power) }
+fn decade(power: Power) -> F64 { 10.0.powi(power) }
+
+pub type DrawnSteps = adaptive | loosely_adaptive | fixed(Power)
+
+pub fn DrawnSteps.build(self) -> Steps {
+  match self {
+    :adaptive => :adaptive(1e-3)
+    :loosely_adaptive => :adaptive(0.5)
+    :fixed(power) => :fixed(10.0 * decade(power))
+  }
+}
 
 pub type DrawnSchedule =
   | constant(Level)

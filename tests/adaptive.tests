@@ -1,0 +1,66 @@
+// Steps that the solver chooses for itself.
+
+import diffusion { Layer, Problem, solve }
+import math { pi }
+import ../src/samples { are_near, material_of, unit_layer }
+import ./drawn { DrawnProblem }
+
+fn quench(from: F64, to: F64) -> Problem {
+  Problem { layers: [unit_layer(from)], outer: :held(:constant(to)) }
+}
+
+test "the error follows the tolerance, whatever the units" {
+  (from, span) = each((0.0, 1e-12), (0.0, 1.0), (1000.0, -1.0), (0.0, 1e12))
+  tolerance = each(1e-3, 1e-5)
+  problem = quench(from, from + span)
+  found = solve(problem, [0.3], steps: :adaptive(tolerance)).profiles[0].values
+  fine = solve(problem, [0.3], steps: :fixed(1e-4)).profiles[0].values
+  expect are_near(found, fine, tolerance * span.abs())
+}
+
+test "one run covers a millisecond and an age" {
+  problem = Problem { layers: [unit_layer(cells: 400)], inner: :held(:constant(1.0)) }
+  solution = solve(problem, [1e30, 1e-3])
+  expect solution.profiles[0].values.all(value => value.is_near(1.0, 1e-12))
+  early = solution.grid.cells.map(cell => (cell.center() / (2.0 * 1e-3.sqrt())).erfc())
+  expect are_near(solution.profiles[1].values, early, 5e-4)
+  expect solution.step_count < 2000
+}
+
+test "a daily swing fades with depth as it should" {
+  // With this period, the swing falls by a factor of e over each 0.1 of depth.
+  period = pi / 100.0
+  swing = List.filled_by(2001, i => (period * F64(i) / 100.0, (2.0 * pi * F64(i) / 100.0).sin()))
+  problem = Problem { layers: [unit_layer(cells: 205)], inner: :held(:linear(swing)) }
+  profile = solve(problem, [20.0 * period]).profiles[0]
+  expect profile.values[20].is_near((-1.0).exp() * (-1.0).sin(), 2e-3)
+}
+
+test "a source that ramps up from nothing gets going" {
+  layer = Layer { ..unit_layer(cells: 4), source: :linear([(0.0, 0.0), (2.0, 2.0)]) }
+  solution = solve(Problem { layers: [layer] }, [2.0])
+  expect solution.profiles[0].values[0].is_near(2.0, 1e-9)
+  expect solution.step_count < 5000
+}
+
+test "a late shock to a foil that's quicker than the clock is passed" {
+  foil = Layer { ..unit_layer(), thickness: 1e-6, material: material_of(1e3) }
+  problem = Problem { layers: [foil, unit_layer()], inner: :held(:steps([(0.0, 0.0), (1e6, 1.0)])) }
+  late = solve(problem, [1e6 + 0.3]).profiles[0]
+  early = solve(Problem { ..problem, inner: :held(:constant(1.0)) }, [0.3]).profiles[0]
+  expect are_near(late.values, early.values, 1e-4)
+}
+
+test "asking for more times hardly changes the answer" (drawn: DrawnProblem) {
+  problem = drawn.build(is_passive: true)
+  alone = solve(problem, [9.5]).profiles[0]
+  among = solve(problem, List.filled_by(96, i => 9.5 - F64(i) / 10.0)).profiles[0]
+  expect are_near(alone.values, among.values, 5e-3)
+}
+
+test "a bad tolerance is refused" {
+  expect solve(quench(0.0, 1.0), [1.0], steps: :adaptive(each(0.0, F64.nan()))) fails :invalid(
+    "steps.adaptive",
+    :positive,
+  )
+}
