@@ -31,6 +31,7 @@ pub type Faces = conduction.Faces
 pub type Ledger = ledger.Ledger
 pub type Account = ledger.Account
 pub type Tally = ledger.Tally
+pub type Melting = material.Melting
 pub type Grid = grid.Grid
 pub type Cell = grid.Cell
 pub type Span = grid.Span

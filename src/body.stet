@@ -3,7 +3,8 @@
 import ./failure { Failure, check, check_finite, check_not_negative }
 import ./grid { Cell, Cut, Grid, Span, cut_layers }
 import ./material { check_material }
-import ./problem { Initial, Layer, Problem }
+import ./melt { Melt, Phase }
+import ./problem { Layer, Problem }
 import ./shape { Shape }
 
 // A cell's part in the chain. Each resistance is from the cell's center to that edge.
@@ -15,7 +16,8 @@ pub data Body {
   nodes: List<Node>,
   // For each layer, the resistance of its whole contact with the layer before it.
   contacts: List<F64>,
-  // Each cell's value at time 0.
+  melts: List<Melt?>,
+  // Each cell's level at time 0.
   initial: List<F64>,
 }
 
@@ -33,11 +35,31 @@ pub fn Body.new(problem: Problem) -> Body fails Failure {
     check_material(layer.material, "{field}.material")
     for cell in grid.cells[span.first..span.end] { nodes.push(node_of(shape, layer, span, cell)) }
     contacts.push(contact_of(layer, index, shape.area(span.inner)))
-    initial.append(initial_values(layer, "{field}.initial"))
+    initial.append(initial_levels(layer, "{field}.initial"))
   }
 
-  Body { shape, grid, nodes, contacts, initial }
+  melts = problem.layers.map(layer => Melt.of(layer.material))
+  Body { shape, grid, nodes, contacts, melts, initial }
 }
+
+pub fn Body.values(self, levels: [F64]) -> List<F64> {
+  List.filled_by(levels.size, i => @melt_of(i).map(melt => melt.value(levels[i])) else levels[i])
+}
+
+pub fn Body.melted(self, levels: [F64]) -> List<F64> {
+  List.filled_by(levels.size, i => @melt_of(i).map(melt => melt.melted(levels[i])) else 0.0)
+}
+
+pub fn Body.phases(self, levels: [F64]) -> List<Phase> {
+  List.filled_by(levels.size, i => @melt_of(i).map(melt => melt.phase(levels[i])) else Phase.solid)
+}
+
+// The coarsest rounding that melting adds to any value.
+pub fn Body.grain(self) -> F64 {
+  @melts.filter_map(melt => melt.map(each => each.grain())).max() else 0.0
+}
+
+pub fn Body.melt_of(self, cell: Size) -> Melt? { @melts[@grid.cells[cell].layer] }
 
 // About how long the quickest cell takes to follow its neighbors.
 pub fn Body.quickest_time(self) -> F64 {
@@ -75,7 +97,8 @@ fn contact_of(layer: Layer, index: Size, area: F64) -> F64 fails Failure {
   0.0
 }
 
-fn initial_values(layer: Layer, field: Str) -> List<F64> fails Failure {
+fn initial_levels(layer: Layer, field: Str) -> List<F64> fails Failure {
+  meltable = Melt.of(layer.material)
   values = match layer.initial {
     :uniform(value) => List.filled(layer.cells, value)
     :linear(inner, outer) => List.filled_by(
@@ -83,9 +106,14 @@ fn initial_values(layer: Layer, field: Str) -> List<F64> fails Failure {
       i => inner + (outer - inner) * ((F64(i) + 0.5) / F64(layer.cells)),
     )
     :per_cell(given) => copy given
+    :melting(share) => {
+      melt = meltable else fail :invalid(field, :meltable)
+      check(0.0 <= share <= 1.0, field, :share)
+      return List.filled(layer.cells, melt.point + share * melt.latent)
+    }
   }
 
   check(values.size == layer.cells, field, :one_per_cell)
   for value in values { check_finite(value, field) }
-  values
+  if meltable is some(melt) { values.map(value => melt.level(value)) } else { values }
 }

@@ -1,4 +1,5 @@
 import math { pi }
+import ./problem { Initial }
 import ./samples { are_near, material_of, unit_layer }
 
 fn body_of(layer: Layer) -> Body { Body.new(Problem { layers: [unit_layer(), layer] }) }

@@ -22,9 +22,9 @@ pub fn Range.include(edit self, number: F64) {
 pub fn Range.magnitude(self) -> F64 { max(@low.abs(), @high.abs()) }
 
 // Whether a step made a high or a low that the conditions at its two ends can't explain.
-pub fn overshoots(before: [F64], after: [F64], ends: [Conditions]) -> Bool {
+pub fn overshoots(before: [F64], after: [F64], ends: [Conditions], grain: F64) -> Bool {
   var allowed = Range.of(before)
-  slack = rounding * allowed.magnitude()
+  slack = rounding * allowed.magnitude() + grain
   for conditions in ends {
     for source in conditions.sources { allowed.allow_supply(source) }
     for link in [conditions.inner, conditions.outer] {

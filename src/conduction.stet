@@ -1,4 +1,4 @@
-// Solves one backward Euler stage, which is what every step is made of.
+// Solves one backward Euler stage, for cells whose values are linear in their heat.
 //
 // The system is tridiagonal, and is eliminated as an electrical ladder would be. Going outward, all
 // that lies inside a point is reduced to one value behind one resistance. Coming back, each cell's
@@ -12,9 +12,12 @@ import ./surroundings { Conditions }
 // The values at a layer's two faces.
 pub data Faces { inner: F64, outer: F64 }
 
-// The body at the end of a stage.
-pub data Stage {
-  values: List<F64>,
+// A cell's value at the start of the stage, and how that follows its level.
+pub data Line { value: F64, slope: F64 }
+
+pub data Conducted {
+  // The change in each cell's level.
+  rises: List<F64>,
   faces: List<Faces>,
   // The outward flow through each layer's inner face, and then through the outer surface.
   flows: List<F64>,
@@ -30,9 +33,8 @@ data Gain { drive: F64, leak: F64 }
 
 data Elimination { gains: List<Gain>, supplied: List<F64>, outermost: Upstream }
 
-// A stage that takes no time leaves the cells as they are, and finds their faces and flows.
-pub fn solve_stage(body: Body, base: [F64], duration: F64, conditions: Conditions) -> Stage {
-  elimination = eliminate(body, base, duration, conditions)
+pub fn conduct(body: Body, lines: [Line], duration: F64, conditions: Conditions) -> Conducted {
+  elimination = eliminate(body, lines, duration, conditions)
   last = elimination.outermost
   var excess = match conditions.outer {
     :supplied(rate) => 0.0 - rate - last.supplied
@@ -40,48 +42,49 @@ pub fn solve_stage(body: Body, base: [F64], duration: F64, conditions: Condition
       (last.value - value - resistance * last.supplied) / (last.resistance + resistance)
   }
 
-  var values = copy base, flows = List.filled(elimination.supplied.size + 1, 0.0)
+  var rises = List.filled(lines.size, 0.0), flows = List.filled(elimination.supplied.size + 1, 0.0)
   flows[flows.size - 1] = last.supplied + excess
   for layer, span in reverse body.grid.layers {
     for i in reverse span.first..span.end {
       gain = elimination.gains[i].drive - elimination.gains[i].leak * excess
-      values[i] += gain * (duration / body.nodes[i].capacity)
+      rises[i] = gain * (duration / body.nodes[i].capacity)
       excess += gain
     }
 
     flows[layer] = elimination.supplied[layer] + excess
   }
 
-  faces = faces_of(body, values, flows, conditions)
-  Stage { values, faces, flows }
+  faces = faces_of(body, i => lines[i].value + lines[i].slope * rises[i], flows, conditions)
+  Conducted { rises, faces, flows }
 }
 
-fn eliminate(body: Body, base: [F64], duration: F64, conditions: Conditions) -> Elimination {
+fn eliminate(body: Body, lines: [Line], duration: F64, conditions: Conditions) -> Elimination {
   var upstream = match conditions.inner {
     :supplied(rate) => Upstream { value: 0.0, resistance: 0.0, supplied: rate }
     :resisted(value, resistance) => Upstream { value, resistance, supplied: 0.0 }
   }
 
   var gains = List<Gain>(), supplied = List<F64>()
-  gains.reserve(base.size)
+  gains.reserve(lines.size)
   for layer, span in body.grid.layers {
     supplied.push(upstream.supplied)
     upstream.pass(body.contacts[layer])
     for i in span.first..span.end {
       node = body.nodes[i]
       upstream.pass(node.inner_resistance)
-      rise = duration / node.capacity
+      line = lines[i]
+      response = line.slope * (duration / node.capacity)
       gain = if i == 0 and conditions.inner is :supplied(_) {
         Gain { drive: 0.0, leak: 1.0 }  // No excess can come in.
       } else {
-        total = upstream.resistance + rise
-        Gain { drive: (upstream.value - base[i]) / total, leak: upstream.resistance / total }
+        total = upstream.resistance + response
+        Gain { drive: (upstream.value - line.value) / total, leak: upstream.resistance / total }
       }
 
       gains.push(gain)
       upstream = Upstream {
-        value: base[i] + rise * gain.drive,
-        resistance: rise * gain.leak,
+        value: line.value + response * gain.drive,
+        resistance: response * gain.leak,
         supplied: upstream.supplied + conditions.sources[layer] * node.volume,
       }
 
@@ -97,13 +100,18 @@ fn Upstream.pass(edit self, resistance: F64) {
   @resistance += resistance
 }
 
-fn faces_of(body: Body, values: [F64], flows: [F64], conditions: Conditions) -> List<Faces> {
+fn faces_of(
+  body: Body,
+  value_of: fn(Size) -> F64,
+  flows: [F64],
+  conditions: Conditions,
+) -> List<Faces> {
   var faces = List<Faces>()
   for layer, span in body.grid.layers {
     last = span.end - 1
     faces.push(Faces {
-      inner: values[span.first] + flows[layer] * body.nodes[span.first].inner_resistance,
-      outer: values[last] - flows[layer + 1] * body.nodes[last].outer_resistance,
+      inner: value_of(span.first) + flows[layer] * body.nodes[span.first].inner_resistance,
+      outer: value_of(last) - flows[layer + 1] * body.nodes[last].outer_resistance,
     })
   }
 

@@ -17,6 +17,8 @@ pub table Need     | wording: Str {
   one_per_cell     | "have one value for each cell"
   no_contact       | "be 0, since no layer comes before it"
   insulated_center | "be insulated, since a solid cylinder or sphere has no inner surface"
+  share            | "be from 0 to 1"
+  meltable         | "be a temperature, since the material doesn't melt"
   resolvable       | "be large enough for a float to tell its two ends apart"
 }
 

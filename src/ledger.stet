@@ -21,9 +21,11 @@ pub data Account {
   source: Tally = Tally {},
   // The change in stored heat that shows as a change in value.
   sensible: F64 = 0.0,
+  // The heat absorbed by melting. It's negative if more has frozen than melted.
+  latent: F64 = 0.0,
 }
 
-pub fn Account.stored(self) -> F64 { @sensible }
+pub fn Account.stored(self) -> F64 { @sensible + @latent }
 
 // The stored heat that the flows and the source don't explain.
 pub fn Account.imbalance(self) -> F64 { @stored() - (@inner.net() + @outer.net() + @source.net()) }

@@ -1,8 +1,10 @@
 // Chooses how long each step is.
 
+import ./body { Body }
 import ./bounds { Range, rounding }
 import ./conduction { Faces }
 import ./failure { Failure, check, check_positive }
+import ./step { Step }
 
 pub type Steps =
   // Each step's estimated error is kept below this share of the range of values seen so far.
@@ -57,12 +59,10 @@ pub fn Pace.observe(edit self, values: [F64], faces: [Faces]) {
   }
 }
 
-// Decides whether to keep a step, from its cells' estimated errors, and plans the next try.
-pub fn Pace.accepts(edit self, errors: [F64], start: F64, end: F64, stop: F64) -> Bool {
+// Decides whether to keep a step, and plans the next try.
+pub fn Pace.accepts(edit self, body: Body, step: Step, start: F64, end: F64, stop: F64) -> Bool {
   tolerance = @tolerance else return true
-  allowed =
-    tolerance * (@seen.high - @seen.low) + rounding * @seen.magnitude() + F64.smallest_normal()
-  ratio = Range.of(errors).magnitude() / allowed
+  ratio = @error_ratio(body, step, tolerance)
 
   // A body that starts at 0 all through has no range yet, so no step would ever be short enough.
   shortest = max(clock_limit(end), F64.epsilon() * min(@quickest, stop))
@@ -76,4 +76,18 @@ pub fn Pace.accepts(edit self, errors: [F64], start: F64, end: F64, stop: F64) -
   next = if end == stop and growth >= 1.0 { max(length * growth, @wanted) } else { length * growth }
   @wanted = max(next, shortest)
   is_accepted
+}
+
+// The worst cell's estimated error, over what it's allowed.
+fn Pace.error_ratio(self, body: Body, step: Step, tolerance: F64) -> F64 {
+  noise = rounding * @seen.magnitude() + 16.0 * body.grain() + F64.smallest_normal()
+  degrees = tolerance * (@seen.high - @seen.low) + noise
+  var worst = 0.0
+  for i, error in step.errors {
+    allowed = body.melt_of(i).map(melt => melt.allowed_error(step.levels[i], degrees, tolerance))
+      else degrees
+    worst = max(worst, error.abs() / allowed)
+  }
+
+  worst
 }

@@ -32,6 +32,8 @@ pub type Initial =
   // The values at the layer's inner and outer faces.
   | linear(F64, F64)
   | per_cell(List<F64>)
+  // At the melting point, with this share of each cell liquid.
+  | melting(F64)
 
 pub type Boundary =
   | insulated

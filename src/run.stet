@@ -1,11 +1,11 @@
 // Carries a body forward in time.
 
 import ./body { Body }
-import ./conduction { solve_stage }
 import ./failure { Failure }
 import ./ledger { Account, Ledger, close_ledger, enter_step }
 import ./pace { Pace }
 import ./profile { Profile }
+import ./stage { solve_stage }
 import ./step { take_step }
 import ./surroundings { Surroundings }
 
@@ -14,7 +14,7 @@ pub type Run {
   surroundings: Surroundings,
   corners: List<F64>,
   pace: Pace,
-  values: List<F64>,
+  levels: List<F64>,
   accounts: List<Account>,
   pub readonly time: F64 = 0.0,
   last_step_start: F64 = 0.0,
@@ -27,7 +27,7 @@ pub fn Run.new(take body: Body, take surroundings: Surroundings, pace: Pace) -> 
   Run {
     accounts,
     corners: surroundings.corners().sorted(),
-    values: body.initial,
+    levels: body.initial,
     body,
     surroundings,
     pace,
@@ -45,7 +45,8 @@ pub fn Run.advance_to(edit self, time: F64) fails Failure {
     stop = min(corner, time)
 
     // A surface can jump here, before any cell has moved.
-    @pace.observe(@values, solve_stage(@body, @values, 0.0, @surroundings.at(@time, @time)).faces)
+    now = solve_stage(@body, @levels, 0.0, @surroundings.at(@time, @time))
+    @pace.observe(@body.values(@levels), now.faces)
     while @time < stop {
       invariant @time <= time
 
@@ -60,13 +61,13 @@ fn Run.step_toward(edit self, stop: F64) fails Failure {
   claim if succeeds { @time <= stop }
 
   end = @pace.next_end(@time, stop)
-  step = take_step(@body, @surroundings, @values, @time, end)
+  step = take_step(@body, @surroundings, @levels, @time, end)
   if not are_finite(step.errors) { fail :overflow(@time) }
-  if not @pace.accepts(step.errors, @time, end, stop) { return }
+  if not @pace.accepts(@body, step, @time, end, stop) { return }
 
   @pace.observe(step.values, step.faces)
   enter_step(edit @accounts, step.passed, step.generated)
-  @values = step.values
+  @levels = step.levels
   @last_step_start = @time
   @time = end
   @step_count += 1
@@ -79,24 +80,36 @@ pub fn Run.profile(self) -> Profile fails Failure {
     identical(result.time, @time) and result.ledger.is_balanced()
   }
 
-  now = solve_stage(@body, @values, 0.0, @surroundings.at(@last_step_start, @time))
+  now = solve_stage(@body, @levels, 0.0, @surroundings.at(@last_step_start, @time))
+  values = @body.values(@levels)
   faces = now.faces.flat_map(each => [each.inner, each.outer])
-  if not (are_finite(now.values) and are_finite(now.flows) and are_finite(faces)) {
+  if not (are_finite(values) and are_finite(now.flows) and are_finite(faces)) {
     fail :overflow(@time)
   }
 
   ledger = @ledger()
   if not ledger.tolerance.is_finite() { fail :overflow(@time) }
   if not ledger.is_balanced() { fail :unbalanced(@time) }
-  Profile { time: @time, values: now.values, faces: now.faces, flows: now.flows, ledger }
+  Profile {
+    time: @time,
+    values,
+    melted: @body.melted(@levels),
+    faces: now.faces,
+    flows: now.flows,
+    ledger,
+  }
 }
 
 fn Run.ledger(self) -> Ledger {
   var accounts = @accounts, held = 0.0
   for i, cell in @body.grid.cells {
     capacity = @body.nodes[i].capacity
-    accounts[cell.layer].sensible += capacity * (@values[i] - @body.initial[i])
-    held += capacity * max(@values[i].abs(), @body.initial[i].abs())
+    (before, now) = (@body.initial[i], @levels[i])
+    latent =
+      @body.melt_of(i).map(melt => melt.latent * (melt.melted(now) - melt.melted(before))) else 0.0
+    accounts[cell.layer].latent += capacity * latent
+    accounts[cell.layer].sensible += capacity * (now - before - latent)
+    held += capacity * max(now.abs(), before.abs())
   }
 
   close_ledger(accounts, held)

@@ -2,7 +2,8 @@
 
 import ./body { Body }
 import ./bounds { overshoots }
-import ./conduction { Faces, solve_stage }
+import ./conduction { Faces }
+import ./stage { solve_stage }
 import ./surroundings { Surroundings }
 
 // `share` is each stage's length, as a part of the step. Fluxes and sources are read at the other
@@ -17,6 +18,7 @@ table Scheme | share: F64       | early_supply: F64 | late_supply: F64 {
 
 pub data Step {
   is_damped: Bool,
+  levels: List<F64>,
   values: List<F64>,
   faces: List<Faces>,
   // For each cell, how much the second stage's change differs from the first's. That's about the
@@ -30,26 +32,26 @@ pub data Step {
 pub fn take_step(
   body: Body,
   surroundings: Surroundings,
-  values: [F64],
+  levels: [F64],
   start: F64,
   end: F64,
 ) -> Step {
   claim if surroundings.is_unsettled(start, end - start) { result.is_damped }
 
   if not surroundings.is_unsettled(start, end - start) {
-    step = step_by(:accurate, body, surroundings, values, start, end)
+    step = step_by(:accurate, body, surroundings, levels, start, end)
     limits = [surroundings.at(start, start), surroundings.at(start, end)]
-    if not overshoots(values, step.values, limits) { return step }
+    if not overshoots(body.values(levels), step.values, limits, body.grain()) { return step }
   }
 
-  step_by(:damped, body, surroundings, values, start, end)
+  step_by(:damped, body, surroundings, levels, start, end)
 }
 
 fn step_by(
   scheme: Scheme,
   body: Body,
   surroundings: Surroundings,
-  values: [F64],
+  levels: [F64],
   start: F64,
   end: F64,
 ) -> Step {
@@ -58,11 +60,11 @@ fn step_by(
   length = end - start
   share = scheme.share
   early = surroundings.during(start, start + share * length, start + scheme.early_supply * length)
-  first = solve_stage(body, values, share * length, early)
+  first = solve_stage(body, levels, share * length, early)
 
   // The first stage's rates carry the body to where the second stage begins.
   reach = (1.0 - share) / share
-  base = List.filled_by(values.size, i => values[i] + reach * (first.values[i] - values[i]))
+  base = List.filled_by(levels.size, i => levels[i] + reach * (first.levels[i] - levels[i]))
   late = surroundings.during(start, end, end - (1.0 - scheme.late_supply) * length)
   second = solve_stage(body, base, share * length, late)
 
@@ -74,10 +76,11 @@ fn step_by(
   Step {
     is_damped: scheme == :damped,
     errors: List.filled_by(
-      values.size,
-      i => (second.values[i] - base[i]) - (first.values[i] - values[i]),
+      levels.size,
+      i => (second.levels[i] - base[i]) - (first.levels[i] - levels[i]),
     ),
-    values: second.values,
+    values: body.values(second.levels),
+    levels: second.levels,
     faces: second.faces,
     passed: integrate(first.flows, second.flows, share, length),
     generated,

@@ -15,8 +15,15 @@ fn cell_heats(problem: Problem, solution: Solution, profile: Profile) -> List<F6
     }
 
     material = problem.layers[cell.layer].material
-    volume * material.density * material.specific_heat * profile.values[i]
+    volume * material.density * enthalpy(material, profile.values[i], profile.melted[i])
   })
+}
+
+fn enthalpy(material: Material, value: F64, melted: F64) -> F64 {
+  melting = material.melting else return material.specific_heat * value
+  material.specific_heat * min(value, melting.point)
+    + melting.latent_heat * melted
+    + melting.liquid_specific_heat * max(value - melting.point, 0.0)
 }
 
 test "the heat in the profiles changes by what came in" (drawn: DrawnProblem, steps: DrawnSteps) {

@@ -1,6 +1,8 @@
 // Generated problems, of every shape and with every kind of boundary.
 
-import diffusion { Boundary, Change, Layer, Problem, Schedule, Shape, Side, Steps }
+import diffusion {
+  Boundary, Change, Layer, Material, Melting, Problem, Schedule, Shape, Side, Steps,
+}
 import ../src/samples { material_of }
 
 pub type Level = Int where -5 <= it <= 5
@@ -49,6 +51,16 @@ fn DrawnBoundary.build(self, is_passive: Bool) -> Boundary {
   }
 }
 
+pub data DrawnMelting { point: Level, latent_heat: Power, specific_heat: Power }
+
+fn DrawnMelting.build(self) -> Melting {
+  Melting {
+    point: F64(@point),
+    latent_heat: decade(@latent_heat),
+    liquid_specific_heat: decade(@specific_heat),
+  }
+}
+
 pub data DrawnLayer {
   thickness: Power,
   conductivity: Power,
@@ -57,12 +69,16 @@ pub data DrawnLayer {
   initial: (Level, Level),
   contact: Power?,
   source: DrawnSchedule?,
+  melting: DrawnMelting?,
 }
 
 fn DrawnLayer.build(self, is_first: Bool, is_passive: Bool) -> Layer {
   Layer {
     thickness: decade(@thickness),
-    material: material_of(decade(@conductivity), decade(@capacity)),
+    material: Material {
+      ..material_of(decade(@conductivity), decade(@capacity)),
+      melting: @melting.map(drawn => drawn.build()),
+    },
     cells: @cells,
     initial: :linear(F64(@initial.0), F64(@initial.1)),
     contact_resistance: if @contact is some(power) and not is_first { decade(power) } else { 0.0 },

@@ -1,3 +1,4 @@
+import ./material { Material, Melting }
 import ./problem { Layer, Problem }
 import ./samples { are_near, material_of, unit_layer }
 import ./shape { Shape }
@@ -6,12 +7,15 @@ import ./surroundings { Link }
 type Small = Int where -9 <= it <= 9
 type Positive = Int where 1 <= it <= 5
 
+data DrawnMelting { point: Small, latent_heat: Positive, specific_heat: Positive }
+
 data DrawnLayer {
   conductivity: Positive,
   cells: Positive,
   contact: Positive,
   value: Small,
   source: Small,
+  melting: DrawnMelting?,
 }
 
 type DrawnLink = supplied(Small) | held(Small) | film(Small, Positive)
@@ -24,10 +28,20 @@ fn DrawnLink.link(self) -> Link {
   }
 }
 
+fn DrawnLayer.material(self) -> Material {
+  melting = @melting.map(drawn => Melting {
+    point: F64(drawn.point),
+    latent_heat: F64(drawn.latent_heat),
+    liquid_specific_heat: F64(drawn.specific_heat) / 4.0,
+  })
+
+  Material { ..material_of(F64(@conductivity)), melting }
+}
+
 fn drawn_body(shape: Shape, drawn: [DrawnLayer]) -> Body {
   layers = List.filled_by(drawn.size, i => Layer {
     ..unit_layer(F64(drawn[i].value), drawn[i].cells),
-    material: material_of(F64(drawn[i].conductivity)),
+    material: drawn[i].material(),
     contact_resistance: if i == 0 { 0.0 } else { F64(drawn[i].contact - 1) },
   })
 
@@ -56,6 +70,11 @@ fn plain_flows(body: Body, values: [F64], conditions: Conditions) -> List<F64> {
   flows + [-plain_inflow(conditions.outer, values[last], nodes[last].outer_resistance)]
 }
 
+// A plain flow divides a difference of values by a resistance, which magnifies their rounding.
+fn flow_tolerance(body: Body) -> F64 {
+  1e-11 / (body.nodes.map(node => node.outer_resistance).min() else panic("a body has cells"))
+}
+
 test "a stage meets each cell's implicit balance" (
   shape: Shape,
   first: DrawnLayer,
@@ -70,14 +89,14 @@ test "a stage meets each cell's implicit balance" (
   duration = each(0.0, 0.01, 3.0)
   stage = solve_stage(body, body.initial, duration, conditions)
 
-  flows = plain_flows(body, stage.values, conditions)
+  flows = plain_flows(body, body.values(stage.levels), conditions)
   for i, node in body.nodes {
     rate = flows[i] - flows[i + 1] + sources[body.grid.cells[i].layer] * node.volume
-    expect (stage.values[i] - body.initial[i]).is_near(rate * duration / node.capacity, 1e-8)
+    expect (stage.levels[i] - body.initial[i]).is_near(rate * duration / node.capacity, 1e-8)
   }
 
   at_surfaces = body.grid.layers.map(span => flows[span.first]) + [flows[flows.size - 1]]
-  expect are_near(stage.flows, at_surfaces, 1e-6)
+  expect are_near(stage.flows, at_surfaces, flow_tolerance(body))
 }
 
 test "a very long stage reaches a wall's steady state, with a drop across the contact" {

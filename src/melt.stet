@@ -1,0 +1,70 @@
+// How heat and temperature are related in a material that melts.
+//
+// A cell's state is its "level": the temperature that its heat would give it if it stayed solid.
+// That's its enthalpy in degrees. In a layer that can't melt, the level is just the value.
+
+import ./bounds { rounding }
+import ./material { Material }
+
+pub type Phase = solid | melting | liquid
+
+pub data Melt {
+  point: F64,
+  // How far the level rises while a cell melts.
+  latent: F64,
+  // The liquid's rise in temperature for each degree of level.
+  liquid_slope: F64,
+}
+
+// Returns none for a material that doesn't melt.
+pub fn Melt.of(material: Material) -> Melt? {
+  melting = try material.melting
+  Melt {
+    point: melting.point,
+    latent: melting.latent_heat / material.specific_heat,
+    liquid_slope: material.specific_heat / melting.liquid_specific_heat,
+  }
+}
+
+// The level at which the last of the solid has gone.
+pub fn Melt.top(self) -> F64 { @point + @latent }
+
+// Levels that are closer than this may differ only by rounding.
+pub fn Melt.slack(self) -> F64 { rounding * (@point.abs() + @latent) }
+
+// The liquid's temperature is worked out from a level that includes the latent heat, so it moves in
+// steps of about this size, even near 0.
+pub fn Melt.grain(self) -> F64 { F64.epsilon() * (@point.abs() + @latent) * @liquid_slope }
+
+pub fn Melt.phase(self, level: F64) -> Phase {
+  if level <= @point { :solid } else if level < @top() { :melting } else { :liquid }
+}
+
+pub fn Melt.value(self, level: F64) -> F64 {
+  match @phase(level) {
+    :solid => level
+    :melting => @point
+    :liquid => @point + @liquid_slope * (level - @top())
+  }
+}
+
+// A cell that's exactly at the melting point is taken to be solid.
+pub fn Melt.level(self, value: F64) -> F64 {
+  if value <= @point { value } else { @top() + (value - @point) / @liquid_slope }
+}
+
+// The share of a cell that's liquid.
+pub fn Melt.melted(self, level: F64) -> F64 {
+  if level <= @point + @slack() { return 0.0 }
+  if level >= @top() - @slack() { return 1.0 }
+  (level - @point) / @latent
+}
+
+// How far a level may be out, if a temperature may be out by `degrees` and melting by `share`.
+pub fn Melt.allowed_error(self, level: F64, degrees: F64, share: F64) -> F64 {
+  match @phase(level) {
+    :solid => degrees
+    :melting => degrees + share * @latent + @slack()
+    :liquid => degrees / @liquid_slope
+  }
+}
