@@ -5,6 +5,10 @@
 // gain follows from the flow that leaves it. No pivot comes from a subtraction, and each flow is
 // the next one plus a gain, so heat is conserved however long the stage is and however thin the
 // cells.
+//
+// Within a layer the ladder carries Kirchhoff's potential, which is the value that would drive the
+// same flow if the whole layer conducted as its solid does. So resistances never change, and a
+// front needs no average of two conductivities.
 
 import ./body { Body }
 import ./surroundings { Conditions }
@@ -12,8 +16,20 @@ import ./surroundings { Conditions }
 // The values at a layer's two faces.
 pub data Faces { inner: F64, outer: F64 }
 
-// A cell's value at the start of the stage, and how that follows its level.
-pub data Line { value: F64, slope: F64 }
+// A cell's potential at the start of the stage, and how that follows its level.
+pub data Line { potential: F64, slope: F64 }
+
+// At a face, the potential is `ratio` times as far from `pivot` as the value is.
+pub data Scale { pivot: F64 = 0.0, ratio: F64 = 1.0 }
+
+fn Scale.apply(self, value: F64) -> F64 {
+  if @ratio == 1.0 { value } else { @pivot + (value - @pivot) * @ratio }
+}
+
+fn Scale.inverse(self) -> Scale { Scale { pivot: @pivot, ratio: 1.0 / @ratio } }
+
+// A line for each cell, and a scale for each layer's inner face and then its outer one.
+pub data Linearized { lines: List<Line>, scales: List<Scale> }
 
 pub data Conducted {
   // The change in each cell's level.
@@ -33,8 +49,8 @@ data Gain { drive: F64, leak: F64 }
 
 data Elimination { gains: List<Gain>, supplied: List<F64>, outermost: Upstream }
 
-pub fn conduct(body: Body, lines: [Line], duration: F64, conditions: Conditions) -> Conducted {
-  elimination = eliminate(body, lines, duration, conditions)
+pub fn conduct(body: Body, linear: Linearized, duration: F64, conditions: Conditions) -> Conducted {
+  elimination = eliminate(body, linear, duration, conditions)
   last = elimination.outermost
   var excess = match conditions.outer {
     :supplied(rate) => 0.0 - rate - last.supplied
@@ -42,7 +58,8 @@ pub fn conduct(body: Body, lines: [Line], duration: F64, conditions: Conditions)
       (last.value - value - resistance * last.supplied) / (last.resistance + resistance)
   }
 
-  var rises = List.filled(lines.size, 0.0), flows = List.filled(elimination.supplied.size + 1, 0.0)
+  var rises = List.filled(linear.lines.size, 0.0)
+  var flows = List.filled(elimination.supplied.size + 1, 0.0)
   flows[flows.size - 1] = last.supplied + excess
   for layer, span in reverse body.grid.layers {
     for i in reverse span.first..span.end {
@@ -54,42 +71,45 @@ pub fn conduct(body: Body, lines: [Line], duration: F64, conditions: Conditions)
     flows[layer] = elimination.supplied[layer] + excess
   }
 
-  faces = faces_of(body, i => lines[i].value + lines[i].slope * rises[i], flows, conditions)
+  faces = faces_of(body, linear, rises, flows, conditions)
   Conducted { rises, faces, flows }
 }
 
-fn eliminate(body: Body, lines: [Line], duration: F64, conditions: Conditions) -> Elimination {
+fn eliminate(body: Body, linear: Linearized, duration: F64, conditions: Conditions) -> Elimination {
   var upstream = match conditions.inner {
     :supplied(rate) => Upstream { value: 0.0, resistance: 0.0, supplied: rate }
     :resisted(value, resistance) => Upstream { value, resistance, supplied: 0.0 }
   }
 
   var gains = List<Gain>(), supplied = List<F64>()
-  gains.reserve(lines.size)
+  gains.reserve(linear.lines.size)
   for layer, span in body.grid.layers {
     supplied.push(upstream.supplied)
     upstream.pass(body.contacts[layer])
+    upstream.rescale(linear.scales[2 * layer])
     for i in span.first..span.end {
       node = body.nodes[i]
       upstream.pass(node.inner_resistance)
-      line = lines[i]
+      line = linear.lines[i]
       response = line.slope * (duration / node.capacity)
       gain = if i == 0 and conditions.inner is :supplied(_) {
         Gain { drive: 0.0, leak: 1.0 }  // No excess can come in.
       } else {
         total = upstream.resistance + response
-        Gain { drive: (upstream.value - line.value) / total, leak: upstream.resistance / total }
+        Gain { drive: (upstream.value - line.potential) / total, leak: upstream.resistance / total }
       }
 
       gains.push(gain)
       upstream = Upstream {
-        value: line.value + response * gain.drive,
+        value: line.potential + response * gain.drive,
         resistance: response * gain.leak,
         supplied: upstream.supplied + conditions.sources[layer] * node.volume,
       }
 
       upstream.pass(node.outer_resistance)
     }
+
+    upstream.rescale(linear.scales[2 * layer + 1].inverse())
   }
 
   Elimination { gains, supplied, outermost: upstream }
@@ -100,18 +120,30 @@ fn Upstream.pass(edit self, resistance: F64) {
   @resistance += resistance
 }
 
+fn Upstream.rescale(edit self, scale: Scale) {
+  @value = scale.apply(@value)
+  @resistance *= scale.ratio
+}
+
+fn Line.after(self, rise: F64) -> F64 { @potential + @slope * rise }
+
 fn faces_of(
   body: Body,
-  value_of: fn(Size) -> F64,
+  linear: Linearized,
+  rises: [F64],
   flows: [F64],
   conditions: Conditions,
 ) -> List<Faces> {
   var faces = List<Faces>()
   for layer, span in body.grid.layers {
-    last = span.end - 1
+    (first, last) = (span.first, span.end - 1)
+    inner =
+      linear.lines[first].after(rises[first]) + flows[layer] * body.nodes[first].inner_resistance
+    outer =
+      linear.lines[last].after(rises[last]) - flows[layer + 1] * body.nodes[last].outer_resistance
     faces.push(Faces {
-      inner: value_of(span.first) + flows[layer] * body.nodes[span.first].inner_resistance,
-      outer: value_of(last) - flows[layer + 1] * body.nodes[last].outer_resistance,
+      inner: linear.scales[2 * layer].inverse().apply(inner),
+      outer: linear.scales[2 * layer + 1].inverse().apply(outer),
     })
   }
 

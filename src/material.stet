@@ -7,7 +7,12 @@ pub data Material { conductivity: F64, density: F64, specific_heat: F64, melting
 
 // The material's own properties are then the solid's. The liquid has the same density, and doesn't
 // flow. The latent heat is in J/kg.
-pub data Melting { point: F64, latent_heat: F64, liquid_specific_heat: F64 }
+pub data Melting {
+  point: F64,
+  latent_heat: F64,
+  liquid_conductivity: F64,
+  liquid_specific_heat: F64,
+}
 
 // A medium that a solute diffuses through. At equilibrium, it holds `partition` times the
 // concentration of a reference medium. The package's values are then concentrations in that
@@ -23,5 +28,6 @@ pub fn check_material(material: Material, field: Str) fails Failure {
   melting = material.melting else return
   check_finite(melting.point, "{field}.melting.point")
   check_positive(melting.latent_heat, "{field}.melting.latent_heat")
+  check_positive(melting.liquid_conductivity, "{field}.melting.liquid_conductivity")
   check_positive(melting.liquid_specific_heat, "{field}.melting.liquid_specific_heat")
 }

@@ -14,6 +14,8 @@ pub data Melt {
   latent: F64,
   // The liquid's rise in temperature for each degree of level.
   liquid_slope: F64,
+  // The liquid's conductivity over the solid's.
+  conductivity_ratio: F64,
 }
 
 // Returns none for a material that doesn't melt.
@@ -23,6 +25,7 @@ pub fn Melt.of(material: Material) -> Melt? {
     point: melting.point,
     latent: melting.latent_heat / material.specific_heat,
     liquid_slope: material.specific_heat / melting.liquid_specific_heat,
+    conductivity_ratio: melting.liquid_conductivity / material.conductivity,
   }
 }
 
@@ -61,10 +64,8 @@ pub fn Melt.melted(self, level: F64) -> F64 {
 }
 
 // How far a level may be out, if a temperature may be out by `degrees` and melting by `share`.
+// An error in heat stays when the phase changes, so it's judged in the phase where it shows most.
 pub fn Melt.allowed_error(self, level: F64, degrees: F64, share: F64) -> F64 {
-  match @phase(level) {
-    :solid => degrees
-    :melting => degrees + share * @latent + @slack()
-    :liquid => degrees / @liquid_slope
-  }
+  in_melting = if @phase(level) == :melting { share * @latent } else { 0.0 }
+  degrees / max(@liquid_slope, 1.0) + in_melting + @slack()
 }

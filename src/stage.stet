@@ -6,7 +6,7 @@
 // move one way in each loop, so it always ends, and on the exact answer.
 
 import ./body { Body }
-import ./conduction { Conducted, Faces, Line, conduct }
+import ./conduction { Conducted, Faces, Line, Linearized, Scale, conduct }
 import ./melt { Melt, Phase }
 import ./surroundings { Conditions }
 
@@ -16,8 +16,8 @@ pub data Stage { levels: List<F64>, faces: List<Faces>, flows: List<F64> }
 // What a stage has to solve.
 data Task { body: read Body, base: [F64], duration: F64, conditions: read Conditions }
 
-// A guess at the phases, and the answer that follows from it.
-data Guess { phases: List<Phase>, stage: Stage }
+// A guess at the phases, and the answer that follows from it. Each layer has two faces.
+data Guess { phases: List<Phase>, liquid_faces: List<Bool>, stage: Stage }
 
 // A cell that was guessed to be in one phase has left it.
 table Correction   | from: Phase | to: Phase {
@@ -31,11 +31,46 @@ table Correction   | from: Phase | to: Phase {
 pub fn solve_stage(body: Body, base: [F64], duration: F64, conditions: Conditions) -> Stage {
   task = Task { body, base, duration, conditions }
   phases = body.phases(base)
-  var guess = Guess { stage: task.solve(phases), phases }
-  task.settle_solid(edit guess)
-  while task.correct(edit guess, :began_freezing) { task.settle_solid(edit guess) }
-  while task.correct(edit guess, :finished_melting) { task.settle_solid(edit guess) }
+  liquid_faces = body.grid.layers.flat_map(span => [
+    phases[span.first] == :liquid,
+    phases[span.end - 1] == :liquid,
+  ])
+  var guess = Guess { stage: task.solve(phases, liquid_faces), phases, liquid_faces }
+  task.settle_faces(edit guess)
   guess.stage
+}
+
+// Finds which faces are liquid, by Murty's rule of changing the first that's wrong. A face that has
+// been changed is right until a later one changes, so rounding can't make this go round in circles.
+fn Task.settle_faces(self, edit guess: Guess) {
+  @settle_cells(edit guess)
+  var is_settled = List.filled(guess.liquid_faces.size, false)
+  while @first_wrong_face(guess, is_settled) is some(face) {
+    guess.liquid_faces[face] = not guess.liquid_faces[face]
+    for earlier in 0..face { is_settled[earlier] = false }
+    is_settled[face] = true
+    guess.stage = @solve(guess.phases, guess.liquid_faces)
+    @settle_cells(edit guess)
+  }
+}
+
+fn Task.first_wrong_face(self, guess: Guess, is_settled: [Bool]) -> Size? {
+  for face, is_liquid in guess.liquid_faces {
+    melt = @body.melts[face / 2] else continue
+    faces = guess.stage.faces[face / 2]
+    above = (if face % 2 == 0 { faces.inner } else { faces.outer }) - melt.point
+    is_wrong = if is_liquid { above < -melt.slack() } else { above > melt.slack() }
+    if is_wrong and not is_settled[face] { return face }
+  }
+
+  none
+}
+
+// Finds the cells' phases, given the faces'.
+fn Task.settle_cells(self, edit guess: Guess) {
+  @settle_solid(edit guess)
+  while @correct(edit guess, :began_freezing) { @settle_solid(edit guess) }
+  while @correct(edit guess, :finished_melting) { @settle_solid(edit guess) }
 }
 
 // Finds which cells are solid, given which are liquid.
@@ -57,7 +92,7 @@ fn Task.correct(self, edit guess: Guess, correction: Correction) -> Bool {
     }
   }
 
-  if has_changed { guess.stage = @solve(guess.phases) }
+  if has_changed { guess.stage = @solve(guess.phases, guess.liquid_faces) }
   has_changed
 }
 
@@ -70,25 +105,32 @@ fn Correction.is_due(self, melt: Melt, level: F64) -> Bool {
   }
 }
 
-fn Task.solve(self, phases: [Phase]) -> Stage {
-  var lines = @base.map(level => Line { value: level, slope: 1.0 })
+fn Task.solve(self, phases: [Phase], liquid_faces: [Bool]) -> Stage {
+  var lines = @base.map(level => Line { potential: level, slope: 1.0 })
+  var scales = List.filled(liquid_faces.size, Scale {})
   for layer, span in @body.grid.layers {
     melt = @body.melts[layer] else continue
     for i in span.first..span.end { lines[i] = line_of(melt, phases[i], @base[i]) }
+    for face in [2 * layer, 2 * layer + 1] {
+      if liquid_faces[face] {
+        scales[face] = Scale { pivot: melt.point, ratio: melt.conductivity_ratio }
+      }
+    }
   }
 
-  Conducted { rises, faces, flows } = conduct(@body, lines, @duration, @conditions)
+  Conducted { rises, faces, flows } =
+    conduct(@body, Linearized { lines, scales }, @duration, @conditions)
   Stage { levels: List.filled_by(rises.size, i => @base[i] + rises[i]), faces, flows }
 }
 
 // A phase's line runs on past its own levels, since the cell may begin the stage in another.
 fn line_of(melt: Melt, phase: Phase, level: F64) -> Line {
   match phase {
-    :solid => Line { value: level, slope: 1.0 }
-    :melting => Line { value: melt.point, slope: 0.0 }
-    :liquid => Line {
-      value: melt.point + melt.liquid_slope * (level - melt.top()),
-      slope: melt.liquid_slope,
+    :solid => Line { potential: level, slope: 1.0 }
+    :melting => Line { potential: melt.point, slope: 0.0 }
+    :liquid => {
+      slope = melt.liquid_slope * melt.conductivity_ratio
+      Line { potential: melt.point + slope * (level - melt.top()), slope }
     }
   }
 }

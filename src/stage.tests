@@ -1,3 +1,4 @@
+import ./body { Node }
 import ./material { Material, Melting }
 import ./problem { Layer, Problem }
 import ./samples { are_near, material_of, unit_layer }
@@ -7,7 +8,12 @@ import ./surroundings { Link }
 type Small = Int where -9 <= it <= 9
 type Positive = Int where 1 <= it <= 5
 
-data DrawnMelting { point: Small, latent_heat: Positive, specific_heat: Positive }
+data DrawnMelting {
+  point: Small,
+  latent_heat: Positive,
+  conductivity: Positive,
+  specific_heat: Positive,
+}
 
 data DrawnLayer {
   conductivity: Positive,
@@ -32,6 +38,7 @@ fn DrawnLayer.material(self) -> Material {
   melting = @melting.map(drawn => Melting {
     point: F64(drawn.point),
     latent_heat: F64(drawn.latent_heat),
+    liquid_conductivity: F64(drawn.conductivity * drawn.conductivity) / 4.0,
     liquid_specific_heat: F64(drawn.specific_heat) / 4.0,
   })
 
@@ -48,26 +55,30 @@ fn drawn_body(shape: Shape, drawn: [DrawnLayer]) -> Body {
   Body.new(Problem { shape, inner_position: 0.5, layers })
 }
 
-fn plain_inflow(link: Link, value: F64, half_cell: F64) -> F64 {
-  match link {
-    :supplied(rate) => rate
-    :resisted(outside, resistance) => (outside - value) / (resistance + half_cell)
-  }
+// Fourier's law, with the conductivity of whichever phase each temperature on the way is in.
+fn plain_flow(material: Material, from: F64, to: F64, solid_resistance: F64) -> F64 {
+  melting = material.melting else return (from - to) / solid_resistance
+  in_solid = min(from, melting.point) - min(to, melting.point)
+  in_liquid = max(from, melting.point) - max(to, melting.point)
+  (in_solid + in_liquid * melting.liquid_conductivity / material.conductivity) / solid_resistance
 }
 
-// The outward flow at each cell's inner edge, and then at the outer surface, by Fourier's law.
-fn plain_flows(body: Body, values: [F64], conditions: Conditions) -> List<F64> {
-  nodes = body.nodes
-  var flows: List<F64> = [plain_inflow(conditions.inner, values[0], nodes[0].inner_resistance)]
-  for i in 1..values.size {
-    layer = body.grid.cells[i].layer
-    contact = if layer == body.grid.cells[i - 1].layer { 0.0 } else { body.contacts[layer] }
-    resistance = nodes[i - 1].outer_resistance + contact + nodes[i].inner_resistance
-    flows.push((values[i - 1] - values[i]) / resistance)
-  }
+// The outward flow at each edge of a layer's cells.
+fn plain_flows(material: Material, nodes: [Node], values: [F64], faces: Faces) -> List<F64> {
+  points = [faces.inner] + values + [faces.outer]
+  List.filled_by(nodes.size + 1, i => {
+    resistance =
+      (nodes.get(i - 1)?.outer_resistance else 0.0) + (nodes.get(i)?.inner_resistance else 0.0)
+    plain_flow(material, points[i], points[i + 1], resistance)
+  })
+}
 
-  last = values.size - 1
-  flows + [-plain_inflow(conditions.outer, values[last], nodes[last].outer_resistance)]
+fn meets(link: Link, surface: F64, inflow: F64, tolerance: F64) -> Bool {
+  match link {
+    :supplied(rate) => inflow.is_near(rate, tolerance)
+    :resisted(outside, resistance) =>
+      surface.is_near(outside - inflow * resistance, 1e-9 + tolerance * resistance)
+  }
 }
 
 // A plain flow divides a difference of values by a resistance, which magnifies their rounding.
@@ -89,14 +100,32 @@ test "a stage meets each cell's implicit balance" (
   duration = each(0.0, 0.01, 3.0)
   stage = solve_stage(body, body.initial, duration, conditions)
 
-  flows = plain_flows(body, body.values(stage.levels), conditions)
-  for i, node in body.nodes {
-    rate = flows[i] - flows[i + 1] + sources[body.grid.cells[i].layer] * node.volume
-    expect (stage.levels[i] - body.initial[i]).is_near(rate * duration / node.capacity, 1e-8)
+  values = body.values(stage.levels)
+  tolerance = flow_tolerance(body)
+  for layer, span in body.grid.layers {
+    nodes = body.nodes[span.first..span.end]
+    flows =
+      plain_flows(drawn[layer].material(), nodes, values[span.first..span.end], stage.faces[layer])
+    for i, node in nodes {
+      rate = flows[i] - flows[i + 1] + sources[layer] * node.volume
+      rise = stage.levels[span.first + i] - body.initial[span.first + i]
+      expect rise.is_near(rate * duration / node.capacity, 1e-8)
+    }
+
+    expect are_near(stage.flows[layer..layer + 2], [flows[0], flows[nodes.size]], tolerance)
+    if layer > 0 {
+      contact = Link.resisted(stage.faces[layer - 1].outer, body.contacts[layer])
+      expect meets(contact, stage.faces[layer].inner, stage.flows[layer], tolerance)
+    }
   }
 
-  at_surfaces = body.grid.layers.map(span => flows[span.first]) + [flows[flows.size - 1]]
-  expect are_near(stage.flows, at_surfaces, flow_tolerance(body))
+  expect meets(conditions.inner, stage.faces[0].inner, stage.flows[0], tolerance)
+  expect meets(
+    conditions.outer,
+    stage.faces[drawn.size - 1].outer,
+    -stage.flows[drawn.size],
+    tolerance,
+  )
 }
 
 test "a very long stage reaches a wall's steady state, with a drop across the contact" {

@@ -1,6 +1,6 @@
 // Steps that the solver chooses for itself.
 
-import diffusion { Layer, Problem, solve }
+import diffusion { Change, Layer, Material, Melting, Problem, solve }
 import math { pi }
 import ../src/samples { are_near, material_of, unit_layer }
 import ./drawn { DrawnProblem }
@@ -56,6 +56,27 @@ test "asking for more times hardly changes the answer" (drawn: DrawnProblem) {
   alone = solve(problem, [9.5]).profiles[0]
   among = solve(problem, List.filled_by(96, i => 9.5 - F64(i) / 10.0)).profiles[0]
   expect are_near(alone.values, among.values, 5e-3)
+}
+
+test "an error that the liquid's large capacity hides doesn't spoil the solid" {
+  melting = Melting {
+    point: -1.0,
+    latent_heat: 0.01,
+    liquid_conductivity: 1.0,
+    liquid_specific_heat: 100.0,
+  }
+
+  layer = Layer {
+    ..unit_layer(cells: 6),
+    material: Material { ..material_of(1.0), melting },
+    initial: :linear(3.0, -3.0),
+    contact_resistance: 10.0,
+  }
+
+  chill = Change { time: 8.0, side: :outer, boundary: :convective(100.0, :constant(-5.0)) }
+  problem = Problem { layers: [unit_layer(cells: 1), layer], changes: [chill] }
+  fine = solve(problem, [9.5], steps: :adaptive(1e-7)).profiles[0]
+  expect are_near(solve(problem, [9.5]).profiles[0].values, fine.values, 1e-3)
 }
 
 test "a bad tolerance is refused" {

@@ -51,12 +51,18 @@ fn DrawnBoundary.build(self, is_passive: Bool) -> Boundary {
   }
 }
 
-pub data DrawnMelting { point: Level, latent_heat: Power, specific_heat: Power }
+pub data DrawnMelting {
+  point: Level,
+  latent_heat: Power,
+  conductivity: Power,
+  specific_heat: Power,
+}
 
 fn DrawnMelting.build(self) -> Melting {
   Melting {
     point: F64(@point),
     latent_heat: decade(@latent_heat),
+    liquid_conductivity: decade(@conductivity),
     liquid_specific_heat: decade(@specific_heat),
   }
 }

@@ -3,7 +3,13 @@ import ../src/samples { material_of, unit_layer }
 
 // It melts at 10.
 fn wax(liquid_specific_heat: F64 = 1.0) -> Material {
-  melting = Melting { point: 10.0, latent_heat: 4.0, liquid_specific_heat }
+  melting = Melting {
+    point: 10.0,
+    latent_heat: 4.0,
+    liquid_conductivity: 0.25,
+    liquid_specific_heat,
+  }
+
   Material { conductivity: 1.0, density: 1.0, specific_heat: 1.0, melting }
 }
 
@@ -66,4 +72,12 @@ test "bad melting is refused by name" {
     "layers[0].initial",
     :meltable,
   )
+}
+
+test "a steady flow passes through liquid and solid by their own conductivities" {
+  layer = Layer { ..unit_layer(cells: 7), material: wax() }
+  problem = Problem { layers: [layer], inner: :held(:constant(30.0)), outer: :held(:constant(0.0)) }
+  solution = solve(problem, [1e20])
+  expect solution.profiles[0].flows.all(flow => flow.is_near(0.25 * 20.0 + 10.0, 1e-9))
+  expect solution.step_count < 2000
 }
