@@ -5,6 +5,7 @@ pub module
 import ./src/body { Body }
 import ./src/conduction
 import ./src/failure { check_not_negative }
+import ./src/front
 import ./src/grid
 import ./src/ledger
 import ./src/material
@@ -32,6 +33,7 @@ pub type Ledger = ledger.Ledger
 pub type Account = ledger.Account
 pub type Tally = ledger.Tally
 pub type Melting = material.Melting
+pub type Front = front.Front
 pub type Grid = grid.Grid
 pub type Cell = grid.Cell
 pub type Span = grid.Span

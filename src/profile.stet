@@ -1,6 +1,7 @@
 // The body at one time.
 
 import ./conduction { Faces }
+import ./front { Front }
 import ./ledger { Ledger }
 
 pub data Profile {
@@ -13,5 +14,6 @@ pub data Profile {
   faces: List<Faces>,
   // The outward rate of flow through the inner surface, each interface and the outer surface.
   flows: List<F64>,
+  fronts: List<Front>,
   ledger: Ledger,
 }

@@ -2,6 +2,7 @@
 
 import ./body { Body }
 import ./failure { Failure }
+import ./front { find_fronts }
 import ./ledger { Account, Ledger, close_ledger, enter_step }
 import ./pace { Pace }
 import ./profile { Profile }
@@ -90,10 +91,12 @@ pub fn Run.profile(self) -> Profile fails Failure {
   ledger = @ledger()
   if not ledger.tolerance.is_finite() { fail :overflow(@time) }
   if not ledger.is_balanced() { fail :unbalanced(@time) }
+  melted = @body.melted(@levels)
   Profile {
     time: @time,
     values,
-    melted: @body.melted(@levels),
+    melted,
+    fronts: find_fronts(@body, values, melted, now.faces),
     faces: now.faces,
     flows: now.flows,
     ledger,

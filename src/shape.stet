@@ -22,6 +22,15 @@ pub fn Shape.volume(self, inner: F64, outer: F64) -> F64 {
   }
 }
 
+// The position that has this share of a shell's volume inside it.
+pub fn Shape.split(self, inner: F64, outer: F64, share: F64) -> F64 {
+  match self {
+    :slab => inner + share * (outer - inner)
+    :cylinder => (inner.powi(2) + share * (outer.powi(2) - inner.powi(2))).sqrt()
+    :sphere => (inner.powi(3) + share * (outer.powi(3) - inner.powi(3))).cbrt()
+  }
+}
+
 // The resistance of a shell to a steady flow, at a conductivity of 1.
 pub fn Shape.resistance(self, inner: F64, outer: F64) -> F64 {
   match self {

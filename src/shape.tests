@@ -11,3 +11,8 @@ test "a thin shell is like a slab of the same area" {
   expect (shape.volume(2.0, 2.0 + thickness) / thickness).is_near(area, 1e-7)
   expect (thickness / shape.resistance(2.0, 2.0 + thickness)).is_near(area, 1e-7)
 }
+
+test "a split has its share of the volume inside it" {
+  shape = each(Shape.all)
+  expect shape.volume(1.0, shape.split(1.0, 3.0, 0.25)).is_near(shape.volume(1.0, 3.0) / 4.0, 1e-12)
+}

@@ -1,0 +1,104 @@
+// Compares melting fronts with Neumann's solution, and with the limit of a very large latent heat.
+
+import diffusion { Layer, Material, Melting, Problem, Steps, solve }
+import math { pi }
+import ../src/samples { unit_layer }
+
+fn ice() -> Material {
+  melting = Melting {
+    point: 0.0,
+    latent_heat: 334e3,
+    liquid_conductivity: 0.56,
+    liquid_specific_heat: 4200.0,
+  }
+
+  Material { conductivity: 2.2, density: 1000.0, specific_heat: 2100.0, melting }
+}
+
+// A phase's conductivity and diffusivity, and how far it's driven from the melting point.
+data Region { conductivity: F64, diffusivity: F64, degrees: F64 }
+
+fn solid(degrees: F64) -> Region {
+  Region { conductivity: 2.2, diffusivity: 2.2 / 2.1e6, degrees }
+}
+
+fn water(degrees: F64) -> Region {
+  Region { conductivity: 0.56, diffusivity: 0.56 / 4.2e6, degrees }
+}
+
+// The depth of the front between a phase that grows from the surface and one that goes on forever.
+fn neumann_depth(near: Region, far: Region, time: F64) -> F64 {
+  var low = 0.0, high = 1e-3
+  for _ in 0..60 {
+    pace = (low + high) / 2.0
+    (a, b) = (pace / near.diffusivity.sqrt(), pace / far.diffusivity.sqrt())
+    arriving =
+      near.conductivity * near.degrees * (-a * a).exp() / (a.erf() * (pi * near.diffusivity).sqrt())
+    leaving =
+      far.conductivity * far.degrees * (-b * b).exp() / (b.erfc() * (pi * far.diffusivity).sqrt())
+    if arriving - leaving > 334e6 * pace { low = pace } else { high = pace }
+  }
+
+  2.0 * low * time.sqrt()
+}
+
+test "a pond freezes, and ice thaws, as Neumann says" {
+  (surface, start, near, far) = each(
+    (-20.0, 4.0, solid(20.0), water(4.0)),
+    (40.0, -10.0, water(40.0), solid(10.0)),
+    (40.0, 0.0, water(40.0), solid(0.0)),
+  )
+  top = Layer { thickness: 0.1, material: ice(), initial: :uniform(start), cells: 100 }
+  problem = Problem {
+    layers: [top, Layer { ..top, thickness: 1.0 }],
+    inner: :held(:constant(surface)),
+  }
+
+  steps = each(Steps.adaptive(1e-3), Steps.fixed(600.0))
+  for profile in solve(problem, [2e4, 4e4], steps: steps).profiles {
+    expect profile.fronts.size == 1 and profile.fronts[0].layer == 0
+    expect profile.fronts[0].position.is_near(neumann_depth(near, far, profile.time), 2e-4)
+  }
+}
+
+fn slow_melter() -> Layer {
+  melting = Melting {
+    point: 0.0,
+    latent_heat: 1e4,
+    liquid_conductivity: 1.0,
+    liquid_specific_heat: 1.0,
+  }
+
+  Layer {
+    ..unit_layer(),
+    material: Material { conductivity: 3.0, density: 1.0, specific_heat: 1.0, melting },
+  }
+}
+
+test "a ball melts inward at the pace of steady conduction" {
+  problem = Problem { shape: :sphere, layers: [slow_melter()], outer: :held(:constant(1.0)) }
+  radius = 0.51
+  time = 1e4 * (1.0 / 6.0 - radius.powi(2) / 2.0 + radius.powi(3) / 3.0)
+  fronts = solve(problem, [time]).profiles[0].fronts
+  expect fronts.size == 1 and fronts[0].position.is_near(radius, 1e-3)
+}
+
+test "a slab that's warmed on both sides has two fronts" {
+  problem = Problem {
+    layers: [slow_melter()],
+    inner: :flux(:constant(1.0)),
+    outer: :flux(:constant(2.0)),
+  }
+
+  fronts = solve(problem, [1100.0]).profiles[0].fronts
+  expect fronts.size == 2
+  expect fronts[0].position.is_near(0.11, 1e-4) and fronts[1].position.is_near(0.78, 1e-4)
+}
+
+test "a front can lie between two cells, and slush has none" {
+  sharp = Layer { ..slow_melter(), cells: 2, initial: :per_cell([1.0, -1.0]) }
+  expect solve(Problem { layers: [sharp] }, [0.0]).profiles[0].fronts.map(front => front.position)
+    == [0.5]
+  slush = Layer { ..slow_melter(), source: :constant(7.0) }
+  expect solve(Problem { layers: [slush, slush] }, [100.0]).profiles[0].fronts.is_empty()
+}
