@@ -10,6 +10,7 @@ import ./src/grid
 import ./src/ledger
 import ./src/material
 import ./src/pace { Pace }
+import ./src/probe
 import ./src/problem
 import ./src/profile
 import ./src/run { Run }
@@ -34,6 +35,7 @@ pub type Account = ledger.Account
 pub type Tally = ledger.Tally
 pub type Melting = material.Melting
 pub type Front = front.Front
+pub type Probe = probe.Probe
 pub type Grid = grid.Grid
 pub type Cell = grid.Cell
 pub type Span = grid.Span

@@ -19,6 +19,7 @@ pub table Need     | wording: Str {
   insulated_center | "be insulated, since a solid cylinder or sphere has no inner surface"
   share            | "be from 0 to 1"
   meltable         | "be a temperature, since the material doesn't melt"
+  in_body          | "name a position or a layer in the body"
   resolvable       | "be large enough for a float to tell its two ends apart"
 }
 

@@ -1,19 +1,37 @@
 // The body at one time.
 
+import ./body { Body }
 import ./conduction { Faces }
-import ./front { Front }
+import ./failure { Failure }
+import ./front { Front, find_fronts }
 import ./ledger { Ledger }
+import ./probe { Probe, View, check_probe }
+import ./stage { Stage }
 
-pub data Profile {
-  time: F64,
+pub type Profile {
+  pub readonly time: F64,
   // The value at the center of each of the grid's cells.
-  values: List<F64>,
+  pub readonly values: List<F64>,
   // The share of each cell that's liquid.
-  melted: List<F64>,
+  pub readonly melted: List<F64>,
   // The values at each layer's faces. Two that touch differ if there's a contact resistance.
-  faces: List<Faces>,
+  pub readonly faces: List<Faces>,
   // The outward rate of flow through the inner surface, each interface and the outer surface.
-  flows: List<F64>,
-  fronts: List<Front>,
-  ledger: Ledger,
+  pub readonly flows: List<F64>,
+  pub readonly fronts: List<Front>,
+  pub readonly ledger: Ledger,
+  body: Frozen<Body>,
+}
+
+pub fn profile_of(take body: Frozen<Body>, time: F64, now: Stage, take ledger: Ledger) -> Profile {
+  values = body.values(now.levels)
+  melted = body.melted(now.levels)
+  fronts = find_fronts(body, values, melted, now.faces)
+  Profile { time, values, melted, faces: now.faces, flows: now.flows, fronts, ledger, body }
+}
+
+// Fails if the probe is outside the body.
+pub fn Profile.measure(self, probe: Probe) -> F64 fails Failure {
+  check_probe(probe, @body, "probe")
+  View { body: @body, values: @values, melted: @melted, faces: @faces }.measure(probe)
 }

@@ -2,16 +2,15 @@
 
 import ./body { Body }
 import ./failure { Failure }
-import ./front { find_fronts }
 import ./ledger { Account, Ledger, close_ledger, enter_step }
 import ./pace { Pace }
-import ./profile { Profile }
+import ./profile { Profile, profile_of }
 import ./stage { solve_stage }
 import ./step { take_step }
 import ./surroundings { Surroundings }
 
 pub type Run {
-  body: Body,
+  body: Frozen<Body>,
   surroundings: Surroundings,
   corners: List<F64>,
   pace: Pace,
@@ -29,7 +28,7 @@ pub fn Run.new(take body: Body, take surroundings: Surroundings, pace: Pace) -> 
     accounts,
     corners: surroundings.corners().sorted(),
     levels: body.initial,
-    body,
+    body: Frozen.of(body),
     surroundings,
     pace,
   }
@@ -82,25 +81,17 @@ pub fn Run.profile(self) -> Profile fails Failure {
   }
 
   now = solve_stage(@body, @levels, 0.0, @surroundings.at(@last_step_start, @time))
-  values = @body.values(@levels)
-  faces = now.faces.flat_map(each => [each.inner, each.outer])
-  if not (are_finite(values) and are_finite(now.flows) and are_finite(faces)) {
-    fail :overflow(@time)
-  }
+  profile = profile_of(@body, @time, now, @ledger())
+  if not is_finite(profile) { fail :overflow(@time) }
+  if not profile.ledger.is_balanced() { fail :unbalanced(@time) }
+  profile
+}
 
-  ledger = @ledger()
-  if not ledger.tolerance.is_finite() { fail :overflow(@time) }
-  if not ledger.is_balanced() { fail :unbalanced(@time) }
-  melted = @body.melted(@levels)
-  Profile {
-    time: @time,
-    values,
-    melted,
-    fronts: find_fronts(@body, values, melted, now.faces),
-    faces: now.faces,
-    flows: now.flows,
-    ledger,
-  }
+fn is_finite(profile: Profile) -> Bool {
+  are_finite(profile.values)
+    and are_finite(profile.flows)
+    and profile.ledger.tolerance.is_finite()
+    and profile.faces.all(faces => are_finite([faces.inner, faces.outer]))
 }
 
 fn Run.ledger(self) -> Ledger {

@@ -1,0 +1,100 @@
+// Numbers that can be measured on a body.
+
+import ./body { Body }
+import ./bounds { Range, rounding }
+import ./conduction { Faces }
+import ./failure { Failure, check }
+
+// All but the first take a layer's index.
+pub type Probe =
+  // The value at a position. On an interface that has a contact resistance, name a face instead.
+  | at(F64)
+  | inner_face(Int)
+  | outer_face(Int)
+  | lowest(Int)
+  | highest(Int)
+  // The mean value, by volume.
+  | mean(Int)
+  // The share of the volume that's liquid.
+  | melted(Int)
+
+pub fn check_probe(probe: Probe, body: Body, field: Str) fails Failure {
+  spans = body.grid.layers
+  match probe {
+    :at(position) => {
+      // The caller's sum of the thicknesses may differ from the grid's by rounding.
+      extent = Range.of([spans[0].inner, spans[spans.size - 1].outer])
+      slack = rounding * extent.magnitude()
+      check(extent.low - slack <= position <= extent.high + slack, field, :in_body)
+    }
+    :inner_face(layer)
+      | :outer_face(layer)
+      | :lowest(layer)
+      | :highest(layer)
+      | :mean(layer)
+      | :melted(layer) => check(0 <= layer < spans.size, field, :in_body)
+  }
+}
+
+// What probes are measured on.
+pub data View { body: read Body, values: [F64], melted: [F64], faces: [Faces] }
+
+// The probe must have been checked.
+pub fn View.measure(self, probe: Probe) -> F64 {
+  match probe {
+    :at(position) => @value_at(position)
+    :inner_face(layer) => @faces[layer].inner
+    :outer_face(layer) => @faces[layer].outer
+    :lowest(layer) => @range(layer).low
+    :highest(layer) => @range(layer).high
+    :mean(layer) => @mean(layer, @values)
+    :melted(layer) => @mean(layer, @melted)
+  }
+}
+
+fn View.range(self, layer: Size) -> Range {
+  span = @body.grid.layers[layer]
+  var range = Range.of(@values[span.first..span.end])
+  range.include(@faces[layer].inner)
+  range.include(@faces[layer].outer)
+  range
+}
+
+// Summing differences from the first cell makes the mean of a uniform layer exact.
+fn View.mean(self, layer: Size, numbers: [F64]) -> F64 {
+  span = @body.grid.layers[layer]
+  var total = 0.0, volume = 0.0
+  for i in span.first..span.end {
+    total += @body.nodes[i].volume * (numbers[i] - numbers[span.first])
+    volume += @body.nodes[i].volume
+  }
+
+  numbers[span.first] + total / volume
+}
+
+// Interpolates between the centers and faces of one layer, and never across an interface.
+fn View.value_at(self, position: F64) -> F64 {
+  spans = @body.grid.layers
+  layer = spans[1..].partition_point(span => span.inner <= position)
+  span = spans[layer]
+  if position <= span.inner { return @faces[layer].inner }
+  if position >= span.outer { return @faces[layer].outer }
+
+  cells = @body.grid.cells
+  next = span.first + cells[span.first..span.end].partition_point(cell => cell.center() <= position)
+  (from, before) = if next == span.first {
+    (span.inner, @faces[layer].inner)
+  } else {
+    (cells[next - 1].center(), @values[next - 1])
+  }
+
+  (to, after) = if next == span.end {
+    (span.outer, @faces[layer].outer)
+  } else {
+    (cells[next].center(), @values[next])
+  }
+
+  // In a shell, going by resistance is exact for a steady flow.
+  shape = if @body.shape.is_center(span.inner) { :slab } else { @body.shape }
+  before + (after - before) * (shape.resistance(from, position) / shape.resistance(from, to))
+}
