@@ -4,7 +4,7 @@ pub module
 
 import ./src/body { Body }
 import ./src/conduction
-import ./src/failure { check_not_negative }
+import ./src/failure { check, check_not_negative }
 import ./src/front
 import ./src/grid
 import ./src/ledger
@@ -17,6 +17,7 @@ import ./src/run { Run }
 import ./src/schedule
 import ./src/shape
 import ./src/surroundings { Surroundings }
+import ./src/watch { Watch }
 
 pub type Shape = shape.Shape
 pub type Schedule = schedule.Schedule
@@ -36,6 +37,7 @@ pub type Tally = ledger.Tally
 pub type Melting = material.Melting
 pub type Front = front.Front
 pub type Probe = probe.Probe
+pub type Threshold = watch.Threshold
 pub type Grid = grid.Grid
 pub type Cell = grid.Cell
 pub type Span = grid.Span
@@ -46,13 +48,19 @@ pub data Solution {
   grid: Grid,
   // One for each requested time, in the order of the request.
   profiles: List<Profile>,
+  // When each threshold was first crossed, or none if it wasn't by the latest requested time.
+  crossings: List<F64?>,
   step_count: Int,
   damped_step_count: Int,
 }
 
 // Advances the problem from time 0 to the latest of `times`, which may be in any order.
-pub fn solve(problem: Problem, times: [F64], steps: Steps = :adaptive(1e-4)) -> Solution
-    fails Failure {
+pub fn solve(
+  problem: Problem,
+  times: [F64],
+  thresholds: [Threshold] = [],
+  steps: Steps = :adaptive(1e-4),
+) -> Solution fails Failure {
   claim if succeeds {
     result.profiles.size == times.size
       and every i in 0..times.size { result.profiles[i].time == times[i] }
@@ -63,11 +71,15 @@ pub fn solve(problem: Problem, times: [F64], steps: Steps = :adaptive(1e-4)) -> 
   }
 
   for index, time in times { check_not_negative(time, "times[{index}]") }
+
+  // With no time to run until, every threshold would seem never to be crossed.
+  check(thresholds.is_empty() or not times.is_empty(), "times", :not_empty)
   body = Body.new(problem)
   var run = Run.new(
     body,
     Surroundings.new(problem, body),
     Pace.new(steps, times.max() else 0.0, body.quickest_time()),
+    Watch.new(thresholds, body),
   )
 
   var slots: List<Profile?> = List.filled(times.size, none)
@@ -85,6 +97,7 @@ pub fn solve(problem: Problem, times: [F64], steps: Steps = :adaptive(1e-4)) -> 
   Solution {
     grid: body.grid,
     profiles,
+    crossings: run.watch.crossings,
     step_count: run.step_count,
     damped_step_count: run.damped_step_count,
   }

@@ -8,6 +8,7 @@ import ./profile { Profile, profile_of }
 import ./stage { solve_stage }
 import ./step { take_step }
 import ./surroundings { Surroundings }
+import ./watch { Passage, Watch }
 
 pub type Run {
   body: Frozen<Body>,
@@ -16,22 +17,32 @@ pub type Run {
   pace: Pace,
   levels: List<F64>,
   accounts: List<Account>,
+  pub readonly watch: Watch,
   pub readonly time: F64 = 0.0,
   last_step_start: F64 = 0.0,
   pub readonly step_count: Int = 0,
   pub readonly damped_step_count: Int = 0,
 }
 
-pub fn Run.new(take body: Body, take surroundings: Surroundings, pace: Pace) -> Run {
+pub fn Run.new(
+  take body: Body,
+  take surroundings: Surroundings,
+  pace: Pace,
+  take watch: Watch,
+) -> Run {
   accounts = List.filled(body.grid.layers.size, Account {})
-  Run {
+  var run = Run {
     accounts,
     corners: surroundings.corners().sorted(),
     levels: body.initial,
     body: Frozen.of(body),
     surroundings,
     pace,
+    watch,
   }
+
+  run.observe_instant()
+  run
 }
 
 pub fn Run.advance_to(edit self, time: F64) fails Failure {
@@ -43,16 +54,27 @@ pub fn Run.advance_to(edit self, time: F64) fails Failure {
 
     corner = @corners.get(@corners.partition_point(each => each <= @time)) else time
     stop = min(corner, time)
-
-    // A surface can jump here, before any cell has moved.
-    now = solve_stage(@body, @levels, 0.0, @surroundings.at(@time, @time))
-    @pace.observe(@body.values(@levels), now.faces)
+    @observe_instant()
     while @time < stop {
       invariant @time <= time
 
       @step_toward(stop)
     }
   }
+}
+
+// At a corner, a surface can jump before any cell has moved.
+fn Run.observe_instant(edit self) {
+  now = solve_stage(@body, @levels, 0.0, @surroundings.at(@time, @time))
+  @pace.observe(@body.values(@levels), now.faces)
+  @watch.look(Passage {
+    body: @body,
+    surroundings: @surroundings,
+    start: @time,
+    end: @time,
+    before: @levels,
+    after: @levels,
+  })
 }
 
 // Tries one step. If it isn't accurate enough, only the pace changes.
@@ -66,6 +88,15 @@ fn Run.step_toward(edit self, stop: F64) fails Failure {
   if not @pace.accepts(@body, step, @time, end, stop) { return }
 
   @pace.observe(step.values, step.faces)
+  @watch.look(Passage {
+    body: @body,
+    surroundings: @surroundings,
+    start: @time,
+    end,
+    before: @levels,
+    after: step.levels,
+  })
+
   enter_step(edit @accounts, step.passed, step.generated)
   @levels = step.levels
   @last_step_start = @time

@@ -1,0 +1,77 @@
+// Finds when thresholds are first crossed.
+
+import ./body { Body }
+import ./failure { Failure, check_finite }
+import ./probe { Probe, View, check_probe }
+import ./stage { solve_stage }
+import ./surroundings { Surroundings }
+
+// It's crossed as soon as the probe is at or past the number, which may be at time 0.
+pub type Threshold = rises_to(Probe, F64) | falls_to(Probe, F64)
+
+fn Threshold.is_met(self, view: View) -> Bool {
+  match self {
+    :rises_to(probe, target) => view.measure(probe) >= target
+    :falls_to(probe, target) => view.measure(probe) <= target
+  }
+}
+
+// The body over one step, or at one instant if `start` and `end` are equal.
+pub data Passage {
+  body: read Body,
+  surroundings: read Surroundings,
+  start: F64,
+  end: F64,
+  before: [F64],
+  after: [F64],
+}
+
+// Heat is interpolated, and not temperature, which has a corner wherever melting starts or ends.
+fn Passage.levels_at(self, time: F64) -> List<F64> {
+  if time == @end { return copy @after }
+  share = (time - @start) / (@end - @start)
+  List.filled_by(@before.size, i => @before[i] + share * (@after[i] - @before[i]))
+}
+
+fn Passage.which_are_met(self, thresholds: [Threshold], time: F64) -> List<Bool> {
+  levels = @levels_at(time)
+  now = solve_stage(@body, levels, 0.0, @surroundings.at(@start, time))
+  (values, melted) = (@body.values(levels), @body.melted(levels))
+  view = View { body: @body, values, melted, faces: now.faces }
+  thresholds.map(threshold => threshold.is_met(view))
+}
+
+// Bisects for a threshold that's met at the end, until the clock can't tell the times apart.
+fn Passage.crossing(self, threshold: Threshold) -> F64 {
+  var early = @start, late = @end
+  loop {
+    middle = early + (late - early) / 2.0
+    if not (early < middle < late) { return late }
+    if @which_are_met([threshold], middle)[0] { late = middle } else { early = middle }
+  }
+}
+
+pub type Watch { thresholds: List<Threshold>, pub readonly crossings: List<F64?> }
+
+pub fn Watch.new(thresholds: [Threshold], body: Body) -> Watch fails Failure {
+  for index, threshold in thresholds {
+    (:rises_to(probe, target) | :falls_to(probe, target)) = threshold
+    check_probe(probe, body, "thresholds[{index}]")
+    check_finite(target, "thresholds[{index}]")
+  }
+
+  Watch { thresholds, crossings: List.filled(thresholds.size, none) }
+}
+
+pub fn Watch.look(edit self, passage: Passage) {
+  // A later crossing never replaces the first.
+  claim @crossings.size == old @crossings.size
+  claim every i in 0..@crossings.size {
+    if (old @crossings)[i] is not none { identical(@crossings[i], (old @crossings)[i]) }
+  }
+
+  if @crossings.all(crossing => crossing is not none) { return }
+  for i, is_met in passage.which_are_met(@thresholds, passage.end) {
+    if is_met and @crossings[i] is none { @crossings[i] = passage.crossing(@thresholds[i]) }
+  }
+}
