@@ -55,11 +55,13 @@ pub data Solution {
 }
 
 // Advances the problem from time 0 to the latest of `times`, which may be in any order.
+// `max_steps` bounds the work, for a caller whose problems come from outside.
 pub fn solve(
   problem: Problem,
   times: [F64],
   thresholds: [Threshold] = [],
   steps: Steps = :adaptive(1e-4),
+  max_steps: Int = Int.max_value(),
 ) -> Solution fails Failure {
   claim if succeeds {
     result.profiles.size == times.size
@@ -89,7 +91,7 @@ pub fn solve(
       if slots[i] is some(found) { found.time == times[i] and found.ledger.is_balanced() }
     }
 
-    run.advance_to(times[index])
+    run.advance_to(times[index], max_steps)
     slots[index] = run.profile()
   }
 

@@ -45,3 +45,8 @@ test "numbers that outgrow a float are reported" {
   problem = Problem { ..clock(), outer: :flux(:constant(1e300)) }
   expect solve(problem, [1e20], steps: :fixed(1e19)) fails :overflow(_)
 }
+
+test "a run may use all of max_steps, and no more" {
+  expect solve(clock(), [4.0], steps: :fixed(1.0), max_steps: 4).step_count == 4
+  expect solve(clock(), [4.0], steps: :fixed(1.0), max_steps: 3) fails :too_many_steps(_)
+}

@@ -39,6 +39,7 @@ pub fn Body.new(problem: Problem) -> Body fails Failure {
   }
 
   melts = problem.layers.map(layer => Melt.of(layer.material))
+  if melts.any(each => each is some(melt) and not melt.is_representable()) { fail :overflow(0.0) }
   Body { shape, grid, nodes, contacts, melts, initial }
 }
 

@@ -19,14 +19,12 @@ pub data Faces { inner: F64, outer: F64 }
 // A cell's potential at the start of the stage, and how that follows its level.
 pub data Line { potential: F64, slope: F64 }
 
-// At a face, the potential is `ratio` times as far from `pivot` as the value is.
-pub data Scale { pivot: F64 = 0.0, ratio: F64 = 1.0 }
+// At a face, the potential is `ratio` times the value's height above `origin`.
+pub data Scale { origin: F64 = 0.0, ratio: F64 = 1.0 }
 
-fn Scale.apply(self, value: F64) -> F64 {
-  if @ratio == 1.0 { value } else { @pivot + (value - @pivot) * @ratio }
-}
+fn Scale.potential(self, value: F64) -> F64 { (value - @origin) * @ratio }
 
-fn Scale.inverse(self) -> Scale { Scale { pivot: @pivot, ratio: 1.0 / @ratio } }
+fn Scale.value(self, potential: F64) -> F64 { @origin + potential / @ratio }
 
 // A line for each cell, and a scale for each layer's inner face and then its outer one.
 pub data Linearized { lines: List<Line>, scales: List<Scale> }
@@ -44,8 +42,10 @@ pub data Conducted {
 // Keeping the two flows apart stops a long stage from magnifying their rounding.
 data Upstream { value: F64, resistance: F64, supplied: F64 }
 
-// A cell gains heat at the rate `drive - leak * excess`, for the excess that leaves it.
-data Gain { drive: F64, leak: F64 }
+// A cell gains heat at the rate `drive - leak * excess`, for the excess that leaves it, and the
+// excess that enters it is `drive + draw * excess`. `leak` and `draw` add up to 1. Both are kept,
+// since either may be too small to find from the other.
+data Gain { drive: F64, leak: F64, draw: F64 }
 
 data Elimination { gains: List<Gain>, supplied: List<F64>, outermost: Upstream }
 
@@ -63,9 +63,9 @@ pub fn conduct(body: Body, linear: Linearized, duration: F64, conditions: Condit
   flows[flows.size - 1] = last.supplied + excess
   for layer, span in reverse body.grid.layers {
     for i in reverse span.first..span.end {
-      gain = elimination.gains[i].drive - elimination.gains[i].leak * excess
-      rises[i] = gain * (duration / body.nodes[i].capacity)
-      excess += gain
+      gain = elimination.gains[i]
+      rises[i] = (gain.drive - gain.leak * excess) * (duration / body.nodes[i].capacity)
+      excess = gain.drive + gain.draw * excess
     }
 
     flows[layer] = elimination.supplied[layer] + excess
@@ -86,17 +86,21 @@ fn eliminate(body: Body, linear: Linearized, duration: F64, conditions: Conditio
   for layer, span in body.grid.layers {
     supplied.push(upstream.supplied)
     upstream.pass(body.contacts[layer])
-    upstream.rescale(linear.scales[2 * layer])
+    upstream.enter_layer(linear.scales[2 * layer])
     for i in span.first..span.end {
       node = body.nodes[i]
       upstream.pass(node.inner_resistance)
       line = linear.lines[i]
       response = line.slope * (duration / node.capacity)
       gain = if i == 0 and conditions.inner is :supplied(_) {
-        Gain { drive: 0.0, leak: 1.0 }  // No excess can come in.
+        Gain { drive: 0.0, leak: 1.0, draw: 0.0 }  // No excess can come in.
       } else {
         total = upstream.resistance + response
-        Gain { drive: (upstream.value - line.potential) / total, leak: upstream.resistance / total }
+        Gain {
+          drive: (upstream.value - line.potential) / total,
+          leak: upstream.resistance / total,
+          draw: response / total,
+        }
       }
 
       gains.push(gain)
@@ -109,7 +113,7 @@ fn eliminate(body: Body, linear: Linearized, duration: F64, conditions: Conditio
       upstream.pass(node.outer_resistance)
     }
 
-    upstream.rescale(linear.scales[2 * layer + 1].inverse())
+    upstream.leave_layer(linear.scales[2 * layer + 1])
   }
 
   Elimination { gains, supplied, outermost: upstream }
@@ -120,9 +124,14 @@ fn Upstream.pass(edit self, resistance: F64) {
   @resistance += resistance
 }
 
-fn Upstream.rescale(edit self, scale: Scale) {
-  @value = scale.apply(@value)
+fn Upstream.enter_layer(edit self, scale: Scale) {
+  @value = scale.potential(@value)
   @resistance *= scale.ratio
+}
+
+fn Upstream.leave_layer(edit self, scale: Scale) {
+  @value = scale.value(@value)
+  @resistance /= scale.ratio
 }
 
 fn Line.after(self, rise: F64) -> F64 { @potential + @slope * rise }
@@ -142,8 +151,8 @@ fn faces_of(
     outer =
       linear.lines[last].after(rises[last]) - flows[layer + 1] * body.nodes[last].outer_resistance
     faces.push(Faces {
-      inner: linear.scales[2 * layer].inverse().apply(inner),
-      outer: linear.scales[2 * layer + 1].inverse().apply(outer),
+      inner: linear.scales[2 * layer].value(inner),
+      outer: linear.scales[2 * layer + 1].value(outer),
     })
   }
 

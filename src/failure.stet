@@ -7,6 +7,8 @@ pub type Failure =
   | overflow(F64)
   // At this time, rounding had put the ledger out by more than its tolerance.
   | unbalanced(F64)
+  // The run had only reached this time when it used up the caller's `max_steps`.
+  | too_many_steps(F64)
 
 pub table Need     | wording: Str {
   finite           | "be a finite number"
@@ -28,6 +30,7 @@ Failure is Shown {
     match self {
       :invalid(field, need) => "{field} must {need.wording}"
       :overflow(time) => "a number left the range of a float at time {time}"
+      :too_many_steps(time) => "max_steps was used up at time {time}"
       :unbalanced(time) => "the ledger doesn't balance at time {time}"
     }
   }

@@ -6,6 +6,10 @@
 import ./bounds { rounding }
 import ./material { Material }
 
+// Real phases' capacities differ by far less than this. It stops a capacity that was made tiny, to
+// leave it out of a model, from shortening every step in the other phase.
+const greatest_tightening = 100.0
+
 pub type Phase = solid | melting | liquid
 
 pub data Melt {
@@ -29,15 +33,29 @@ pub fn Melt.of(material: Material) -> Melt? {
   }
 }
 
+// Whether the ratios of the material's properties are all within a float's range.
+pub fn Melt.is_representable(self) -> Bool {
+  ratios = [@latent, @liquid_slope, @conductivity_ratio]
+  @grain().is_finite() and ratios.all(ratio => ratio.is_finite() and ratio >= F64.smallest_normal())
+}
+
 // The level at which the last of the solid has gone.
 pub fn Melt.top(self) -> F64 { @point + @latent }
 
 // Levels that are closer than this may differ only by rounding.
 pub fn Melt.slack(self) -> F64 { rounding * (@point.abs() + @latent) }
 
-// The liquid's temperature is worked out from a level that includes the latent heat, so it moves in
-// steps of about this size, even near 0.
-pub fn Melt.grain(self) -> F64 { F64.epsilon() * (@point.abs() + @latent) * @liquid_slope }
+// Temperatures are worked out from the melting point, and the liquid's from a level that includes
+// the latent heat. So they move in steps of about this size, even near 0.
+pub fn Melt.grain(self) -> F64 {
+  F64.epsilon() * (@point.abs() + (@point.abs() + @latent) * @liquid_slope)
+}
+
+// A face this close to the melting point may be on either side of it. Guessing the wrong side
+// magnifies the distance by the ratio of the conductivities, so this is smaller by as much.
+pub fn Melt.face_slack(self) -> F64 {
+  (rounding * @point.abs() + @grain()) * min(@conductivity_ratio, 1.0 / @conductivity_ratio)
+}
 
 pub fn Melt.phase(self, level: F64) -> Phase {
   if level <= @point { :solid } else if level < @top() { :melting } else { :liquid }
@@ -66,6 +84,11 @@ pub fn Melt.melted(self, level: F64) -> F64 {
 // How far a level may be out, if a temperature may be out by `degrees` and melting by `share`.
 // An error in heat stays when the phase changes, so it's judged in the phase where it shows most.
 pub fn Melt.allowed_error(self, level: F64, degrees: F64, share: F64) -> F64 {
-  in_melting = if @phase(level) == :melting { share * @latent } else { 0.0 }
-  degrees / max(@liquid_slope, 1.0) + in_melting + @slack()
+  phase = @phase(level)
+  in_own_phase = if phase == :liquid { degrees / @liquid_slope } else { degrees }
+  in_either = max(degrees / max(@liquid_slope, 1.0), in_own_phase / greatest_tightening)
+  in_melting = if phase == :melting { share * @latent } else { 0.0 }
+
+  // A stage may leave a cell one slack into the wrong phase, which the estimate then magnifies.
+  in_either + in_melting + 8.0 * @slack()
 }

@@ -45,7 +45,7 @@ pub fn Pace.next_end(self, time: F64, stop: F64) -> F64 {
 
   // A quotient that's only above a whole number by rounding doesn't need another step.
   count = ((stop - time) / @wanted - 1e-6).ceil()
-  end = time + (stop - time) / count
+  end = time + if count.is_finite() { (stop - time) / count } else { @wanted }
   if count > 1.0 and end < stop { end } else { stop }
 }
 
@@ -86,7 +86,7 @@ fn Pace.error_ratio(self, body: Body, step: Step, tolerance: F64) -> F64 {
   for i, error in step.errors {
     allowed = body.melt_of(i).map(melt => melt.allowed_error(step.levels[i], degrees, tolerance))
       else degrees
-    worst = max(worst, error.abs() / allowed)
+    worst = max(worst, error / allowed)
   }
 
   worst

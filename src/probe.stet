@@ -63,13 +63,13 @@ fn View.range(self, layer: Size) -> Range {
 // Summing differences from the first cell makes the mean of a uniform layer exact.
 fn View.mean(self, layer: Size, numbers: [F64]) -> F64 {
   span = @body.grid.layers[layer]
-  var total = 0.0, volume = 0.0
+  volume = @body.shape.volume(span.inner, span.outer)
+  var offset = 0.0
   for i in span.first..span.end {
-    total += @body.nodes[i].volume * (numbers[i] - numbers[span.first])
-    volume += @body.nodes[i].volume
+    offset += (@body.nodes[i].volume / volume) * (numbers[i] - numbers[span.first])
   }
 
-  numbers[span.first] + total / volume
+  numbers[span.first] + offset
 }
 
 // Interpolates between the centers and faces of one layer, and never across an interface.

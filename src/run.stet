@@ -45,7 +45,7 @@ pub fn Run.new(
   run
 }
 
-pub fn Run.advance_to(edit self, time: F64) fails Failure {
+pub fn Run.advance_to(edit self, time: F64, max_steps: Int) fails Failure {
   require @time <= time
   claim if succeeds { @time == time }
 
@@ -58,6 +58,7 @@ pub fn Run.advance_to(edit self, time: F64) fails Failure {
     while @time < stop {
       invariant @time <= time
 
+      if @step_count >= max_steps { fail :too_many_steps(@time) }
       @step_toward(stop)
     }
   }

@@ -40,27 +40,26 @@ pub fn solve_stage(body: Body, base: [F64], duration: F64, conditions: Condition
   guess.stage
 }
 
-// Finds which faces are liquid, by Murty's rule of changing the first that's wrong. A face that has
-// been changed is right until a later one changes, so rounding can't make this go round in circles.
+// Finds which faces are liquid, by Murty's rule of changing the first that's wrong. Rounding alone
+// can keep changing a face that's at the melting point, so each change doubles that face's slack.
 fn Task.settle_faces(self, edit guess: Guess) {
   @settle_cells(edit guess)
-  var is_settled = List.filled(guess.liquid_faces.size, false)
-  while @first_wrong_face(guess, is_settled) is some(face) {
+  var widenings = List.filled(guess.liquid_faces.size, 1.0)
+  while @first_wrong_face(guess, widenings) is some(face) {
     guess.liquid_faces[face] = not guess.liquid_faces[face]
-    for earlier in 0..face { is_settled[earlier] = false }
-    is_settled[face] = true
+    widenings[face] *= 2.0
     guess.stage = @solve(guess.phases, guess.liquid_faces)
     @settle_cells(edit guess)
   }
 }
 
-fn Task.first_wrong_face(self, guess: Guess, is_settled: [Bool]) -> Size? {
+fn Task.first_wrong_face(self, guess: Guess, widenings: [F64]) -> Size? {
   for face, is_liquid in guess.liquid_faces {
     melt = @body.melts[face / 2] else continue
     faces = guess.stage.faces[face / 2]
     above = (if face % 2 == 0 { faces.inner } else { faces.outer }) - melt.point
-    is_wrong = if is_liquid { above < -melt.slack() } else { above > melt.slack() }
-    if is_wrong and not is_settled[face] { return face }
+    wrong_by = if is_liquid { -above } else { above }
+    if wrong_by > melt.face_slack() * widenings[face] { return face }
   }
 
   none
@@ -112,9 +111,8 @@ fn Task.solve(self, phases: [Phase], liquid_faces: [Bool]) -> Stage {
     melt = @body.melts[layer] else continue
     for i in span.first..span.end { lines[i] = line_of(melt, phases[i], @base[i]) }
     for face in [2 * layer, 2 * layer + 1] {
-      if liquid_faces[face] {
-        scales[face] = Scale { pivot: melt.point, ratio: melt.conductivity_ratio }
-      }
+      ratio = if liquid_faces[face] { melt.conductivity_ratio } else { 1.0 }
+      scales[face] = Scale { origin: melt.point, ratio }
     }
   }
 
@@ -124,13 +122,14 @@ fn Task.solve(self, phases: [Phase], liquid_faces: [Bool]) -> Stage {
 }
 
 // A phase's line runs on past its own levels, since the cell may begin the stage in another.
+// Potentials are measured from the melting point, so that a poor conductor's keep their digits.
 fn line_of(melt: Melt, phase: Phase, level: F64) -> Line {
   match phase {
-    :solid => Line { potential: level, slope: 1.0 }
-    :melting => Line { potential: melt.point, slope: 0.0 }
+    :solid => Line { potential: level - melt.point, slope: 1.0 }
+    :melting => Line { potential: 0.0, slope: 0.0 }
     :liquid => {
       slope = melt.liquid_slope * melt.conductivity_ratio
-      Line { potential: melt.point + slope * (level - melt.top()), slope }
+      Line { potential: slope * (level - melt.top()), slope }
     }
   }
 }

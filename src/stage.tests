@@ -144,3 +144,14 @@ test "a very long stage reaches a wall's steady state, with a drop across the co
     1e-11,
   )
 }
+
+test "many layers that rest at their melting point are settled quickly" {
+  melting = DrawnMelting { point: 2, latent_heat: 2, conductivity: 1, specific_heat: 4 }
+  resting = DrawnLayer { conductivity: 3, cells: 2, contact: 3, value: 2, source: 0, melting }
+  cold = DrawnMelting { point: -6, latent_heat: 4, conductivity: 2, specific_heat: 5 }
+  first = DrawnLayer { conductivity: 3, cells: 1, contact: 5, value: -9, source: 3, melting: cold }
+  body = drawn_body(:slab, [first] + List.filled(125, resting))
+  sources = [3.0] + List.filled(125, 0.0)
+  conditions = Conditions { inner: :supplied(6.0), outer: :resisted(8.0, 0.0), sources }
+  expect solve_stage(body, body.initial, 3.0, conditions).levels[120].is_near(2.0, 1e-9)
+}

@@ -68,6 +68,18 @@ fn step_by(
   late = surroundings.during(start, end, end - (1.0 - scheme.late_supply) * length)
   second = solve_stage(body, base, share * length, late)
 
+  rises = List.filled_by(levels.size, i => first.levels[i] - levels[i])
+  var errors = List.filled_by(levels.size, i => (second.levels[i] - base[i] - rises[i]).abs())
+  if body.melts.any(melt => melt is not none) {
+    // Rates have a corner at a change of phase, and both stages miss one that comes early in the
+    // step. A much shorter stage sees the rates before it.
+    glance = share * length / 8.0
+    opening = solve_stage(body, levels, glance, surroundings.at(start, start + glance))
+    for i, rise in rises {
+      errors[i] = max(errors[i], (8.0 * (opening.levels[i] - levels[i]) - rise).abs() / 2.0)
+    }
+  }
+
   var generated = integrate(early.sources, late.sources, share, length)
   for layer, span in body.grid.layers {
     generated[layer] *= body.shape.volume(span.inner, span.outer)
@@ -75,10 +87,7 @@ fn step_by(
 
   Step {
     is_damped: scheme == :damped,
-    errors: List.filled_by(
-      levels.size,
-      i => (second.levels[i] - base[i]) - (first.levels[i] - levels[i]),
-    ),
+    errors,
     values: body.values(second.levels),
     levels: second.levels,
     faces: second.faces,

@@ -1,6 +1,6 @@
 // Steps that the solver chooses for itself.
 
-import diffusion { Change, Layer, Material, Melting, Problem, solve }
+import diffusion { Change, Layer, Material, Melting, Problem, Schedule, Steps, solve }
 import math { pi }
 import ../src/samples { are_near, material_of, unit_layer }
 import ./drawn { DrawnProblem }
@@ -53,8 +53,11 @@ test "a late shock to a foil that's quicker than the clock is passed" {
 
 test "asking for more times hardly changes the answer" (drawn: DrawnProblem) {
   problem = drawn.build(is_passive: true)
-  alone = solve(problem, [9.5]).profiles[0]
-  among = solve(problem, List.filled_by(96, i => 9.5 - F64(i) / 10.0)).profiles[0]
+
+  // The steps' errors add up, and a jump in conductivity magnifies them, so this leaves room.
+  steps = Steps.adaptive(1e-5)
+  alone = solve(problem, [9.5], steps: steps).profiles[0]
+  among = solve(problem, List.filled_by(96, i => 9.5 - F64(i) / 10.0), steps: steps).profiles[0]
   expect are_near(alone.values, among.values, 5e-3)
 }
 
@@ -84,4 +87,75 @@ test "a bad tolerance is refused" {
     "steps.adaptive",
     :positive,
   )
+}
+
+test "a step doesn't skip the moment when a surface melts" {
+  melting = Melting {
+    point: -1.0,
+    latent_heat: 1.0,
+    liquid_conductivity: 0.1,
+    liquid_specific_heat: 1.0,
+  }
+
+  layer = Layer {
+    ..unit_layer(cells: 1),
+    thickness: 100.0,
+    material: Material { ..material_of(100.0), melting },
+  }
+
+  thaw = Schedule.linear([(1.0, -2.0), (11.0, 1.0)])
+  problem = Problem { shape: :sphere, inner_position: 1.0, layers: [layer], outer: :held(thaw) }
+  fine = solve(problem, [9.5], steps: :fixed(1e-3)).profiles[0]
+  expect are_near(solve(problem, [9.5]).profiles[0].values, fine.values, 2e-4)
+}
+
+test "a step doesn't skip the moment when a cell begins to melt" {
+  melting = Melting {
+    point: -1.0,
+    latent_heat: 1.0,
+    liquid_conductivity: 100.0,
+    liquid_specific_heat: 1.0,
+  }
+
+  layer = Layer {
+    thickness: 100.0,
+    material: Material { ..material_of(1.0, 0.1), melting },
+    initial: :linear(-3.0, -4.0),
+    cells: 2,
+    contact_resistance: 100.0,
+  }
+
+  problem = Problem {
+    layers: [Layer { ..unit_layer(cells: 1), thickness: 10.0 }, layer],
+    outer: :convective(10.0, :constant(0.0)),
+  }
+
+  fine = solve(problem, [9.5], steps: :fixed(1e-3)).profiles[0]
+  expect are_near(solve(problem, [9.5]).profiles[0].values, fine.values, 4e-4)
+}
+
+test "a body that rests at its melting point gets going when it's heated" {
+  melting = Melting {
+    point: 2.0,
+    latent_heat: 100.0,
+    liquid_conductivity: 100.0,
+    liquid_specific_heat: 10.0,
+  }
+
+  wax = Layer {
+    ..unit_layer(2.0, 2),
+    thickness: 100.0,
+    material: Material { ..material_of(0.1, 10.0), melting },
+    source: :constant(2.0),
+  }
+
+  metal = Layer {
+    ..unit_layer(2.0, 1),
+    thickness: 10.0,
+    material: material_of(100.0, 100.0),
+    source: :linear([(0.0, 2.0), (10.0, 3.0)]),
+  }
+
+  solution = solve(Problem { layers: [wax, metal] }, [10.0], max_steps: 2000)
+  expect solution.profiles[0].ledger.stored().is_near(2250.0, 1e-6)
 }

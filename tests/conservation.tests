@@ -5,8 +5,9 @@ import math { pi }
 import ../src/samples { unit_layer }
 import ./drawn { DrawnProblem, DrawnSteps }
 
-fn cell_heats(problem: Problem, solution: Solution, profile: Profile) -> List<F64> {
-  List.filled_by(profile.values.size, i => {
+// The terms are kept apart, since their sizes set the rounding even where their sum is 0.
+fn heat_terms(problem: Problem, solution: Solution, profile: Profile) -> List<F64> {
+  List.filled_by(profile.values.size, i => i).flat_map(i => {
     cell = solution.grid.cells[i]
     volume = match problem.shape {
       :slab => cell.outer - cell.inner
@@ -15,23 +16,26 @@ fn cell_heats(problem: Problem, solution: Solution, profile: Profile) -> List<F6
     }
 
     material = problem.layers[cell.layer].material
-    volume * material.density * enthalpy(material, profile.values[i], profile.melted[i])
+    mass = volume * material.density
+    enthalpy_terms(material, profile.values[i], profile.melted[i]).map(term => mass * term)
   })
 }
 
-fn enthalpy(material: Material, value: F64, melted: F64) -> F64 {
-  melting = material.melting else return material.specific_heat * value
-  material.specific_heat * min(value, melting.point)
-    + melting.latent_heat * melted
-    + melting.liquid_specific_heat * max(value - melting.point, 0.0)
+fn enthalpy_terms(material: Material, value: F64, melted: F64) -> List<F64> {
+  melting = material.melting else return [material.specific_heat * value]
+  [
+    material.specific_heat * min(value, melting.point),
+    melting.latent_heat * melted,
+    melting.liquid_specific_heat * max(value - melting.point, 0.0),
+  ]
 }
 
 test "the heat in the profiles changes by what came in" (drawn: DrawnProblem, steps: DrawnSteps) {
   problem = drawn.build()
   solution = solve(problem, [0.0, 2.5, 10.0], steps: steps.build())
-  before = cell_heats(problem, solution, solution.profiles[0])
+  before = heat_terms(problem, solution, solution.profiles[0])
   for profile in solution.profiles {
-    after = cell_heats(problem, solution, profile)
+    after = heat_terms(problem, solution, profile)
     ledger = profile.ledger
     scale = (before + after).sum(heat => heat.abs())
       + ledger.inner().gained

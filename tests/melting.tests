@@ -81,3 +81,21 @@ test "a steady flow passes through liquid and solid by their own conductivities"
   expect solution.profiles[0].flows.all(flow => flow.is_near(0.25 * 20.0 + 10.0, 1e-9))
   expect solution.step_count < 2000
 }
+
+test "a liquid that conducts poorly doesn't pass its surroundings by rounding" {
+  melting = Melting {
+    point: -5.0,
+    latent_heat: 1.0,
+    liquid_conductivity: 0.01,
+    liquid_specific_heat: 1.0,
+  }
+
+  layer = Layer {
+    ..unit_layer(cells: 4),
+    thickness: 0.01,
+    material: Material { ..material_of(100.0), melting },
+  }
+
+  problem = Problem { layers: [layer], outer: :held(:linear([(0.0, 0.0), (1.0, 5.0)])) }
+  expect solve(problem, [11.0]).profiles[0].values.all(value => value.is_near(5.0, 1e-12))
+}
