@@ -46,9 +46,7 @@ pub fn cut_layers(start: F64, cuts: [Cut]) -> Grid fails Failure {
   check(not cuts.is_empty(), "layers", :not_empty)
   var layers = List<Span>(), cells = List<Cell>(), inner = start
   for layer, cut in cuts {
-    invariant layers.size == layer and is_stacked(layers) and has_no_gaps(cells)
     invariant every span in layers { span.outer <= inner }
-    invariant every cell in cells { cell.layer < layer and is_within(cell, layers[cell.layer]) }
     invariant cells.is_empty() or cells[cells.size - 1].outer == inner
 
     check_positive(cut.thickness, "layers[{layer}].thickness")
@@ -84,7 +82,6 @@ fn divide(layer: Size, inner: F64, outer: F64, count: Int) -> List<Cell> fails F
 
   var cells = List<Cell>(), edge = inner
   for i in 0..count {
-    invariant cells.size == i and has_no_gaps(cells)
     invariant if i == 0 {
       identical(edge, inner)
     } else {

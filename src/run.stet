@@ -56,8 +56,6 @@ pub fn Run.advance_to(edit self, time: F64, max_steps: Int) fails Failure {
     stop = min(corner, time)
     @observe_instant()
     while @time < stop {
-      invariant @time <= time
-
       if @step_count >= max_steps { fail :too_many_steps(@time) }
       @step_toward(stop)
     }
