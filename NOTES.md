@@ -4,6 +4,8 @@
 - SPEC.md gives no figure for "within tolerance". It's taken as one part in 10^9 of the heat that
   the body holds and has exchanged.
 - SPEC.md doesn't say who chooses the steps. The solver does, unless the caller fixes their length.
+- Melting is taken to happen at one temperature, with no change of density and no flow. There's no
+  melting range, radiation, or other change of properties with temperature.
 
 ## Rules that must always hold
 1. Every cell lies within exactly one layer, and the cells leave no gaps.
@@ -11,6 +13,24 @@
 3. No heat appears or vanishes: the change in stored heat, melting included, matches the flows and
    sources within tolerance.
 4. An abrupt change is followed by damped steps, and with no heater or cooler nothing gets hotter or
-   colder than the body and its surroundings already were.
+   colder than the body and its surroundings already were, beyond rounding.
 5. A threshold's time is the first at which it was crossed.
 6. A problem that makes no sense is refused, with the field that's wrong. I never get NaN as an answer.
+
+## Other rules
+- Times may be in any order, and one that's repeated gets a profile each time. No times give no
+  profiles, but are refused if there are thresholds.
+- A profile at the time of a jump shows the body just before it. One at time 0 has the starting
+  cells, with the faces and flows that the first boundaries give them.
+- Abrupt changes are the start, a `Change`, a jump in any schedule, and a ramp shorter than half a step.
+- Steps end on every requested time and every point of a schedule, so no pulse is missed.
+- A schedule's points must be in order. Its first and last values hold before and after them, and its
+  times count from 0 even inside a `Change`. Of two changes to a side at one time, the last listed wins.
+- A solid cylinder's or sphere's inner boundary must be insulated, and the first layer can't have a
+  contact resistance.
+- A cell that starts exactly at its melting point is solid, unless `:melting` says otherwise.
+- A front is reported inside a layer, and never at an interface or in slush that's melting all through.
+- `:at` on an interface reads the outer of the two layers.
+- A threshold that's already met is crossed at time 0. One that's crossed and uncrossed inside a single
+  step is missed. One that's only approached, such as the air's own temperature, may be met by rounding.
+- Ledger gains and losses are told apart by each step's net flow.

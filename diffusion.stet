@@ -19,28 +19,33 @@ import ./src/shape
 import ./src/surroundings { Surroundings }
 import ./src/watch { Watch }
 
-pub type Shape = shape.Shape
-pub type Schedule = schedule.Schedule
+// What the caller describes.
 pub type Problem = problem.Problem
+pub type Shape = shape.Shape
 pub type Layer = problem.Layer
+pub type Material = material.Material
+pub type Melting = material.Melting
 pub type Initial = problem.Initial
 pub type Boundary = problem.Boundary
-pub type Side = problem.Side
+pub type Schedule = schedule.Schedule
 pub type Change = problem.Change
-pub type Material = material.Material
-pub type Steps = pace.Steps
-pub type Profile = profile.Profile
-pub type Faces = conduction.Faces
-pub type Ledger = ledger.Ledger
-pub type Account = ledger.Account
-pub type Tally = ledger.Tally
-pub type Melting = material.Melting
-pub type Front = front.Front
+pub type Side = problem.Side
+
+// What the caller asks for.
 pub type Probe = probe.Probe
 pub type Threshold = watch.Threshold
+pub type Steps = pace.Steps
+
+// What comes back.
 pub type Grid = grid.Grid
 pub type Cell = grid.Cell
 pub type Span = grid.Span
+pub type Profile = profile.Profile
+pub type Faces = conduction.Faces
+pub type Front = front.Front
+pub type Ledger = ledger.Ledger
+pub type Account = ledger.Account
+pub type Tally = ledger.Tally
 pub type Failure = failure.Failure
 pub type Need = failure.Need
 
