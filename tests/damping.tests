@@ -1,6 +1,6 @@
 // Abrupt changes, met with steps that are far longer than a cell's own time scale.
 
-import diffusion { Change, Layer, Problem, Schedule, solve }
+import diffusion { Boundary, Change, Layer, Problem, Schedule, solve }
 import ../src/samples { unit_layer }
 import ./drawn { DrawnProblem, DrawnSteps }
 
@@ -63,13 +63,26 @@ test "a body that's nearly settled doesn't swing past its surroundings" {
   }
 }
 
+fn outside_values(boundary: Boundary) -> List<F64> {
+  (:held(schedule) | :convective(_, schedule)) = boundary else return []
+  match schedule {
+    :constant(value) => [value]
+    :linear(points) | :steps(points) => points.map(point => point.1)
+  }
+}
+
 test "with no heater or cooler, there's never a new high or low" (
   drawn: DrawnProblem,
   steps: DrawnSteps,
 ) {
-  times = List.filled_by(12, i => F64(i))
-  for profile in solve(drawn.build(is_passive: true), times, steps: steps.build()).profiles {
-    expect profile.values.all(value => value.abs() <= 5.0 + 1e-11)
-    expect profile.faces.all(faces => max(faces.inner.abs(), faces.outer.abs()) <= 5.0 + 1e-9)
+  problem = drawn.build(is_passive: true)
+  profiles = solve(problem, List.filled_by(12, i => F64(i)), steps: steps.build()).profiles
+  boundaries = problem.changes.map(change => change.boundary) + [problem.inner, problem.outer]
+  given = (profiles[0].values + boundaries.flat_map(outside_values)).sorted()
+  (low, high) = (given[0], given[given.size - 1])
+  for profile in profiles {
+    expect profile.values.all(value => low - 1e-11 <= value <= high + 1e-11)
+    faces = profile.faces.flat_map(each => [each.inner, each.outer])
+    expect faces.all(value => low - 1e-9 <= value <= high + 1e-9)
   }
 }

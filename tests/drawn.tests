@@ -105,7 +105,7 @@ pub data DrawnProblem {
   change: (Tick, Side, DrawnBoundary)?,
 }
 
-// A passive problem has no sources or given fluxes. All its values are from -5 to 5.
+// A passive problem has no sources or given fluxes.
 pub fn DrawnProblem.build(self, is_passive: Bool = false) -> Problem {
   var layers: List<Layer> = [@layers.0.build(true, is_passive)]
   if @layers.1 is some(layer) { layers.push(layer.build(false, is_passive)) }
