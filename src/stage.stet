@@ -41,13 +41,14 @@ pub fn solve_stage(body: Body, base: [F64], duration: F64, conditions: Condition
 }
 
 // Finds which faces are liquid, by Murty's rule of changing the first that's wrong. Rounding alone
-// can keep changing a face that's at the melting point, so each change doubles that face's slack.
+// can keep changing a face that's at the melting point, so each change widens that face's slack.
+// It widens slowly, since a face may rightly change once for each of the others.
 fn Task.settle_faces(self, edit guess: Guess) {
   @settle_cells(edit guess)
   var widenings = List.filled(guess.liquid_faces.size, 1.0)
   while @first_wrong_face(guess, widenings) is some(face) {
     guess.liquid_faces[face] = not guess.liquid_faces[face]
-    widenings[face] *= 2.0
+    widenings[face] *= 1.0 + 2.0 / F64(widenings.size)
     guess.stage = @solve(guess.phases, guess.liquid_faces)
     @settle_cells(edit guess)
   }

@@ -86,18 +86,16 @@ fn flow_tolerance(body: Body) -> F64 {
   1e-11 / (body.nodes.map(node => node.outer_resistance).min() else panic("a body has cells"))
 }
 
-test "a stage meets each cell's implicit balance" (
+fn expect_balance(
   shape: Shape,
-  first: DrawnLayer,
-  rest: [DrawnLayer],
+  drawn: [DrawnLayer],
   inner: DrawnLink,
   outer: DrawnLink,
+  duration: F64,
 ) {
-  drawn = [first] + rest
   body = drawn_body(shape, drawn)
   sources = drawn.map(layer => F64(layer.source))
   conditions = Conditions { inner: inner.link(), outer: outer.link(), sources }
-  duration = each(0.0, 0.01, 3.0)
   stage = solve_stage(body, body.initial, duration, conditions)
 
   values = body.values(stage.levels)
@@ -128,6 +126,16 @@ test "a stage meets each cell's implicit balance" (
   )
 }
 
+test "a stage meets each cell's implicit balance" (
+  shape: Shape,
+  first: DrawnLayer,
+  rest: [DrawnLayer],
+  inner: DrawnLink,
+  outer: DrawnLink,
+) {
+  expect_balance(shape, [first] + rest, inner, outer, each(0.0, 0.01, 3.0))
+}
+
 test "a very long stage reaches a wall's steady state, with a drop across the contact" {
   layers = [
     unit_layer(),
@@ -154,4 +162,29 @@ test "many layers that rest at their melting point are settled quickly" {
   sources = [3.0] + List.filled(125, 0.0)
   conditions = Conditions { inner: :supplied(6.0), outer: :resisted(8.0, 0.0), sources }
   expect solve_stage(body, body.initial, 3.0, conditions).levels[120].is_near(2.0, 1e-9)
+}
+
+test "a face that rightly changes many times still ends on the right side" {
+  melting = DrawnMelting { point: 0, latent_heat: 1, conductivity: 1, specific_heat: 2 }
+  cold = DrawnLayer { conductivity: 1, cells: 1, contact: 1, value: -7, source: 4, melting }
+  apart = DrawnLayer { ..cold, contact: 5 }
+  first = DrawnLayer {
+    conductivity: 2,
+    cells: 1,
+    contact: 1,
+    value: 4,
+    source: -1,
+    melting: DrawnMelting { point: 3, latent_heat: 2, conductivity: 2, specific_heat: 1 },
+  }
+
+  drawn = [first] + List.filled(6, cold) + [
+    DrawnLayer { ..cold, contact: 2 },
+    apart,
+    apart,
+    DrawnLayer { ..apart, cells: 2 },
+    apart,
+    DrawnLayer { ..apart, value: 0, source: 2, melting: none },
+    DrawnLayer { ..cold, value: 0, source: 0, melting: none },
+  ]
+  expect_balance(:slab, drawn, :supplied(0), :held(0), 3.0)
 }
