@@ -62,6 +62,12 @@ pub fn Body.grain(self) -> F64 {
 
 pub fn Body.melt_of(self, cell: Size) -> Melt? { @melts[@grid.cells[cell].layer] }
 
+// How fast this power would change a cell's value, in the phase that has the least capacity.
+pub fn Body.fastest_rate(self, cell: Size, power: F64) -> F64 {
+  slope = @melt_of(cell).map(melt => max(melt.liquid_slope, 1.0)) else 1.0
+  slope * (power / @nodes[cell].capacity)
+}
+
 // About how long the quickest cell takes to follow its neighbors.
 pub fn Body.quickest_time(self) -> F64 {
   @nodes.map(node => node.capacity * node.outer_resistance).min() else panic("a body has cells")

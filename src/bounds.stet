@@ -1,5 +1,6 @@
 // The maximum principle: conduction alone never makes a new high or low.
 
+import ./body { Body }
 import ./surroundings { Conditions }
 
 // How far rounding can move a number in one step, as a share of its size.
@@ -22,24 +23,43 @@ pub fn Range.include(edit self, number: F64) {
 pub fn Range.magnitude(self) -> F64 { max(@low.abs(), @high.abs()) }
 
 // Whether a step made a high or a low that the conditions at its two ends can't explain.
-pub fn overshoots(before: [F64], after: [F64], ends: [Conditions], grain: F64) -> Bool {
-  var allowed = Range.of(before)
-  slack = rounding * allowed.magnitude() + grain
+pub fn overshoots(
+  body: Body,
+  before: [F64],
+  after: [F64],
+  ends: [Conditions],
+  length: F64,
+) -> Bool {
+  var allowed = Range.of(before), rates = Range {}
   for conditions in ends {
-    for source in conditions.sources { allowed.allow_supply(source) }
     for link in [conditions.inner, conditions.outer] {
-      match link {
-        :supplied(rate) => allowed.allow_supply(rate)
-        :resisted(value, _) => allowed.include(value)
-      }
+      if link is :resisted(value, _) { allowed.include(value) }
     }
+
+    supplied = supplied_rates(body, conditions)
+    rates.include(supplied.low)
+    rates.include(supplied.high)
   }
 
-  after.any(value => value < allowed.low - slack or value > allowed.high + slack)
+  low = allowed.low + rates.low * length * (1.0 + rounding)
+  high = allowed.high + rates.high * length * (1.0 + rounding)
+  slack = rounding * allowed.magnitude() + body.grain()
+  after.any(value => value < low - slack or value > high + slack)
 }
 
-// A heater can make any high, and a cooler any low.
-fn Range.allow_supply(edit self, rate: F64) {
-  if rate > 0.0 { @high = F64.infinity() }
-  if rate < 0.0 { @low = -F64.infinity() }
+// The fastest that sources and given fluxes could cool and warm any cell, if none conducted.
+fn supplied_rates(body: Body, conditions: Conditions) -> Range {
+  var rates = Range { low: 0.0, high: 0.0 }
+  for layer, span in body.grid.layers {
+    power = conditions.sources[layer] * body.nodes[span.first].volume
+    rates.include(body.fastest_rate(span.first, power))
+  }
+
+  for (cell, link) in [(0, conditions.inner), (body.nodes.size - 1, conditions.outer)] {
+    :supplied(power) = link else continue
+    rate = body.fastest_rate(cell, power)
+    if rate < 0.0 { rates.low += rate } else { rates.high += rate }
+  }
+
+  rates
 }

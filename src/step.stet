@@ -41,7 +41,7 @@ pub fn take_step(
   if not surroundings.is_unsettled(start, end - start) {
     step = step_by(:accurate, body, surroundings, levels, start, end)
     limits = [surroundings.at(start, start), surroundings.at(start, end)]
-    if not overshoots(body.values(levels), step.values, limits, body.grain()) { return step }
+    if not overshoots(body, body.values(levels), step.values, limits, end - start) { return step }
   }
 
   step_by(:damped, body, surroundings, levels, start, end)

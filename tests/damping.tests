@@ -1,7 +1,7 @@
 // Abrupt changes, met with steps that are far longer than a cell's own time scale.
 
-import diffusion { Boundary, Change, Layer, Problem, Schedule, solve }
-import ../src/samples { unit_layer }
+import diffusion { Boundary, Change, Layer, Material, Problem, Schedule, solve }
+import ../src/samples { are_near, unit_layer }
 import ./drawn { DrawnProblem, DrawnSteps }
 
 fn jump_at_one() -> Schedule { :steps([(0.0, 0.0), (1.0, 1.0)]) }
@@ -63,8 +63,39 @@ test "a body that's nearly settled doesn't swing past its surroundings" {
   }
 }
 
+fn steel(value: F64) -> Layer {
+  material = Material { conductivity: 45.0, density: 7850.0, specific_heat: 480.0 }
+  Layer { thickness: 0.05, material, initial: :uniform(value) }
+}
+
+test "a faint cooler or heater doesn't excuse a swing past the surroundings" {
+  sign = each(1.0, -1.0)
+  plain = Problem { layers: [steel(850.0 * sign)], outer: :held(:constant(30.0 * sign)) }
+  faint = Schedule.constant(-1e-9 * sign)
+  problem = each(
+    Problem { ..plain, layers: [Layer { ..plain.layers[0], source: faint }] },
+    Problem { ..plain, inner: :flux(faint) },
+  )
+
+  times = [900.0, 1200.0, 1500.0]
+  expected = solve(plain, times, steps: :fixed(300.0)).profiles
+  for n, profile in solve(problem, times, steps: :fixed(300.0)).profiles {
+    expect are_near(profile.values, expected[n].values, 1e-9)
+  }
+}
+
+test "the highs and lows that a source does explain aren't damped" {
+  source = Schedule.linear([(0.0, each(1e5, 0.0, -1e5)), (3000.0, each(1e5, -1e5))])
+  problem = Problem { shape: each(diffusion.Shape.all), layers: [Layer { ..steel(0.0), source }] }
+  expect solve(problem, [3000.0], steps: :fixed(70.0)).damped_step_count == 2
+}
+
 fn outside_values(boundary: Boundary) -> List<F64> {
   (:held(schedule) | :convective(_, schedule)) = boundary else return []
+  values_of(schedule)
+}
+
+fn values_of(schedule: Schedule) -> List<F64> {
   match schedule {
     :constant(value) => [value]
     :linear(points) | :steps(points) => points.map(point => point.1)
@@ -84,5 +115,30 @@ test "with no heater or cooler, there's never a new high or low" (
     expect profile.values.all(value => low - 1e-11 <= value <= high + 1e-11)
     faces = profile.faces.flat_map(each => [each.inner, each.outer])
     expect faces.all(value => low - 1e-9 <= value <= high + 1e-9)
+  }
+}
+
+// How fast a layer's source could change its value, at each point of its schedule and in each
+// phase.
+fn source_rates(layer: Layer) -> List<F64> {
+  solid = layer.material.specific_heat
+  liquid = layer.material.melting?.liquid_specific_heat else solid
+  values_of(layer.source)
+    .flat_map(source => [solid, liquid].map(heat => source / (layer.material.density * heat)))
+}
+
+test "a new high or low is no more than the sources could have made" (
+  drawn: DrawnProblem,
+  steps: DrawnSteps,
+) {
+  problem = Problem { ..drawn.build(is_passive: true), layers: drawn.build().layers }
+  profiles = solve(problem, List.filled_by(12, i => F64(i)), steps: steps.build()).profiles
+  boundaries = problem.changes.map(change => change.boundary) + [problem.inner, problem.outer]
+  rates = (problem.layers.flat_map(source_rates) + [0.0]).sorted()
+  for n in 1..profiles.size {
+    given = (profiles[n - 1].values + boundaries.flat_map(outside_values)).sorted()
+    (low, high) = (given[0] + rates[0], given[given.size - 1] + rates[rates.size - 1])
+    slack = 1e-11 * max(1.0, max(-low, high))
+    expect profiles[n].values.all(value => low - slack <= value <= high + slack)
   }
 }
