@@ -51,6 +51,9 @@ pub fn Melt.grain(self) -> F64 {
   F64.epsilon() * (@point.abs() + (@point.abs() + @latent) * @liquid_slope)
 }
 
+// The least rounding that a level has, if temperatures have this much.
+pub fn Melt.level_noise(self, degrees: F64) -> F64 { degrees / max(@liquid_slope, 1.0) + @slack() }
+
 // A face this close to the melting point may be on either side of it. Guessing the wrong side
 // magnifies the distance by the ratio of the conductivities, so this is smaller by as much.
 pub fn Melt.face_slack(self) -> F64 {
@@ -59,6 +62,12 @@ pub fn Melt.face_slack(self) -> F64 {
 
 pub fn Melt.phase(self, level: F64) -> Phase {
   if level <= @point { :solid } else if level < @top() { :melting } else { :liquid }
+}
+
+// Whether a move goes from one side of a mark to the other, by more than rounding.
+pub fn Melt.passes(self, mark: F64, from: F64, to: F64) -> Bool {
+  (low, high) = (mark - @slack(), mark + @slack())
+  (from < low and to > high) or (from > high and to < low)
 }
 
 pub fn Melt.value(self, level: F64) -> F64 {

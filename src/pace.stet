@@ -84,7 +84,8 @@ fn Pace.error_ratio(self, body: Body, step: Step, tolerance: F64) -> F64 {
   degrees = tolerance * (@seen.high - @seen.low) + noise
   var worst = 0.0
   for i, error in step.errors {
-    allowed = body.melt_of(i).map(melt => melt.allowed_error(step.levels[i], degrees, tolerance))
+    allowed = body.melt_of(i)
+        .map(melt => melt.allowed_error(step.after.levels[i], degrees, tolerance))
       else degrees
     worst = max(worst, error / allowed)
   }

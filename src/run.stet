@@ -5,7 +5,7 @@ import ./failure { Failure }
 import ./ledger { Account, Ledger, close_ledger, enter_step }
 import ./pace { Pace }
 import ./profile { Profile, profile_of }
-import ./stage { solve_stage }
+import ./stage { Stage, solve_stage }
 import ./step { take_step }
 import ./surroundings { Surroundings }
 import ./watch { Passage, Watch }
@@ -15,7 +15,7 @@ pub type Run {
   surroundings: Surroundings,
   corners: List<F64>,
   pace: Pace,
-  levels: List<F64>,
+  state: Stage,
   accounts: List<Account>,
   pub readonly watch: Watch,
   pub readonly time: F64 = 0.0,
@@ -34,7 +34,7 @@ pub fn Run.new(
   var run = Run {
     accounts,
     corners: surroundings.corners().sorted(),
-    levels: body.initial,
+    state: solve_stage(body, body.initial, 0.0, surroundings.at(0.0, 0.0)),
     body: Frozen.of(body),
     surroundings,
     pace,
@@ -64,15 +64,15 @@ pub fn Run.advance_to(edit self, time: F64, max_steps: Int) fails Failure {
 
 // At a corner, a surface can jump before any cell has moved.
 fn Run.observe_instant(edit self) {
-  now = solve_stage(@body, @levels, 0.0, @surroundings.at(@time, @time))
-  @pace.observe(@body.values(@levels), now.faces)
+  @state = solve_stage(@body, @state.levels, 0.0, @surroundings.at(@time, @time))
+  @pace.observe(@body.values(@state.levels), @state.faces)
   @watch.look(Passage {
     body: @body,
     surroundings: @surroundings,
     start: @time,
     end: @time,
-    before: @levels,
-    after: @levels,
+    before: @state.levels,
+    after: @state.levels,
   })
 }
 
@@ -82,22 +82,22 @@ fn Run.step_toward(edit self, stop: F64) fails Failure {
   claim if succeeds { @time <= stop }
 
   end = @pace.next_end(@time, stop)
-  step = take_step(@body, @surroundings, @levels, @time, end)
+  step = take_step(@body, @surroundings, @state, @time, end)
   if not are_finite(step.errors) { fail :overflow(@time) }
   if not @pace.accepts(@body, step, @time, end, stop) { return }
 
-  @pace.observe(step.values, step.faces)
+  @pace.observe(step.values, step.after.faces)
   @watch.look(Passage {
     body: @body,
     surroundings: @surroundings,
     start: @time,
     end,
-    before: @levels,
-    after: step.levels,
+    before: @state.levels,
+    after: step.after.levels,
   })
 
   enter_step(edit @accounts, step.passed, step.generated)
-  @levels = step.levels
+  @state = take step.after
   @last_step_start = @time
   @time = end
   @step_count += 1
@@ -110,7 +110,7 @@ pub fn Run.profile(self) -> Profile fails Failure {
     identical(result.time, @time) and result.ledger.is_balanced()
   }
 
-  now = solve_stage(@body, @levels, 0.0, @surroundings.at(@last_step_start, @time))
+  now = solve_stage(@body, @state.levels, 0.0, @surroundings.at(@last_step_start, @time))
   profile = profile_of(@body, @time, now, @ledger())
   if not is_finite(profile) { fail :overflow(@time) }
   if not profile.ledger.is_balanced() { fail :unbalanced(@time) }
@@ -128,7 +128,7 @@ fn Run.ledger(self) -> Ledger {
   var accounts = @accounts, held = 0.0
   for i, cell in @body.grid.cells {
     capacity = @body.nodes[i].capacity
-    (before, now) = (@body.initial[i], @levels[i])
+    (before, now) = (@body.initial[i], @state.levels[i])
     latent =
       @body.melt_of(i).map(melt => melt.latent * (melt.melted(now) - melt.melted(before))) else 0.0
     accounts[cell.layer].latent += capacity * latent

@@ -12,6 +12,12 @@ pub fn unit_layer(value: F64 = 0.0, cells: Int = 50) -> Layer {
   Layer { thickness: 1.0, material: material_of(1.0), initial: :uniform(value), cells }
 }
 
+// Held at one face, this plate settles with a time constant of 85 s.
+pub fn steel(value: F64) -> Layer {
+  material = Material { conductivity: 45.0, density: 7850.0, specific_heat: 480.0 }
+  Layer { thickness: 0.05, material, initial: :uniform(value) }
+}
+
 pub fn are_near(found: [F64], expected: [F64], tolerance: F64) -> Bool {
   found.size == expected.size
     and every i in 0..found.size { found[i].is_near(expected[i], tolerance) }

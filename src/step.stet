@@ -2,9 +2,9 @@
 
 import ./body { Body }
 import ./bounds { overshoots }
-import ./conduction { Faces }
-import ./stage { solve_stage }
+import ./stage { Stage, solve_stage }
 import ./surroundings { Surroundings }
+import ./swing { Trial }
 
 // `share` is each stage's length, as a part of the step. Fluxes and sources are read at the other
 // two parts, which makes their totals exact.
@@ -18,9 +18,10 @@ table Scheme | share: F64       | early_supply: F64 | late_supply: F64 {
 
 pub data Step {
   is_damped: Bool,
-  levels: List<F64>,
+  // The body after the first stage, and at the end.
+  midway: Stage,
+  after: Stage,
   values: List<F64>,
-  faces: List<Faces>,
   // For each cell, how much the second stage's change differs from the first's. That's about the
   // error of a first-order step.
   errors: List<F64>,
@@ -32,31 +33,43 @@ pub data Step {
 pub fn take_step(
   body: Body,
   surroundings: Surroundings,
-  levels: [F64],
+  before: Stage,
   start: F64,
   end: F64,
 ) -> Step {
   claim if surroundings.is_unsettled(start, end - start) { result.is_damped }
 
   if not surroundings.is_unsettled(start, end - start) {
-    step = step_by(:accurate, body, surroundings, levels, start, end)
+    step = step_by(:accurate, body, surroundings, before, start, end)
     limits = [surroundings.at(start, start), surroundings.at(start, end)]
-    if not overshoots(body, body.values(levels), step.values, limits, end - start) { return step }
+    trial = Trial {
+      body,
+      before,
+      midway: step.midway,
+      after: step.after,
+      share: Scheme.accurate.share,
+    }
+
+    oscillates = overshoots(body, body.values(before.levels), step.values, limits, end - start)
+      or trial.changes_phase()
+      or trial.swings(surroundings, start, end)
+    if not oscillates { return step }
   }
 
-  step_by(:damped, body, surroundings, levels, start, end)
+  step_by(:damped, body, surroundings, before, start, end)
 }
 
 fn step_by(
   scheme: Scheme,
   body: Body,
   surroundings: Surroundings,
-  levels: [F64],
+  before: Stage,
   start: F64,
   end: F64,
 ) -> Step {
   claim result.is_damped == (scheme == :damped)
 
+  levels = before.levels
   length = end - start
   share = scheme.share
   early = surroundings.during(start, start + share * length, start + scheme.early_supply * length)
@@ -89,10 +102,10 @@ fn step_by(
     is_damped: scheme == :damped,
     errors,
     values: body.values(second.levels),
-    levels: second.levels,
-    faces: second.faces,
     passed: integrate(first.flows, second.flows, share, length),
     generated,
+    midway: first,
+    after: second,
   }
 }
 

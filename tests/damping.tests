@@ -1,7 +1,7 @@
 // Abrupt changes, met with steps that are far longer than a cell's own time scale.
 
-import diffusion { Boundary, Change, Layer, Material, Problem, Schedule, solve }
-import ../src/samples { are_near, unit_layer }
+import diffusion { Boundary, Change, Layer, Problem, Schedule, solve }
+import ../src/samples { are_near, steel, unit_layer }
 import ./drawn { DrawnProblem, DrawnSteps }
 
 fn jump_at_one() -> Schedule { :steps([(0.0, 0.0), (1.0, 1.0)]) }
@@ -61,11 +61,6 @@ test "a body that's nearly settled doesn't swing past its surroundings" {
   for profile in solve(problem, [3.0, 6.0, 9.0, 12.0], steps: :fixed(3.0)).profiles {
     expect profile.values.all(value => value * sign > 0.0)
   }
-}
-
-fn steel(value: F64) -> Layer {
-  material = Material { conductivity: 45.0, density: 7850.0, specific_heat: 480.0 }
-  Layer { thickness: 0.05, material, initial: :uniform(value) }
 }
 
 test "a faint cooler or heater doesn't excuse a swing past the surroundings" {

@@ -1,0 +1,142 @@
+// False oscillations that stay inside the body's range of values.
+
+import diffusion { Boundary, Layer, Material, Melting, Problem, Profile, Schedule, Shape, solve }
+import math { tau }
+import ../src/samples { material_of, steel, unit_layer }
+import ./drawn { DrawnProblem, Level, Power }
+
+// How often the numbers change direction, leaving out moves of no more than `noise`.
+fn count_turns(numbers: [F64], noise: F64) -> Int {
+  var turns = 0, was_rising: Bool? = none, last = numbers[0]
+  for number in numbers {
+    if number.is_near(last, noise) { continue }
+    if was_rising == (number < last) { turns += 1 }
+    was_rising = number > last
+    last = number
+  }
+
+  turns
+}
+
+expect count_turns([0.0, 2.0, 1.9, 3.0, 1.0, 0.0, 4.0], 0.5) == 2
+
+fn each_five_minutes(problem: Problem) -> List<Profile> {
+  solve(problem, List.filled_by(12, i => 300.0 * F64(i + 1)), steps: :fixed(300.0)).profiles
+}
+
+test "quenched steel doesn't oscillate behind colder foam" {
+  sign = each(1.0, -1.0)
+  material = Material { conductivity: 0.03, density: 30.0, specific_heat: 1400.0 }
+  foam = Layer { thickness: 0.5, material, initial: :uniform(0.0) }
+  bath = Boundary.held(:constant(30.0 * sign))
+  flows = each(
+    each_five_minutes(Problem { layers: [foam, steel(850.0 * sign)], outer: bath })
+      .map(profile => profile.flows[2] * sign),
+    each_five_minutes(Problem { layers: [steel(850.0 * sign), foam], inner: bath })
+      .map(profile => -profile.flows[0] * sign),
+  )
+
+  // The flow does change its sign once, when the bath begins to warm the foam.
+  expect count_turns(flows, 0.0) == 0
+  expect flows[4] > 0.0 and flows[11].is_near(-5.8, 0.1)
+}
+
+test "quenched steel doesn't oscillate about where a source holds it" {
+  plate = Layer { ..steel(850.0), source: :constant(each(-1e5, -1e-9, 1e5)), cells: each(1, 50) }
+  profiles = each_five_minutes(Problem { layers: [plate], outer: :held(:constant(30.0)) })
+  expect count_turns(profiles.map(profile => profile.faces[0].inner), 1e-10) == 0
+}
+
+test "a flow doesn't oscillate on a ramp, where no value need turn" {
+  bath = Schedule.linear([(0.0, 30.0), (3600.0, each(-270.0, 29.0, 31.0, 330.0))])
+  profiles = each_five_minutes(Problem { layers: [steel(850.0)], outer: :held(bath) })
+  expect count_turns(profiles.map(profile => profile.flows[1]), 1e-6) == 0
+}
+
+test "the real turns of a daily wave aren't damped" {
+  wave =
+    Schedule.linear(List.filled_by(241, hour => (F64(hour) / 24.0, (tau * F64(hour) / 24.0).sin())))
+  problem = Problem { layers: [unit_layer(), unit_layer()], outer: :convective(10.0, wave) }
+  expect solve(problem, [10.0], steps: :fixed(each(1.0, 0.25) / 24.0)).damped_step_count == 2
+}
+
+// The inner side stays cool, so the body settles well inside its range.
+fn expect_only_warming(shape: Shape, layers: [Layer], rest: F64, films: (F64, F64)) {
+  warming = Schedule.linear([(3.0, rest), (3.0 + each(0.0, 0.6, 1.0, 3.0), rest + 5.0)])
+  problem = Problem {
+    shape,
+    inner_position: 1.0,
+    layers: layers.map(layer => Layer { ..layer, initial: :uniform(rest) }),
+    inner: :convective(films.0, :constant(rest)),
+    outer: :convective(films.1, warming),
+  }
+
+  profiles = solve(problem, List.filled_by(12, i => F64(i)), steps: :fixed(1.0)).profiles
+  for n in 1..profiles.size {
+    for i, value in profiles[n].values { expect value >= profiles[n - 1].values[i] - 1e-9 }
+  }
+}
+
+test "a body at rest never cools anywhere when its surroundings only warm" (
+  drawn: DrawnProblem,
+  rest: Level,
+  films: (Power, Power),
+) {
+  layers = drawn.build(is_passive: true).layers
+  expect_only_warming(drawn.shape, layers, F64(rest), (10.0.powi(films.0), 10.0.powi(films.1)))
+}
+
+fn melter(
+  point: F64,
+  latent_heat: F64,
+  liquid: (F64, F64),
+  solid: Material = material_of(1.0),
+) -> Layer {
+  melting = Melting {
+    point,
+    latent_heat,
+    liquid_conductivity: liquid.0,
+    liquid_specific_heat: liquid.1,
+  }
+
+  Layer { ..unit_layer(cells: 1), material: Material { ..solid, melting } }
+}
+
+test "a cell that finishes melting doesn't run ahead of a ramp" {
+  expect_only_warming(
+    :cylinder,
+    [Layer { ..melter(0.0, 1.0, (1.0, 0.1)), thickness: 0.1 }],
+    0.0,
+    (1.0, 1.0),
+  )
+}
+
+test "a cell that finished melting a step ago doesn't run ahead of a ramp" {
+  expect_only_warming(
+    :sphere,
+    [Layer { ..melter(0.0, 100.0, (1.0, 1.0)), thickness: 0.1 }],
+    0.0,
+    (10.0, 10.0),
+  )
+}
+
+test "a cell doesn't overshoot when its neighbor begins to melt" {
+  layer = Layer { ..melter(1.0, 10.0, (1.0, 1.0)), cells: 2, contact_resistance: 100.0 }
+  expect_only_warming(:slab, [unit_layer(cells: 1), layer], 0.0, (1.0, 1.0))
+}
+
+test "a cell doesn't overshoot when its face melts" {
+  material = material_of(10.0, 0.1)
+  shell = Layer { ..melter(3.0, 1.0, (0.1, 1.0), material), contact_resistance: 1.0 }
+  expect_only_warming(
+    :cylinder,
+    [Layer { ..unit_layer(cells: 1), material }, shell],
+    0.0,
+    (10.0, 10.0),
+  )
+}
+
+test "a swing in a liquid of little capacity isn't taken for rounding" {
+  thick = Layer { ..melter(2.0, 1.0, (10.0, 0.01), material_of(1.0, 100.0)), thickness: 10.0 }
+  expect_only_warming(:slab, [melter(3.0, 1.0, (0.01, 1.0)), thick], 3.0, (1.0, 10.0))
+}
