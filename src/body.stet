@@ -44,7 +44,13 @@ pub fn Body.new(problem: Problem) -> Body fails Failure {
 }
 
 pub fn Body.values(self, levels: [F64]) -> List<F64> {
-  List.filled_by(levels.size, i => @melt_of(i).map(melt => melt.value(levels[i])) else levels[i])
+  var values = copy levels
+  for layer, span in @grid.layers {
+    melt = @melts[layer] else continue
+    for edit value in values[span.first..span.end] { value = melt.value(value) }
+  }
+
+  values
 }
 
 pub fn Body.melted(self, levels: [F64]) -> List<F64> {
@@ -52,7 +58,13 @@ pub fn Body.melted(self, levels: [F64]) -> List<F64> {
 }
 
 pub fn Body.phases(self, levels: [F64]) -> List<Phase> {
-  List.filled_by(levels.size, i => @melt_of(i).map(melt => melt.phase(levels[i])) else Phase.solid)
+  var phases = List.filled(levels.size, Phase.solid)
+  for layer, span in @grid.layers {
+    melt = @melts[layer] else continue
+    for i in span.first..span.end { phases[i] = melt.phase(levels[i]) }
+  }
+
+  phases
 }
 
 // The coarsest rounding that melting adds to any value.
