@@ -2,7 +2,7 @@
 
 pub module
 
-import ./src/body { Body }
+import ./src/body { Body, is_grid_of }
 import ./src/conduction
 import ./src/failure { check, check_not_negative }
 import ./src/front
@@ -68,6 +68,7 @@ pub fn solve(
   steps: Steps = :adaptive(1e-4),
   max_steps: Int = Int.max_value(),
 ) -> Solution fails Failure {
+  claim if succeeds { is_grid_of(result.grid, problem) }
   claim if succeeds {
     result.profiles.size == times.size
       and every i in 0..times.size { result.profiles[i].time == times[i] }

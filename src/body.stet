@@ -21,7 +21,16 @@ pub data Body {
   initial: List<F64>,
 }
 
+// The layers begin where the caller said, and each has the caller's thickness and number of cells.
+pub spec fn is_grid_of(grid: Grid, problem: Problem) -> Bool {
+  grid.layers.size == problem.layers.size
+    and grid.layers[0].inner == problem.inner_position
+    and every i, layer in problem.layers { grid.layers[i].measures(layer.thickness, layer.cells) }
+}
+
 pub fn Body.new(problem: Problem) -> Body fails Failure {
+  claim if succeeds { is_grid_of(result.grid, problem) }
+
   shape = problem.shape
   check_finite(problem.inner_position, "inner_position")
   if shape != :slab { check_not_negative(problem.inner_position, "inner_position") }

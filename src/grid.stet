@@ -13,14 +13,37 @@ pub fn Cell.center(self) -> F64 { @inner + (@outer - @inner) / 2.0 }
 pub data Span { inner: F64, outer: F64, first: Size, end: Size }
 
 pub type Grid { pub readonly layers: List<Span>, pub readonly cells: List<Cell> }
+  claim @layers.size > 0
   claim every cell in @cells {
     cell.layer < @layers.size and is_within(cell, @layers[cell.layer])
   }
+  claim every layer, span in @layers {
+    is_filled(span, @cells) and names_cells(span, layer, @cells)
+  }
   claim is_stacked(@layers)
+  claim every i in 1..@layers.size {
+    @layers[i - 1].outer == @layers[i].inner and @layers[i - 1].end == @layers[i].first
+  }
   claim has_no_gaps(@cells)
 
 spec fn is_within(cell: Cell, span: Span) -> Bool {
   span.inner <= cell.inner and cell.inner < cell.outer and cell.outer <= span.outer
+}
+
+// The layer has cells, and they reach both of its faces.
+spec fn is_filled(span: Span, cells: [Cell]) -> Bool {
+  span.first < span.end <= cells.size
+    and cells[span.first].inner == span.inner
+    and cells[span.end - 1].outer == span.outer
+}
+
+// `first..end` names all of the layer's cells, and no others.
+spec fn names_cells(span: Span, layer: Int, cells: [Cell]) -> Bool {
+  every i, cell in cells { (cell.layer == layer) == (span.first <= i < span.end) }
+}
+
+pub spec fn Span.measures(self, thickness: F64, cells: Int) -> Bool {
+  @outer == @inner + thickness and @end - @first == cells
 }
 
 spec fn is_stacked(layers: [Span]) -> Bool {
@@ -43,10 +66,30 @@ pub proof fn lies_in_one_layer(grid: Grid, index: Size, layer: Size) {
 }
 
 pub fn cut_layers(start: F64, cuts: [Cut]) -> Grid fails Failure {
+  claim if succeeds {
+    result.layers.size == cuts.size
+      and result.layers[0].inner == start
+      and every i, cut in cuts { result.layers[i].measures(cut.thickness, cut.cells) }
+  }
+
   check(not cuts.is_empty(), "layers", :not_empty)
   var layers = List<Span>(), cells = List<Cell>(), inner = start
   for layer, cut in cuts {
     invariant every span in layers { span.outer <= inner }
+    invariant every i, span in layers {
+      is_filled(span, cells)
+        and names_cells(span, i, cells)
+        and span.measures(cuts[i].thickness, cuts[i].cells)
+    }
+
+    invariant if layer == 0 {
+      identical(inner, start)
+    } else {
+      layers[0].inner == start
+        and layers[layer - 1].outer == inner
+        and layers[layer - 1].end == cells.size
+    }
+
     invariant cells.is_empty() or cells[cells.size - 1].outer == inner
 
     check_positive(cut.thickness, "layers[{layer}].thickness")
