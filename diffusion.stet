@@ -75,7 +75,7 @@ pub fn solve(
   }
 
   claim if succeeds {
-    every found in result.profiles { found.ledger.is_balanced() }
+    every found in result.profiles { found.conserves_heat() }
   }
 
   for index, time in times { check_not_negative(time, "times[{index}]") }
@@ -94,7 +94,7 @@ pub fn solve(
   for index in List.filled_by(times.size, i => i).sorted_by(i => times[i]) {
     invariant slots.size == times.size
     invariant every i in 0..times.size {
-      if slots[i] is some(found) { found.time == times[i] and found.ledger.is_balanced() }
+      if slots[i] is some(found) { found.time == times[i] and found.conserves_heat() }
     }
 
     run.advance_to(times[index], max_steps)

@@ -76,6 +76,13 @@ pub fn Body.phases(self, levels: [F64]) -> List<Phase> {
   phases
 }
 
+// The size of the heat in the first cells, each now or at the start, whichever is greater.
+pub spec fn Body.heat_held(self, levels: [F64], count: Int) -> F64 {
+  if not (0 < count <= min(levels.size, min(@nodes.size, @initial.size))) { return 0.0 }
+  last = count - 1
+  @heat_held(levels, last) + @nodes[last].capacity * max(levels[last].abs(), @initial[last].abs())
+}
+
 // The coarsest rounding that melting adds to any value.
 pub fn Body.grain(self) -> F64 {
   @melts.filter_map(melt => melt.map(each => each.grain())).max() else 0.0

@@ -47,15 +47,25 @@ pub fn Ledger.inner(self) -> Tally { @layers[0].inner }
 pub fn Ledger.outer(self) -> Tally { @layers[@layers.size - 1].outer }
 
 // What the sources made, less what the sinks took.
-pub fn Ledger.generated(self) -> F64 { @layers.sum(layer => layer.source.net()) }
+pub fn Ledger.generated(self) -> F64 {
+  claim identical(result, @layers.sum(layer => net_of(layer.source)))
 
-pub fn Ledger.stored(self) -> F64 { @layers.sum(layer => layer.stored()) }
+  @layers.sum(layer => layer.source.net())
+}
+
+pub fn Ledger.stored(self) -> F64 {
+  claim identical(result, @layers.sum(layer => layer.sensible + layer.latent))
+
+  @layers.sum(layer => layer.stored())
+}
 
 pub fn Ledger.imbalance(self) -> F64 {
   @stored() - (@inner().net() + @outer().net() + @generated())
 }
 
 pub fn Ledger.is_balanced(self) -> Bool {
+  claim result == @balances_within(@tolerance)
+
   @imbalance().abs() <= @tolerance and @layers.all(layer => layer.imbalance().abs() <= @tolerance)
 }
 
@@ -71,6 +81,35 @@ pub fn enter_step(edit accounts: [Account], passed: [F64], generated: [F64]) {
 
 // `held` is the size of the body's whole heat content, which sets the size of its rounding.
 pub fn close_ledger(take accounts: List<Account>, held: F64) -> Ledger {
+  claim identical(result.layers, old accounts)
+  claim identical(result.tolerance, 1e-9 * (held + result.exchanged()))
+
   tolerance = tolerated_share * (held + accounts.sum(account => account.turnover()))
   Ledger { layers: accounts, tolerance }
+}
+
+// The claims' own statement of the rule. It reads only fields, so a slip in a method can't change
+// it.
+pub spec fn Ledger.balances_within(self, limit: F64) -> Bool {
+  if @layers.size == 0 { return false }
+  stored = @layers.sum(layer => layer.sensible + layer.latent)
+  entered = net_of(@layers[0].inner) + net_of(@layers[@layers.size - 1].outer)
+  generated = @layers.sum(layer => net_of(layer.source))
+  (stored - (entered + generated)).abs() <= limit and every layer in @layers {
+    (
+      layer.sensible
+        + layer.latent
+        - (net_of(layer.inner) + net_of(layer.outer) + net_of(layer.source))
+    ).abs() <= limit
+  }
+}
+
+spec fn net_of(tally: Tally) -> F64 { tally.gained - tally.lost }
+
+// All that every layer has gained and lost.
+pub spec fn Ledger.exchanged(self) -> F64 {
+  @layers.sum(layer => {
+    Account { inner, outer, source, .. } = layer
+    inner.gained + inner.lost + outer.gained + outer.lost + source.gained + source.lost
+  })
 }

@@ -21,13 +21,33 @@ pub type Profile {
   pub readonly fronts: List<Front>,
   pub readonly ledger: Ledger,
   body: Frozen<Body>,
+  levels: ProofOnly<List<F64>>,
+}
+  claim identical(@values, @body.values(@levels))
+
+// The ledger balances, and its tolerance is one part in 10^9 of the heat held and exchanged.
+pub spec fn Profile.conserves_heat(self) -> Bool {
+  held = @body.heat_held(@levels, @body.grid.cells.size)
+  @ledger.balances_within(@ledger.tolerance)
+    and @ledger.tolerance.is_finite()
+    and @ledger.tolerance <= 1e-9 * (held + @ledger.exchanged())
 }
 
 pub fn profile_of(take body: Frozen<Body>, time: F64, now: Stage, take ledger: Ledger) -> Profile {
   values = body.values(now.levels)
   melted = body.melted(now.levels)
   fronts = find_fronts(body, values, melted, now.faces)
-  Profile { time, values, melted, faces: now.faces, flows: now.flows, fronts, ledger, body }
+  Profile {
+    time,
+    values,
+    melted,
+    faces: now.faces,
+    flows: now.flows,
+    fronts,
+    ledger,
+    body,
+    levels: proof_only(now.levels),
+  }
 }
 
 // Fails if the probe is outside the body.

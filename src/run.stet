@@ -106,12 +106,10 @@ fn Run.step_toward(edit self, stop: F64) fails Failure {
 
 // At the time of an abrupt change, this shows the body just before it.
 pub fn Run.profile(self) -> Profile fails Failure {
-  claim if succeeds {
-    identical(result.time, @time) and result.ledger.is_balanced()
-  }
+  claim if succeeds { identical(result.time, @time) and result.conserves_heat() }
 
   now = solve_stage(@body, @state.levels, 0.0, @surroundings.at(@last_step_start, @time))
-  profile = profile_of(@body, @time, now, @ledger())
+  profile = profile_of(@body, @time, now, @ledger(now.levels))
   if not is_finite(profile) { fail :overflow(@time) }
   if not profile.ledger.is_balanced() { fail :unbalanced(@time) }
   profile
@@ -124,11 +122,18 @@ fn is_finite(profile: Profile) -> Bool {
     and profile.faces.all(faces => are_finite([faces.inner, faces.outer]))
 }
 
-fn Run.ledger(self) -> Ledger {
+fn Run.ledger(self, levels: [F64]) -> Ledger {
+  claim identical(
+    result.tolerance,
+    1e-9 * (@body.heat_held(levels, @body.grid.cells.size) + result.exchanged()),
+  )
+
   var accounts = @accounts, held = 0.0
   for i, cell in @body.grid.cells {
+    invariant identical(held, @body.heat_held(levels, i))
+
     capacity = @body.nodes[i].capacity
-    (before, now) = (@body.initial[i], @state.levels[i])
+    (before, now) = (@body.initial[i], levels[i])
     latent =
       @body.melt_of(i).map(melt => melt.latent * (melt.melted(now) - melt.melted(before))) else 0.0
     accounts[cell.layer].latent += capacity * latent

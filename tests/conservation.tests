@@ -7,7 +7,14 @@ import ./drawn { DrawnProblem, DrawnSteps }
 
 // The terms are kept apart, since their sizes set the rounding even where their sum is 0.
 fn heat_terms(problem: Problem, solution: Solution, profile: Profile) -> List<F64> {
-  List.filled_by(profile.values.size, i => i).flat_map(i => {
+  List
+    .filled_by(problem.layers.size, i => i)
+    .flat_map(layer => layer_terms(problem, solution, profile, layer))
+}
+
+fn layer_terms(problem: Problem, solution: Solution, profile: Profile, layer: Int) -> List<F64> {
+  span = solution.grid.layers[layer]
+  List.filled_by(span.end - span.first, i => span.first + i).flat_map(i => {
     cell = solution.grid.cells[i]
     volume = match problem.shape {
       :slab => cell.outer - cell.inner
@@ -45,6 +52,31 @@ test "the heat in the profiles changes by what came in" (drawn: DrawnProblem, st
     expect (after.sum() - before.sum()).is_near(came_in, 1e-9 * scale)
     expect ledger.stored().is_near(came_in, 1e-9 * scale)
   }
+}
+
+test "each layer's account is of its own cells, and the tolerance is no wider than promised" (
+  drawn: DrawnProblem,
+  steps: DrawnSteps,
+) {
+  problem = drawn.build()
+  solution = solve(problem, [0.0, 10.0], steps: steps.build())
+  ledger = solution.profiles[1].ledger
+  expect ledger.layers.size == problem.layers.size
+
+  var whole = 0.0
+  for layer, account in ledger.layers {
+    before = layer_terms(problem, solution, solution.profiles[0], layer)
+    after = layer_terms(problem, solution, solution.profiles[1], layer)
+    tallies = [account.inner, account.outer, account.source]
+    expect tallies.all(tally => tally.gained >= 0.0 and tally.lost >= 0.0)
+    scale =
+      (before + after).sum(heat => heat.abs()) + tallies.sum(tally => tally.gained + tally.lost)
+    expect account.stored().is_near(after.sum() - before.sum(), 1e-9 * scale)
+    whole += scale
+  }
+
+  // This count has its own rounding.
+  expect ledger.tolerance <= 1.000001e-9 * whole
 }
 
 test "a given flux and a source are counted exactly, however long the steps" {
