@@ -17,7 +17,7 @@ import ./src/run { Run }
 import ./src/schedule
 import ./src/shape
 import ./src/surroundings { Surroundings }
-import ./src/watch { Watch }
+import ./src/watch { Watch, are_within }
 
 // What the caller describes.
 pub type Problem = problem.Problem
@@ -78,20 +78,26 @@ pub fn solve(
     every found in result.profiles { found.conserves_heat() }
   }
 
+  claim if succeeds {
+    result.crossings.size == thresholds.size and are_within(result.crossings, times.max() else 0.0)
+  }
+
   for index, time in times { check_not_negative(time, "times[{index}]") }
 
   // With no time to run until, every threshold would seem never to be crossed.
   check(thresholds.is_empty() or not times.is_empty(), "times", :not_empty)
+  horizon = times.max() else 0.0
   body = Body.new(problem)
   var run = Run.new(
     body,
     Surroundings.new(problem, body),
-    Pace.new(steps, times.max() else 0.0, body.quickest_time()),
+    Pace.new(steps, horizon, body.quickest_time()),
     Watch.new(thresholds, body),
   )
 
   var slots: List<Profile?> = List.filled(times.size, none)
   for index in List.filled_by(times.size, i => i).sorted_by(i => times[i]) {
+    invariant run.time <= horizon and run.watch.crossings.size == thresholds.size
     invariant slots.size == times.size
     invariant every i in 0..times.size {
       if slots[i] is some(found) { found.time == times[i] and found.conserves_heat() }

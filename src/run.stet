@@ -8,7 +8,7 @@ import ./profile { Profile, profile_of }
 import ./stage { Stage, solve_stage }
 import ./step { take_step }
 import ./surroundings { Surroundings }
-import ./watch { Passage, Watch }
+import ./watch { Passage, Watch, are_within }
 
 pub type Run {
   body: Frozen<Body>,
@@ -23,6 +23,8 @@ pub type Run {
   pub readonly step_count: Int = 0,
   pub readonly damped_step_count: Int = 0,
 }
+  claim 0.0 <= @time and are_within(@watch.crossings, @time)
+  claim every method { @watch.crossings.size == old @watch.crossings.size }
 
 pub fn Run.new(
   take body: Body,
@@ -30,6 +32,9 @@ pub fn Run.new(
   pace: Pace,
   take watch: Watch,
 ) -> Run {
+  proved require are_within(watch.crossings, 0.0)
+  claim result.time == 0.0 and result.watch.crossings.size == (old watch).crossings.size
+
   accounts = List.filled(body.grid.layers.size, Account {})
   var run = Run {
     accounts,

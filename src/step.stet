@@ -37,6 +37,7 @@ pub fn take_step(
   start: F64,
   end: F64,
 ) -> Step {
+  require start < end
   claim if surroundings.is_unsettled(start, end - start) { result.is_damped }
 
   if not surroundings.is_unsettled(start, end - start) {

@@ -43,8 +43,15 @@ fn Passage.which_are_met(self, thresholds: [Threshold], time: F64) -> List<Bool>
 
 // Bisects for a threshold that's met at the end, until the clock can't tell the times apart.
 fn Passage.crossing(self, threshold: Threshold) -> F64 {
+  proved require @start <= @end
+  claim @start <= result <= @end
+  claim result == @end or @which_are_met([threshold], result)[0]
+
   var early = @start, late = @end
   loop {
+    invariant @start <= early and early <= late and late <= @end
+    invariant late == @end or @which_are_met([threshold], late)[0]
+
     middle = early + (late - early) / 2.0
     if not (early < middle < late) { return late }
     if @which_are_met([threshold], middle)[0] { late = middle } else { early = middle }
@@ -52,6 +59,13 @@ fn Passage.crossing(self, threshold: Threshold) -> F64 {
 }
 
 pub type Watch { thresholds: List<Threshold>, pub readonly crossings: List<F64?> }
+  claim @crossings.size == @thresholds.size
+
+pub spec fn are_within(crossings: [F64?], end: F64) -> Bool {
+  every crossing in crossings {
+    if crossing is some(time) { 0.0 <= time <= end }
+  }
+}
 
 pub fn Watch.new(thresholds: [Threshold], body: Body) -> Watch fails Failure {
   for index, threshold in thresholds {
@@ -64,10 +78,20 @@ pub fn Watch.new(thresholds: [Threshold], body: Body) -> Watch fails Failure {
 }
 
 pub fn Watch.look(edit self, passage: Passage) {
+  proved require passage.start <= passage.end
+
   // A later crossing never replaces the first.
   claim @crossings.size == old @crossings.size
   claim every i in 0..@crossings.size {
     if (old @crossings)[i] is not none { identical(@crossings[i], (old @crossings)[i]) }
+  }
+
+  // A new one lies in the passage, and is found just when its threshold is met at the end.
+  claim every i in 0..@crossings.size {
+    if (old @crossings)[i] is none {
+      (@crossings[i] is not none) == passage.which_are_met(@thresholds, passage.end)[i]
+        and if @crossings[i] is some(time) { passage.start <= time <= passage.end }
+    }
   }
 
   if @crossings.all(crossing => crossing is not none) { return }

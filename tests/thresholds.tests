@@ -1,7 +1,7 @@
-import diffusion { Layer, Material, Melting, Probe, Problem, Steps, Threshold, solve }
+import diffusion { Layer, Material, Melting, Probe, Problem, Profile, Steps, Threshold, solve }
 import math { pi }
 import ../src/samples { unit_layer }
-import ./drawn { DrawnProblem, Level }
+import ./drawn { DrawnProblem, DrawnSteps, Level, Tick }
 
 fn is_about(crossing: F64?, expected: F64, tolerance: F64) -> Bool {
   crossing is some(time) and time.is_near(expected, tolerance)
@@ -81,6 +81,117 @@ test "no profile shows a threshold met before its crossing" (drawn: DrawnProblem
     if measured <= target {
       expect solution.crossings[1] is some(time) and time <= profile.time
     }
+  }
+}
+
+// One of each kind.
+fn probes_of(problem: Problem, place: Tick) -> List<Probe> {
+  layer = place % problem.layers.size
+  depth = problem.layers.sum(each => each.thickness) * F64(place) / 8.0
+  [
+    :at(problem.inner_position + depth),
+    :inner_face(layer),
+    :outer_face(layer),
+    :lowest(layer),
+    :highest(layer),
+    :mean(layer),
+    :melted(layer),
+  ]
+}
+
+// Each probe gets targets among the readings that it will have, so that most are crossed on the
+// way.
+fn thresholds_of(problem: Problem, place: Tick) -> List<Threshold> {
+  profiles = solve(problem, [0.0, 4.5, 9.5], steps: :fixed(1.0)).profiles
+  probes_of(problem, place).flat_map(probe => profiles[1..].flat_map(profile => {
+    target = 0.3 * profiles[0].measure(probe) + 0.7 * profile.measure(probe)
+    [Threshold.rises_to(probe, target), Threshold.falls_to(probe, target)]
+  }))
+}
+
+// How far past the threshold a profile is, as a share of the target if that's large.
+fn excess(profile: Profile, threshold: Threshold) -> F64 {
+  (:rises_to(probe, target) | :falls_to(probe, target)) = threshold
+  above = (profile.measure(probe) - target) / max(target.abs(), 1.0)
+  if threshold is :rises_to(_, _) { above } else { -above }
+}
+
+test "no crossing is late or missing, for any probe and any steps" (
+  drawn: DrawnProblem,
+  steps: DrawnSteps,
+  place: Tick,
+) {
+  problem = drawn.build()
+  thresholds = thresholds_of(problem, place)
+  solution = solve(problem, List.filled_by(21, i => F64(i) / 2.0), thresholds, steps.build())
+  for i, threshold in thresholds {
+    met = solution.profiles.first_where(profile => excess(profile, threshold) >= 0.0) else continue
+    expect solution.crossings[i] is some(time) and time <= met.time
+  }
+}
+
+test "no crossing is early, going by a profile after every step" (
+  drawn: DrawnProblem,
+  place: Tick,
+) {
+  problem = drawn.build()
+  thresholds = thresholds_of(problem, place)
+
+  // These include every corner that can be drawn, and an instant after every jump.
+  times = List
+    .filled_by(10, i => F64(i))
+    .flat_map(tick => [tick, tick + 2e-15, tick + 0.01, tick + 0.1, tick + 0.5])
+  solution = solve(problem, times, thresholds, :fixed(1.0))
+  expect solution.step_count == times.size - 1
+
+  for i, threshold in thresholds {
+    time = solution.crossings[i] else continue
+    excesses = solution.profiles.map(profile => excess(profile, threshold))
+    n = times.partition_point(each => each < time)
+    if time == time.floor() {
+      expect excesses[n] >= 0.0 or excesses[n + 1] >= -1e-9
+      continue
+    }
+
+    expect excesses[n] >= 0.0
+    if is_linear(problem, threshold) {
+      share = (time - times[n - 1]) / (times[n] - times[n - 1])
+      rise = excesses[n] - excesses[n - 1]
+      expect (excesses[n - 1] + share * rise).is_near(
+        0.0,
+        1e-9 + rise * 1e-14 / (times[n] - times[n - 1]),
+      )
+    }
+  }
+}
+
+// Whether the probe's reading goes in a straight line when the cells' heat does.
+fn is_linear(problem: Problem, threshold: Threshold) -> Bool {
+  (:rises_to(probe, _) | :falls_to(probe, _)) = threshold
+  not (probe is :lowest(_) | :highest(_))
+    and problem.layers.all(layer => layer.material.melting is none)
+}
+
+test "with adaptive steps, a profile at a crossing shows its threshold reached" (
+  drawn: DrawnProblem,
+  place: Tick,
+) {
+  problem = drawn.build(is_passive: true)
+  thresholds = thresholds_of(problem, place)
+  crossings = solve(problem, [10.0], thresholds, :adaptive(1e-5)).crossings
+
+  // A profile at the time of a jump shows the body before it, so there's another an instant later.
+  // A small latent heat makes a large error in melting of a tiny one in time, so a third is 0.1%
+  // later.
+  times = crossings.flat_map(crossing => {
+    time = crossing else 0.0
+    [time, time + 2e-15, time * 1.001]
+  })
+
+  profiles = solve(problem, times, steps: :adaptive(1e-5)).profiles
+  for i, threshold in thresholds {
+    if crossings[i] is none { continue }
+    expect profiles[3 * i..3 * i + 3].any(profile => excess(profile, threshold) >= -5e-3)
   }
 }
 
