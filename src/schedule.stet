@@ -10,27 +10,86 @@ pub type Schedule =
   // Each value holds until the next point.
   | steps(List<(F64, F64)>)
 
+spec fn Schedule.pairs(self) -> [(F64, F64)] {
+  match self {
+    :constant(_) => []
+    :linear(pairs) | :steps(pairs) => pairs
+  }
+}
+
+pub spec fn Schedule.has_point_at(self, time: F64) -> Bool {
+  any pair in @pairs() { pair.0 == time }
+}
+
+// Whether it jumps, or ends a ramp that's shorter than `duration`, after `since` and by `now`.
+pub spec fn Schedule.jumps(self, since: F64, now: F64, duration: F64) -> Bool {
+  any i in 1..@pairs().size { since < @pairs()[i].0 <= now and @jumps_at(i, duration) }
+}
+
+spec fn Schedule.jumps_at(self, i: Int, duration: F64) -> Bool {
+  if not (1 <= i < @pairs().size) { return false }
+  (from, to) = (@pairs()[i - 1], @pairs()[i])
+  from.1 != to.1 and (self is :steps(_) or from.0 == to.0 or to.0 - from.0 < duration)
+}
+
 data Point { time: F64, value: F64 }
 
 // A schedule that has been checked, as points that straight lines join.
-pub type Curve { points: List<Point> } where points.size > 0
+pub type Curve { points: List<Point>, pub readonly given: ProofOnly<Schedule> }
+  where points.size > 0
+  claim are_in_order(@points) and follow(@points, @given)
+
+spec fn are_in_order(points: [Point]) -> Bool {
+  every j in 0..points.size {
+    every i in 0..=j { points[i].time <= points[j].time }
+  }
+}
+
+spec fn follow(points: [Point], schedule: Schedule) -> Bool {
+  match schedule {
+    :constant(_) => points.size == 1
+    :linear(pairs) => points.size == pairs.size
+      and every i, pair in pairs { points[i].is_at(pair.0, pair.1) }
+    :steps(pairs) => points.size == 2 * pairs.size - 1 and every i, pair in pairs {
+      points[2 * i].is_at(pair.0, pair.1)
+        and (i == 0 or points[2 * i - 1].is_at(pair.0, pairs[i - 1].1))
+    }
+  }
+}
+
+spec fn Point.is_at(self, time: F64, value: F64) -> Bool {
+  identical(@time, time) and identical(@value, value)
+}
 
 pub fn Curve.new(schedule: Schedule, field: Str) -> Curve fails Failure {
+  claim if succeeds { identical(result.given, schedule) }
+
   points = match schedule {
     :constant(value) => {
       check_finite(value, field)
-      return Curve { points: [Point { time: 0.0, value }] }
+      return Curve { points: [Point { time: 0.0, value }], given: proof_only(schedule) }
     }
     :linear(pairs) => checked_points(pairs, field)
     :steps(pairs) => staircase(checked_points(pairs, field))
   }
 
-  Curve { points }
+  Curve { points, given: proof_only(schedule) }
 }
 
 fn checked_points(pairs: [(F64, F64)], field: Str) -> List<Point> fails Failure {
+  claim if succeeds {
+    are_in_order(result)
+      and result.size == pairs.size
+      and pairs.size > 0
+      and every i, pair in pairs { result[i].is_at(pair.0, pair.1) }
+  }
+
   check(not pairs.is_empty(), field, :not_empty)
   for i, (time, value) in pairs {
+    invariant every k in 0..i {
+      every j in 0..=k { pairs[j].0 <= pairs[k].0 }
+    }
+
     check_finite(time, "{field}[{i}].time")
     check_finite(value, "{field}[{i}].value")
     check(i == 0 or pairs[i - 1].0 <= time, "{field}[{i}].time", :in_order)
@@ -40,20 +99,20 @@ fn checked_points(pairs: [(F64, F64)], field: Str) -> List<Point> fails Failure 
 }
 
 fn staircase(points: [Point]) -> List<Point> {
-  var corners = List<Point>()
-  for i, point in points {
-    if i > 0 {
-      corners.push(Point { time: point.time, value: points[i - 1].value })
-    }
-
-    corners.push(point)
-  }
-
-  corners
+  List.filled_by(2 * points.size - 1, i => Point {
+    time: points[(i + 1) / 2].time,
+    value: points[i / 2].value,
+  })
 }
 
 // The times at which the curve may bend or jump.
-pub fn Curve.corners(self) -> List<F64> { @points.map(point => point.time) }
+pub fn Curve.corners(self) -> List<F64> {
+  claim every time: F64 {
+    if @given.has_point_at(time) { result.has(time) }
+  }
+
+  @points.map(point => point.time)
+}
 
 // Returns the value at `time` on the straight piece that follows `start`. So a step that ends at a
 // jump sees the value before it, and one that starts there sees the value after it.
@@ -68,11 +127,20 @@ pub fn Curve.value(self, start: F64, time: F64) -> F64 {
 
 // Whether a change that took less than `duration` ended after `since`, and by `now`.
 pub fn Curve.has_jumped(self, since: F64, now: F64, duration: F64) -> Bool {
+  claim if @given.jumps(since, now, duration) { result }
+
   any i in max(@count_until(since), 1)..@count_until(now) {
-    @points[i].value != @points[i - 1].value and @points[i].time - @points[i - 1].time < duration
+    is_jump(@points[i - 1], @points[i], duration)
   }
 }
 
+fn is_jump(from: Point, to: Point, duration: F64) -> Bool {
+  from.value != to.value and (from.time == to.time or to.time - from.time < duration)
+}
+
 fn Curve.count_until(self, time: F64) -> Size {
+  claim result <= @points.size
+    and every i, point in @points { (i < result) == (point.time <= time) }
+
   @points.partition_point(point => point.time <= time)
 }
