@@ -98,6 +98,9 @@ pub fn solve(
   var slots: List<Profile?> = List.filled(times.size, none)
   for index in List.filled_by(times.size, i => i).sorted_by(i => times[i]) {
     invariant run.time <= horizon and run.watch.crossings.size == thresholds.size
+
+    // What's proved of each step is about the caller's own problem.
+    invariant identical(run.surroundings.given, problem)
     invariant slots.size == times.size
     invariant every i in 0..times.size {
       if slots[i] is some(found) { found.time == times[i] and found.conserves_heat() }

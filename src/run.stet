@@ -1,6 +1,7 @@
 // Carries a body forward in time.
 
 import ./body { Body }
+import ./events { has_corner_at, is_smooth }
 import ./failure { Failure }
 import ./ledger { Account, Ledger, close_ledger, enter_step }
 import ./pace { Pace }
@@ -12,7 +13,7 @@ import ./watch { Passage, Watch, are_within }
 
 pub type Run {
   body: Frozen<Body>,
-  surroundings: Surroundings,
+  pub readonly surroundings: Surroundings,
   corners: List<F64>,
   pace: Pace,
   state: Stage,
@@ -24,6 +25,13 @@ pub type Run {
   pub readonly damped_step_count: Int = 0,
 }
   claim 0.0 <= @time and are_within(@watch.crossings, @time)
+  claim every time: F64 {
+    if has_corner_at(@surroundings.given, time) { @corners.has(time) }
+  }
+  claim every j in 0..@corners.size {
+    every i in 0..j { @corners[j].is_nan() or @corners[i] <= @corners[j] }
+  }
+  claim every method { identical(@surroundings, old @surroundings) }
   claim every method { @watch.crossings.size == old @watch.crossings.size }
 
 pub fn Run.new(
@@ -33,6 +41,7 @@ pub fn Run.new(
   take watch: Watch,
 ) -> Run {
   proved require are_within(watch.crossings, 0.0)
+  claim identical(result.surroundings, old surroundings)
   claim result.time == 0.0 and result.watch.crossings.size == (old watch).crossings.size
 
   accounts = List.filled(body.grid.layers.size, Account {})
@@ -61,6 +70,8 @@ pub fn Run.advance_to(edit self, time: F64, max_steps: Int) fails Failure {
     stop = min(corner, time)
     @observe_instant()
     while @time < stop {
+      invariant is_smooth(@surroundings.given, @time, stop)
+
       if @step_count >= max_steps { fail :too_many_steps(@time) }
       @step_toward(stop)
     }
@@ -84,6 +95,7 @@ fn Run.observe_instant(edit self) {
 // Tries one step. If it isn't accurate enough, only the pace changes.
 fn Run.step_toward(edit self, stop: F64) fails Failure {
   require @time < stop
+  proved require is_smooth(@surroundings.given, @time, stop)
   claim if succeeds { @time <= stop }
 
   end = @pace.next_end(@time, stop)

@@ -2,6 +2,7 @@
 
 import ./body { Body }
 import ./bounds { overshoots }
+import ./events { follows_abrupt_change, is_smooth }
 import ./stage { Stage, solve_stage }
 import ./surroundings { Surroundings }
 import ./swing { Trial }
@@ -38,7 +39,10 @@ pub fn take_step(
   end: F64,
 ) -> Step {
   require start < end
-  claim if surroundings.is_unsettled(start, end - start) { result.is_damped }
+
+  // No step passes over a change, or a point of a schedule.
+  proved require is_smooth(surroundings.given, start, end)
+  claim if follows_abrupt_change(surroundings.given, start, end - start) { result.is_damped }
 
   if not surroundings.is_unsettled(start, end - start) {
     step = step_by(:accurate, body, surroundings, before, start, end)

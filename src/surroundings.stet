@@ -1,6 +1,7 @@
 // What drives the body at each time: its two boundaries and its sources.
 
 import ./body { Body }
+import ./events
 import ./failure { Failure, check, check_not_negative }
 import ./problem { Boundary, Problem, Side }
 import ./schedule { Curve }
@@ -24,11 +25,42 @@ pub data Conditions { inner: Link, outer: Link, sources: List<F64> }
 type Coupling = area(F64) | resistance(F64)
 
 // A boundary, from a time until the next period begins.
-data Period { from: F64, coupling: Coupling, curve: Curve }
+data Period { from: F64, coupling: Coupling, curve: Curve, entry: ProofOnly<Int> }
 
-pub type Surroundings { inner: List<Period>, outer: List<Period>, sources: List<Curve> }
+pub type Surroundings {
+  inner: List<Period>,
+  outer: List<Period>,
+  sources: List<Curve>,
+  pub readonly given: ProofOnly<Problem>,
+}
+  claim are_periods_of(@inner, @given, :inner) and are_periods_of(@outer, @given, :outer)
+  claim @sources.size == @given.layers.size
+    and every i, curve in @sources { identical(curve.given, @given.layers[i].source) }
+
+// There's a period for each of the side's boundaries, in the order that they take over.
+spec fn are_periods_of(periods: [Period], problem: Problem, side: Side) -> Bool {
+  (every period in periods { period.is_from(problem, side) })
+    and (every entry in 0..=problem.changes.size {
+      if events.is_on(problem, side, entry) { has_entry(periods, entry) }
+    })
+    and every j in 0..periods.size {
+      every i in 0..j { events.precedes(problem, periods[i].entry, periods[j].entry) }
+    }
+}
+
+spec fn has_entry(periods: [Period], entry: Int) -> Bool {
+  any period in periods { period.entry == entry }
+}
+
+spec fn Period.is_from(self, problem: Problem, side: Side) -> Bool {
+  events.is_on(problem, side, @entry)
+    and @from == events.start_of(problem, @entry)
+    and identical(@curve.given, events.schedule_of(problem, side, @entry))
+}
 
 pub fn Surroundings.new(problem: Problem, body: Body) -> Surroundings fails Failure {
+  claim if succeeds { identical(result.given, problem) }
+
   var sources = List<Curve>()
   for index, layer in problem.layers {
     sources.push(Curve.new(layer.source, "layers[{index}].source"))
@@ -39,22 +71,43 @@ pub fn Surroundings.new(problem: Problem, body: Body) -> Surroundings fails Fail
     inner: periods_of(problem, :inner, spans[0].inner),
     outer: periods_of(problem, :outer, spans[spans.size - 1].outer),
     sources,
+    given: proof_only(problem),
   }
 }
 
 fn periods_of(problem: Problem, side: Side, position: F64) -> List<Period> fails Failure {
+  claim if succeeds { are_periods_of(result, problem, side) }
+
   first = match side {
     :inner => problem.inner
     :outer => problem.outer
   }
 
-  var periods: List<Period> = [period_of(0.0, first, problem.shape, position, side.name)]
+  var periods: List<Period> = [
+    period_of(0.0, first, problem.shape, position, side.name, proof_only(0)),
+  ]
   for index, change in problem.changes {
+    invariant every period in periods { period.is_from(problem, side) and period.entry <= index }
+    invariant every entry in 0..=index {
+      if events.is_on(problem, side, entry) { has_entry(periods, entry) }
+    }
+
+    invariant every j in 0..periods.size {
+      every i in 0..j { periods[i].entry < periods[j].entry }
+    }
+
     if change.side != side { continue }
     field = "changes[{index}]"
     check_not_negative(change.time, "{field}.time")
     periods.push(
-      period_of(change.time, change.boundary, problem.shape, position, "{field}.boundary")
+      period_of(
+        change.time,
+        change.boundary,
+        problem.shape,
+        position,
+        "{field}.boundary",
+        proof_only(index + 1),
+      )
     )
   }
 
@@ -63,28 +116,82 @@ fn periods_of(problem: Problem, side: Side, position: F64) -> List<Period> fails
   periods
 }
 
-fn period_of(from: F64, boundary: Boundary, shape: Shape, position: F64, field: Str) -> Period
-    fails Failure {
+fn period_of(
+  from: F64,
+  boundary: Boundary,
+  shape: Shape,
+  position: F64,
+  field: Str,
+  entry: ProofOnly<Int>,
+) -> Period fails Failure {
+  claim if succeeds {
+    identical(result.from, from)
+      and result.entry == entry
+      and identical(result.curve.given, events.driver_of(boundary))
+  }
+
   check(boundary is :insulated or not shape.is_center(position), field, :insulated_center)
   area = shape.area(position)
-  insulated = Period { from, coupling: :area(area), curve: Curve.new(:constant(0.0), field) }
+  insulated = Period { from, entry, coupling: :area(area), curve: Curve.new(:constant(0.0), field) }
   match boundary {
     :insulated => insulated
-    :flux(flux) => Period { from, coupling: :area(area), curve: Curve.new(flux, field) }
-    :held(value) => Period { from, coupling: :resistance(0.0), curve: Curve.new(value, field) }
+    :flux(flux) => Period { from, entry, coupling: :area(area), curve: Curve.new(flux, field) }
+    :held(value) => Period {
+      from,
+      entry,
+      coupling: :resistance(0.0),
+      curve: Curve.new(value, field),
+    }
     :convective(coefficient, fluid) => {
       check_not_negative(coefficient, "{field}.coefficient")
       curve = Curve.new(fluid, field)
       if coefficient == 0.0 { return insulated }
-      Period { from, coupling: :resistance(1.0 / (coefficient * area)), curve }
+      Period { from, entry, coupling: :resistance(1.0 / (coefficient * area)), curve }
     }
   }
 }
 
 // The times at which anything bends or jumps, in no order. No step may pass over one.
 pub fn Surroundings.corners(self) -> List<F64> {
-  (@inner + @outer).flat_map(period => period.curve.corners() + [period.from])
-    + @sources.flat_map(curve => curve.corners())
+  claim every time: F64 {
+    if events.has_corner_at(@given, time) { result.has(time) }
+  }
+
+  var corners = corners_of(@inner) + corners_of(@outer)
+  spec of_sides = corners
+  for n, curve in @sources {
+    invariant every time: F64 {
+      if of_sides.has(time) or any i in 0..n { @sources[i].given.has_point_at(time) } {
+        corners.has(time)
+      }
+    }
+
+    corners.append(curve.corners())
+  }
+
+  corners
+}
+
+fn corners_of(periods: [Period]) -> List<F64> {
+  claim every time: F64 {
+    if any period in periods { period.has_corner_at(time) } { result.has(time) }
+  }
+
+  var corners = List<F64>()
+  for n, period in periods {
+    invariant every time: F64 {
+      if any i in 0..n { periods[i].has_corner_at(time) } { corners.has(time) }
+    }
+
+    corners.append(period.curve.corners())
+    corners.push(period.from)
+  }
+
+  corners
+}
+
+spec fn Period.has_corner_at(self, time: F64) -> Bool {
+  @from == time or @curve.given.has_point_at(time)
 }
 
 // The conditions within a step that begins at `start`. Values are read at one time, and fluxes and
@@ -104,6 +211,8 @@ pub fn Surroundings.at(self, start: F64, time: F64) -> Conditions { @during(star
 // start, a new boundary, a jump, or a ramp so much shorter than the step that it acts as a jump.
 // Going by time, and not by a count, stops two tiny steps from using up the damping.
 pub fn Surroundings.is_unsettled(self, start: F64, length: F64) -> Bool {
+  claim if events.follows_abrupt_change(@given, start, length) { result }
+
   since = start - 1.5 * length
   has_jumped = @sources.any(curve => curve.has_jumped(since, start, length / 2.0))
   has_jumped

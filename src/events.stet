@@ -1,0 +1,81 @@
+// When a problem's surroundings change, in the caller's own terms. Only claims use this, so that
+// they don't take their idea of a change from the code that they judge.
+
+import ./problem { Boundary, Problem, Side }
+import ./schedule { Schedule }
+
+pub spec fn is_smooth(problem: Problem, start: F64, end: F64) -> Bool {
+  every time: F64 {
+    if has_corner_at(problem, time) { not (start < time < end) }
+  }
+}
+
+// Whether a `Change`, or a point of any schedule, is at this time.
+pub spec fn has_corner_at(problem: Problem, time: F64) -> Bool {
+  (any layer in problem.layers { layer.source.has_point_at(time) })
+    or side_has_corner_at(problem, :inner, time)
+    or side_has_corner_at(problem, :outer, time)
+}
+
+pub spec fn side_has_corner_at(problem: Problem, side: Side, time: F64) -> Bool {
+  any entry in 0..=problem.changes.size {
+    is_on(problem, side, entry)
+      and (start_of(problem, entry) == time or schedule_of(problem, side, entry).has_point_at(time))
+  }
+}
+
+// Whether a step begins at an abrupt change, or less than one and a half of its lengths after one.
+pub spec fn follows_abrupt_change(problem: Problem, start: F64, length: F64) -> Bool {
+  (since, duration) = (start - 1.5 * length, length / 2.0)
+  (any layer in problem.layers { layer.source.jumps(since, start, duration) })
+    or side_jumps(problem, :inner, since, start, duration)
+    or side_jumps(problem, :outer, since, start, duration)
+}
+
+// A boundary took over, which the first does at time 0, or the one that's in force jumped.
+pub spec fn side_jumps(problem: Problem, side: Side, since: F64, now: F64, duration: F64) -> Bool {
+  any entry in 0..=problem.changes.size {
+    is_on(problem, side, entry)
+      and start_of(problem, entry) <= now
+      and (since < start_of(problem, entry)
+        or (not is_replaced(problem, side, entry, now)
+          and schedule_of(problem, side, entry).jumps(since, now, duration)))
+  }
+}
+
+spec fn is_replaced(problem: Problem, side: Side, entry: Int, now: F64) -> Bool {
+  any other in 0..=problem.changes.size {
+    is_on(problem, side, other)
+      and start_of(problem, other) <= now
+      and precedes(problem, entry, other)
+  }
+}
+
+// An entry is a boundary that the caller gave. Entry 0 is a side's first, and n is
+// `changes[n - 1]`.
+pub spec fn is_on(problem: Problem, side: Side, entry: Int) -> Bool {
+  entry == 0 or (1 <= entry <= problem.changes.size and problem.changes[entry - 1].side == side)
+}
+
+pub spec fn start_of(problem: Problem, entry: Int) -> F64 {
+  if 1 <= entry <= problem.changes.size { problem.changes[entry - 1].time } else { 0.0 }
+}
+
+pub spec fn precedes(problem: Problem, entry: Int, other: Int) -> Bool {
+  (early, late) = (start_of(problem, entry), start_of(problem, other))
+  early < late or (early == late and entry < other)
+}
+
+pub spec fn schedule_of(problem: Problem, side: Side, entry: Int) -> Schedule {
+  if 1 <= entry <= problem.changes.size { return driver_of(problem.changes[entry - 1].boundary) }
+  driver_of(if side == :inner { problem.inner } else { problem.outer })
+}
+
+// A film that passes nothing is insulation.
+pub spec fn driver_of(boundary: Boundary) -> Schedule {
+  match boundary {
+    :held(schedule) | :flux(schedule) => schedule
+    :convective(coefficient, schedule) if coefficient != 0.0 => schedule
+    else => :constant(0.0)
+  }
+}
