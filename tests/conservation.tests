@@ -1,6 +1,6 @@
 // Checks the ledger against heat that's counted here, from the profiles alone.
 
-import diffusion { Layer, Material, Problem, Profile, Solution, solve }
+import diffusion { Layer, Material, Problem, Profile, Schedule, Solution, solve }
 import math { pi }
 import ../src/samples { unit_layer }
 import ./drawn { DrawnProblem, DrawnSteps }
@@ -77,6 +77,35 @@ test "each layer's account is of its own cells, and the tolerance is no wider th
 
   // This count has its own rounding.
   expect ledger.tolerance <= 1.000001e-9 * whole
+}
+
+// The area under a schedule from 0 to `end`, which must be after its last point.
+fn total_of(schedule: Schedule, end: F64) -> F64 {
+  points: List<(F64, F64)> = match schedule {
+    :constant(value) => [(0.0, value)]
+    :linear(given) | :steps(given) => given
+  }
+
+  var total = 0.0, time = 0.0, value = points[0].1
+  for (next_time, next_value) in points {
+    mean = if schedule is :steps(_) { value } else { (value + next_value) / 2.0 }
+    total += mean * (next_time - time)
+    time = next_time
+    value = next_value
+  }
+
+  total + value * (end - time)
+}
+
+test "a source gives the heat that its schedule says" (drawn: DrawnProblem, steps: DrawnSteps) {
+  problem = Problem { ..drawn.build(), shape: :slab }
+  ledger = solve(problem, [110.0], steps: steps.build()).profiles[0].ledger
+  for i, layer in problem.layers {
+    expect (ledger.layers[i].source.net() / layer.thickness).is_near(
+      total_of(layer.source, 110.0),
+      1e-8,
+    )
+  }
 }
 
 test "a given flux and a source are counted exactly, however long the steps" {

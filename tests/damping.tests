@@ -41,6 +41,16 @@ test "the start and each shock get two damped steps" {
   expect solution.damped_step_count == 4
 }
 
+test "a step of one rounding is damped after a change, however early or late that is" {
+  time = each(1e-320, 1.0, 1e300)
+
+  // A body at 0 would be refused as unbalanced, since a heat of 1e-322 hasn't nine digits.
+  problem = Problem { layers: [unit_layer(1.0)], outer: :held(:steps([(0.0, 1.0), (time, 2.0)])) }
+  counts =
+    [time, F64.from_bits(time.bits() + 1)].map(end => solve(problem, [end]).damped_step_count)
+  expect counts[1] == counts[0] + 1
+}
+
 test "the inner side's shocks are damped too" {
   problem = Problem { layers: [unit_layer()], inner: :flux(jump_at_one()) }
   expect solve(problem, [1.5], steps: :fixed(0.01)).damped_step_count == 4
