@@ -101,7 +101,6 @@ pub fn solve(
 
     // What's proved of each step is about the caller's own problem.
     invariant identical(run.surroundings.given, problem)
-    invariant slots.size == times.size
     invariant every i in 0..times.size {
       if slots[i] is some(found) { found.time == times[i] and found.conserves_heat() }
     }

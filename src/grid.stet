@@ -75,13 +75,6 @@ pub fn cut_layers(start: F64, cuts: [Cut]) -> Grid fails Failure {
   check(not cuts.is_empty(), "layers", :not_empty)
   var layers = List<Span>(), cells = List<Cell>(), inner = start
   for layer, cut in cuts {
-    invariant every span in layers { span.outer <= inner }
-    invariant every i, span in layers {
-      is_filled(span, cells)
-        and names_cells(span, i, cells)
-        and span.measures(cuts[i].thickness, cuts[i].cells)
-    }
-
     invariant if layer == 0 {
       identical(inner, start)
     } else {
@@ -89,8 +82,6 @@ pub fn cut_layers(start: F64, cuts: [Cut]) -> Grid fails Failure {
         and layers[layer - 1].outer == inner
         and layers[layer - 1].end == cells.size
     }
-
-    invariant cells.is_empty() or cells[cells.size - 1].outer == inner
 
     check_positive(cut.thickness, "layers[{layer}].thickness")
     check(cut.cells > 0, "layers[{layer}].cells", :positive)

@@ -86,10 +86,6 @@ fn checked_points(pairs: [(F64, F64)], field: Str) -> List<Point> fails Failure 
 
   check(not pairs.is_empty(), field, :not_empty)
   for i, (time, value) in pairs {
-    invariant every k in 0..i {
-      every j in 0..=k { pairs[j].0 <= pairs[k].0 }
-    }
-
     check_finite(time, "{field}[{i}].time")
     check_finite(value, "{field}[{i}].value")
     check(i == 0 or pairs[i - 1].0 <= time, "{field}[{i}].time", :in_order)

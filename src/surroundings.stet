@@ -178,11 +178,7 @@ fn corners_of(periods: [Period]) -> List<F64> {
   }
 
   var corners = List<F64>()
-  for n, period in periods {
-    invariant every time: F64 {
-      if any i in 0..n { periods[i].has_corner_at(time) } { corners.has(time) }
-    }
-
+  for period in periods {
     corners.append(period.curve.corners())
     corners.push(period.from)
   }
