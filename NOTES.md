@@ -2,19 +2,23 @@
 
 ## Open questions
 - SPEC.md gives no figure for "within tolerance". It's taken as one part in 10^9 of the heat that
-  the body holds and has exchanged.
+  the body holds and has exchanged. Heat held counts from a value of 0, and heat exchanged counts at
+  every face of every layer. Each layer is held to that same tolerance, which is loose for a foil.
+- SPEC.md doesn't say what a false oscillation is. It's taken as a high or low that nothing explains,
+  or a turn in a value or a flow that comes from the step's length. Stopping one comes before accuracy.
 - SPEC.md doesn't say who chooses the steps. The solver does, unless the caller fixes their length.
 - Melting is taken to happen at one temperature, with no change of density and no flow. There's no
   melting range, radiation, or other change of properties with temperature.
 
 ## Rules that must always hold
-1. Every cell lies within exactly one layer, and the cells leave no gaps.
+1. Every cell lies within exactly one layer, and the cells fill the layers that I gave, with no gaps.
 2. Each time that I ask for gets exactly one profile, in the order that I asked.
 3. No heat appears or vanishes: the change in stored heat, melting included, matches the flows and
    sources within tolerance.
-4. An abrupt change is followed by damped steps, and with no heater or cooler nothing gets hotter or
-   colder than the body and its surroundings already were, beyond rounding.
-5. A threshold's time is the first at which it was crossed.
+4. No step passes over a change, and an abrupt one is followed by damped steps. False oscillations are
+   damped anywhere in the body. Nothing gets hotter or colder than the body and its surroundings already
+   were, beyond rounding and what a heater or cooler could do in the time.
+5. Each threshold gets one answer: the first time in the run at which it was crossed, or none.
 6. A problem that makes no sense is refused, with the field that's wrong. I never get NaN as an answer.
 
 ## Other rules
@@ -23,7 +27,8 @@
 - A profile at the time of a jump shows the body just before it. One at time 0 has the starting
   cells, with the faces and flows that the first boundaries give them.
 - Abrupt changes are the start, a `Change`, a jump in any schedule, and a ramp shorter than half a step.
-- Steps end on every requested time and every point of a schedule, so no pulse is missed.
+- Steps end on every requested time and every point of a schedule, so no pulse is missed. The
+  schedule of a film whose coefficient is 0 is checked, and then ignored.
 - A schedule's points must be in order. Its first and last values hold before and after them, and its
   times count from 0 even inside a `Change`. Of two changes to a side at one time, the last listed wins.
 - A solid cylinder's or sphere's inner boundary must be insulated, and the first layer can't have a

@@ -4,6 +4,7 @@
 import ./problem { Boundary, Problem, Side }
 import ./schedule { Schedule }
 
+// Whether nothing bends or jumps strictly between two times.
 pub spec fn is_smooth(problem: Problem, start: F64, end: F64) -> Bool {
   every time: F64 {
     if has_corner_at(problem, time) { not (start < time < end) }

@@ -25,6 +25,7 @@ pub type Run {
   pub readonly damped_step_count: Int = 0,
 }
   claim 0.0 <= @time and are_within(@watch.crossings, @time)
+  // Every corner is listed, in order, so a binary search finds the next one.
   claim every time: F64 {
     if has_corner_at(@surroundings.given, time) { @corners.has(time) }
   }

@@ -24,7 +24,7 @@ pub data Conditions { inner: Link, outer: Link, sources: List<F64> }
 // What a boundary's curve stands for: a flux through an area, or a value behind a resistance.
 type Coupling = area(F64) | resistance(F64)
 
-// A boundary, from a time until the next period begins.
+// A boundary, from a time until the next period begins. Entries are numbered in events.stet.
 data Period { from: F64, coupling: Coupling, curve: Curve, entry: ProofOnly<Int> }
 
 pub type Surroundings {

@@ -181,8 +181,8 @@ test "with adaptive steps, a profile at a crossing shows its threshold reached" 
   crossings = solve(problem, [10.0], thresholds, :adaptive(1e-5)).crossings
 
   // A profile at the time of a jump shows the body before it, so there's another an instant later.
-  // A small latent heat makes a large error in melting of a tiny one in time, so a third is 0.1%
-  // later.
+  // With a small latent heat, a tiny error in time is a large one in the share that has melted, so
+  // there's a third 0.1% later.
   times = crossings.flat_map(crossing => {
     time = crossing else 0.0
     [time, time + 2e-15, time * 1.001]
