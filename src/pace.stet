@@ -78,11 +78,14 @@ pub fn Pace.accepts(edit self, body: Body, step: Step, start: F64, end: F64, sto
   is_accepted
 }
 
-// The worst cell's estimated error, over what it's allowed.
+// The worst estimated error, in a cell or in the ledger, over what it's allowed.
 fn Pace.error_ratio(self, body: Body, step: Step, tolerance: F64) -> F64 {
   noise = rounding * @seen.magnitude() + 16.0 * body.grain() + F64.smallest_normal()
   degrees = tolerance * (@seen.high - @seen.low) + noise
-  var worst = 0.0
+
+  // A body that keeps up with a ramp shows no error in its cells, however long the step. But a bias
+  // then sends too much heat through it, unless the flows hardly feel the ramp.
+  var worst = min(step.bias / degrees, flow_drift(step) / tolerance)
   for i, error in step.errors {
     allowed = body.melt_of(i)
         .map(melt => melt.allowed_error(step.after.levels[i], degrees, tolerance))
@@ -91,4 +94,15 @@ fn Pace.error_ratio(self, body: Body, step: Step, tolerance: F64) -> F64 {
   }
 
   worst
+}
+
+// The most that a flow changed between the stages, as a share of the largest flow.
+fn flow_drift(step: Step) -> F64 {
+  var drift = 0.0, largest = F64.smallest_normal()
+  for i, flow in step.after.flows {
+    drift = max(drift, (flow - step.midway.flows[i]).abs())
+    largest = max(largest, flow.abs())
+  }
+
+  drift / largest
 }

@@ -4,7 +4,7 @@ import ./body { Body }
 import ./bounds { overshoots }
 import ./events { follows_abrupt_change, is_smooth }
 import ./stage { Stage, solve_stage }
-import ./surroundings { Surroundings }
+import ./surroundings { Conditions, Surroundings }
 import ./swing { Trial }
 
 // `share` is each stage's length, as a part of the step. Fluxes and sources are read at the other
@@ -26,6 +26,8 @@ pub data Step {
   // For each cell, how much the second stage's change differs from the first's. That's about the
   // error of a first-order step.
   errors: List<F64>,
+  // How far an outside value, as the stages read it, is from its mean over the step.
+  bias: F64,
   // The heat that passed outward through each surface, and that each layer generated.
   passed: List<F64>,
   generated: List<F64>,
@@ -106,12 +108,23 @@ fn step_by(
   Step {
     is_damped: scheme == :damped,
     errors,
+    bias: if scheme == :damped { bias_of_halves(early, late) } else { 0.0 },
     values: body.values(second.levels),
     passed: integrate(first.flows, second.flows, share, length),
     generated,
     midway: first,
     after: second,
   }
+}
+
+// Each half of a damped step reads an outside value at its end, and so is ahead of a ramp's mean.
+fn bias_of_halves(early: Conditions, late: Conditions) -> F64 {
+  var bias = 0.0
+  for links in [(early.inner, late.inner), (early.outer, late.outer)] {
+    if links is (:resisted(from, _), :resisted(to, _)) { bias = max(bias, (to - from).abs() / 2.0) }
+  }
+
+  bias
 }
 
 // Adds up rates over a step, with the weights that the cells were advanced by.

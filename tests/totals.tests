@@ -1,7 +1,7 @@
 // A ledger can balance and still be wrong, since heat that passes through the body is on both sides
 // of it. These check the totals themselves.
 
-import diffusion { Layer, Material, Problem, Profile, Steps, solve }
+import diffusion { Layer, Ledger, Material, Problem, Profile, Steps, solve }
 import ./drawn { DrawnProblem, Level, Power }
 
 // It passes 5.917 W/(m² K) to a room at 20 °C, and lags the air outside by 265 s.
@@ -47,10 +47,15 @@ fn DrawnSeason.watched_closely(self) -> List<Profile> {
   solve(@build(), List.filled_by(401, i => @end() * F64(i) / 400.0)).profiles
 }
 
+// In still weather, all that's exchanged is rounding.
+fn allowed_error(ledger: Ledger) -> F64 {
+  3e-3 * [ledger.inner(), ledger.outer()].sum(tally => tally.gained + tally.lost) + ledger.tolerance
+}
+
 test "the heat through each surface is what a closely watched run finds" (season: DrawnSeason) {
   found = solve(season.build(), [season.end()]).profiles[0].ledger
   expected = season.watched_closely()[400].ledger
-  allowed = 3e-3 * [expected.inner(), expected.outer()].sum(tally => tally.gained + tally.lost)
+  allowed = allowed_error(expected)
   for i, account in found.layers {
     expect account.inner.net().is_near(expected.layers[i].inner.net(), allowed)
     expect account.outer.net().is_near(expected.layers[i].outer.net(), allowed)
