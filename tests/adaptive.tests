@@ -159,3 +159,18 @@ test "a body that rests at its melting point gets going when it's heated" {
   solution = solve(Problem { layers: [wax, metal] }, [10.0], max_steps: 2000)
   expect solution.profiles[0].ledger.stored().is_near(2250.0, 1e-6)
 }
+
+test "a step doesn't skip the quick warming that comes before a slow melt" {
+  melting = Melting {
+    point: 1.0,
+    latent_heat: 1.0,
+    liquid_conductivity: 0.1,
+    liquid_specific_heat: 1.0,
+  }
+
+  core = Layer { ..unit_layer(cells: 1), thickness: 100.0 }
+  shell = Layer { ..unit_layer(-1.5, 1), material: Material { ..material_of(10.0, 0.01), melting } }
+  problem = Problem { shape: :cylinder, layers: [core, shell], outer: :held(:constant(4.0)) }
+  fine = solve(problem, [1.0], steps: :fixed(1e-4)).profiles[0]
+  expect are_near(solve(problem, [1.0]).profiles[0].melted, fine.melted, 2e-4)
+}
