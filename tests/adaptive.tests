@@ -3,7 +3,7 @@
 import diffusion { Change, Layer, Material, Melting, Problem, Schedule, Steps, solve }
 import math { pi }
 import ../src/samples { are_near, material_of, unit_layer }
-import ./drawn { DrawnProblem }
+import ./drawn { DrawnMelting, DrawnProblem, Level, Power }
 
 fn quench(from: F64, to: F64) -> Problem {
   Problem { layers: [unit_layer(from)], outer: :held(:constant(to)) }
@@ -173,4 +173,26 @@ test "a step doesn't skip the quick warming that comes before a slow melt" {
   problem = Problem { shape: :cylinder, layers: [core, shell], outer: :held(:constant(4.0)) }
   fine = solve(problem, [1.0], steps: :fixed(1e-4)).profiles[0]
   expect are_near(solve(problem, [1.0]).profiles[0].melted, fine.melted, 2e-4)
+}
+
+// With one cell, no neighbor's error can shorten the step for it.
+test "a change of phase is followed, however early in the run it comes" (
+  drawn: DrawnMelting,
+  solid: (Power, Power),
+  values: (Level, Level),
+) {
+  (melting, capacity) = (drawn.build(), 10.0.powi(solid.1))
+  material = Material { ..material_of(10.0.powi(solid.0), capacity), melting }
+  problem = Problem {
+    layers: [Layer { ..unit_layer(F64(values.0), 1), material }],
+    outer: :held(:constant(F64(values.1))),
+  }
+
+  // The heat of melting, and of the widest change in value that can be drawn.
+  scale = material.density
+    * (melting.latent_heat + 10.0 * max(material.specific_heat, melting.liquid_specific_heat))
+  for expected in solve(problem, List.filled_by(20, i => 1e-7 * 4.0.powi(i))).profiles {
+    found = solve(problem, [expected.time]).profiles[0]
+    expect found.ledger.stored().is_near(expected.ledger.stored(), 1e-3 * scale)
+  }
 }

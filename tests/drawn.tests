@@ -58,7 +58,7 @@ pub data DrawnMelting {
   specific_heat: Power,
 }
 
-fn DrawnMelting.build(self) -> Melting {
+pub fn DrawnMelting.build(self) -> Melting {
   Melting {
     point: F64(@point),
     latent_heat: decade(@latent_heat),
