@@ -96,7 +96,16 @@ fn step_by(
     glance = share * length / 8.0
     opening = solve_stage(body, levels, glance, surroundings.at(start, start + glance))
     for i, rise in rises {
-      errors[i] = max(errors[i], (8.0 * (opening.levels[i] - levels[i]) - rise).abs() / 2.0)
+      glimpsed = opening.levels[i] - levels[i]
+      errors[i] = max(errors[i], (8.0 * glimpsed - rise).abs() / 2.0)
+
+      // If even that stage got halfway to the corner, it didn't see how fast the cell set out.
+      melt = body.melt_of(i) else continue
+      for mark in [melt.point, melt.top()] {
+        if melt.passes(mark, levels[i], levels[i] + 2.0 * glimpsed) {
+          errors[i] = max(errors[i], (mark - levels[i]).abs())
+        }
+      }
     }
   }
 

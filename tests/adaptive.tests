@@ -196,3 +196,20 @@ test "a change of phase is followed, however early in the run it comes" (
     expect found.ledger.stored().is_near(expected.ledger.stored(), 1e-3 * scale)
   }
 }
+
+test "a step doesn't skip quick cooling that ends just short of freezing" {
+  melting = Melting {
+    point: 1.0,
+    latent_heat: 10.0,
+    liquid_conductivity: 1.0,
+    liquid_specific_heat: 0.01,
+  }
+
+  layer = Layer { ..unit_layer(4.0, 1), material: Material { ..material_of(1.0, 0.1), melting } }
+  problem = Problem { layers: [layer], outer: :held(:constant(-1.0)) }
+
+  // It gives up 0.06 with a time constant of 0.01, and then 4 in each unit of time.
+  time = 1.6777216
+  lost = 0.06 + 4.0 * (time - 0.01 * 2.5.ln())
+  expect solve(problem, [time]).profiles[0].ledger.stored().is_near(-lost, 1e-3)
+}
