@@ -20,6 +20,13 @@ test "a window passes the right heat on a day that warms steadily" {
   expect ledger.inner().lost.is_near(2.525e6, 1e3)
 }
 
+test "a window's morning loss and afternoon gain don't cancel" {
+  steps = Steps.adaptive(each(1e-4, 1e-6))
+  room_side = solve(window(0.0, 40.0), [43_200.0], steps: steps).profiles[0].ledger.inner()
+  expect room_side.gained.is_near(1.278e6, 1e3)
+  expect room_side.lost.is_near(1.247e6, 1e3)
+}
+
 // A wall at rest, whose weather then drifts one way and another, over a moment or an age.
 data DrawnSeason {
   wall: DrawnProblem,
