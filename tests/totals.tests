@@ -1,7 +1,8 @@
 // A ledger can balance and still be wrong, since heat that passes through the body is on both sides
 // of it. These check the totals themselves.
 
-import diffusion { Layer, Ledger, Material, Problem, Profile, Steps, solve }
+import diffusion { Layer, Ledger, Material, Problem, Profile, Schedule, Steps, Tally, solve }
+import ../src/samples { steel, unit_layer }
 import ./drawn { DrawnProblem, Level, Power }
 
 // It passes 5.917 W/(m² K) to a room at 20 °C, and lags the air outside by 265 s.
@@ -67,4 +68,46 @@ test "the heat through each surface is what a closely watched run finds" (season
     expect account.inner.net().is_near(expected.layers[i].inner.net(), allowed)
     expect account.outer.net().is_near(expected.layers[i].outer.net(), allowed)
   }
+}
+
+test "each gain and each loss is what a closely watched run adds up to" (season: DrawnSeason) {
+  found = solve(season.build(), [season.end()]).profiles[0].ledger
+  ledgers = season.watched_closely().map(profile => profile.ledger)
+  for i, tally in tallies_of(found) {
+    var gained = 0.0, lost = 0.0
+    for n in 1..ledgers.size {
+      heat = tallies_of(ledgers[n])[i].net() - tallies_of(ledgers[n - 1])[i].net()
+      gained += max(heat, 0.0)
+      lost += max(-heat, 0.0)
+    }
+
+    expect tally.gained.is_near(gained, allowed_error(ledgers[400]))
+    expect tally.lost.is_near(lost, allowed_error(ledgers[400]))
+  }
+}
+
+fn tallies_of(ledger: Ledger) -> List<Tally> {
+  ledger.layers.flat_map(account => [account.inner, account.outer, account.source])
+}
+
+test "a flux or a source that turns round is split exactly, however long the steps" {
+  (from, to) = each((3.0, -1.0), (-1.0, 3.0), (1.0, -1.0), (0.1, -5.0), (-5.0, 0.1))
+  ramp = Schedule.linear([(0.0, from), ((to - from).abs(), to)])
+  problem = Problem {
+    layers: [Layer { ..unit_layer(cells: 3), source: ramp }],
+    inner: :flux(ramp),
+    outer: :flux(ramp),
+  }
+
+  steps = Steps.fixed(each(0.7, 100.0))
+  for tally in tallies_of(solve(problem, [(to - from).abs()], steps: steps).profiles[0].ledger) {
+    expect tally.gained.is_near(max(from, to).powi(2) / 2.0, 1e-12)
+    expect tally.lost.is_near(min(from, to).powi(2) / 2.0, 1e-12)
+  }
+}
+
+test "a flow that only dies away isn't said to turn round" {
+  problem = Problem { layers: [steel(850.0)], outer: :held(:constant(30.0)) }
+  steps = each(Steps.adaptive(1e-4), Steps.fixed(100.0), Steps.fixed(1000.0))
+  expect solve(problem, [1000.0], steps: steps).profiles[0].ledger.outer().gained == 0.0
 }
