@@ -38,4 +38,4 @@
 - `:at` on an interface reads the outer of the two layers.
 - A threshold that's already met is crossed at time 0. One that's crossed and uncrossed inside a single
   step is missed. One that's only approached, such as the air's own temperature, may be met by rounding.
-- Ledger gains and losses are told apart by each step's net flow.
+- A flow that turns round inside a step is split into a gain and a loss along a straight line.

@@ -9,8 +9,9 @@ pub data Tally { gained: F64 = 0.0, lost: F64 = 0.0 }
 
 pub fn Tally.net(self) -> F64 { @gained - @lost }
 
-fn Tally.add(edit self, heat: F64) {
-  if heat >= 0.0 { @gained += heat } else { @lost -= heat }
+fn Tally.add(edit self, other: Tally) {
+  @gained += other.gained
+  @lost += other.lost
 }
 
 // One layer's heat. The tallies are added up from the flows, and what's stored is measured from the
@@ -69,12 +70,12 @@ pub fn Ledger.is_balanced(self) -> Bool {
   @imbalance().abs() <= @tolerance and @layers.all(layer => layer.imbalance().abs() <= @tolerance)
 }
 
-// Enters one step's heat: what passed outward through each surface, and what each layer generated.
-pub fn enter_step(edit accounts: [Account], passed: [F64], generated: [F64]) {
+// Enters one step's heat. What passed each surface is as its outer side sees it.
+pub fn enter_step(edit accounts: [Account], passed: [Tally], generated: [Tally]) {
   for layer in 0..accounts.size {
     edit account = accounts[layer]
     account.inner.add(passed[layer])
-    account.outer.add(-passed[layer + 1])
+    account.outer.add(Tally { gained: passed[layer + 1].lost, lost: passed[layer + 1].gained })
     account.source.add(generated[layer])
   }
 }

@@ -1,7 +1,11 @@
+fn one_way(heats: [F64]) -> List<Tally> {
+  heats.map(heat => Tally { gained: max(heat, 0.0), lost: max(-heat, 0.0) })
+}
+
 fn ledger_storing(first: F64, second: F64) -> Ledger {
   var accounts: List<Account> = [Account { sensible: first }, Account { sensible: second }]
-  enter_step(edit accounts, [5.0, 2.0, 1.0], [0.0, 4.0])
-  enter_step(edit accounts, [-1.0, 0.0, 0.0], [0.0, -2.0])
+  enter_step(edit accounts, one_way([5.0, 2.0, 1.0]), one_way([0.0, 4.0]))
+  enter_step(edit accounts, one_way([-1.0, 0.0, 0.0]), one_way([0.0, -2.0]))
   close_ledger(accounts, 100.0)
 }
 

@@ -3,9 +3,11 @@
 import ./body { Body }
 import ./bounds { overshoots }
 import ./events { follows_abrupt_change, is_smooth }
+import ./ledger { Tally }
 import ./stage { Stage, solve_stage }
 import ./surroundings { Conditions, Surroundings }
 import ./swing { Trial }
+import ./trend { Trend }
 
 // `share` is each stage's length, as a part of the step. Fluxes and sources are read at the other
 // two parts, which makes their totals exact.
@@ -28,9 +30,9 @@ pub data Step {
   errors: List<F64>,
   // How far an outside value, as the stages read it, is from its mean over the step.
   bias: F64,
-  // The heat that passed outward through each surface, and that each layer generated.
-  passed: List<F64>,
-  generated: List<F64>,
+  // What the outer side of each surface gained and lost through it, and each layer from its source.
+  passed: List<Tally>,
+  generated: List<Tally>,
 }
 
 pub fn take_step(
@@ -109,17 +111,27 @@ fn step_by(
     }
   }
 
-  var generated = integrate(early.sources, late.sources, share, length)
-  for layer, span in body.grid.layers {
-    generated[layer] *= body.shape.volume(span.inner, span.outer)
-  }
+  passed = List.filled_by(first.flows.size, i => {
+    trend = scheme.trend(first.flows[i], second.flows[i])
+
+    // A given flux really is a straight line, as a source is.
+    is_given = (i == 0 and late.inner is :supplied(_))
+      or (i == first.flows.size - 1 and late.outer is :supplied(_))
+    trend.tally(if is_given { trend.ends() } else { (before.flows[i], second.flows[i]) }, length)
+  })
+
+  generated = List.filled_by(body.grid.layers.size, i => {
+    volume = body.shape.volume(body.grid.layers[i].inner, body.grid.layers[i].outer)
+    trend = scheme.trend(early.sources[i] * volume, late.sources[i] * volume)
+    trend.tally(trend.ends(), length)
+  })
 
   Step {
     is_damped: scheme == :damped,
     errors,
     bias: if scheme == :damped { bias_of_halves(early, late) } else { 0.0 },
     values: body.values(second.levels),
-    passed: integrate(first.flows, second.flows, share, length),
+    passed,
     generated,
     midway: first,
     after: second,
@@ -136,7 +148,10 @@ fn bias_of_halves(early: Conditions, late: Conditions) -> F64 {
   bias
 }
 
-// Adds up rates over a step, with the weights that the cells were advanced by.
-fn integrate(early: [F64], late: [F64], late_weight: F64, length: F64) -> List<F64> {
-  List.filled_by(early.size, i => length * ((1.0 - late_weight) * early[i] + late_weight * late[i]))
+// The mean has the weights that the cells were advanced by.
+fn Scheme.trend(self, early: F64, late: F64) -> Trend {
+  Trend {
+    mean: (1.0 - @share) * early + @share * late,
+    rise: (late - early) / (@late_supply - @early_supply),
+  }
 }
