@@ -1,8 +1,9 @@
 // Thresholds that lie close to where the body settles, compared with the range that it has seen.
 
-import diffusion { Problem, solve }
+import diffusion { Layer, Probe, Problem, solve }
 import math { pi }
 import ../src/samples { steel, unit_layer }
+import ./drawn { DrawnProblem, Power, Tick }
 
 test "a slab loses all but a trace of its solute when the series says" {
   problem = Problem { layers: [unit_layer(1.0)], outer: :held(:constant(0.0)) }
@@ -17,4 +18,26 @@ test "a small change long after a large one is timed, however long the run" {
 
   // A slab's far side is halfway there at a Fourier number of 0.3787.
   expect crossing is some(time) and time.is_near(1e4 + 79.3, 0.2)
+}
+
+test "a crossing is on time, however little of the way is left" (
+  drawn: DrawnProblem,
+  film: Power,
+  decades: Tick,
+) {
+  problem = Problem {
+    shape: drawn.shape,
+    layers: drawn.build(is_passive: true).layers
+      .map(layer => Layer { ..layer, initial: :uniform(1.0) }),
+    outer: :convective(10.0.powi(film), :constant(0.0)),
+  }
+
+  probe = each(Probe.at(0.0), Probe.highest(0), Probe.mean(problem.layers.size - 1))
+  target = 0.3 * 0.1.powi(decades)
+  time = solve(problem, [1e15], [:falls_to(probe, target)]).crossings[0] else panic("it cools to 0")
+
+  // A reading may be nearly still or very steep there, so it gets 1% in both time and value.
+  around = solve(problem, [0.99 * time, 1.01 * time], steps: :fixed(time / 1000.0)).profiles
+  expect around[0].measure(probe) > 0.99 * target
+  expect around[1].measure(probe) < 1.01 * target
 }
