@@ -36,6 +36,7 @@
 - A cell that starts exactly at its melting point is solid, unless `:melting` says otherwise.
 - A front is reported inside a layer, and never at an interface or in slush that's melting all through.
 - `:at` on an interface reads the outer of the two layers.
+- Adaptive steps shorten near a threshold, so asking for one may change a profile within the tolerance.
 - A threshold that's already met is crossed at time 0. One that's crossed and uncrossed inside a single
   step is missed. One that's only approached, such as the air's own temperature, may be met by rounding.
 - A flow that turns round inside a step is split into a gain and a loss along a straight line.

@@ -6,6 +6,10 @@ import ./conduction { Faces }
 import ./failure { Failure, check, check_positive }
 import ./step { Step }
 
+// A probe may stray by this many tolerances of its distance from a threshold. At 1, any threshold
+// would shorten every step, since that distance is less than the range.
+const allowed_blur = 10.0
+
 pub type Steps =
   // Each step's estimated error is kept below this share of the range of values seen so far.
   | adaptive(F64)
@@ -35,6 +39,8 @@ pub fn Pace.new(steps: Steps, horizon: F64, quickest: F64) -> Pace fails Failure
   }
 }
 
+pub fn Pace.is_adaptive(self) -> Bool { @tolerance is not none }
+
 // The clock's rounding would be a large part of any shorter step.
 fn clock_limit(time: F64) -> F64 { max(16.0 * F64.epsilon() * time, F64.smallest_normal()) }
 
@@ -60,9 +66,24 @@ pub fn Pace.observe(edit self, values: [F64], faces: [Faces]) {
 }
 
 // Decides whether to keep a step, and plans the next try.
-pub fn Pace.accepts(edit self, body: Body, step: Step, start: F64, end: F64, stop: F64) -> Bool {
+pub fn Pace.accepts(
+  edit self,
+  body: Body,
+  step: Step,
+  blur: F64,
+  start: F64,
+  end: F64,
+  stop: F64,
+) -> Bool {
   tolerance = @tolerance else return true
-  ratio = @error_ratio(body, step, tolerance)
+  var ratio = @error_ratio(body, step, tolerance, @seen.high - @seen.low)
+
+  // An error that's small beside the range can be all of a probe's distance from its threshold. So
+  // a threshold may have it judged by the step's own stride. Stopping there bounds the work.
+  blur_ratio = blur / (allowed_blur * tolerance)
+  if blur_ratio > ratio {
+    ratio = @error_ratio(body, step, tolerance, stride(step)).clamp(ratio, blur_ratio)
+  }
 
   // A body that starts at 0 all through has no range yet, so no step would ever be short enough.
   shortest = max(clock_limit(end), F64.epsilon() * min(@quickest, stop))
@@ -78,10 +99,14 @@ pub fn Pace.accepts(edit self, body: Body, step: Step, start: F64, end: F64, sto
   is_accepted
 }
 
+// Values that are closer than this may differ only by rounding.
+pub fn Pace.noise(self, body: Body) -> F64 {
+  rounding * @seen.magnitude() + 16.0 * body.grain() + F64.smallest_normal()
+}
+
 // The worst estimated error, in a cell or in the ledger, over what it's allowed.
-fn Pace.error_ratio(self, body: Body, step: Step, tolerance: F64) -> F64 {
-  noise = rounding * @seen.magnitude() + 16.0 * body.grain() + F64.smallest_normal()
-  degrees = tolerance * (@seen.high - @seen.low) + noise
+fn Pace.error_ratio(self, body: Body, step: Step, tolerance: F64, range: F64) -> F64 {
+  degrees = tolerance * range + @noise(body)
 
   // A body that keeps up with a ramp shows no error in its cells, however long the step. But a bias
   // then sends too much heat through it, unless the flows hardly feel the ramp.
@@ -105,4 +130,14 @@ fn flow_drift(step: Step) -> F64 {
   }
 
   drift / largest
+}
+
+// The furthest that a cell moved between the stages.
+fn stride(step: Step) -> F64 {
+  var furthest = 0.0
+  for i, level in step.after.levels {
+    furthest = max(furthest, (level - step.midway.levels[i]).abs())
+  }
+
+  furthest
 }

@@ -102,7 +102,13 @@ fn Run.step_toward(edit self, stop: F64) fails Failure {
   end = @pace.next_end(@time, stop)
   step = take_step(@body, @surroundings, @state, @time, end)
   if not are_finite(step.errors) { fail :overflow(@time) }
-  if not @pace.accepts(@body, step, @time, end, stop) { return }
+  blur = if @pace.is_adaptive() {
+    @watch.blur(@body, @state, step, @pace.noise(@body))
+  } else {
+    0.0
+  }
+
+  if not @pace.accepts(@body, step, blur, @time, end, stop) { return }
 
   @pace.observe(step.values, step.after.faces)
   @watch.look(Passage {

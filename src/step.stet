@@ -35,6 +35,11 @@ pub data Step {
   generated: List<Tally>,
 }
 
+// How far through the step `midway` is.
+pub fn Step.share(self) -> F64 {
+  if @is_damped { Scheme.damped.share } else { Scheme.accurate.share }
+}
+
 pub fn take_step(
   body: Body,
   surroundings: Surroundings,

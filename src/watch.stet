@@ -3,7 +3,8 @@
 import ./body { Body }
 import ./failure { Failure, check_finite }
 import ./probe { Probe, View, check_probe }
-import ./stage { solve_stage }
+import ./stage { Stage, solve_stage }
+import ./step { Step }
 import ./surroundings { Surroundings }
 
 // It's crossed as soon as the probe is at or past the number, which may be at time 0.
@@ -98,4 +99,34 @@ pub fn Watch.look(edit self, passage: Passage) {
   for i, is_met in passage.which_are_met(@thresholds, passage.end) {
     if is_met and @crossings[i] is none { @crossings[i] = passage.crossing(@thresholds[i]) }
   }
+}
+
+// A crossing is looked for along a straight line through the step. This is the most that a probe
+// strayed from that line, beyond `noise`, as a share of its distance from a threshold that it has
+// yet to cross.
+pub fn Watch.blur(self, body: Body, before: Stage, step: Step, noise: F64) -> F64 {
+  var waiting = List<Threshold>()
+  for i, threshold in @thresholds {
+    if @crossings[i] is none { waiting.push(threshold) }
+  }
+
+  if waiting.is_empty() { return 0.0 }
+  (first, last) = (gaps(waiting, body, before), gaps(waiting, body, step.after))
+  var worst = 0.0
+  for i, midway in gaps(waiting, body, step.midway) {
+    bend = (midway - (first[i] + step.share() * (last[i] - first[i]))).abs() - noise
+    if bend > 0.0 { worst = max(worst, bend / first[i].abs()) }
+  }
+
+  worst
+}
+
+// How far each probe is above its threshold.
+fn gaps(thresholds: [Threshold], body: Body, stage: Stage) -> List<F64> {
+  (values, melted) = (body.values(stage.levels), body.melted(stage.levels))
+  view = View { body, values, melted, faces: stage.faces }
+  thresholds.map(threshold => {
+    (:rises_to(probe, target) | :falls_to(probe, target)) = threshold
+    view.measure(probe) - target
+  })
 }

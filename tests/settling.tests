@@ -1,6 +1,6 @@
 // Thresholds that lie close to where the body settles, compared with the range that it has seen.
 
-import diffusion { Layer, Probe, Problem, solve }
+import diffusion { Layer, Material, Melting, Probe, Problem, solve }
 import math { pi }
 import ../src/samples { steel, unit_layer }
 import ./drawn { DrawnProblem, Power, Tick }
@@ -40,4 +40,22 @@ test "a crossing is on time, however little of the way is left" (
   around = solve(problem, [0.99 * time, 1.01 * time], steps: :fixed(time / 1000.0)).profiles
   expect around[0].measure(probe) > 0.99 * target
   expect around[1].measure(probe) < 1.01 * target
+}
+
+test "a probe that waits a rounding away from its threshold doesn't slow the run" {
+  melting = Melting {
+    point: 0.0,
+    latent_heat: 334e3,
+    liquid_conductivity: 0.56,
+    liquid_specific_heat: 4200.0,
+  }
+
+  material = Material { conductivity: 2.2, density: 1000.0, specific_heat: 2100.0, melting }
+  pond = Problem {
+    layers: [Layer { thickness: 0.1, material, initial: :uniform(4.0), cells: 100 }],
+    outer: :held(:constant(-10.0)),
+  }
+
+  watched = solve(pond, [1e5], [:falls_to(:at(0.0), 0.0), :falls_to(:melted(0), 0.0)])
+  expect watched.step_count < 2 * solve(pond, [1e5]).step_count
 }

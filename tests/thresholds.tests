@@ -188,7 +188,8 @@ test "with adaptive steps, a profile at a crossing shows its threshold reached" 
     [time, time + 2e-15, time * 1.001]
   })
 
-  profiles = solve(problem, times, steps: :adaptive(1e-5)).profiles
+  // Thresholds shorten the steps near them, so this run has them too.
+  profiles = solve(problem, times, thresholds, :adaptive(1e-5)).profiles
   for i, threshold in thresholds {
     if crossings[i] is none { continue }
     expect profiles[3 * i..3 * i + 3].any(profile => excess(profile, threshold) >= -5e-3)
