@@ -1,8 +1,8 @@
 // Compares melting fronts with Neumann's solution, and with the limit of a very large latent heat.
 
-import diffusion { Layer, Material, Melting, Problem, Steps, solve }
+import diffusion { Boundary, Layer, Material, Melting, Problem, Steps, solve }
 import math { pi }
-import ../src/samples { unit_layer }
+import ../src/samples { are_near, unit_layer }
 
 fn ice() -> Material {
   melting = Melting {
@@ -101,4 +101,21 @@ test "a front can lie between two cells, and slush has none" {
     == [0.5]
   slush = Layer { ..slow_melter(), source: :constant(7.0) }
   expect solve(Problem { layers: [slush, slush] }, [100.0]).profiles[0].fronts.is_empty()
+}
+
+test "a front is still there when the ice and the water have both settled at 0" {
+  problem = Problem {
+    layers: [Layer { thickness: 0.1, material: ice(), initial: :uniform(0.0) }],
+    inner: :flux(:steps([(0.0, 1000.0), (10_354.0, 0.0)])),
+  }
+
+  fronts = solve(problem, [1e6]).profiles[0].fronts
+  expect fronts.size == 1 and fronts[0].position.is_near(0.031, 1e-9)
+}
+
+test "two fronts are both there until they meet" {
+  flux = Boundary.flux(:constant(1.0))
+  problem = Problem { layers: [Layer { ..slow_melter(), cells: 5 }], inner: flux, outer: flux }
+  fronts = solve(problem, [4500.0]).profiles[0].fronts
+  expect are_near(fronts.map(front => front.position), [0.45, 0.55], 1e-4)
 }
