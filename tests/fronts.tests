@@ -1,8 +1,9 @@
 // Compares melting fronts with Neumann's solution, and with the limit of a very large latent heat.
 
-import diffusion { Boundary, Layer, Material, Melting, Problem, Steps, solve }
+import diffusion { Boundary, Layer, Material, Melting, Problem, Shape, Steps, solve }
 import math { pi }
-import ../src/samples { are_near, unit_layer }
+import ../src/samples { are_near, material_of, unit_layer }
+import ./drawn { Count, DrawnMelting, DrawnSteps, Power, Tick }
 
 fn ice() -> Material {
   melting = Melting {
@@ -118,4 +119,60 @@ test "two fronts are both there until they meet" {
   problem = Problem { layers: [Layer { ..slow_melter(), cells: 5 }], inner: flux, outer: flux }
   fronts = solve(problem, [4500.0]).profiles[0].fronts
   expect are_near(fronts.map(front => front.position), [0.45, 0.55], 1e-4)
+}
+
+test "fronts enclose what's left, when each side has melted or frozen a part and then rested" (
+  shape: Shape,
+  drawn: DrawnMelting,
+  cells: Count,
+  parts: (Tick, Tick),
+) {
+  melting = drawn.build()
+  (start, sign) = each((0.0, 1.0), (1.0, -1.0))
+  material = Material { ..material_of(1.0), melting }
+
+  // With fewer cells, a sphere's last two could both be partly melted, which is just how slush
+  // looks.
+  layer = Layer { thickness: 1.0, material, initial: :melting(start), cells: 8 + cells }
+  whole = shape.volume(1.0, 2.0)
+  volumes = [parts.0, parts.1].map(part => whole * (F64(part) + 0.1) / 18.0)
+  heats = volumes.map(volume => sign * volume * material.density * melting.latent_heat)
+  problem = Problem {
+    shape,
+    inner_position: 1.0,
+    layers: [layer],
+    inner: :flux(:steps([(0.0, heats[0] / shape.area(1.0)), (1.0, 0.0)])),
+    outer: :flux(:steps([(0.0, heats[1] / shape.area(2.0)), (1.0, 0.0)])),
+  }
+
+  for profile in solve(problem, [0.5, 2.0, 1e9]).profiles {
+    expect profile.fronts.size == 2
+    left = whole * (1.0 - (profile.measure(:melted(0)) - start).abs())
+    expect shape.volume(profile.fronts[0].position, profile.fronts[1].position).is_near(left, 1e-6)
+  }
+}
+
+test "a layer that's warmed or cooled on one side has one front, until it's all changed" (
+  shape: Shape,
+  drawn: DrawnMelting,
+  cells: Count,
+  film: Power,
+  distance: Tick,
+  steps: DrawnSteps,
+) {
+  (melting, sign) = (drawn.build(), each(1.0, -1.0))
+  layer = Layer {
+    ..unit_layer(melting.point - sign * F64(distance), 3 * cells),
+    material: Material { ..material_of(1.0), melting },
+  }
+
+  outer = Boundary.convective(10.0.powi(film), :constant(melting.point + sign))
+  times = List.filled_by(12, i => 0.01 * 2.0.powi(i))
+  for profile in solve(
+    Problem { shape, layers: [layer], outer },
+    times,
+    steps: steps.build(),
+  ).profiles {
+    expect profile.fronts.size == if 0.0 < profile.measure(:melted(0)) < 1.0 { 1 } else { 0 }
+  }
 }
