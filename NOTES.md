@@ -35,6 +35,7 @@
   contact resistance.
 - A cell that starts exactly at its melting point is solid, unless `:melting` says otherwise.
 - A front is reported inside a layer, and never at an interface or in slush that's melting all through.
+  The edge of slush, and two fronts that share a cell, are only placed to within that cell.
 - `:at` on an interface reads the outer of the two layers.
 - Adaptive steps shorten near a threshold, so asking for one may change a profile within the tolerance.
 - A threshold that's already met is crossed at time 0. One that's crossed and uncrossed inside a single

@@ -36,7 +36,7 @@ pub spec fn Profile.conserves_heat(self) -> Bool {
 pub fn profile_of(take body: Frozen<Body>, time: F64, now: Stage, take ledger: Ledger) -> Profile {
   values = body.values(now.levels)
   melted = body.melted(now.levels)
-  fronts = find_fronts(body, values, melted, now.faces)
+  fronts = find_fronts(body, melted, now.faces)
   Profile {
     time,
     values,
