@@ -72,3 +72,12 @@ test "a ball's mean goes by volume, and its core can be read" {
   expect profile.measure(:mean(0)).is_near(1.0, 1e-12)
   expect [0.0, 0.1, 0.5].map(radius => profile.measure(:at(radius))) == [8.0, 8.0, 4.0]
 }
+
+test "an interface is read on its outer side though the thicknesses round past it" {
+  layers = [
+    Layer { ..unit_layer(70.0), thickness: 0.1 },
+    Layer { ..unit_layer(70.0), thickness: 0.2 },
+    Layer { ..unit_layer(10.0), contact_resistance: 1e9 },
+  ]
+  expect solve(Problem { layers }, [0.0]).profiles[0].measure(:at(0.3)).is_near(10.0, 1e-6)
+}
