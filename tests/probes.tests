@@ -81,3 +81,36 @@ test "an interface is read on its outer side though the thicknesses round past i
   ]
   expect solve(Problem { layers }, [0.0]).profiles[0].measure(:at(0.3)).is_near(10.0, 1e-6)
 }
+
+type Millimeters = Int where 1 <= it <= 999
+
+// Each layer has a value of its own, so a reading says which was read.
+fn expect_faces_found(start: Int, widths: [Int]) {
+  layers = List.filled_by(widths.size, i => Layer {
+    ..unit_layer(F64(i), 1),
+    thickness: F64(widths[i]) / 1e3,
+    contact_resistance: if i == 0 { 0.0 } else { 1e9 },
+  })
+
+  profile = solve(Problem { inner_position: F64(start) / 1e3, layers }, [0.0]).profiles[0]
+  var edge = start
+  for i, width in widths {
+    expect profile.measure(:at(F64(edge) / 1e3)).is_near(F64(i), 1e-6)
+    edge += width
+    expect profile.measure(:at(F64(edge) / 1e3 - 1e-6)).is_near(F64(i), 1e-6)
+  }
+
+  expect profile.measure(:at(F64(edge) / 1e3)).is_near(F64(widths.size - 1), 1e-6)
+}
+
+test "every face is where the caller's decimals put it" (
+  start: i8,
+  first: Millimeters,
+  rest: [Millimeters],
+) {
+  expect_faces_found(10 * Int(start), [Int(first)] + rest.map(width => Int(width)))
+}
+
+test "so is every face of a laminate of thousands" {
+  expect_faces_found(0, List.filled(5000, each(1, 100, 300)))
+}
