@@ -4,6 +4,7 @@ import ./body { Body }
 import ./bounds { Range, rounding }
 import ./conduction { Faces }
 import ./failure { Failure, check }
+import ./grid { Span }
 
 // All but the first take a layer's index.
 pub type Probe =
@@ -22,10 +23,9 @@ pub fn check_probe(probe: Probe, body: Body, field: Str) fails Failure {
   spans = body.grid.layers
   match probe {
     :at(position) => {
-      // The caller's sum of the thicknesses may differ from the grid's by rounding.
-      extent = Range.of([spans[0].inner, spans[spans.size - 1].outer])
-      slack = rounding * extent.magnitude()
-      check(extent.low - slack <= position <= extent.high + slack, field, :in_body)
+      (low, high) = (spans[0].inner, spans[spans.size - 1].outer)
+      slack = slack_at(high, spans)
+      check(low - slack <= position <= high + slack, field, :in_body)
     }
     :inner_face(layer)
       | :outer_face(layer)
@@ -34,6 +34,12 @@ pub fn check_probe(probe: Probe, body: Body, field: Str) fails Failure {
       | :mean(layer)
       | :melted(layer) => check(0 <= layer < spans.size, field, :in_body)
   }
+}
+
+// The caller's sum of the thicknesses up to a face may differ from the grid's by this much
+// rounding.
+fn slack_at(face: F64, spans: [Span]) -> F64 {
+  (rounding + F64(spans.size) * F64.epsilon()) * max(spans[0].inner.abs(), face.abs())
 }
 
 // What probes are measured on.
@@ -75,7 +81,7 @@ fn View.mean(self, layer: Size, numbers: [F64]) -> F64 {
 // Interpolates between the centers and faces of one layer, and never across an interface.
 fn View.value_at(self, position: F64) -> F64 {
   spans = @body.grid.layers
-  layer = spans[1..].partition_point(span => span.inner <= position)
+  layer = spans[1..].partition_point(span => span.inner - slack_at(span.inner, spans) <= position)
   span = spans[layer]
   if position <= span.inner { return @faces[layer].inner }
   if position >= span.outer { return @faces[layer].outer }
