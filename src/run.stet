@@ -132,11 +132,24 @@ fn Run.step_toward(edit self, stop: F64) fails Failure {
 pub fn Run.profile(self) -> Profile fails Failure {
   claim if succeeds { identical(result.time, @time) and result.conserves_heat() }
 
-  now = solve_stage(@body, @state.levels, 0.0, @surroundings.at(@last_step_start, @time))
+  now = @present()
   profile = profile_of(@body, @time, now, @ledger(now.levels))
   if not is_finite(profile) { fail :overflow(@time) }
   if not profile.ledger.is_balanced() { fail :unbalanced(@time) }
   profile
+}
+
+// An instant's flow is a difference over half a cell's resistance, and in a foil that's mostly
+// rounding. So the flows are the last step's own, but for a given flux, which it may have read
+// early.
+fn Run.present(self) -> Stage {
+  conditions = @surroundings.at(@last_step_start, @time)
+  var now = solve_stage(@body, @state.levels, 0.0, conditions)
+  for surface, flow in @state.flows {
+    if not conditions.gives_flux_at(surface) { now.flows[surface] = flow }
+  }
+
+  now
 }
 
 fn is_finite(profile: Profile) -> Bool {

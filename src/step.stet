@@ -120,9 +120,8 @@ fn step_by(
     trend = scheme.trend(first.flows[i], second.flows[i])
 
     // A given flux really is a straight line, as a source is.
-    is_given = (i == 0 and late.inner is :supplied(_))
-      or (i == first.flows.size - 1 and late.outer is :supplied(_))
-    trend.tally(if is_given { trend.ends() } else { (before.flows[i], second.flows[i]) }, length)
+    ends = if late.gives_flux_at(i) { trend.ends() } else { (before.flows[i], second.flows[i]) }
+    trend.tally(ends, length)
   })
 
   generated = List.filled_by(body.grid.layers.size, i => {

@@ -21,6 +21,11 @@ pub fn Link.held_value(self) -> F64? {
 // There's a source for each layer, per unit of volume.
 pub data Conditions { inner: Link, outer: Link, sources: List<F64> }
 
+// Surfaces are numbered as flows are, from the inner one through the interfaces to the outer one.
+pub fn Conditions.gives_flux_at(self, surface: Int) -> Bool {
+  (surface == 0 and @inner is :supplied(_)) or (surface == @sources.size and @outer is :supplied(_))
+}
+
 // What a boundary's curve stands for: a flux through an area, or a value behind a resistance.
 type Coupling = area(F64) | resistance(F64)
 
