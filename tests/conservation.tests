@@ -1,8 +1,8 @@
 // Checks the ledger against heat that's counted here, from the profiles alone.
 
-import diffusion { Layer, Material, Problem, Profile, Schedule, Solution, solve }
+import diffusion { Layer, Material, Melting, Problem, Profile, Schedule, Solution, Steps, solve }
 import math { pi }
-import ../src/samples { unit_layer }
+import ../src/samples { material_of, unit_layer }
 import ./drawn { DrawnProblem, DrawnSteps }
 
 // The terms are kept apart, since their sizes set the rounding even where their sum is 0.
@@ -58,8 +58,34 @@ test "each layer's account is of its own cells, and the tolerance is no wider th
   drawn: DrawnProblem,
   steps: DrawnSteps,
 ) {
-  problem = drawn.build()
-  solution = solve(problem, [0.0, 10.0], steps: steps.build())
+  expect_own_accounts(drawn.build(), steps.build())
+}
+
+test "a layer that waits at its melting point is credited with no more than rounding" {
+  layers = [10.0, 1.0].map(latent_heat => {
+    melting = Melting {
+      point: 0.0,
+      latent_heat,
+      liquid_conductivity: 1.0,
+      liquid_specific_heat: 1.0,
+    }
+
+    Layer { ..unit_layer(cells: 1), material: Material { ..material_of(1.0), melting } }
+  })
+
+  problem = Problem { layers, inner: :flux(:steps([(0.0, 3.0), (3.0, 0.0)])) }
+  expect_own_accounts(problem, :adaptive(1e-3))
+}
+
+// A profile gives a melted share that's within 64 roundings of 0 or 1 as just that.
+fn unseen_heat(problem: Problem, solution: Solution, layer: Int) -> F64 {
+  (material, span) = (problem.layers[layer].material, solution.grid.layers[layer])
+  mass = material.density * problem.shape.volume(span.inner, span.outer)
+  64.0 * F64.epsilon() * mass * (material.melting?.latent_heat else 0.0)
+}
+
+fn expect_own_accounts(problem: Problem, steps: Steps) {
+  solution = solve(problem, [0.0, 10.0], steps: steps)
   ledger = solution.profiles[1].ledger
   expect ledger.layers.size == problem.layers.size
 
@@ -71,7 +97,8 @@ test "each layer's account is of its own cells, and the tolerance is no wider th
     expect tallies.all(tally => tally.gained >= 0.0 and tally.lost >= 0.0)
     scale =
       (before + after).sum(heat => heat.abs()) + tallies.sum(tally => tally.gained + tally.lost)
-    expect account.stored().is_near(after.sum() - before.sum(), 1e-9 * scale)
+    allowed = 1e-9 * scale + unseen_heat(problem, solution, layer)
+    expect account.stored().is_near(after.sum() - before.sum(), allowed)
     whole += scale
   }
 
