@@ -4,6 +4,7 @@ import ./body { Body }
 import ./bounds { overshoots }
 import ./events { follows_abrupt_change, is_smooth }
 import ./ledger { Tally }
+import ./melt { Melt }
 import ./stage { Stage, solve_stage }
 import ./surroundings { Conditions, Surroundings }
 import ./swing { Trial }
@@ -104,15 +105,8 @@ fn step_by(
     opening = solve_stage(body, levels, glance, surroundings.at(start, start + glance))
     for i, rise in rises {
       glimpsed = opening.levels[i] - levels[i]
-      errors[i] = max(errors[i], (8.0 * glimpsed - rise).abs() / 2.0)
-
-      // If even that stage got halfway to the corner, it didn't see how fast the cell set out.
-      melt = body.melt_of(i) else continue
-      for mark in [melt.point, melt.top()] {
-        if melt.passes(mark, levels[i], levels[i] + 2.0 * glimpsed) {
-          errors[i] = max(errors[i], (mark - levels[i]).abs())
-        }
-      }
+      unseen = body.melt_of(i).map(melt => unseen_approach(melt, levels[i], glimpsed)) else 0.0
+      errors[i] = max(errors[i], max((8.0 * glimpsed - rise).abs() / 2.0, unseen))
     }
   }
 
@@ -140,6 +134,17 @@ fn step_by(
     midway: first,
     after: second,
   }
+}
+
+// A rise that gets halfway to a change of phase doesn't show how fast the cell set out. Then the
+// whole way there is in doubt.
+fn unseen_approach(melt: Melt, level: F64, rise: F64) -> F64 {
+  var unseen = 0.0
+  for mark in [melt.point, melt.top()] {
+    if melt.passes(mark, level, level + 2.0 * rise) { unseen = max(unseen, (mark - level).abs()) }
+  }
+
+  unseen
 }
 
 // Each half of a damped step reads an outside value at its end, and so is ahead of a ramp's mean.
