@@ -9,6 +9,13 @@
 - SPEC.md doesn't say who chooses the steps. The solver does, unless the caller fixes their length.
 - Melting is taken to happen at one temperature, with no change of density and no flow. There's no
   melting range, radiation, or other change of properties with temperature.
+- When does a frozen core "reach" its melting point? It's taken literally, so rounding decides: an ice
+  ball's middle takes 16,000 to 49,000 s, by the tolerance. It could mean when melting begins there.
+- Should cells be finer toward a surface? They're of equal width, so 10 cm of wood under 40 kW/m² has
+  its surface at 300 °C at time 0 with 50 cells, and at the true 3.7 s with 500.
+- Should fixed steps be shortened where they mislead? They aren't. Steps of 600 s miss a threshold
+  0.1 °C under a roast's peak, and one step over a whole ramp overstates a window's heat by half.
+- Should `solve` limit the number of cells? It doesn't, so a problem can ask for all of the memory.
 
 ## Rules that must always hold
 1. Every cell lies within exactly one layer, and the cells fill the layers that I gave, with no gaps.

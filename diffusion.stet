@@ -60,7 +60,7 @@ pub data Solution {
 }
 
 // Advances the problem from time 0 to the latest of `times`, which may be in any order.
-// `max_steps` bounds the work, for a caller whose problems come from outside.
+// A caller whose problems come from outside should pass `max_steps`, and limit the cells itself.
 pub fn solve(
   problem: Problem,
   times: [F64],
