@@ -213,3 +213,21 @@ test "a step doesn't skip quick cooling that ends just short of freezing" {
   lost = 0.06 + 4.0 * (time - 0.01 * 2.5.ln())
   expect solve(problem, [time]).profiles[0].ledger.stored().is_near(-lost, 1e-3)
 }
+
+test "a liquid at rest gets going on a slow ramp, though its solid has next to no capacity" {
+  melting = Melting {
+    point: -5.0,
+    latent_heat: 0.01,
+    liquid_conductivity: 100.0,
+    liquid_specific_heat: 100.0,
+  }
+
+  material = Material { ..material_of(0.01, 0.01), melting }
+  problem = Problem {
+    layers: [Layer { ..unit_layer(cells: 4), thickness: 0.01, material }],
+    inner: :convective(100.0, :constant(0.0)),
+    outer: :convective(0.01, :linear([(0.0, 0.0), (2.5e5, 4.0)])),
+  }
+
+  expect solve(problem, [1.0], max_steps: 5000) succeeds
+}
