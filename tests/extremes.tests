@@ -127,3 +127,32 @@ test "a stiff liquid at its melting point doesn't hold up the run" {
   problem = problem_of(:cylinder, [4, 6, -6, -5, 6, -3, -3, -4, 2, 4, 4, -1])
   expect is_finite(solve(problem, [1e6], steps: :adaptive(1e-2), max_steps: 5000).profiles[0])
 }
+
+// It conducts well, so that its faces don't widen the range before its cells do.
+test "a body at rest in either phase follows the faintest ramp in a modest number of steps" (
+  capacities: (Real, Real),
+  latent_heat: Ratio,
+  point: i8,
+  rate: Real,
+) {
+  melting = Melting {
+    point: F64(point),
+    latent_heat: power(capacities.0 + latent_heat),
+    liquid_conductivity: power(capacities.1 + 3),
+    liquid_specific_heat: power(capacities.1),
+  }
+
+  material = Material {
+    conductivity: power(capacities.0 + 3),
+    density: 1.0,
+    specific_heat: power(capacities.0),
+    melting,
+  }
+
+  problem = Problem {
+    layers: [Layer { thickness: 1.0, material, initial: :uniform(0.0), cells: 3 }],
+    outer: :flux(:linear([(0.0, 0.0), (1.0, power(rate - 6))])),
+  }
+
+  expect solve(problem, [1.0], max_steps: 20_000) succeeds
+}
