@@ -98,6 +98,7 @@ pub fn Melt.allowed_error(self, level: F64, degrees: F64, share: F64) -> F64 {
   in_either = max(degrees / max(@liquid_slope, 1.0), in_own_phase / greatest_tightening)
   in_melting = if phase == :melting { share * @latent } else { 0.0 }
 
-  // A stage may leave a cell one slack into the wrong phase, which the estimate then magnifies.
-  in_either + in_melting + 8.0 * @slack()
+  // A stage may leave a cell one slack into the wrong phase, which the estimate then magnifies. And
+  // a liquid of large capacity has a high level, with a rounding to match.
+  in_either + in_melting + 8.0 * @slack() + rounding * level.abs()
 }
