@@ -1,6 +1,11 @@
 // Surfaces that meet a flux or a film, and cross a threshold before heat has soaked far in.
 
-import diffusion { Boundary, Change, Layer, Material, Problem, solve }
+import diffusion {
+  Boundary, Change, Layer, Material, Probe, Problem, Shape, Side, Threshold, solve,
+}
+import math { pi }
+import ../src/samples { material_of, unit_layer }
+import ./drawn { Level, Power, Tick }
 
 test "wood's surface gets to 300 when the closed form says, under a flux and in a hot gas" {
   wood = Material { conductivity: 0.12, density: 500.0, specific_heat: 1500.0 }
@@ -10,7 +15,7 @@ test "wood's surface gets to 300 when the closed form says, under a flux and in 
   )
 
   layer = Layer { thickness: 0.1, material: wood, initial: :uniform(20.0) }
-  threshold = diffusion.Threshold.rises_to(:inner_face(0), 300.0)
+  threshold = Threshold.rises_to(:inner_face(0), 300.0)
   crossing = solve(Problem { layers: [layer], inner }, [each(10.0, 1e6)], [threshold]).crossings[0]
   expect crossing is some(time) and time.is_near(expected, 0.05 * expected)
 }
@@ -24,4 +29,111 @@ test "concrete's outer surface takes its time over a flux that comes later" {
 
   crossing = solve(problem, [each(200.0, 1e6)], [:rises_to(:outer_face(0), 100.0)]).crossings[0]
   expect crossing is some(time) and time.is_near(105.70, 0.29)
+}
+
+test "a surface keeps to the closed form at the earliest time that's promised, behind any film" {
+  depth = 1.0 / 150.0
+  biot = each(1e-3, 0.1, 1.0, 5.0, 20.0)
+  (outer, target) = each(
+    (Boundary.flux(:constant(biot)), 2.0 * biot * depth / pi.sqrt()),
+    (Boundary.convective(biot / depth, :constant(1.0)), 1.0 - (biot * biot).exp() * biot.erfc()),
+  )
+
+  problem = Problem { layers: [unit_layer()], outer }
+  crossing = solve(problem, [1.0], [:rises_to(:outer_face(0), target)]).crossings[0]
+  expect crossing is some(time) and (time / depth.powi(2)).is_near(1.0, 0.05)
+}
+
+// A body at one value, one of whose surfaces is suddenly warmed or cooled.
+data DrawnShock {
+  shape: Shape,
+  hollow: Power?,
+  side: Side,
+  thickness: Power,
+  conductivity: Power,
+  // The conductivity of another layer, behind the one that's struck.
+  backing: Power?,
+  rest: Level,
+  // Without a film, it's a flux.
+  film: Power?,
+  strength: Power,
+  is_warming: Bool,
+  delay: Power?,
+  // By the crossing, heat has soaked in a 150th of the layer, times this power of 1.8.
+  soak: Tick,
+}
+
+fn DrawnShock.depth(self) -> F64 { 10.0.powi(@thickness) * 1.8.powi(@soak) / 150.0 }
+
+// How long the heat takes to soak in that far.
+fn DrawnShock.duration(self) -> F64 { @depth().powi(2) / 10.0.powi(@conductivity) }
+
+fn DrawnShock.start(self) -> F64 {
+  @delay.map(power => @duration() * 100.0.powi(power)) else 0.0
+}
+
+fn DrawnShock.struck_side(self) -> Side {
+  if @shape != :slab and @hollow is none { :outer } else { @side }
+}
+
+fn DrawnShock.probe(self) -> Probe {
+  if @struck_side() == :inner {
+    :inner_face(0)
+  } else {
+    :outer_face(if @backing is none { 0 } else { 1 })
+  }
+}
+
+// The shock comes at `start`.
+fn DrawnShock.build(self, start: F64) -> Problem {
+  struck = Layer {
+    thickness: 10.0.powi(@thickness),
+    material: material_of(10.0.powi(@conductivity)),
+    initial: :uniform(F64(@rest)),
+  }
+
+  var layers: List<Layer> = [struck]
+  if @backing is some(power) {
+    layers.push(Layer { ..struck, material: material_of(10.0.powi(power)) })
+  }
+
+  if @struck_side() == :outer { layers.reverse() }
+
+  push = 10.0.powi(@strength) * if @is_warming { 1.0 } else { -1.0 }
+  conductance = struck.material.conductivity / @depth()
+  boundary: Boundary = if @film is some(power) {
+    :convective(conductance * 10.0.powi(power), :constant(F64(@rest) + push))
+  } else {
+    :flux(:constant(conductance * push))
+  }
+
+  Problem {
+    shape: @shape,
+    inner_position: @hollow.map(power => struck.thickness * 10.0.powi(power)) else 0.0,
+    layers,
+    changes: [Change { time: start, side: @struck_side(), boundary }],
+  }
+}
+
+// What the surface reads after `duration`, going by many cells and many steps.
+fn DrawnShock.reading(self) -> F64 {
+  var problem = @build(0.0)
+  for edit layer in problem.layers { layer.cells = 2000 }
+  solve(problem, [@duration()], steps: :fixed(@duration() / 100.0)).profiles[0].measure(@probe())
+}
+
+test "a surface's crossing is within 5% once heat has soaked in a 150th of its layer" (
+  shock: DrawnShock,
+  run_length: Tick,
+) {
+  (probe, target) = (shock.probe(), shock.reading())
+  threshold: Threshold = if shock.is_warming {
+    :rises_to(probe, target)
+  } else {
+    :falls_to(probe, target)
+  }
+
+  end = shock.start() + 2.0 * shock.duration() * 10.0.powi(run_length)
+  crossing = solve(shock.build(shock.start()), [end], [threshold]).crossings[0]
+  expect crossing is some(time) and ((time - shock.start()) / shock.duration()).is_near(1.0, 0.05)
 }
