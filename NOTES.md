@@ -11,8 +11,9 @@
   melting range, radiation, or other change of properties with temperature.
 - When does a frozen core "reach" its melting point? It's taken literally, so rounding decides: an ice
   ball's middle takes 16,000 to 49,000 s, by the tolerance. It could mean when melting begins there.
-- Should cells be finer toward a surface? They're of equal width, so 10 cm of wood under 40 kW/m² has
-  its surface at 300 °C at time 0 with 50 cells, and at the true 3.7 s with 500.
+- Is the 5% of rule 7 meant for a surface that melts or freezes before it crosses? It's taken not to
+  be, since the layer then has no one diffusivity. The skin that has changed phase is only a cell or
+  two deep, so 10 cm of ice under 10 kW/m² reaches 1 °C a third early, and 5 °C 13% late.
 - Should fixed steps be shortened where they mislead? They aren't. Steps of 600 s miss a threshold
   0.1 °C under a roast's peak, and one step over a whole ramp overstates a window's heat by half.
 - Should `solve` limit the number of cells? It doesn't, so a problem can ask for all of the memory.
@@ -27,6 +28,8 @@
    were, beyond rounding and what a heater or cooler could do in the time.
 5. Each threshold gets one answer: the first time in the run at which it was crossed, or none.
 6. A problem that makes no sense is refused, with the field that's wrong. I never get NaN as an answer.
+7. A surface that suddenly meets a flux or a film crosses a threshold within 5% of the right time, with
+   the default cells and steps, once heat has soaked in a 150th of its layer.
 
 ## Other rules
 - Times may be in any order, and one that's repeated gets a profile each time. No times give no
@@ -40,6 +43,7 @@
   times count from 0 even inside a `Change`. Of two changes to a side at one time, the last listed wins.
 - A solid cylinder's or sphere's inner boundary must be insulated, and the first layer can't have a
   contact resistance.
+- Every layer is graded alike, at an interface or a solid's center as at a surface.
 - A cell that starts exactly at its melting point is solid, unless `:melting` says otherwise.
 - A front is reported inside a layer, and never at an interface or in slush that's melting all through.
   The edge of slush, and two fronts that share a cell, are only placed to within that cell.

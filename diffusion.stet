@@ -16,6 +16,7 @@ import ./src/profile
 import ./src/run { Run }
 import ./src/schedule
 import ./src/shape
+import ./src/spacing
 import ./src/surroundings { Surroundings }
 import ./src/watch { Watch, are_within }
 
@@ -23,6 +24,7 @@ import ./src/watch { Watch, are_within }
 pub type Problem = problem.Problem
 pub type Shape = shape.Shape
 pub type Layer = problem.Layer
+pub type Spacing = spacing.Spacing
 pub type Material = material.Material
 pub type Melting = material.Melting
 pub type Initial = problem.Initial

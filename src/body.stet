@@ -34,7 +34,12 @@ pub fn Body.new(problem: Problem) -> Body fails Failure {
   shape = problem.shape
   check_finite(problem.inner_position, "inner_position")
   if shape != :slab { check_not_negative(problem.inner_position, "inner_position") }
-  cuts = problem.layers.map(layer => Cut { thickness: layer.thickness, cells: layer.cells })
+  cuts = problem.layers.map(layer => Cut {
+    thickness: layer.thickness,
+    cells: layer.cells,
+    spacing: layer.spacing,
+  })
+
   grid = cut_layers(problem.inner_position, cuts)
 
   var nodes = List<Node>(), contacts = List<F64>(), initial = List<F64>()
@@ -138,7 +143,7 @@ fn initial_levels(layer: Layer, field: Str) -> List<F64> fails Failure {
     :uniform(value) => List.filled(layer.cells, value)
     :linear(inner, outer) => List.filled_by(
       layer.cells,
-      i => inner + (outer - inner) * ((F64(i) + 0.5) / F64(layer.cells)),
+      i => inner + (outer - inner) * layer.spacing.center(i, layer.cells),
     )
     :per_cell(given) => copy given
     :melting(share) => {

@@ -1,9 +1,10 @@
 // Cuts layers into cells, so that every interface is the edge of a cell.
 
 import ./failure { Failure, check, check_positive }
+import ./spacing { Spacing }
 
 // What the grid needs to know of a layer.
-pub data Cut { thickness: F64, cells: Int }
+pub data Cut { thickness: F64, cells: Int, spacing: Spacing }
 
 pub data Cell { layer: Size, inner: F64, outer: F64 }
 
@@ -87,7 +88,7 @@ pub fn cut_layers(start: F64, cuts: [Cut]) -> Grid fails Failure {
     check(cut.cells > 0, "layers[{layer}].cells", :positive)
     outer = inner + cut.thickness
     first = cells.size
-    cells.append(divide(layer, inner, outer, cut.cells))
+    cells.append(divide(layer, inner, outer, cut.cells, cut.spacing))
     layers.push(Span { inner, outer, first, end: cells.size })
     inner = outer
   }
@@ -95,7 +96,8 @@ pub fn cut_layers(start: F64, cuts: [Cut]) -> Grid fails Failure {
   Grid { layers, cells }
 }
 
-fn divide(layer: Size, inner: F64, outer: F64, count: Int) -> List<Cell> fails Failure {
+fn divide(layer: Size, inner: F64, outer: F64, count: Int, spacing: Spacing) -> List<Cell>
+    fails Failure {
   require count > 0
   claim if succeeds {
     result.size == count
@@ -128,7 +130,7 @@ fn divide(layer: Size, inner: F64, outer: F64, count: Int) -> List<Cell> fails F
     }
 
     // The last edge is the interface itself, which the sum might miss by a rounding.
-    next = if i == count - 1 { outer } else { inner + (outer - inner) * (F64(i + 1) / F64(count)) }
+    next = if i == count - 1 { outer } else { inner + (outer - inner) * spacing.edge(i + 1, count) }
     cell = Cell { layer, inner: edge, outer: next }
     if not (edge < cell.center() < next) {
       fail :invalid("each cell of layers[{layer}]", :resolvable)

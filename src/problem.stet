@@ -3,6 +3,7 @@
 import ./material { Material }
 import ./schedule { Schedule }
 import ./shape { Shape }
+import ./spacing { Spacing }
 
 pub data Problem {
   shape: Shape = :slab,
@@ -21,6 +22,7 @@ pub data Layer {
   material: Material,
   initial: Initial,
   cells: Int = 50,
+  spacing: Spacing = :graded,
   // Between this layer and the one before it, in m² K/W.
   contact_resistance: F64 = 0.0,
   // In W/m³. A negative source is a sink.
@@ -31,6 +33,7 @@ pub type Initial =
   | uniform(F64)
   // The values at the layer's inner and outer faces.
   | linear(F64, F64)
+  // The value at each cell's center, from the inside out. The layer's `spacing` says where that is.
   | per_cell(List<F64>)
   // At the melting point, with this share of each cell liquid.
   | melting(F64)

@@ -31,9 +31,10 @@ test "a daily swing fades with depth as it should" {
   // With this period, the swing falls by a factor of e over each 0.1 of depth.
   period = pi / 100.0
   swing = List.filled_by(2001, i => (period * F64(i) / 100.0, (2.0 * pi * F64(i) / 100.0).sin()))
-  problem = Problem { layers: [unit_layer(cells: 205)], inner: :held(:linear(swing)) }
+  layer = Layer { ..unit_layer(cells: 205), spacing: each(diffusion.Spacing.all) }
+  problem = Problem { layers: [layer], inner: :held(:linear(swing)) }
   profile = solve(problem, [20.0 * period]).profiles[0]
-  expect profile.values[20].is_near((-1.0).exp() * (-1.0).sin(), 2e-3)
+  expect profile.measure(:at(0.1)).is_near((-1.0).exp() * (-1.0).sin(), 2e-3)
 }
 
 test "a source that ramps up from nothing gets going" {

@@ -1,6 +1,6 @@
 // Compares the solver with solutions that are known in closed form.
 
-import diffusion { Layer, Problem, Shape, solve }
+import diffusion { Layer, Problem, Shape, Spacing, solve }
 import math { pi }
 import ../src/samples { material_of, unit_layer }
 
@@ -29,8 +29,12 @@ fn quenched_middle(shape: Shape, time: F64) -> F64 {
   total
 }
 
-fn quench(shape: Shape, cells: Int) -> Problem {
-  Problem { shape, layers: [unit_layer(1.0, cells)], outer: :held(:constant(0.0)) }
+fn quench(shape: Shape, cells: Int, spacing: Spacing = :graded) -> Problem {
+  Problem {
+    shape,
+    layers: [Layer { ..unit_layer(1.0, cells), spacing }],
+    outer: :held(:constant(0.0)),
+  }
 }
 
 test "a quenched body's middle follows the series" {
@@ -46,8 +50,12 @@ fn middle_at(problem: Problem, time: F64, step: F64) -> F64 {
 
 test "halving the cells quarters their error" {
   shape = each(Shape.all)
-  errors =
-    [20, 40].map(cells => middle_at(quench(shape, cells), 0.2, 1e-4) - quenched_middle(shape, 0.2))
+
+  // It takes more graded cells to follow the curve of their widths.
+  (spacing, coarse) = each((Spacing.equal, 20), (Spacing.graded, 50))
+  errors = [coarse, 2 * coarse].map(
+    cells => middle_at(quench(shape, cells, spacing), 0.2, 1e-4) - quenched_middle(shape, 0.2)
+  )
   expect (errors[0] / errors[1]).is_near(4.0, 0.2)
 }
 

@@ -137,3 +137,40 @@ test "a surface's crossing is within 5% once heat has soaked in a 150th of its l
   crossing = solve(shock.build(shock.start()), [end], [threshold]).crossings[0]
   expect crossing is some(time) and ((time - shock.start()) / shock.duration()).is_near(1.0, 0.05)
 }
+
+test "a faint flux is timed though a layer far behind the surface is doing much more" {
+  hot = Layer { ..unit_layer(1000.0), source: :constant(each(0.0, 1e4, 1e8)) }
+  (flux, depth) = (each(1.0, 1e-3), 1.0 / 150.0)
+  problem = Problem { layers: [hot, unit_layer()], outer: :flux(:constant(flux)) }
+  threshold = Threshold.rises_to(:outer_face(1), 2.0 * flux * depth / pi.sqrt())
+  crossing = solve(problem, [1e3], [threshold]).crossings[0]
+  expect crossing is some(time) and (time / depth.powi(2)).is_near(1.0, 0.05)
+}
+
+test "a faint flux is timed long after a great quench" {
+  (flux, depth) = (each(1.0, 1e-3), each(1.0 / 150.0, 0.1))
+  problem = Problem {
+    layers: [unit_layer(1000.0)],
+    outer: :held(:constant(20.0)),
+    changes: [Change { time: 100.0, side: :outer, boundary: :flux(:constant(flux)) }],
+  }
+
+  threshold = Threshold.rises_to(:outer_face(0), 20.0 + 2.0 * flux * depth / pi.sqrt())
+  crossing = solve(problem, [1e3], [threshold]).crossings[0]
+  expect crossing is some(time) and ((time - 100.0) / depth.powi(2)).is_near(1.0, 0.05)
+}
+
+test "the wall of a tiny cavity is timed too" {
+  problem = Problem {
+    shape: :sphere,
+    inner_position: 1e-4,
+    layers: [unit_layer()],
+    inner: :flux(:constant(1e4)),
+  }
+
+  // The radius is this many times less than the depth.
+  ratio = 1e4 / 150.0
+  target = 1.0 - (1.0 - 0.5 / ratio.powi(2)) / (ratio * pi.sqrt())
+  crossing = solve(problem, [1.0], [:rises_to(:inner_face(0), target)]).crossings[0]
+  expect crossing is some(time) and (time * 150.0.powi(2)).is_near(1.0, 0.05)
+}
