@@ -1,6 +1,6 @@
 // Pieces of problems that many tests use.
 
-import ./material { Material }
+import ./material { Material, Melting }
 import ./problem { Layer }
 
 pub fn material_of(conductivity: F64, capacity: F64 = 1.0) -> Material {
@@ -16,6 +16,17 @@ pub fn unit_layer(value: F64 = 0.0, cells: Int = 50) -> Layer {
 pub fn steel(value: F64) -> Layer {
   material = Material { conductivity: 45.0, density: 7850.0, specific_heat: 480.0 }
   Layer { thickness: 0.05, material, initial: :uniform(value) }
+}
+
+pub fn ice() -> Material {
+  melting = Melting {
+    point: 0.0,
+    latent_heat: 334e3,
+    liquid_conductivity: 0.56,
+    liquid_specific_heat: 4200.0,
+  }
+
+  Material { conductivity: 2.2, density: 1000.0, specific_heat: 2100.0, melting }
 }
 
 pub fn are_near(found: [F64], expected: [F64], tolerance: F64) -> Bool {

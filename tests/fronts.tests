@@ -2,19 +2,8 @@
 
 import diffusion { Boundary, Layer, Material, Melting, Problem, Shape, Steps, solve }
 import math { pi }
-import ../src/samples { are_near, material_of, unit_layer }
+import ../src/samples { are_near, ice, material_of, unit_layer }
 import ./drawn { Count, DrawnMelting, DrawnSteps, Power, Tick }
-
-fn ice() -> Material {
-  melting = Melting {
-    point: 0.0,
-    latent_heat: 334e3,
-    liquid_conductivity: 0.56,
-    liquid_specific_heat: 4200.0,
-  }
-
-  Material { conductivity: 2.2, density: 1000.0, specific_heat: 2100.0, melting }
-}
 
 // A phase's conductivity and diffusivity, and how far it's driven from the melting point.
 data Region { conductivity: F64, diffusivity: F64, degrees: F64 }
