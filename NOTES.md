@@ -9,8 +9,6 @@
 - SPEC.md doesn't say who chooses the steps. The solver does, unless the caller fixes their length.
 - Melting is taken to happen at one temperature, with no change of density and no flow. There's no
   melting range, radiation, or other change of properties with temperature.
-- When does a frozen core "reach" its melting point? It's taken literally, so rounding decides: an ice
-  ball's middle takes 16,000 to 49,000 s, by the tolerance. It could mean when melting begins there.
 - Is the 5% of rule 7 meant for a surface that melts or freezes before it crosses? It's taken not to
   be, since the layer then has no one diffusivity. The skin that has changed phase is only a cell or
   two deep, so 10 cm of ice under 10 kW/m² reaches 1 °C a third early, and 5 °C 13% late.
@@ -30,6 +28,7 @@
 6. A problem that makes no sense is refused, with the field that's wrong. I never get NaN as an answer.
 7. A surface that suddenly meets a flux or a film crosses a threshold within 5% of the right time, with
    the default cells and steps, once heat has soaked in a 150th of its layer.
+8. Rounding never decides when a thawing or freezing core reaches its melting point.
 
 ## Other rules
 - Times may be in any order, and one that's repeated gets a profile each time. No times give no
@@ -50,5 +49,10 @@
 - `:at` on an interface reads the outer of the two layers.
 - Adaptive steps shorten near a threshold, so asking for one may change a profile within the tolerance.
 - A threshold that's already met is crossed at time 0. One that's crossed and uncrossed inside a single
-  step is missed. One that's only approached, such as the air's own temperature, may be met by rounding.
+  step is missed. One that's only approached, such as the air's own temperature, may be met by rounding,
+  unless it's a melting point.
+- A threshold is at a melting point only if the two numbers are equal, and never for `:melted`. Melting
+  at some other point doesn't count toward it.
+- A face that's kept cold hasn't reached the melting point, even with slush behind it. Two faces in
+  perfect contact reach it together, but `:lowest`, `:highest` and `:mean` only count their own layer.
 - A flow that turns round inside a step is split into a gain and a loss along a straight line.

@@ -101,6 +101,17 @@ pub fn Body.fastest_rate(self, cell: Size, power: F64) -> F64 {
   slope * (power / @nodes[cell].capacity)
 }
 
+// The whole body's heat capacity, with each cell in the phase that has the most.
+pub fn Body.greatest_capacity(self) -> F64 {
+  var total = 0.0
+  for layer, span in @grid.layers {
+    slope = @melts[layer].map(melt => min(melt.liquid_slope, 1.0)) else 1.0
+    total += @nodes[span.first..span.end].sum(node => node.capacity) / slope
+  }
+
+  total
+}
+
 // About how long the quickest cell takes to follow its neighbors.
 pub fn Body.quickest_time(self) -> F64 {
   @nodes.map(node => node.capacity * node.outer_resistance).min() else panic("a body has cells")

@@ -75,6 +75,23 @@ pub fn conduct(body: Body, linear: Linearized, duration: F64, conditions: Condit
   Conducted { rises, faces, flows }
 }
 
+// How far the value would drop if all that's supplied had to flow out through the whole body. The
+// ladder works with that drop, so values have its rounding even where the heat never gets to.
+pub fn supplied_drop(body: Body, conditions: Conditions) -> F64 {
+  var supplied = if conditions.inner is :supplied(rate) { rate.abs() } else { 0.0 }
+  var total = 0.0
+  for layer, span in body.grid.layers {
+    total += supplied * body.contacts[layer]
+    ratio = body.melts[layer].map(melt => min(melt.conductivity_ratio, 1.0)) else 1.0
+    for node in body.nodes[span.first..span.end] {
+      supplied += conditions.sources[layer].abs() * node.volume
+      total += supplied * (node.inner_resistance + node.outer_resistance) / ratio
+    }
+  }
+
+  total
+}
+
 fn eliminate(body: Body, linear: Linearized, duration: F64, conditions: Conditions) -> Elimination {
   var upstream = match conditions.inner {
     :supplied(rate) => Upstream { value: 0.0, resistance: 0.0, supplied: rate }

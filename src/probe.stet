@@ -5,6 +5,7 @@ import ./bounds { Range, rounding }
 import ./conduction { Faces }
 import ./failure { Failure, check }
 import ./grid { Span }
+import ./problem { Side }
 
 // All but the first take a layer's index.
 pub type Probe =
@@ -78,29 +79,54 @@ fn View.mean(self, layer: Size, numbers: [F64]) -> F64 {
   numbers[span.first] + offset
 }
 
-// Interpolates between the centers and faces of one layer, and never across an interface.
-fn View.value_at(self, position: F64) -> F64 {
+// A place where a value is known: a cell's center, or one of a layer's faces.
+pub type Site = cell(Size) | face(Size, Side)
+
+pub fn View.value_of(self, site: Site) -> F64 {
+  match site {
+    :cell(cell) => @values[cell]
+    :face(layer, :inner) => @faces[layer].inner
+    :face(layer, :outer) => @faces[layer].outer
+  }
+}
+
+fn View.position_of(self, site: Site) -> F64 {
+  match site {
+    :cell(cell) => @body.grid.cells[cell].center()
+    :face(layer, :inner) => @body.grid.layers[layer].inner
+    :face(layer, :outer) => @body.grid.layers[layer].outer
+  }
+}
+
+fn View.layer_at(self, position: F64) -> Size {
   spans = @body.grid.layers
-  layer = spans[1..].partition_point(span => span.inner - slack_at(span.inner, spans) <= position)
+  spans[1..].partition_point(span => span.inner - slack_at(span.inner, spans) <= position)
+}
+
+// The nearest site on each side, and never one across an interface. On a face, both are that face.
+pub fn View.sites_around(self, position: F64) -> (Site, Site) {
+  (spans, layer) = (@body.grid.layers, @layer_at(position))
   span = spans[layer]
-  if position <= span.inner { return @faces[layer].inner }
-  if position >= span.outer { return @faces[layer].outer }
+  (inner, outer) = (Site.face(layer, :inner), Site.face(layer, :outer))
+  if position <= span.inner + slack_at(span.inner, spans) { return (inner, inner) }
+  if position >= span.outer - slack_at(span.outer, spans) { return (outer, outer) }
 
-  cells = @body.grid.cells
-  next = span.first + cells[span.first..span.end].partition_point(cell => cell.center() <= position)
-  (from, before) = if next == span.first {
-    (span.inner, @faces[layer].inner)
-  } else {
-    (cells[next - 1].center(), @values[next - 1])
-  }
+  cells = @body.grid.cells[span.first..span.end]
+  next = span.first + cells.partition_point(cell => cell.center() <= position)
+  (
+    if next == span.first { inner } else { :cell(next - 1) },
+    if next == span.end { outer } else { :cell(next) },
+  )
+}
 
-  (to, after) = if next == span.end {
-    (span.outer, @faces[layer].outer)
-  } else {
-    (cells[next].center(), @values[next])
-  }
+fn View.value_at(self, position: F64) -> F64 {
+  sites = @sites_around(position)
+  (before, after) = (@value_of(sites.0), @value_of(sites.1))
+  if sites.0 == sites.1 { return before }
+  (from, to) = (@position_of(sites.0), @position_of(sites.1))
 
   // In a shell, going by resistance is exact for a steady flow.
-  shape = if @body.shape.is_center(span.inner) { :slab } else { @body.shape }
+  is_core = @body.shape.is_center(@body.grid.layers[@layer_at(position)].inner)
+  shape = if is_core { :slab } else { @body.shape }
   before + (after - before) * (shape.resistance(from, position) / shape.resistance(from, to))
 }

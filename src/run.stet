@@ -1,6 +1,8 @@
 // Carries a body forward in time.
 
 import ./body { Body }
+import ./bounds { rounding }
+import ./conduction { supplied_drop }
 import ./events { has_corner_at, is_smooth }
 import ./failure { Failure }
 import ./ledger { Account, Ledger, close_ledger, enter_step }
@@ -21,6 +23,8 @@ pub type Run {
   pub readonly watch: Watch,
   pub readonly time: F64 = 0.0,
   last_step_start: F64 = 0.0,
+  // The most rounding that the values have had. It's only kept for a body that can melt.
+  noise: F64 = 0.0,
   pub readonly step_count: Int = 0,
   pub readonly damped_step_count: Int = 0,
 }
@@ -83,6 +87,7 @@ pub fn Run.advance_to(edit self, time: F64, max_steps: Int) fails Failure {
 fn Run.observe_instant(edit self) {
   @state = solve_stage(@body, @state.levels, 0.0, @surroundings.at(@time, @time))
   @pace.observe(@body.values(@state.levels), @state.faces)
+  @observe_noise(@time)
   @watch.look(Passage {
     body: @body,
     surroundings: @surroundings,
@@ -90,7 +95,15 @@ fn Run.observe_instant(edit self) {
     end: @time,
     before: @state.levels,
     after: @state.levels,
+    noise: @noise,
   })
+}
+
+// Rounding stays in the values after whatever caused it has stopped.
+fn Run.observe_noise(edit self, time: F64) {
+  slack = @body.melts.filter_map(melt => melt.map(each => each.slack())).max() else return
+  drop = supplied_drop(@body, @surroundings.at(@time, time))
+  @noise = max(@noise, @pace.noise(@body) + slack + rounding * drop)
 }
 
 // Tries one step. If it isn't accurate enough, only the pace changes.
@@ -111,6 +124,7 @@ fn Run.step_toward(edit self, stop: F64) fails Failure {
   if not @pace.accepts(@body, step, blur, @time, end, stop) { return }
 
   @pace.observe(step.values, step.after.faces)
+  @observe_noise(end)
   @watch.look(Passage {
     body: @body,
     surroundings: @surroundings,
@@ -118,6 +132,7 @@ fn Run.step_toward(edit self, stop: F64) fails Failure {
     end,
     before: @state.levels,
     after: step.after.levels,
+    noise: @noise,
   })
 
   enter_step(edit @accounts, step.passed, step.generated)

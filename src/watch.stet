@@ -1,5 +1,6 @@
 // Finds when thresholds are first crossed.
 
+import ./arrival { Arrival }
 import ./body { Body }
 import ./failure { Failure, check_finite }
 import ./probe { Probe, View, check_probe }
@@ -7,7 +8,9 @@ import ./stage { Stage, solve_stage }
 import ./step { Step }
 import ./surroundings { Surroundings }
 
-// It's crossed as soon as the probe is at or past the number, which may be at time 0.
+// It's crossed as soon as the probe is at or past the number, which may be at time 0. After that,
+// creeping up to a melting point doesn't count: the probe has to pass it, or be where melting or
+// freezing has begun.
 pub type Threshold = rises_to(Probe, F64) | falls_to(Probe, F64)
 
 fn Threshold.is_met(self, view: View) -> Bool {
@@ -15,6 +18,11 @@ fn Threshold.is_met(self, view: View) -> Bool {
     :rises_to(probe, target) => view.measure(probe) >= target
     :falls_to(probe, target) => view.measure(probe) <= target
   }
+}
+
+fn Threshold.is_at_melting_point(self, body: Body) -> Bool {
+  (:rises_to(probe, target) | :falls_to(probe, target)) = self
+  probe is not :melted(_) and body.melts.any(melt => melt?.point == target)
 }
 
 // The body over one step, or at one instant if `start` and `end` are equal.
@@ -25,6 +33,8 @@ pub data Passage {
   end: F64,
   before: [F64],
   after: [F64],
+  // Values that are closer than this may differ only by rounding.
+  noise: F64,
 }
 
 // Heat is interpolated, and not temperature, which has a corner wherever melting starts or ends.
@@ -36,10 +46,23 @@ fn Passage.levels_at(self, time: F64) -> List<F64> {
 
 fn Passage.which_are_met(self, thresholds: [Threshold], time: F64) -> List<Bool> {
   levels = @levels_at(time)
-  now = solve_stage(@body, levels, 0.0, @surroundings.at(@start, time))
+  conditions = @surroundings.at(@start, time)
+  now = solve_stage(@body, levels, 0.0, conditions)
   (values, melted) = (@body.values(levels), @body.melted(levels))
   view = View { body: @body, values, melted, faces: now.faces }
-  thresholds.map(threshold => threshold.is_met(view))
+  thresholds.map(threshold => {
+    if time == 0.0 or not threshold.is_at_melting_point(@body) { return threshold.is_met(view) }
+    (:rises_to(probe, point) | :falls_to(probe, point)) = threshold
+    is_rising = threshold is :rises_to(_, _)
+    Arrival {
+      view,
+      conditions,
+      noise: @noise,
+      capacity: @body.greatest_capacity(),
+      point,
+      is_rising,
+    }.is_made_by(probe)
+  })
 }
 
 // Bisects for a threshold that's met at the end, until the clock can't tell the times apart.

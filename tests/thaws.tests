@@ -51,6 +51,127 @@ test "ice that's heated all through rises to 0 when it begins to melt, and not w
   expect_crossings(problem, probes.map(probe => (Threshold.rises_to(probe, 0.0), time)), 0.001)
 }
 
+test "a sink mirrors that, in water" {
+  problem = Problem { layers: [Layer { ..ice_layer(0.02, 18.0), source: :constant(-1e5) }] }
+  probes: List<Probe> = [:at(0.0), :at(0.007), :outer_face(0), :lowest(0), :highest(0), :mean(0)]
+  expect_crossings(problem, probes.map(probe => (Threshold.falls_to(probe, 0.0), 756.0)), 0.001)
+}
+
+fn crossing_of(problem: Problem, threshold: Threshold, end: F64 = 2e4) -> F64? {
+  solve(problem, [end], [threshold]).crossings[0]
+}
+
+test "a probe partway in is reached when the front is within a cell of it" {
+  (ball, radius) = (ball_in_air([ice_layer(0.02, -18.0)], 20.0), each(0.0199, 0.015, 0.01, 0.002))
+  time = crossing_of(ball, :rises_to(:at(radius), 0.0)) else panic("it thaws")
+  solution = solve(ball, [time])
+  cell = solution.grid.cells.first_where(each => each.outer > radius) else panic("it's in the ball")
+  expect solution.profiles[0].fronts[0].position.is_near(radius, cell.outer - cell.inner)
+}
+
+test "the highest value and the mean pass 0 long before the core does" {
+  ball = ball_in_air([ice_layer(0.02, -18.0)], 20.0)
+  probe = each(Probe.highest(0), Probe.mean(0))
+  time = crossing_of(ball, :rises_to(probe, 0.0)) else panic("it thaws")
+  around = solve(ball, [0.999 * time, 1.001 * time]).profiles
+  expect around[0].measure(probe) < 0.0 < around[1].measure(probe) and time < 2000.0
+}
+
+test "other values keep their meaning, and so does a melted share of 0" {
+  ball = ball_in_air([ice_layer(0.02, -18.0)], 20.0)
+  time = crossing_of(ball, :rises_to(:at(0.0), -1e-3)) else panic("it thaws")
+  expect solve(ball, [time]).profiles[0].measure(:at(0.0)).is_near(-1e-3, 1e-4)
+
+  water = ball_in_air([ice_layer(0.02, 18.0)], -20.0)
+  expect crossing_of(water, :falls_to(:melted(0), 0.0)) is some(frozen)
+    and frozen.is_near(7359.0, 74.0)
+}
+
+test "passing the melting point by a billionth of a degree is enough" {
+  problem = Problem {
+    layers: [ice_layer(0.02, -18.0), steel(-18.0)],
+    outer: :convective(1e3, :constant(1e-9)),
+  }
+
+  expect crossing_of(problem, :rises_to(:outer_face(1), 0.0)) is not none
+}
+
+test "a surface reaches the melting point when it's held there, wherever rounding puts it" {
+  problem = Problem {
+    layers: [ice_layer(0.1, -18.0), ice_layer(0.2, -18.0)],
+    outer: :held(:linear([(0.0, -18.0), (100.0, 0.0), (200.0, -18.0)])),
+  }
+
+  probe = each(Probe.outer_face(1), Probe.at(0.3), Probe.highest(1))
+  expect crossing_of(problem, :rises_to(probe, 0.0)) is some(time) and time.is_near(100.0, 1e-9)
+}
+
+test "a surface that's held there doesn't keep the rest of its layer from counting" {
+  plate = Layer { ..steel(-18.0), source: :constant(1e6) }
+  problem = Problem {
+    layers: [plate, Layer { ..ice_layer(0.02, -18.0), contact_resistance: 1e6 }],
+    inner: :held(:constant(0.0)),
+  }
+
+  expect crossing_of(problem, :rises_to(:lowest(0), 0.0)) is some(time) and time < 68.0
+}
+
+test "a face that's kept cold hasn't reached the point, though there's slush behind it" {
+  slush = Layer {
+    ..ice_layer(0.02, 0.0),
+    initial: :melting(0.5),
+    source: :constant(each(0.0, 1e3)),
+  }
+
+  problem = each(
+    Problem { layers: [slush], outer: :held(:constant(-10.0)) },
+    Problem { layers: [slush], outer: :convective(1.0, :constant(-10.0)) },
+    Problem { layers: [slush, steel(-18.0)] },
+  )
+
+  probe = each(Probe.outer_face(0), Probe.at(0.02), Probe.lowest(0))
+  expect solve(problem, [1e-3, 100.0], [:rises_to(probe, 0.0)]).crossings[0] is none
+}
+
+test "a warm plate that only creeps down to 0 on a cold pack doesn't get there" {
+  // The least of these melts only a part of the cell that it touches.
+  plate = Layer { ..steel(each(0.1, 20.0)), thickness: 0.002 }
+  problem = Problem { layers: [plate, ice_layer(0.02, 0.0)] }
+  probe = each(Probe.at(0.0), Probe.outer_face(0), Probe.inner_face(1), Probe.highest(1))
+  expect crossing_of(problem, :falls_to(probe, 0.0), 1e9) is none
+}
+
+test "heated ice begins to melt against its tray at one time, whichever face is named" {
+  heated = Layer { ..ice_layer(0.02, -18.0), source: :constant(1e5) }
+  tray = Layer { ..steel(-18.0), thickness: 0.002 }
+  (layers, of_ice) = each(([heated, tray], 0), ([tray, heated], 1))
+  problem = Problem { layers }
+
+  // The tray only creeps up to 0, until all of the ice beside it has melted.
+  start = crossing_of(problem, :rises_to(:mean(of_ice), 0.0)) else panic("it thaws")
+  expect 445.0 < start < 700.0
+  probes: List<Probe> = [:outer_face(0), :inner_face(1), :at(layers[0].thickness), :lowest(of_ice)]
+  expect_crossings(problem, probes.map(probe => (Threshold.rises_to(probe, 0.0), start)), 0.01)
+}
+
+test "foam behind ice isn't warmed to 0 by the rounding of a strong flux" {
+  foam = Layer {
+    thickness: 1.0,
+    material: material_of(each(1e-2, 1e-4), 1e-3),
+    initial: :uniform(-1.0),
+  }
+
+  flux = each(3e2, 7e3, 1e5)
+
+  // It pauses when a third of the ice has melted.
+  pause = 1e5 / flux
+  heater = diffusion.Schedule.steps([(0.0, flux), (pause, 0.0), (2.0 * pause, flux)])
+  problem = Problem { layers: [ice_layer(0.001, -1.0), foam], inner: :flux(heater) }
+  thresholds: List<Threshold> = [:rises_to(:outer_face(1), 0.0), :rises_to(:melted(0), 0.99)]
+  crossings = solve(problem, [2e4], thresholds).crossings
+  expect crossings[0] is some(time) and crossings[1] is some(melted) and time > melted
+}
+
 // What lies inside a shell that melts.
 data DrawnCore {
   thickness: Power,
@@ -127,17 +248,10 @@ fn any_steps(length: F64) -> Steps {
   each(Steps.adaptive(0.1), Steps.adaptive(1e-3), Steps.fixed(length))
 }
 
-test "a core reaches the melting point once the front is within a cell of it, and not before" (
-  thaw: DrawnThaw,
-) {
-  problem = thaw.build(thaw.past(1.0))
-  shell = problem.layers.size - 1
-  probes: List<Probe> = [:at(0.0), thaw.laggard(0), :inner_face(shell), thaw.laggard(shell)]
+// `cell` is the last but one that the front comes to.
+fn expect_arrival_with_front(thaw: DrawnThaw, problem: Problem, probes: [Probe], cell: Int) {
   times = List.filled_by(120, i => 1e-3 * 1.3.powi(i))
   solution = solve(problem, times, probes.map(probe => thaw.threshold(probe)), any_steps(1e11))
-
-  // This is the shell's second cell from the inside.
-  cell = solution.grid.layers[shell].first + 1
   for i, probe in probes {
     time = solution.crossings[i] else panic("it all gets there in the end")
     for profile in solution.profiles {
@@ -146,6 +260,28 @@ test "a core reaches the melting point once the front is within a cell of it, an
       if profile.measure(probe).is_near(thaw.past(1.0), 1.0 - 1e-7) { expect time <= profile.time }
     }
   }
+}
+
+test "a core reaches the melting point once the front is within a cell of it, and not before" (
+  thaw: DrawnThaw,
+) {
+  problem = thaw.build(thaw.past(1.0))
+  shell = problem.layers.size - 1
+  probes: List<Probe> = [:at(0.0), thaw.laggard(0), :inner_face(shell), thaw.laggard(shell)]
+  expect_arrival_with_front(thaw, problem, probes, shell * 4 * thaw.cells + 1)
+}
+
+// The solver carries a given flux past every cell, and its rounding with it.
+test "so does the far side of a wall that's driven by a flux" (thaw: DrawnThaw, flux: Power) {
+  [.., shell] = thaw.build(thaw.point()).layers else panic("there's a shell")
+  var layers = thaw.build(thaw.point()).layers.reversed()
+  layers[layers.size - 1].contact_resistance = shell.contact_resistance
+  layers[0].contact_resistance = 0.0
+  rate = 10.0.powi(flux) * if thaw.is_freezing { -1.0 } else { 1.0 }
+  problem = Problem { layers, inner: :flux(:constant(rate)) }
+  last = layers.size - 1
+  probes: List<Probe> = [:outer_face(last), thaw.laggard(last), :outer_face(0), thaw.laggard(0)]
+  expect_arrival_with_front(thaw, problem, probes, shell.cells - 2)
 }
 
 test "surroundings at the melting point bring nothing to it but a held surface" (
@@ -180,4 +316,28 @@ test "surroundings at the melting point bring nothing to it but a held surface" 
   for i, probe in probes {
     expect crossings[i] == if thaw.film is none and on_surface.has(probe) { 0.0 } else { none }
   }
+}
+
+test "a large core's rounding doesn't begin to melt the cell beside it, however many steps add to it" {
+  thaw = DrawnThaw {
+    shape: :sphere,
+    melting: DrawnMelting { point: 0, latent_heat: 0, conductivity: 1, specific_heat: 1 },
+    is_in_kelvin: false,
+    is_freezing: false,
+    distance: 0,
+    cells: 1,
+    spacing: :equal,
+    core: DrawnCore {
+      thickness: 1,
+      conductivity: 0,
+      capacity: 0,
+      contact: none,
+      has_changed: true,
+    },
+    film: 2,
+  }
+
+  threshold = thaw.threshold(:highest(1))
+  (end, steps) = each((1e5, Steps.adaptive(0.1)), (1e9, Steps.fixed(5e4)))
+  expect solve(thaw.build(0.0), [end], [threshold], steps).crossings[0] is none
 }
