@@ -1,20 +1,9 @@
 # Notes
 
 ## Open questions
-- SPEC.md gives no figure for "within tolerance". It's taken as one part in 10^9 of the heat that
-  the body holds and has exchanged. Heat held counts from a value of 0, and heat exchanged counts at
-  every face of every layer. Each layer is held to that same tolerance, which is loose for a foil.
-- SPEC.md doesn't say what a false oscillation is. It's taken as a high or low that nothing explains,
-  or a turn in a value or a flow that comes from the step's length. Stopping one comes before accuracy.
-- SPEC.md doesn't say who chooses the steps. The solver does, unless the caller fixes their length.
-- Melting is taken to happen at one temperature, with no change of density and no flow. There's no
-  melting range, radiation, or other change of properties with temperature.
 - Is the 5% of rule 7 meant for a surface that melts or freezes before it crosses? It's taken not to
   be, since the layer then has no one diffusivity. The skin that has changed phase is only a cell or
   two deep, so 10 cm of ice under 10 kW/m² reaches 1 °C a third early, and 5 °C 13% late.
-- Should fixed steps be shortened where they mislead? They aren't. Steps of 600 s miss a threshold
-  0.1 °C under a roast's peak, and one step over a whole ramp overstates a window's heat by half.
-- Should `solve` limit the number of cells? It doesn't, so a problem can ask for all of the memory.
 
 ## Rules that must always hold
 1. Every cell lies within exactly one layer, and the cells fill the layers that I gave, with no gaps.
@@ -31,6 +20,16 @@
 8. Rounding never decides when a thawing or freezing core reaches its melting point.
 
 ## Other rules
+- "Within tolerance" is one part in 10^9 of the heat that the body holds and has exchanged. Heat held
+  counts from a value of 0, and heat exchanged counts at every face of every layer. Each layer is held
+  to that same tolerance, which is loose for a foil.
+- A false oscillation is a high or low that nothing explains, or a turn in a value or a flow that comes
+  from the step's length. Stopping one comes before accuracy.
+- The solver chooses the steps, unless the caller fixes their length. Fixed steps are the caller's
+  choice, and aren't shortened where they mislead.
+- `solve` puts no limit on the cells, so a problem can ask for all of the memory.
+- Melting happens at one temperature, with no change of density and no flow. There's no radiation, or
+  other change of properties with temperature.
 - Times may be in any order, and one that's repeated gets a profile each time. No times give no
   profiles, but are refused if there are thresholds.
 - A profile at the time of a jump shows the body just before it. One at time 0 has the starting
