@@ -341,3 +341,27 @@ test "a large core's rounding doesn't begin to melt the cell beside it, however 
   (end, steps) = each((1e5, Steps.adaptive(0.1)), (1e9, Steps.fixed(5e4)))
   expect solve(thaw.build(0.0), [end], [threshold], steps).crossings[0] is none
 }
+
+test "a liquid that starts at another layer's melting point has met it, however it's rounded" (
+  drawn: DrawnMelting,
+  above: Count,
+) {
+  melting = drawn.build()
+  start = melting.point + F64(above)
+  liquid = Layer {
+    thickness: 1.0,
+    material: Material { ..material_of(1.0), melting },
+    initial: :uniform(start),
+    cells: 3,
+  }
+
+  solid = Layer {
+    ..liquid,
+    material: Material { ..material_of(1.0), melting: Melting { ..melting, point: start } },
+  }
+
+  probe = each(Probe.at(0.0), Probe.mean(0), Probe.outer_face(0), Probe.lowest(1), Probe.highest(1))
+  thresholds: List<Threshold> = [:rises_to(probe, start), :falls_to(probe, start)]
+  expect solve(Problem { layers: [liquid, solid] }, [1.0], thresholds).crossings
+    .all(crossing => crossing == 0.0)
+}
