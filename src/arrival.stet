@@ -27,7 +27,13 @@ pub data Arrival {
   is_rising: Bool,
 }
 
-pub fn Arrival.is_made_by(self, probe: Probe) -> Bool {
+// Nothing has crept yet at time 0, so a probe that reads the point was put there by the caller. A
+// liquid's reading may be a rounding off what they gave.
+pub fn Arrival.is_met_at_start(self, probe: Probe) -> Bool {
+  @excess(@view.measure(probe)) >= -@margin()
+}
+
+pub fn Arrival.is_met_later(self, probe: Probe) -> Bool {
   if @excess(@view.measure(probe)) > @margin() { return true }
   match probe {
     :at(position) => {

@@ -51,17 +51,19 @@ fn Passage.which_are_met(self, thresholds: [Threshold], time: F64) -> List<Bool>
   (values, melted) = (@body.values(levels), @body.melted(levels))
   view = View { body: @body, values, melted, faces: now.faces }
   thresholds.map(threshold => {
-    if time == 0.0 or not threshold.is_at_melting_point(@body) { return threshold.is_met(view) }
+    if not threshold.is_at_melting_point(@body) { return threshold.is_met(view) }
     (:rises_to(probe, point) | :falls_to(probe, point)) = threshold
     is_rising = threshold is :rises_to(_, _)
-    Arrival {
+    arrival = Arrival {
       view,
       conditions,
       noise: @noise,
       capacity: @body.greatest_capacity(),
       point,
       is_rising,
-    }.is_made_by(probe)
+    }
+
+    if time == 0.0 { arrival.is_met_at_start(probe) } else { arrival.is_met_later(probe) }
   })
 }
 
