@@ -1,9 +1,7 @@
 # Notes
 
 ## Open questions
-- Is the 5% of rule 7 meant for a surface that melts or freezes before it crosses? It's taken not to
-  be, since the layer then has no one diffusivity. The skin that has changed phase is only a cell or
-  two deep, so 10 cm of ice under 10 kW/m² reaches 1 °C a third early, and 5 °C 13% late.
+None.
 
 ## Rules that must always hold
 1. Every cell lies within exactly one layer, and the cells fill the layers that I gave, with no gaps.
@@ -12,12 +10,19 @@
    sources within tolerance.
 4. No step passes over a change, and an abrupt one is followed by damped steps. False oscillations are
    damped anywhere in the body. Nothing gets hotter or colder than the body and its surroundings already
-   were, beyond rounding and what a heater or cooler could do in the time.
+   were, beyond rounding and what a heater or cooler could do in the time. What a surface sees counts
+   among its surroundings.
 5. Each threshold gets one answer: the first time in the run at which it was crossed, or none.
 6. A problem that makes no sense is refused, with the field that's wrong. I never get NaN as an answer.
-7. A surface that suddenly meets a flux or a film crosses a threshold within 5% of the right time, with
-   the default cells and steps, once heat has soaked in a 150th of its layer.
+7. A surface that suddenly meets a flux or a film, or is suddenly exposed, crosses a threshold within 5%
+   of the right time, with the default cells and steps, once heat has soaked in a 150th of its layer.
+   That doesn't cover one that melts or freezes before it crosses.
 8. Rounding never decides when a thawing or freezing core reaches its melting point.
+9. However long the steps, a profile's flows at exposed surfaces and gaps, and their radiation, follow
+   their laws at the faces that it reports, to a millionth of the largest term, beyond rounding.
+10. Radiation never carries anything past the temperature of what warms or cools it.
+11. A problem that radiates names its scale, and is refused for any temperature that it gives below
+    absolute zero. A run fails if a radiating face is dragged below that by more than rounding.
 
 ## Other rules
 - "Within tolerance" is one part in 10^9 of the heat that the body holds and has exchanged. Heat held
@@ -28,15 +33,15 @@
 - The solver chooses the steps, unless the caller fixes their length. Fixed steps are the caller's
   choice, and aren't shortened where they mislead.
 - `solve` puts no limit on the cells, so a problem can ask for all of the memory.
-- Melting happens at one temperature, with no change of density and no flow. There's no radiation, or
-  other change of properties with temperature.
+- Melting happens at one temperature, with no change of density and no flow. No other property
+  changes with temperature, and nor does an emissivity.
 - Times may be in any order, and one that's repeated gets a profile each time. No times give no
   profiles, but are refused if there are thresholds.
 - A profile at the time of a jump shows the body just before it. One at time 0 has the starting
   cells, with the faces and flows that the first boundaries give them.
 - Abrupt changes are the start, a `Change`, a jump in any schedule, and a ramp shorter than half a step.
-- Steps end on every requested time and every point of a schedule, so no pulse is missed. The
-  schedule of a film whose coefficient is 0 is checked, and then ignored.
+- Steps end on every requested time and every point of a schedule, so no pulse is missed. A
+  schedule whose film coefficient or emissivity is 0 is checked, and then ignored.
 - A schedule's points must be in order. Its first and last values hold before and after them, and its
   times count from 0 even inside a `Change`. Of two changes to a side at one time, the last listed wins.
 - A solid cylinder's or sphere's inner boundary must be insulated, and the first layer can't have a
@@ -55,3 +60,10 @@
 - A face that's kept cold hasn't reached the melting point, even with slush behind it. Two faces in
   perfect contact reach it together, but `:lowest`, `:highest` and `:mean` only count their own layer.
 - A flow that turns round inside a step is split into a gain and a loss along a straight line.
+- A problem radiates even if its only emissivity is in a `Change` that never takes over. A scale is
+  ignored in a problem that doesn't radiate.
+- The temperatures that can't be below absolute zero include melting points, both ends of a `:linear`
+  start, ignored schedules, and thresholds other than `:melted`.
+- A radiating face is either face of a gap, or a surface while its emissivity is above 0. Only those
+  fail a run, so a sink may still take any other part of the body below absolute zero.
+- An absorbed flux isn't counted as radiation, even if it's sunshine.
