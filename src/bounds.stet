@@ -34,6 +34,7 @@ pub fn overshoots(
   for conditions in ends {
     for link in [conditions.inner, conditions.outer] {
       if link is :resisted(value, _) { allowed.include(value) }
+      if link is :exposed(exposed) { allowed.include(exposed.fluid) }
     }
 
     supplied = supplied_rates(body, conditions)
@@ -56,8 +57,8 @@ fn supplied_rates(body: Body, conditions: Conditions) -> Range {
   }
 
   for (cell, link) in [(0, conditions.inner), (body.nodes.size - 1, conditions.outer)] {
-    :supplied(power) = link else continue
-    rate = body.fastest_rate(cell, power)
+    if link is :resisted(_, _) { continue }
+    rate = body.fastest_rate(cell, link.supply())
     if rate < 0.0 { rates.low += rate } else { rates.high += rate }
   }
 

@@ -56,6 +56,11 @@ pub fn conduct(body: Body, linear: Linearized, duration: F64, conditions: Condit
     :supplied(rate) => 0.0 - rate - last.supplied
     :resisted(value, resistance) =>
       (last.value - value - resistance * last.supplied) / (last.resistance + resistance)
+    :exposed(exposed) => {
+      (value, resistance) = exposed.equivalent()
+      supplied = last.supplied + exposed.absorbed
+      (last.value - value - resistance * supplied) / (last.resistance + resistance)
+    }
   }
 
   var rises = List.filled(linear.lines.size, 0.0)
@@ -78,7 +83,7 @@ pub fn conduct(body: Body, linear: Linearized, duration: F64, conditions: Condit
 // How far the value would drop if all that's supplied had to flow out through the whole body. The
 // ladder works with that drop, so values have its rounding even where the heat never gets to.
 pub fn supplied_drop(body: Body, conditions: Conditions) -> F64 {
-  var supplied = if conditions.inner is :supplied(rate) { rate.abs() } else { 0.0 }
+  var supplied = conditions.inner.supply().abs()
   var total = 0.0
   for layer, span in body.grid.layers {
     total += supplied * body.contacts[layer]
@@ -96,6 +101,10 @@ fn eliminate(body: Body, linear: Linearized, duration: F64, conditions: Conditio
   var upstream = match conditions.inner {
     :supplied(rate) => Upstream { value: 0.0, resistance: 0.0, supplied: rate }
     :resisted(value, resistance) => Upstream { value, resistance, supplied: 0.0 }
+    :exposed(exposed) => {
+      (value, resistance) = exposed.equivalent()
+      Upstream { value, resistance, supplied: exposed.absorbed }
+    }
   }
 
   var gains = List<Gain>(), supplied = List<F64>()

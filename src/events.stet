@@ -21,7 +21,8 @@ pub spec fn has_corner_at(problem: Problem, time: F64) -> Bool {
 pub spec fn side_has_corner_at(problem: Problem, side: Side, time: F64) -> Bool {
   any entry in 0..=problem.changes.size {
     is_on(problem, side, entry)
-      and (start_of(problem, entry) == time or schedule_of(problem, side, entry).has_point_at(time))
+      and (start_of(problem, entry) == time
+        or has_point_at(boundary_of(problem, side, entry), time))
   }
 }
 
@@ -40,7 +41,7 @@ pub spec fn side_jumps(problem: Problem, side: Side, since: F64, now: F64, durat
       and start_of(problem, entry) <= now
       and (since < start_of(problem, entry)
         or (not is_replaced(problem, side, entry, now)
-          and schedule_of(problem, side, entry).jumps(since, now, duration)))
+          and jumps(boundary_of(problem, side, entry), since, now, duration)))
   }
 }
 
@@ -67,16 +68,30 @@ pub spec fn precedes(problem: Problem, entry: Int, other: Int) -> Bool {
   early < late or (early == late and entry < other)
 }
 
-pub spec fn schedule_of(problem: Problem, side: Side, entry: Int) -> Schedule {
-  if 1 <= entry <= problem.changes.size { return driver_of(problem.changes[entry - 1].boundary) }
-  driver_of(if side == :inner { problem.inner } else { problem.outer })
+pub spec fn boundary_of(problem: Problem, side: Side, entry: Int) -> Boundary {
+  if 1 <= entry <= problem.changes.size { return problem.changes[entry - 1].boundary }
+  if side == :inner { problem.inner } else { problem.outer }
 }
 
-// A film that passes nothing is insulation.
+spec fn has_point_at(boundary: Boundary, time: F64) -> Bool {
+  driver_of(boundary).has_point_at(time) or absorbed_by(boundary).has_point_at(time)
+}
+
+spec fn jumps(boundary: Boundary, since: F64, now: F64, duration: F64) -> Bool {
+  driver_of(boundary).jumps(since, now, duration)
+    or absorbed_by(boundary).jumps(since, now, duration)
+}
+
+// A film that passes nothing has no schedule.
 pub spec fn driver_of(boundary: Boundary) -> Schedule {
   match boundary {
     :held(schedule) | :flux(schedule) => schedule
     :convective(coefficient, schedule) if coefficient != 0.0 => schedule
+    :exposed(exposure) if exposure.coefficient != 0.0 => exposure.fluid
     else => :constant(0.0)
   }
+}
+
+pub spec fn absorbed_by(boundary: Boundary) -> Schedule {
+  if boundary is :exposed(exposure) { exposure.absorbed } else { :constant(0.0) }
 }

@@ -46,6 +46,16 @@ pub type Boundary =
   | flux(Schedule)
   // A film coefficient in W/(m² K), and the value of the fluid beyond the film.
   | convective(F64, Schedule)
+  | exposed(Exposure)
+
+// Each square meter takes in coefficient × (fluid − surface) + absorbed.
+pub data Exposure {
+  // A film coefficient in W/(m² K), which may be 0, and the value of the fluid beyond the film.
+  coefficient: F64,
+  fluid: Schedule,
+  // A flux into the surface, such as sunshine, in W/m².
+  absorbed: Schedule = :constant(0.0),
+}
 
 pub type Side = inner | outer
 

@@ -155,13 +155,15 @@ pub fn Run.profile(self) -> Profile fails Failure {
 }
 
 // An instant's flow is a difference over half a cell's resistance, and in a foil that's mostly
-// rounding. So the flows are the last step's own, but for a given flux, which it may have read
-// early.
+// rounding. So the flows are the last step's own, but where there's a given or an absorbed flux,
+// which it may have read early.
 fn Run.present(self) -> Stage {
   conditions = @surroundings.at(@last_step_start, @time)
   var now = solve_stage(@body, @state.levels, 0.0, conditions)
   for surface, flow in @state.flows {
-    if not conditions.gives_flux_at(surface) { now.flows[surface] = flow }
+    if not (conditions.gives_flux_at(surface) or conditions.is_exposed_at(surface)) {
+      now.flows[surface] = flow
+    }
   }
 
   now

@@ -78,6 +78,7 @@ fn meets(link: Link, surface: F64, inflow: F64, tolerance: F64) -> Bool {
     :supplied(rate) => inflow.is_near(rate, tolerance)
     :resisted(outside, resistance) =>
       surface.is_near(outside - inflow * resistance, 1e-9 + tolerance * resistance)
+    :exposed(_) => panic("none is drawn")
   }
 }
 

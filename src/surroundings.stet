@@ -2,6 +2,7 @@
 
 import ./body { Body }
 import ./events
+import ./exposed { Exposed }
 import ./failure { Failure, check, check_not_negative }
 import ./problem { Boundary, Problem, Side }
 import ./schedule { Curve }
@@ -13,9 +14,19 @@ pub type Link =
   | supplied(F64)
   // A value outside, and the resistance between it and the surface.
   | resisted(F64, F64)
+  | exposed(Exposed)
 
 pub fn Link.held_value(self) -> F64? {
   if self is :resisted(value, resistance) and resistance == 0.0 { value } else { none }
+}
+
+// The heat that enters whatever the surface's value is.
+pub fn Link.supply(self) -> F64 {
+  match self {
+    :supplied(rate) => rate
+    :resisted(_, _) => 0.0
+    :exposed(exposed) => exposed.absorbed
+  }
 }
 
 // There's a source for each layer, per unit of volume.
@@ -26,11 +37,21 @@ pub fn Conditions.gives_flux_at(self, surface: Int) -> Bool {
   (surface == 0 and @inner is :supplied(_)) or (surface == @sources.size and @outer is :supplied(_))
 }
 
-// What a boundary's curve stands for: a flux through an area, or a value behind a resistance.
-type Coupling = area(F64) | resistance(F64)
+pub fn Conditions.is_exposed_at(self, surface: Int) -> Bool {
+  (surface == 0 and @inner is :exposed(_)) or (surface == @sources.size and @outer is :exposed(_))
+}
+
+// What a boundary's curve stands for.
+type Coupling =
+  // A flux through an area.
+  | area(F64)
+  // A value behind a resistance.
+  | resistance(F64)
+  // The fluid at an exposed surface, which has this area and this conductance in its film.
+  | exposed(F64, F64)
 
 // A boundary, from a time until the next period begins. Entries are numbered in events.stet.
-data Period { from: F64, coupling: Coupling, curve: Curve, entry: ProofOnly<Int> }
+data Period { from: F64, coupling: Coupling, curve: Curve, absorbed: Curve, entry: ProofOnly<Int> }
 
 pub type Surroundings {
   inner: List<Period>,
@@ -60,7 +81,12 @@ spec fn has_entry(periods: [Period], entry: Int) -> Bool {
 spec fn Period.is_from(self, problem: Problem, side: Side) -> Bool {
   events.is_on(problem, side, @entry)
     and @from == events.start_of(problem, @entry)
-    and identical(@curve.given, events.schedule_of(problem, side, @entry))
+    and @follows(events.boundary_of(problem, side, @entry))
+}
+
+spec fn Period.follows(self, boundary: Boundary) -> Bool {
+  identical(@curve.given, events.driver_of(boundary))
+    and identical(@absorbed.given, events.absorbed_by(boundary))
 }
 
 pub fn Surroundings.new(problem: Problem, body: Body) -> Surroundings fails Failure {
@@ -130,20 +156,18 @@ fn period_of(
   entry: ProofOnly<Int>,
 ) -> Period fails Failure {
   claim if succeeds {
-    identical(result.from, from)
-      and result.entry == entry
-      and identical(result.curve.given, events.driver_of(boundary))
+    identical(result.from, from) and result.entry == entry and result.follows(boundary)
   }
 
   check(boundary is :insulated or not shape.is_center(position), field, :insulated_center)
   area = shape.area(position)
-  insulated = Period { from, entry, coupling: :area(area), curve: Curve.new(:constant(0.0), field) }
+  still = Curve.new(:constant(0.0), field)
+  insulated = Period { from, entry, coupling: :area(area), curve: still, absorbed: still }
   match boundary {
     :insulated => insulated
-    :flux(flux) => Period { from, entry, coupling: :area(area), curve: Curve.new(flux, field) }
+    :flux(flux) => Period { ..insulated, curve: Curve.new(flux, field) }
     :held(value) => Period {
-      from,
-      entry,
+      ..insulated,
       coupling: :resistance(0.0),
       curve: Curve.new(value, field),
     }
@@ -151,7 +175,18 @@ fn period_of(
       check_not_negative(coefficient, "{field}.coefficient")
       curve = Curve.new(fluid, field)
       if coefficient == 0.0 { return insulated }
-      Period { from, entry, coupling: :resistance(1.0 / (coefficient * area)), curve }
+      Period { ..insulated, coupling: :resistance(1.0 / (coefficient * area)), curve }
+    }
+    :exposed(exposure) => {
+      check_not_negative(exposure.coefficient, "{field}.coefficient")
+      fluid = Curve.new(exposure.fluid, "{field}.fluid")
+      Period {
+        from,
+        entry,
+        coupling: :exposed(area, exposure.coefficient * area),
+        curve: if exposure.coefficient == 0.0 { still } else { fluid },
+        absorbed: Curve.new(exposure.absorbed, "{field}.absorbed"),
+      }
     }
   }
 }
@@ -185,6 +220,7 @@ fn corners_of(periods: [Period]) -> List<F64> {
   var corners = List<F64>()
   for period in periods {
     corners.append(period.curve.corners())
+    corners.append(period.absorbed.corners())
     corners.push(period.from)
   }
 
@@ -192,7 +228,7 @@ fn corners_of(periods: [Period]) -> List<F64> {
 }
 
 spec fn Period.has_corner_at(self, time: F64) -> Bool {
-  @from == time or @curve.given.has_point_at(time)
+  @from == time or @curve.given.has_point_at(time) or @absorbed.given.has_point_at(time)
 }
 
 // The conditions within a step that begins at `start`. Values are read at one time, and fluxes and
@@ -222,7 +258,9 @@ pub fn Surroundings.is_unsettled(self, start: F64, length: F64) -> Bool {
 }
 
 fn Period.is_unsettled(self, since: F64, start: F64, length: F64) -> Bool {
-  @from > since or @curve.has_jumped(since, start, length / 2.0)
+  @from > since
+    or @curve.has_jumped(since, start, length / 2.0)
+    or @absorbed.has_jumped(since, start, length / 2.0)
 }
 
 fn period_at(periods: [Period], time: F64) -> read Period {
@@ -233,5 +271,10 @@ fn Period.link(self, start: F64, value_time: F64, supply_time: F64) -> Link {
   match @coupling {
     :area(area) => :supplied(area * @curve.value(start, supply_time))
     :resistance(resistance) => :resisted(@curve.value(start, value_time), resistance)
+    :exposed(area, film) => {
+      absorbed = area * @absorbed.value(start, supply_time)
+      if film == 0.0 { return :supplied(absorbed) }
+      :exposed(Exposed { film, fluid: @curve.value(start, value_time), absorbed })
+    }
   }
 }
