@@ -30,6 +30,7 @@ pub type Melting = material.Melting
 pub type Initial = problem.Initial
 pub type Boundary = problem.Boundary
 pub type Exposure = problem.Exposure
+pub type TemperatureScale = problem.TemperatureScale
 pub type Schedule = schedule.Schedule
 pub type Change = problem.Change
 pub type Side = problem.Side

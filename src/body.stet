@@ -1,10 +1,11 @@
 // A problem's layers, checked and turned into a chain of capacities and resistances.
 
-import ./failure { Failure, check, check_finite, check_not_negative }
+import ./failure { Failure, check, check_finite, check_not_negative, check_share }
 import ./grid { Cell, Cut, Grid, Span, cut_layers }
 import ./material { check_material }
 import ./melt { Melt, Phase }
 import ./problem { Layer, Problem }
+import ./radiation { absolute_zero_of }
 import ./shape { Shape }
 
 // A cell's part in the chain. Each resistance is from the cell's center to that edge.
@@ -19,6 +20,8 @@ pub data Body {
   melts: List<Melt?>,
   // Each cell's level at time 0.
   initial: List<F64>,
+  // This is none unless the problem radiates.
+  absolute_zero: F64?,
 }
 
 // The layers begin where the caller said, and each has the caller's thickness and number of cells.
@@ -41,6 +44,7 @@ pub fn Body.new(problem: Problem) -> Body fails Failure {
   })
 
   grid = cut_layers(problem.inner_position, cuts)
+  absolute_zero = absolute_zero_of(problem)
 
   var nodes = List<Node>(), contacts = List<F64>(), initial = List<F64>()
   for index, layer in problem.layers {
@@ -54,7 +58,7 @@ pub fn Body.new(problem: Problem) -> Body fails Failure {
 
   melts = problem.layers.map(layer => Melt.of(layer.material))
   if melts.any(each => each is some(melt) and not melt.is_representable()) { fail :overflow(0.0) }
-  Body { shape, grid, nodes, contacts, melts, initial }
+  Body { shape, grid, nodes, contacts, melts, initial, absolute_zero }
 }
 
 pub fn Body.values(self, levels: [F64]) -> List<F64> {
@@ -65,6 +69,10 @@ pub fn Body.values(self, levels: [F64]) -> List<F64> {
   }
 
   values
+}
+
+pub fn Body.value(self, cell: Size, level: F64) -> F64 {
+  @melt_of(cell).map(melt => melt.value(level)) else level
 }
 
 pub fn Body.melted(self, levels: [F64]) -> List<F64> {
@@ -159,7 +167,7 @@ fn initial_levels(layer: Layer, field: Str) -> List<F64> fails Failure {
     :per_cell(given) => copy given
     :melting(share) => {
       melt = meltable else fail :invalid(field, :meltable)
-      check(0.0 <= share <= 1.0, field, :share)
+      check_share(share, field)
       return List.filled(layer.cells, melt.point + share * melt.latent)
     }
   }

@@ -34,7 +34,9 @@ pub fn overshoots(
   for conditions in ends {
     for link in [conditions.inner, conditions.outer] {
       if link is :resisted(value, _) { allowed.include(value) }
-      if link is :exposed(exposed) { allowed.include(exposed.fluid) }
+      :exposed(exposed) = link else continue
+      if exposed.film > 0.0 { allowed.include(exposed.fluid) }
+      if exposed.radiator is not none { allowed.include(exposed.seen) }
     }
 
     supplied = supplied_rates(body, conditions)

@@ -11,10 +11,15 @@
 // front needs no average of two conductivities.
 
 import ./body { Body }
+import ./problem { Side }
 import ./surroundings { Conditions }
 
 // The values at a layer's two faces.
 pub data Faces { inner: F64, outer: F64 }
+
+pub fn Faces.on(self, side: Side) -> F64 {
+  if side == :inner { @inner } else { @outer }
+}
 
 // A cell's potential at the start of the stage, and how that follows its level.
 pub data Line { potential: F64, slope: F64 }
@@ -26,8 +31,9 @@ fn Scale.potential(self, value: F64) -> F64 { (value - @origin) * @ratio }
 
 fn Scale.value(self, potential: F64) -> F64 { @origin + potential / @ratio }
 
-// A line for each cell, and a scale for each layer's inner face and then its outer one.
-pub data Linearized { lines: List<Line>, scales: List<Scale> }
+// A line for each cell, and a scale for each layer's inner face and then its outer one. Radiation
+// follows its tangent at the values in `guessed`.
+pub data Linearized { lines: List<Line>, scales: List<Scale>, guessed: [Faces] }
 
 pub data Conducted {
   // The change in each cell's level.
@@ -57,7 +63,7 @@ pub fn conduct(body: Body, linear: Linearized, duration: F64, conditions: Condit
     :resisted(value, resistance) =>
       (last.value - value - resistance * last.supplied) / (last.resistance + resistance)
     :exposed(exposed) => {
-      (value, resistance) = exposed.equivalent()
+      (value, resistance) = exposed.equivalent(linear.guessed[linear.guessed.size - 1].outer)
       supplied = last.supplied + exposed.absorbed
       (last.value - value - resistance * supplied) / (last.resistance + resistance)
     }
@@ -102,7 +108,7 @@ fn eliminate(body: Body, linear: Linearized, duration: F64, conditions: Conditio
     :supplied(rate) => Upstream { value: 0.0, resistance: 0.0, supplied: rate }
     :resisted(value, resistance) => Upstream { value, resistance, supplied: 0.0 }
     :exposed(exposed) => {
-      (value, resistance) = exposed.equivalent()
+      (value, resistance) = exposed.equivalent(linear.guessed[0].inner)
       Upstream { value, resistance, supplied: exposed.absorbed }
     }
   }

@@ -74,11 +74,14 @@ pub spec fn boundary_of(problem: Problem, side: Side, entry: Int) -> Boundary {
 }
 
 spec fn has_point_at(boundary: Boundary, time: F64) -> Bool {
-  driver_of(boundary).has_point_at(time) or absorbed_by(boundary).has_point_at(time)
+  driver_of(boundary).has_point_at(time)
+    or seen_by(boundary).has_point_at(time)
+    or absorbed_by(boundary).has_point_at(time)
 }
 
 spec fn jumps(boundary: Boundary, since: F64, now: F64, duration: F64) -> Bool {
   driver_of(boundary).jumps(since, now, duration)
+    or seen_by(boundary).jumps(since, now, duration)
     or absorbed_by(boundary).jumps(since, now, duration)
 }
 
@@ -89,6 +92,14 @@ pub spec fn driver_of(boundary: Boundary) -> Schedule {
     :convective(coefficient, schedule) if coefficient != 0.0 => schedule
     :exposed(exposure) if exposure.coefficient != 0.0 => exposure.fluid
     else => :constant(0.0)
+  }
+}
+
+pub spec fn seen_by(boundary: Boundary) -> Schedule {
+  if boundary is :exposed(exposure) and exposure.emissivity != 0.0 {
+    exposure.seen
+  } else {
+    :constant(0.0)
   }
 }
 

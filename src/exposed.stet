@@ -1,7 +1,18 @@
 // An exposed surface at one instant.
 
-// The film's conductance and the absorbed heat are for the whole surface.
-pub data Exposed { film: F64, fluid: F64, absorbed: F64 }
+import ./radiation { Radiator }
 
-// One outside value, and the resistance behind which it gives all but the absorbed heat.
-pub fn Exposed.equivalent(self) -> (F64, F64) { (@fluid, 1.0 / @film) }
+// At absolute zero a face may have no conductance at all. This much keeps its resistance finite.
+pub const least_conductance = 1e-100
+
+// The film's conductance and the absorbed heat are for the whole surface.
+pub data Exposed { film: F64, fluid: F64, radiator: Radiator?, seen: F64, absorbed: F64 }
+
+// One outside value, and the resistance behind which it gives all but the absorbed heat. That's
+// exact for a surface at `face`, and follows the tangent from there.
+pub fn Exposed.equivalent(self, face: F64) -> (F64, F64) {
+  radiator = @radiator else return (@fluid, 1.0 / @film)
+  inflow = @film * (@fluid - face) + radiator.flow(@seen, face)
+  conductance = max(@film + radiator.slope(face, @seen), least_conductance)
+  (face + inflow / conductance, 1.0 / conductance)
+}

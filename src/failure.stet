@@ -22,6 +22,7 @@ pub table Need     | wording: Str {
   share            | "be from 0 to 1"
   meltable         | "be a temperature, since the material doesn't melt"
   in_body          | "name a position or a layer in the body"
+  named_scale      | "be :celsius or :kelvin, since the problem radiates"
   resolvable       | "be large enough for a float to tell its two ends apart"
 }
 
@@ -52,4 +53,8 @@ pub fn check_positive(number: F64, field: Str) fails Failure {
 
 pub fn check_not_negative(number: F64, field: Str) fails Failure {
   check(number.is_finite() and number >= 0.0, field, :not_negative)
+}
+
+pub fn check_share(number: F64, field: Str) fails Failure {
+  check(0.0 <= number <= 1.0, field, :share)
 }

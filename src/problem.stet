@@ -15,6 +15,13 @@ pub data Problem {
   outer: Boundary = :insulated,
   // Boundaries that take over later, in any order.
   changes: List<Change> = [],
+  // A problem that radiates has to give this, and be in SI units.
+  scale: TemperatureScale? = none,
+}
+
+pub table TemperatureScale | absolute_zero: F64 {
+  celsius                  | -273.15
+  kelvin                   | 0.0
 }
 
 pub data Layer {
@@ -48,11 +55,15 @@ pub type Boundary =
   | convective(F64, Schedule)
   | exposed(Exposure)
 
-// Each square meter takes in coefficient × (fluid − surface) + absorbed.
+// Each square meter takes in coefficient × (fluid − surface) + emissivity × σ × (seen⁴ − surface⁴)
+// + absorbed, where the fourth powers are of absolute temperatures.
 pub data Exposure {
   // A film coefficient in W/(m² K), which may be 0, and the value of the fluid beyond the film.
   coefficient: F64,
   fluid: Schedule,
+  // From 0 to 1, and the temperature of what the surface sees, such as flames or sky.
+  emissivity: F64,
+  seen: Schedule,
   // A flux into the surface, such as sunshine, in W/m².
   absorbed: Schedule = :constant(0.0),
 }

@@ -1,14 +1,22 @@
-// One backward Euler stage, with melting.
+// One backward Euler stage, with melting and radiation.
 //
 // If each cell's phase at the end of the stage were known, the stage would be linear. So the phases
 // are guessed, and corrected until the answer agrees with them. Correcting every cell at once can
 // go round in circles. The order here is that of nested policy iteration, in which the temperatures
 // move one way in each loop, so it always ends, and on the exact answer.
+//
+// Radiation is settled around all that, by Newton's method on the faces' temperatures. Every round
+// conserves heat, so only the law of radiation waits for the last one.
 
 import ./body { Body }
+import ./bounds { rounding }
 import ./conduction { Conducted, Faces, Line, Linearized, Scale, conduct }
+import ./emitter { emitters }
 import ./melt { Melt, Phase }
 import ./surroundings { Conditions }
+
+// A round takes at least a quarter off a face that's too hot, so this many reach any rounding.
+const patient_rounds = 128
 
 // The body at the end of a stage. Its faces and flows are as in a profile.
 pub data Stage { levels: List<F64>, faces: List<Faces>, flows: List<F64> }
@@ -16,8 +24,9 @@ pub data Stage { levels: List<F64>, faces: List<Faces>, flows: List<F64> }
 // What a stage has to solve.
 data Task { body: read Body, base: [F64], duration: F64, conditions: read Conditions }
 
-// A guess at the phases, and the answer that follows from it. Each layer has two faces.
-data Guess { phases: List<Phase>, liquid_faces: List<Bool>, stage: Stage }
+// A guess at the phases and the radiating faces, and the answer that follows from it. Each layer
+// has two faces.
+data Guess { phases: List<Phase>, liquid_faces: List<Bool>, faces: List<Faces>, stage: Stage }
 
 // A cell that was guessed to be in one phase has left it.
 table Correction   | from: Phase | to: Phase {
@@ -35,9 +44,61 @@ pub fn solve_stage(body: Body, base: [F64], duration: F64, conditions: Condition
     phases[span.first] == :liquid,
     phases[span.end - 1] == :liquid,
   ])
-  var guess = Guess { stage: task.solve(phases, liquid_faces), phases, liquid_faces }
+  faces = task.first_guess()
+  var guess = Guess { stage: task.solve(phases, liquid_faces, faces), phases, liquid_faces, faces }
   task.settle_faces(edit guess)
+  if body.absolute_zero is not none { task.settle_radiation(edit guess) }
   guess.stage
+}
+
+// Each face is taken to be at its cell's value.
+fn Task.first_guess(self) -> List<Faces> {
+  zero = @body.absolute_zero else -F64.infinity()
+  @body.grid.layers.map(span => Faces {
+    inner: max(@body.value(span.first, @base[span.first]), zero),
+    outer: max(@body.value(span.end - 1, @base[span.end - 1]), zero),
+  })
+}
+
+// Rounding alone can keep a face moving, so the slack widens once there have been rounds enough.
+fn Task.settle_radiation(self, edit guess: Guess) {
+  start_size = magnitude(@first_guess())
+  var rounds = 0
+  while @move_tangents(edit guess, start_size, 2.0.powi(max(rounds - patient_rounds, 0))) {
+    rounds += 1
+    guess.stage = @solve(guess.phases, guess.liquid_faces, guess.faces)
+    @settle_faces(edit guess)
+  }
+}
+
+// Guesses the radiating faces anew. Returns false if the last guess was close enough.
+fn Task.move_tangents(self, edit guess: Guess, start_size: F64, widening: F64) -> Bool {
+  // A face has the rounding of where it began, however near 0 it ends.
+  size = max(magnitude(guess.stage.faces), start_size)
+
+  var has_moved = false
+  for emitter in emitters(@conditions, guess.faces) {
+    found = guess.stage.faces[emitter.layer].on(emitter.side)
+    miss = (max(found, emitter.radiator.zero) - emitter.value).abs()
+
+    // A tangent's error is about the square of its miss, over the absolute temperature.
+    harmless = (F64.epsilon() * size * emitter.radiator.absolute(found)).sqrt()
+    if miss > (harmless + rounding * size + @body.grain()) * widening { has_moved = true }
+    edit faces = guess.faces[emitter.layer]
+    if emitter.side == :inner {
+      faces.inner = emitter.next_guess(found)
+    } else {
+      faces.outer = emitter.next_guess(found)
+    }
+  }
+
+  has_moved
+}
+
+fn magnitude(faces: [Faces]) -> F64 {
+  var size = 0.0
+  for each in faces { size = max(size, max(each.inner.abs(), each.outer.abs())) }
+  size
 }
 
 // Finds which faces are liquid, by Murty's rule of changing the first that's wrong. Rounding alone
@@ -49,7 +110,7 @@ fn Task.settle_faces(self, edit guess: Guess) {
   while @first_wrong_face(guess, widenings) is some(face) {
     guess.liquid_faces[face] = not guess.liquid_faces[face]
     widenings[face] *= 1.0 + 2.0 / F64(widenings.size)
-    guess.stage = @solve(guess.phases, guess.liquid_faces)
+    guess.stage = @solve(guess.phases, guess.liquid_faces, guess.faces)
     @settle_cells(edit guess)
   }
 }
@@ -92,7 +153,10 @@ fn Task.correct(self, edit guess: Guess, correction: Correction) -> Bool {
     }
   }
 
-  if has_changed { guess.stage = @solve(guess.phases, guess.liquid_faces) }
+  if has_changed {
+    guess.stage = @solve(guess.phases, guess.liquid_faces, guess.faces)
+  }
+
   has_changed
 }
 
@@ -105,7 +169,7 @@ fn Correction.is_due(self, melt: Melt, level: F64) -> Bool {
   }
 }
 
-fn Task.solve(self, phases: [Phase], liquid_faces: [Bool]) -> Stage {
+fn Task.solve(self, phases: [Phase], liquid_faces: [Bool], guessed: [Faces]) -> Stage {
   var lines = @base.map(level => Line { potential: level, slope: 1.0 })
   var scales = List.filled(liquid_faces.size, Scale {})
   for layer, span in @body.grid.layers {
@@ -118,7 +182,7 @@ fn Task.solve(self, phases: [Phase], liquid_faces: [Bool]) -> Stage {
   }
 
   Conducted { rises, faces, flows } =
-    conduct(@body, Linearized { lines, scales }, @duration, @conditions)
+    conduct(@body, Linearized { lines, scales, guessed }, @duration, @conditions)
   Stage { levels: List.filled_by(rises.size, i => @base[i] + rises[i]), faces, flows }
 }
 

@@ -153,7 +153,7 @@ fn bias_of_halves(early: Conditions, late: Conditions) -> F64 {
   for links in [(early.inner, late.inner), (early.outer, late.outer)] {
     if links is (:resisted(from, _), :resisted(to, _)) { bias = max(bias, (to - from).abs() / 2.0) }
     if links is (:exposed(from), :exposed(to)) {
-      bias = max(bias, (to.fluid - from.fluid).abs() / 2.0)
+      bias = max(bias, max((to.fluid - from.fluid).abs(), (to.seen - from.seen).abs()) / 2.0)
     }
   }
 

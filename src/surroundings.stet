@@ -3,10 +3,10 @@
 import ./body { Body }
 import ./events
 import ./exposed { Exposed }
-import ./failure { Failure, check, check_not_negative }
+import ./failure { Failure, check, check_not_negative, check_share }
 import ./problem { Boundary, Problem, Side }
+import ./radiation { Radiator }
 import ./schedule { Curve }
-import ./shape { Shape }
 
 // A boundary at one instant, for its whole surface.
 pub type Link =
@@ -47,11 +47,18 @@ type Coupling =
   | area(F64)
   // A value behind a resistance.
   | resistance(F64)
-  // The fluid at an exposed surface, which has this area and this conductance in its film.
-  | exposed(F64, F64)
+  // The fluid at an exposed surface, which has this area, film conductance and radiator.
+  | exposed(F64, F64, Radiator?)
 
 // A boundary, from a time until the next period begins. Entries are numbered in events.stet.
-data Period { from: F64, coupling: Coupling, curve: Curve, absorbed: Curve, entry: ProofOnly<Int> }
+data Period {
+  from: F64,
+  coupling: Coupling,
+  curve: Curve,
+  seen: Curve,
+  absorbed: Curve,
+  entry: ProofOnly<Int>,
+}
 
 pub type Surroundings {
   inner: List<Period>,
@@ -86,6 +93,7 @@ spec fn Period.is_from(self, problem: Problem, side: Side) -> Bool {
 
 spec fn Period.follows(self, boundary: Boundary) -> Bool {
   identical(@curve.given, events.driver_of(boundary))
+    and identical(@seen.given, events.seen_by(boundary))
     and identical(@absorbed.given, events.absorbed_by(boundary))
 }
 
@@ -99,14 +107,15 @@ pub fn Surroundings.new(problem: Problem, body: Body) -> Surroundings fails Fail
 
   spans = body.grid.layers
   Surroundings {
-    inner: periods_of(problem, :inner, spans[0].inner),
-    outer: periods_of(problem, :outer, spans[spans.size - 1].outer),
+    inner: periods_of(problem, body, :inner, spans[0].inner),
+    outer: periods_of(problem, body, :outer, spans[spans.size - 1].outer),
     sources,
     given: proof_only(problem),
   }
 }
 
-fn periods_of(problem: Problem, side: Side, position: F64) -> List<Period> fails Failure {
+fn periods_of(problem: Problem, body: Body, side: Side, position: F64) -> List<Period>
+    fails Failure {
   claim if succeeds { are_periods_of(result, problem, side) }
 
   first = match side {
@@ -114,9 +123,7 @@ fn periods_of(problem: Problem, side: Side, position: F64) -> List<Period> fails
     :outer => problem.outer
   }
 
-  var periods: List<Period> = [
-    period_of(0.0, first, problem.shape, position, side.name, proof_only(0)),
-  ]
+  var periods: List<Period> = [period_of(0.0, first, body, position, side.name, proof_only(0))]
   for index, change in problem.changes {
     invariant every period in periods { period.is_from(problem, side) and period.entry <= index }
     invariant every entry in 0..=index {
@@ -134,7 +141,7 @@ fn periods_of(problem: Problem, side: Side, position: F64) -> List<Period> fails
       period_of(
         change.time,
         change.boundary,
-        problem.shape,
+        body,
         position,
         "{field}.boundary",
         proof_only(index + 1),
@@ -150,7 +157,7 @@ fn periods_of(problem: Problem, side: Side, position: F64) -> List<Period> fails
 fn period_of(
   from: F64,
   boundary: Boundary,
-  shape: Shape,
+  body: Body,
   position: F64,
   field: Str,
   entry: ProofOnly<Int>,
@@ -159,10 +166,18 @@ fn period_of(
     identical(result.from, from) and result.entry == entry and result.follows(boundary)
   }
 
-  check(boundary is :insulated or not shape.is_center(position), field, :insulated_center)
-  area = shape.area(position)
+  check(boundary is :insulated or not body.shape.is_center(position), field, :insulated_center)
+  area = body.shape.area(position)
   still = Curve.new(:constant(0.0), field)
-  insulated = Period { from, entry, coupling: :area(area), curve: still, absorbed: still }
+  insulated = Period {
+    from,
+    entry,
+    coupling: :area(area),
+    curve: still,
+    seen: still,
+    absorbed: still,
+  }
+
   match boundary {
     :insulated => insulated
     :flux(flux) => Period { ..insulated, curve: Curve.new(flux, field) }
@@ -180,11 +195,15 @@ fn period_of(
     :exposed(exposure) => {
       check_not_negative(exposure.coefficient, "{field}.coefficient")
       fluid = Curve.new(exposure.fluid, "{field}.fluid")
+      check_share(exposure.emissivity, "{field}.emissivity")
+      seen = Curve.new(exposure.seen, "{field}.seen")
+      radiator = Radiator.of(exposure.emissivity, area, body.absolute_zero)
       Period {
         from,
         entry,
-        coupling: :exposed(area, exposure.coefficient * area),
+        coupling: :exposed(area, exposure.coefficient * area, radiator),
         curve: if exposure.coefficient == 0.0 { still } else { fluid },
+        seen: if exposure.emissivity == 0.0 { still } else { seen },
         absorbed: Curve.new(exposure.absorbed, "{field}.absorbed"),
       }
     }
@@ -220,6 +239,7 @@ fn corners_of(periods: [Period]) -> List<F64> {
   var corners = List<F64>()
   for period in periods {
     corners.append(period.curve.corners())
+    corners.append(period.seen.corners())
     corners.append(period.absorbed.corners())
     corners.push(period.from)
   }
@@ -228,7 +248,10 @@ fn corners_of(periods: [Period]) -> List<F64> {
 }
 
 spec fn Period.has_corner_at(self, time: F64) -> Bool {
-  @from == time or @curve.given.has_point_at(time) or @absorbed.given.has_point_at(time)
+  @from == time
+    or @curve.given.has_point_at(time)
+    or @seen.given.has_point_at(time)
+    or @absorbed.given.has_point_at(time)
 }
 
 // The conditions within a step that begins at `start`. Values are read at one time, and fluxes and
@@ -260,6 +283,7 @@ pub fn Surroundings.is_unsettled(self, start: F64, length: F64) -> Bool {
 fn Period.is_unsettled(self, since: F64, start: F64, length: F64) -> Bool {
   @from > since
     or @curve.has_jumped(since, start, length / 2.0)
+    or @seen.has_jumped(since, start, length / 2.0)
     or @absorbed.has_jumped(since, start, length / 2.0)
 }
 
@@ -271,10 +295,11 @@ fn Period.link(self, start: F64, value_time: F64, supply_time: F64) -> Link {
   match @coupling {
     :area(area) => :supplied(area * @curve.value(start, supply_time))
     :resistance(resistance) => :resisted(@curve.value(start, value_time), resistance)
-    :exposed(area, film) => {
+    :exposed(area, film, radiator) => {
       absorbed = area * @absorbed.value(start, supply_time)
-      if film == 0.0 { return :supplied(absorbed) }
-      :exposed(Exposed { film, fluid: @curve.value(start, value_time), absorbed })
+      if film == 0.0 and radiator is none { return :supplied(absorbed) }
+      (fluid, seen) = (@curve.value(start, value_time), @seen.value(start, value_time))
+      :exposed(Exposed { film, fluid, radiator, seen, absorbed })
     }
   }
 }

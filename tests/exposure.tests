@@ -3,14 +3,16 @@
 import diffusion { Boundary, Change, Exposure, Problem, Schedule, Shape, Steps, solve }
 import ../src/samples { are_near, unit_layer }
 
-fn filmed() -> Exposure { Exposure { coefficient: 2.0, fluid: :constant(1.0) } }
+fn filmed() -> Exposure {
+  Exposure { coefficient: 2.0, fluid: :constant(1.0), emissivity: 0.0, seen: :constant(0.0) }
+}
 
 fn shell(shape: Shape, boundary: Boundary) -> Problem {
   Problem { shape, inner_position: 0.5, layers: [unit_layer()], inner: boundary, outer: boundary }
 }
 
 fn slab(exposure: Exposure) -> Problem {
-  Problem { layers: [unit_layer()], outer: :exposed(exposure) }
+  Problem { layers: [unit_layer()], outer: :exposed(exposure), scale: :kelvin }
 }
 
 test "with only a film or only a flux, an exposed surface is the old boundary" {
@@ -46,7 +48,11 @@ test "a profile has the absorbed flux of its own time, however long the step" {
 
 // The schedule is put in each of an exposure's places in turn.
 fn with_any(schedule: Schedule) -> Exposure {
-  each(Exposure { ..filmed(), fluid: schedule }, Exposure { ..filmed(), absorbed: schedule })
+  each(
+    Exposure { ..filmed(), fluid: schedule },
+    Exposure { ..filmed(), emissivity: 0.5, seen: schedule },
+    Exposure { ..filmed(), absorbed: schedule },
+  )
 }
 
 test "steps end on the points of each schedule" {
@@ -61,15 +67,19 @@ test "a jump in any schedule is abrupt, in a later change too" {
     boundary: :exposed(with_any(:steps([(0.0, 0.0), (1.0, 1.0)]))),
   }
 
-  problem = Problem { layers: [unit_layer()], changes: [change] }
+  problem = Problem { layers: [unit_layer()], changes: [change], scale: :kelvin }
   expect solve(problem, [1.5], steps: :fixed(0.01)).damped_step_count == 6
 }
 
 test "a schedule that passes nothing is checked, and then ignored" {
   idle = Exposure { ..filmed(), coefficient: 0.0 }
   jump = Schedule.steps([(0.0, 0.0), (0.55, 9.0)])
-  solution = solve(slab(Exposure { ..idle, fluid: jump }), [1.0], steps: :fixed(0.1))
+  solution = solve(slab(Exposure { ..idle, fluid: jump, seen: jump }), [1.0], steps: :fixed(0.1))
   expect solution.step_count == 10 and solution.damped_step_count == 2
+  expect solve(slab(Exposure { ..idle, seen: :steps([]) }), [1.0]) fails :invalid(
+    "outer.seen",
+    :not_empty,
+  )
   expect solve(slab(Exposure { ..idle, fluid: :steps([]) }), [1.0]) fails :invalid(
     "outer.fluid",
     :not_empty,
@@ -84,6 +94,11 @@ test "a bad exposure is refused by its field" {
   expect solve(slab(Exposure { ..filmed(), absorbed: :constant(F64.nan()) }), [1.0]) fails :invalid(
     "outer.absorbed",
     :finite,
+  )
+  emissivity = each(-0.1, 1.2, F64.nan())
+  expect solve(slab(Exposure { ..filmed(), emissivity }), [1.0]) fails :invalid(
+    "outer.emissivity",
+    :share,
   )
   ball = Problem { shape: :sphere, layers: [unit_layer()], inner: :exposed(filmed()) }
   expect solve(ball, [1.0]) fails :invalid("inner", :insulated_center)

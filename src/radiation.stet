@@ -1,0 +1,50 @@
+// The fourth-power law.
+
+import ./failure { Failure }
+import ./problem { Boundary, Problem }
+
+// In W/(m² K⁴).
+const stefan_boltzmann = 5.670374419e-8
+
+// A tangent is taken no colder than this share of what its face exchanges with. A flatter one would
+// stand for a vast temperature behind a vast resistance, whose rounding would swamp the face.
+const least_share = 1.0 / 16.0
+
+// The problem's absolute zero, or none if it doesn't radiate.
+pub fn absolute_zero_of(problem: Problem) -> F64? fails Failure {
+  radiates = emits(problem.inner)
+    or emits(problem.outer)
+    or problem.changes.any(change => emits(change.boundary))
+  if not radiates { return none }
+  scale = problem.scale else fail :invalid("scale", :named_scale)
+  scale.absolute_zero
+}
+
+fn emits(boundary: Boundary) -> Bool {
+  boundary is :exposed(exposure) and exposure.emissivity > 0.0
+}
+
+// `strength` is emissivity × σ × area, and `zero` is absolute zero in the problem's scale.
+pub data Radiator { strength: F64, zero: F64 }
+
+// Returns none for an emissivity of 0.
+pub fn Radiator.of(emissivity: F64, area: F64, absolute_zero: F64?) -> Radiator? {
+  if emissivity == 0.0 { return none }
+  zero = absolute_zero else panic("a problem with an emissivity radiates")
+  Radiator { strength: emissivity * stefan_boltzmann * area, zero }
+}
+
+// A trial step may go below absolute zero. Nothing is emitted there, so that a colder face never
+// radiates more, and each stage has just one answer.
+pub fn Radiator.absolute(self, value: F64) -> F64 { max(value - @zero, 0.0) }
+
+// The difference is factored out, so that two close values keep their digits in either scale.
+pub fn Radiator.flow(self, from: F64, to: F64) -> F64 {
+  (start, end) = (@absolute(from), @absolute(to))
+  @strength * (max(from, @zero) - max(to, @zero)) * (start + end) * (start * start + end * end)
+}
+
+// How much more a face emits for each degree.
+pub fn Radiator.slope(self, value: F64, facing: F64) -> F64 {
+  4.0 * @strength * max(@absolute(value), least_share * @absolute(facing)).powi(3)
+}

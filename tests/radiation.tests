@@ -1,0 +1,125 @@
+// Worked cases of radiation: a plate, a roast, a fire, a sunlit board and a night frost.
+
+import diffusion {
+  Boundary, Change, Exposure, Layer, Material, Problem, Schedule, TemperatureScale, solve,
+}
+import ../src/samples { ice }
+
+fn is_about(found: F64?, expected: F64, share: F64) -> Bool {
+  found is some(number) and number.is_near(expected, share * expected.abs())
+}
+
+// It sees the fluid's own temperature.
+fn bathed(coefficient: F64, emissivity: F64, fluid: Schedule) -> Exposure {
+  Exposure { coefficient, fluid, emissivity, seen: fluid }
+}
+
+fn plate(start: F64, seen: F64, scale: TemperatureScale = :kelvin) -> Problem {
+  copper = Material { conductivity: 400.0, density: 8960.0, specific_heat: 385.0 }
+  Problem {
+    layers: [Layer { thickness: 0.001, material: copper, initial: :uniform(start) }],
+    outer: :exposed(bathed(0.0, 0.8, :constant(seen))),
+    scale,
+  }
+}
+
+test "a plate cools into the void in the same time in either scale" {
+  (problem, target) = each((plate(1000.0, 0.0), 500.0), (plate(726.85, -273.15, :celsius), 226.85))
+  crossings = solve(problem, [each(200.0, 1e12)], [:falls_to(:outer_face(0), target)]).crossings
+  expect is_about(crossings[0], 177.44, 0.002)
+}
+
+test "long steps bring a plate steadily down to what it sees" {
+  times = List.filled_by(11, i => 1e4 * F64(i))
+  profiles = solve(plate(1000.0, 300.0), times, steps: :fixed(1e4)).profiles
+  for n in 1..profiles.size {
+    for i, value in profiles[n].values {
+      expect 300.0 - 1e-11 <= value <= profiles[n - 1].values[i] + 1e-11
+    }
+  }
+
+  expect profiles[10].values.all(value => value.is_near(300.0, 0.01))
+}
+
+fn roast(emissivity: F64 = 0.9) -> Problem {
+  beef = Material { conductivity: 0.48, density: 1050.0, specific_heat: 3500.0 }
+  room = Boundary.exposed(bathed(5.0, emissivity, :constant(22.0)))
+  Problem {
+    shape: :sphere,
+    layers: [Layer { thickness: 0.06, material: beef, initial: :uniform(5.0) }],
+    outer: :exposed(bathed(8.0, emissivity, :constant(160.0))),
+    changes: [Change { time: 4200.0, side: :outer, boundary: room }],
+    scale: :celsius,
+  }
+}
+
+test "a roast is done while it rests" {
+  solution = solve(roast(), [4200.0, 1e4], [:rises_to(:at(0.0), 60.0)])
+  profile = solution.profiles[0]
+  expect profile.measure(:at(0.0)).is_near(45.57, 0.15)
+  expect profile.faces[0].outer.is_near(117.60, 0.15)
+  expect is_about(profile.ledger.outer().net(), 285.35e3, 0.003)
+  expect is_about(solution.crossings[0], 5035.0, 0.003)
+}
+
+test "a roast needs a scale just when it has an emissivity" {
+  problem =
+    each(roast(), Problem { ..roast(), changes: [] }, Problem { ..roast(), outer: :insulated })
+  expect solve(Problem { ..problem, scale: none }, [1.0]) fails :invalid("scale", :named_scale)
+  expect solve(roast(1.2), [1.0]) fails :invalid("outer.emissivity", :share)
+
+  dull = Problem { ..roast(0.0), scale: none }
+  expect solve(dull, [1e4]) succeeds
+  crossings = solve(Problem { ..dull, changes: [] }, [1e4], [:rises_to(:at(0.0), 60.0)]).crossings
+  expect is_about(crossings[0], 7577.0, 0.002)
+}
+
+test "a fire soaks through a concrete wall" {
+  concrete = Material { conductivity: 1.4, density: 2300.0, specific_heat: 880.0 }
+  wall = Problem {
+    layers: [Layer { thickness: 0.1, material: concrete, initial: :uniform(20.0) }],
+    inner: :exposed(bathed(25.0, 0.7, :linear([(0.0, 20.0), (600.0, 900.0)]))),
+    outer: :exposed(bathed(4.0, 0.7, :constant(20.0))),
+    scale: :celsius,
+  }
+
+  solution = solve(wall, [3600.0], [:rises_to(:at(0.025), 500.0), :rises_to(:outer_face(0), 160.0)])
+  expect is_about(solution.crossings[0], 2258.0, 0.005)
+  expect is_about(solution.crossings[1], 3323.0, 0.005)
+  profile = solution.profiles[0]
+  expect profile.faces[0].inner.is_near(844.3, 0.5) and profile.faces[0].outer.is_near(179.1, 0.5)
+  expect is_about(profile.ledger.inner().net(), 84.93e6, 0.005)
+}
+
+fn board(absorbed: F64) -> Problem {
+  wood = Material { conductivity: 0.12, density: 500.0, specific_heat: 1500.0 }
+  Problem {
+    layers: [Layer { thickness: 0.1, material: wood, initial: :uniform(20.0) }],
+    inner: :exposed(Exposure {
+      ..bathed(10.0, 0.9, :constant(20.0)),
+      absorbed: :constant(absorbed),
+    }),
+    scale: :celsius,
+  }
+}
+
+test "wood only gets to 300 if it absorbs more than it can give back" {
+  ignition = diffusion.Threshold.rises_to(:inner_face(0), 300.0)
+  expect is_about(solve(board(20_000.0), [1e7], [ignition]).crossings[0], 29.04, 0.05)
+  solution = solve(board(7000.0), [1e7], [ignition])
+  expect solution.crossings[0] is none
+  expect solution.profiles[0].values.all(value => value.is_near(279.98, 0.01))
+}
+
+test "water freezes under a cold sky, though the air is above 0" {
+  puddle = Problem {
+    layers: [Layer { thickness: 0.005, material: ice(), initial: :uniform(5.0) }],
+    outer: :exposed(Exposure { ..bathed(3.0, 0.95, :constant(2.0)), seen: :constant(-20.0) }),
+    scale: :celsius,
+  }
+
+  solution = solve(puddle, [1e5], [:falls_to(:melted(0), 0.5), :falls_to(:melted(0), 0.0)])
+  expect is_about(solution.crossings[0], 12_720.0, 0.01)
+  expect is_about(solution.crossings[1], 24_360.0, 0.01)
+  expect solution.profiles[0].values.all(value => value.is_near(-10.156, 0.01))
+}
