@@ -5,7 +5,7 @@ import ./grid { Cell, Cut, Grid, Span, cut_layers }
 import ./material { check_material }
 import ./melt { Melt, Phase }
 import ./problem { Layer, Problem }
-import ./radiation { absolute_zero_of }
+import ./radiation { Radiator, absolute_zero_of }
 import ./shape { Shape }
 
 // A cell's part in the chain. Each resistance is from the cell's center to that edge.
@@ -17,6 +17,8 @@ pub data Body {
   nodes: List<Node>,
   // For each layer, the resistance of its whole contact with the layer before it.
   contacts: List<F64>,
+  // For each layer, what radiates across that contact.
+  gaps: List<Radiator?>,
   melts: List<Melt?>,
   // Each cell's level at time 0.
   initial: List<F64>,
@@ -46,19 +48,20 @@ pub fn Body.new(problem: Problem) -> Body fails Failure {
   grid = cut_layers(problem.inner_position, cuts)
   absolute_zero = absolute_zero_of(problem)
 
-  var nodes = List<Node>(), contacts = List<F64>(), initial = List<F64>()
+  var nodes = List<Node>(), contacts = List<F64>(), gaps = List<Radiator?>(), initial = List<F64>()
   for index, layer in problem.layers {
     field = "layers[{index}]"
     span = grid.layers[index]
     check_material(layer.material, "{field}.material")
     for cell in grid.cells[span.first..span.end] { nodes.push(node_of(shape, layer, span, cell)) }
     contacts.push(contact_of(layer, index, shape.area(span.inner)))
+    gaps.push(gap_of(layer, "{field}.contact_emissivity", shape.area(span.inner), absolute_zero))
     initial.append(initial_levels(layer, "{field}.initial"))
   }
 
   melts = problem.layers.map(layer => Melt.of(layer.material))
   if melts.any(each => each is some(melt) and not melt.is_representable()) { fail :overflow(0.0) }
-  Body { shape, grid, nodes, contacts, melts, initial, absolute_zero }
+  Body { shape, grid, nodes, contacts, gaps, melts, initial, absolute_zero }
 }
 
 pub fn Body.values(self, levels: [F64]) -> List<F64> {
@@ -154,6 +157,12 @@ fn contact_of(layer: Layer, index: Size, area: F64) -> F64 fails Failure {
   // Someone who sets this probably means the contact with the next layer, and wouldn't get it.
   check(layer.contact_resistance == 0.0, field, :no_contact)
   0.0
+}
+
+fn gap_of(layer: Layer, field: Str, area: F64, absolute_zero: F64?) -> Radiator? fails Failure {
+  check_share(layer.contact_emissivity, field)
+  check(layer.contact_emissivity == 0.0 or layer.contact_resistance > 0.0, field, :no_gap)
+  Radiator.of(layer.contact_emissivity, area, absolute_zero)
 }
 
 fn initial_levels(layer: Layer, field: Str) -> List<F64> fails Failure {

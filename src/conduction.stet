@@ -12,6 +12,7 @@
 
 import ./body { Body }
 import ./problem { Side }
+import ./radiation { Radiator }
 import ./surroundings { Conditions }
 
 // The values at a layer's two faces.
@@ -92,7 +93,8 @@ pub fn supplied_drop(body: Body, conditions: Conditions) -> F64 {
   var supplied = conditions.inner.supply().abs()
   var total = 0.0
   for layer, span in body.grid.layers {
-    total += supplied * body.contacts[layer]
+    drop = supplied * body.contacts[layer]
+    total += body.gaps[layer].map(gap => min(drop, gap.emitting(supplied))) else drop
     ratio = body.melts[layer].map(melt => min(melt.conductivity_ratio, 1.0)) else 1.0
     for node in body.nodes[span.first..span.end] {
       supplied += conditions.sources[layer].abs() * node.volume
@@ -117,7 +119,17 @@ fn eliminate(body: Body, linear: Linearized, duration: F64, conditions: Conditio
   gains.reserve(linear.lines.size)
   for layer, span in body.grid.layers {
     supplied.push(upstream.supplied)
-    upstream.pass(body.contacts[layer])
+    if body.gaps[layer] is some(gap) {
+      upstream.cross(
+        gap,
+        body.contacts[layer],
+        linear.guessed[layer - 1].outer,
+        linear.guessed[layer].inner,
+      )
+    } else {
+      upstream.pass(body.contacts[layer])
+    }
+
     upstream.enter_layer(linear.scales[2 * layer])
     for i in span.first..span.end {
       node = body.nodes[i]
@@ -154,6 +166,14 @@ fn eliminate(body: Body, linear: Linearized, duration: F64, conditions: Conditio
 fn Upstream.pass(edit self, resistance: F64) {
   @value -= resistance * @supplied
   @resistance += resistance
+}
+
+// A gap's flow follows a tangent at each of its faces, which are guessed to be at `from` and `to`.
+fn Upstream.cross(edit self, gap: Radiator, contact: F64, from: F64, to: F64) {
+  (inner, outer) = (gap.tangent(from, to, 1.0 / contact), gap.tangent(to, from, 1.0 / contact))
+  flow = (from - to) / contact + gap.flow(from, to)
+  @value = to + (inner * (@value - from) + (flow - @supplied)) / outer
+  @resistance = (inner * @resistance + 1.0) / outer
 }
 
 fn Upstream.enter_layer(edit self, scale: Scale) {

@@ -1,5 +1,6 @@
 // The faces that radiate, at one instant.
 
+import ./body { Body }
 import ./conduction { Faces }
 import ./problem { Side }
 import ./radiation { Radiator }
@@ -12,12 +13,12 @@ pub data Emitter {
   value: F64,
   // The temperature that it exchanges radiation with.
   facing: F64,
-  // Of the film that works beside the radiation.
+  // Of the film or the contact that works beside the radiation.
   conductance: F64,
 }
 
 // They are in the same order throughout a step.
-pub fn emitters(conditions: Conditions, faces: [Faces]) -> List<Emitter> {
+pub fn emitters(body: Body, conditions: Conditions, faces: [Faces]) -> List<Emitter> {
   var found = List<Emitter>()
   for (layer, side, link) in [
     (0, Side.inner, conditions.inner),
@@ -36,6 +37,22 @@ pub fn emitters(conditions: Conditions, faces: [Faces]) -> List<Emitter> {
     })
   }
 
+  for layer, gap in body.gaps {
+    radiator = gap else continue
+    (inner, outer) = (faces[layer - 1].outer, faces[layer].inner)
+    near = Emitter {
+      layer: layer - 1,
+      side: :outer,
+      radiator,
+      value: inner,
+      facing: outer,
+      conductance: 1.0 / body.contacts[layer],
+    }
+
+    found.push(near)
+    found.push(Emitter { ..near, layer, side: :inner, value: outer, facing: inner })
+  }
+
   found
 }
 
@@ -43,7 +60,7 @@ pub fn emitters(conditions: Conditions, faces: [Faces]) -> List<Emitter> {
 // the way up, so the face rises no further than it must to emit what the tangent did.
 pub fn Emitter.next_guess(self, found: F64) -> F64 {
   if found <= @value { return max(found, @radiator.zero) }
-  given_off = (@conductance + @radiator.slope(@value, @facing)) * (found - @value)
+  given_off = @radiator.tangent(@value, @facing, @conductance) * (found - @value)
   fourth_power = @radiator.absolute(@value).powi(4) + given_off / @radiator.strength
   min(found, @radiator.zero + fourth_power.sqrt().sqrt())
 }

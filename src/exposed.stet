@@ -2,9 +2,6 @@
 
 import ./radiation { Radiator }
 
-// At absolute zero a face may have no conductance at all. This much keeps its resistance finite.
-pub const least_conductance = 1e-100
-
 // The film's conductance and the absorbed heat are for the whole surface.
 pub data Exposed { film: F64, fluid: F64, radiator: Radiator?, seen: F64, absorbed: F64 }
 
@@ -13,6 +10,6 @@ pub data Exposed { film: F64, fluid: F64, radiator: Radiator?, seen: F64, absorb
 pub fn Exposed.equivalent(self, face: F64) -> (F64, F64) {
   radiator = @radiator else return (@fluid, 1.0 / @film)
   inflow = @film * (@fluid - face) + radiator.flow(@seen, face)
-  conductance = max(@film + radiator.slope(face, @seen), least_conductance)
+  conductance = radiator.tangent(face, @seen, @film)
   (face + inflow / conductance, 1.0 / conductance)
 }

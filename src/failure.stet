@@ -18,6 +18,7 @@ pub table Need     | wording: Str {
   in_order         | "be no earlier than the time before it"
   one_per_cell     | "have one value for each cell"
   no_contact       | "be 0, since no layer comes before it"
+  no_gap           | "be 0 where the contact resistance is 0"
   insulated_center | "be insulated, since a solid cylinder or sphere has no inner surface"
   share            | "be from 0 to 1"
   meltable         | "be a temperature, since the material doesn't melt"

@@ -32,6 +32,8 @@ pub data Layer {
   spacing: Spacing = :graded,
   // Between this layer and the one before it, in m² K/W.
   contact_resistance: F64 = 0.0,
+  // From 0 to 1, for radiation across a contact that has a resistance.
+  contact_emissivity: F64 = 0.0,
   // In W/m³. A negative source is a sink.
   source: Schedule = :constant(0.0),
 }

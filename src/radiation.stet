@@ -10,11 +10,15 @@ const stefan_boltzmann = 5.670374419e-8
 // stand for a vast temperature behind a vast resistance, whose rounding would swamp the face.
 const least_share = 1.0 / 16.0
 
+// At absolute zero a face may have no conductance at all. This much keeps its resistance finite.
+const least_conductance = 1e-100
+
 // The problem's absolute zero, or none if it doesn't radiate.
 pub fn absolute_zero_of(problem: Problem) -> F64? fails Failure {
   radiates = emits(problem.inner)
     or emits(problem.outer)
     or problem.changes.any(change => emits(change.boundary))
+    or problem.layers.any(layer => layer.contact_emissivity > 0.0)
   if not radiates { return none }
   scale = problem.scale else fail :invalid("scale", :named_scale)
   scale.absolute_zero
@@ -44,7 +48,15 @@ pub fn Radiator.flow(self, from: F64, to: F64) -> F64 {
   @strength * (max(from, @zero) - max(to, @zero)) * (start + end) * (start * start + end * end)
 }
 
-// How much more a face emits for each degree.
+// How much more a face gives off for each degree, with a conductance that works beside the
+// radiation.
+pub fn Radiator.tangent(self, value: F64, facing: F64, conductance: F64) -> F64 {
+  max(conductance + @slope(value, facing), least_conductance)
+}
+
 pub fn Radiator.slope(self, value: F64, facing: F64) -> F64 {
   4.0 * @strength * max(@absolute(value), least_share * @absolute(facing)).powi(3)
 }
+
+// The absolute temperature at which a face emits this much.
+pub fn Radiator.emitting(self, rate: F64) -> F64 { (rate / @strength).sqrt().sqrt() }

@@ -77,7 +77,7 @@ fn Task.move_tangents(self, edit guess: Guess, start_size: F64, widening: F64) -
   size = max(magnitude(guess.stage.faces), start_size)
 
   var has_moved = false
-  for emitter in emitters(@conditions, guess.faces) {
+  for emitter in emitters(@body, @conditions, guess.faces) {
     found = guess.stage.faces[emitter.layer].on(emitter.side)
     miss = (max(found, emitter.radiator.zero) - emitter.value).abs()
 

@@ -1,9 +1,9 @@
-// Worked cases of radiation: a plate, a roast, a fire, a sunlit board and a night frost.
+// Worked cases of radiation: a plate, a roast, a fire, a sunlit board, a frost and a cavity.
 
 import diffusion {
-  Boundary, Change, Exposure, Layer, Material, Problem, Schedule, TemperatureScale, solve,
+  Boundary, Change, Exposure, Layer, Material, Need, Problem, Schedule, TemperatureScale, solve,
 }
-import ../src/samples { ice }
+import ../src/samples { are_near, ice, steel }
 
 fn is_about(found: F64?, expected: F64, share: F64) -> Bool {
   found is some(number) and number.is_near(expected, share * expected.abs())
@@ -122,4 +122,68 @@ test "water freezes under a cold sky, though the air is above 0" {
   expect is_about(solution.crossings[0], 12_720.0, 0.01)
   expect is_about(solution.crossings[1], 24_360.0, 0.01)
   expect solution.profiles[0].values.all(value => value.is_near(-10.156, 0.01))
+}
+
+fn cavity(inner: F64, outer: F64) -> Problem {
+  far = Layer { ..steel(outer), thickness: 0.01, contact_resistance: 0.2, contact_emissivity: 0.5 }
+  Problem {
+    layers: [Layer { ..steel(inner), thickness: 0.01 }, far],
+    inner: :held(:constant(inner)),
+    outer: :held(:constant(outer)),
+    scale: :celsius,
+  }
+}
+
+test "a cavity passes the same heat either way" {
+  (problem, faces, sign) = each(
+    (cavity(500.0, 20.0), [497.301, 22.699], 1.0),
+    (cavity(20.0, 500.0), [22.699, 497.301], -1.0),
+  )
+
+  profile = solve(problem, [1e4]).profiles[0]
+  expect are_near([profile.faces[0].outer, profile.faces[1].inner], faces, 0.001)
+  expect are_near(profile.flows, List.filled(3, sign * 12_145.7), 0.1)
+}
+
+test "a gap needs a resistance, a layer before it, a share and a scale" {
+  wall = cavity(500.0, 20.0)
+  (near, far) = (wall.layers[0], wall.layers[1])
+  (problem, field, need) = each(
+    (
+      Problem { ..wall, layers: [near, Layer { ..far, contact_resistance: 0.0 }] },
+      "layers[1].contact_emissivity",
+      Need.no_gap,
+    ),
+    (
+      Problem { ..wall, layers: [Layer { ..near, contact_emissivity: 0.5 }, far] },
+      "layers[0].contact_emissivity",
+      Need.no_gap,
+    ),
+    (
+      Problem { ..wall, layers: [near, Layer { ..far, contact_emissivity: 1.2 }] },
+      "layers[1].contact_emissivity",
+      Need.share,
+    ),
+    (Problem { ..wall, scale: none }, "scale", Need.named_scale),
+  )
+
+  expect solve(problem, [1.0]) fails :invalid(found, wanted) and found == field and wanted == need
+}
+
+test "a stack of shields in a vacuum shares out the fourth powers evenly, in one long step" {
+  shield = Layer { ..steel(each(0.0, 4.0, 3000.0)), thickness: 1e-6, cells: 2 }
+  behind = Layer { ..shield, contact_resistance: 1e30, contact_emissivity: 0.02 }
+  (inner, outer) = each((300.0, 0.0), (0.0, 300.0))
+  stack = Problem {
+    layers: [shield] + List.filled(40, behind),
+    inner: :held(:constant(inner)),
+    outer: :held(:constant(outer)),
+    scale: :kelvin,
+  }
+
+  profile = solve(stack, [1e20], steps: :fixed(1e20)).profiles[0]
+  for i, faces in profile.faces {
+    expected = inner.powi(4) + (outer.powi(4) - inner.powi(4)) * F64(i) / 40.0
+    expect faces.inner.powi(4).is_near(expected, 1e-9 * 300.0.powi(4))
+  }
 }
