@@ -19,6 +19,8 @@ pub data Body {
   contacts: List<F64>,
   // For each layer, what radiates across that contact.
   gaps: List<Radiator?>,
+  // For each layer, the resistance to conduction from its inner face to the outer surface.
+  onward: List<F64>,
   melts: List<Melt?>,
   // Each cell's level at time 0.
   initial: List<F64>,
@@ -61,7 +63,8 @@ pub fn Body.new(problem: Problem) -> Body fails Failure {
 
   melts = problem.layers.map(layer => Melt.of(layer.material))
   if melts.any(each => each is some(melt) and not melt.is_representable()) { fail :overflow(0.0) }
-  Body { shape, grid, nodes, contacts, gaps, melts, initial, absolute_zero }
+  onward = onward_resistances(grid, nodes, contacts)
+  Body { shape, grid, nodes, contacts, gaps, onward, melts, initial, absolute_zero }
 }
 
 pub fn Body.values(self, levels: [F64]) -> List<F64> {
@@ -147,6 +150,17 @@ fn node_of(shape: Shape, layer: Layer, span: Span, cell: Cell) -> Node {
     inner_resistance: inner / layer.material.conductivity,
     outer_resistance: outer / layer.material.conductivity,
   }
+}
+
+fn onward_resistances(grid: Grid, nodes: [Node], contacts: [F64]) -> List<F64> {
+  var onward = List.filled(contacts.size, 0.0), total = 0.0
+  for layer, span in reverse grid.layers {
+    total += nodes[span.first..span.end].sum(node => node.inner_resistance + node.outer_resistance)
+    onward[layer] = total
+    total += contacts[layer]
+  }
+
+  onward
 }
 
 fn contact_of(layer: Layer, index: Size, area: F64) -> F64 fails Failure {

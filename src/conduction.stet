@@ -15,11 +15,19 @@ import ./problem { Side }
 import ./radiation { Radiator }
 import ./surroundings { Conditions }
 
+// A flux has a rounding of its own, so it only stands in for a resistance this many times the
+// body's.
+const vast_ratio = 1024.0
+
 // The values at a layer's two faces.
 pub data Faces { inner: F64, outer: F64 }
 
 pub fn Faces.on(self, side: Side) -> F64 {
   if side == :inner { @inner } else { @outer }
+}
+
+pub fn Faces.set(edit self, side: Side, value: F64) {
+  if side == :inner { @inner = value } else { @outer = value }
 }
 
 // A cell's potential at the start of the stage, and how that follows its level.
@@ -54,7 +62,8 @@ data Upstream { value: F64, resistance: F64, supplied: F64 }
 // since either may be too small to find from the other.
 data Gain { drive: F64, leak: F64, draw: F64 }
 
-data Elimination { gains: List<Gain>, supplied: List<F64>, outermost: Upstream }
+// `shifts` is how much of the excess was moved into `supplied` at each layer's inner face.
+data Elimination { gains: List<Gain>, supplied: List<F64>, shifts: List<F64>, outermost: Upstream }
 
 pub fn conduct(body: Body, linear: Linearized, duration: F64, conditions: Conditions) -> Conducted {
   elimination = eliminate(body, linear, duration, conditions)
@@ -81,6 +90,7 @@ pub fn conduct(body: Body, linear: Linearized, duration: F64, conditions: Condit
     }
 
     flows[layer] = elimination.supplied[layer] + excess
+    excess += elimination.shifts[layer]
   }
 
   faces = faces_of(body, linear, rises, flows, conditions)
@@ -115,10 +125,9 @@ fn eliminate(body: Body, linear: Linearized, duration: F64, conditions: Conditio
     }
   }
 
-  var gains = List<Gain>(), supplied = List<F64>()
+  var gains = List<Gain>(), supplied = List<F64>(), shifts = List<F64>()
   gains.reserve(linear.lines.size)
   for layer, span in body.grid.layers {
-    supplied.push(upstream.supplied)
     if body.gaps[layer] is some(gap) {
       upstream.cross(
         gap,
@@ -130,6 +139,9 @@ fn eliminate(body: Body, linear: Linearized, duration: F64, conditions: Conditio
       upstream.pass(body.contacts[layer])
     }
 
+    is_flux = acts_as_flux(body, layer, upstream, duration)
+    shifts.push(if is_flux { upstream.shift_to(linear.guessed[layer].inner) } else { 0.0 })
+    supplied.push(upstream.supplied)
     upstream.enter_layer(linear.scales[2 * layer])
     for i in span.first..span.end {
       node = body.nodes[i]
@@ -160,7 +172,24 @@ fn eliminate(body: Body, linear: Linearized, duration: F64, conditions: Conditio
     upstream.leave_layer(linear.scales[2 * layer + 1])
   }
 
-  Elimination { gains, supplied, outermost: upstream }
+  Elimination { gains, supplied, shifts, outermost: upstream }
+}
+
+// To a face that's kept far colder than what it sees, radiation's tangent is a vast value behind a
+// vast resistance. A long stage would leave that value's rounding in the cells, so it's better
+// carried as the flux that it nearly is.
+fn acts_as_flux(body: Body, layer: Size, upstream: Upstream, duration: F64) -> Bool {
+  if body.absolute_zero is none { return false }
+  response = duration / body.nodes[body.grid.layers[layer].first].capacity
+  min(upstream.resistance, response) > vast_ratio * body.onward[layer]
+}
+
+// Says the same of the point from another value. Returns the flow that's now counted as supplied.
+fn Upstream.shift_to(edit self, value: F64) -> F64 {
+  shift = (@value - value) / @resistance
+  @value = value
+  @supplied += shift
+  shift
 }
 
 fn Upstream.pass(edit self, resistance: F64) {
@@ -170,7 +199,7 @@ fn Upstream.pass(edit self, resistance: F64) {
 
 // A gap's flow follows a tangent at each of its faces, which are guessed to be at `from` and `to`.
 fn Upstream.cross(edit self, gap: Radiator, contact: F64, from: F64, to: F64) {
-  (inner, outer) = (gap.tangent(from, to, 1.0 / contact), gap.tangent(to, from, 1.0 / contact))
+  (inner, outer) = (gap.tangent(from, 1.0 / contact), gap.tangent(to, 1.0 / contact))
   flow = (from - to) / contact + gap.flow(from, to)
   @value = to + (inner * (@value - from) + (flow - @supplied)) / outer
   @resistance = (inner * @resistance + 1.0) / outer

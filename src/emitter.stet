@@ -1,6 +1,7 @@
 // The faces that radiate, at one instant.
 
 import ./body { Body }
+import ./bounds { rounding }
 import ./conduction { Faces }
 import ./problem { Side }
 import ./radiation { Radiator }
@@ -11,8 +12,6 @@ pub data Emitter {
   side: Side,
   radiator: Radiator,
   value: F64,
-  // The temperature that it exchanges radiation with.
-  facing: F64,
   // Of the film or the contact that works beside the radiation.
   conductance: F64,
 }
@@ -27,14 +26,7 @@ pub fn emitters(body: Body, conditions: Conditions, faces: [Faces]) -> List<Emit
     :exposed(exposed) = link else continue
     radiator = exposed.radiator else continue
     value = faces[layer].on(side)
-    found.push(Emitter {
-      layer,
-      side,
-      radiator,
-      value,
-      facing: exposed.seen,
-      conductance: exposed.film,
-    })
+    found.push(Emitter { layer, side, radiator, value, conductance: exposed.film })
   }
 
   for layer, gap in body.gaps {
@@ -45,22 +37,34 @@ pub fn emitters(body: Body, conditions: Conditions, faces: [Faces]) -> List<Emit
       side: :outer,
       radiator,
       value: inner,
-      facing: outer,
       conductance: 1.0 / body.contacts[layer],
     }
 
     found.push(near)
-    found.push(Emitter { ..near, layer, side: :inner, value: outer, facing: inner })
+    found.push(Emitter { ..near, layer, side: :inner, value: outer })
   }
 
   found
 }
 
-// Where to take the next tangent, if the one here put the face at `found`. A tangent overshoots on
-// the way up, so the face rises no further than it must to emit what the tangent did.
-pub fn Emitter.next_guess(self, found: F64) -> F64 {
+// How far a stage put the face from its tangent. The law is the same anywhere below absolute zero.
+pub fn Emitter.miss(self, faces: [Faces]) -> F64 {
+  (max(faces[@layer].on(@side), @radiator.zero) - @value).abs()
+}
+
+// A tangent's error is about the square of its miss, over the absolute temperature. This miss
+// leaves only the rounding that values of this size have anyway.
+pub fn Emitter.harmless_miss(self, size: F64) -> F64 {
+  (F64.epsilon() * size * @radiator.absolute(@value)).sqrt() + rounding * size
+}
+
+// Where to take the next tangent, if the one here gave these faces. A tangent overshoots on
+// the way up, so the face rises no further than it must to emit what the tangent did. That would
+// never lift it off absolute zero, so the first kelvin is free.
+pub fn Emitter.next_guess(self, faces: [Faces]) -> F64 {
+  found = faces[@layer].on(@side)
   if found <= @value { return max(found, @radiator.zero) }
-  given_off = @radiator.tangent(@value, @facing, @conductance) * (found - @value)
+  given_off = @radiator.tangent(@value, @conductance) * (found - @value)
   fourth_power = @radiator.absolute(@value).powi(4) + given_off / @radiator.strength
-  min(found, @radiator.zero + fourth_power.sqrt().sqrt())
+  min(found, @radiator.zero + max(fourth_power.sqrt().sqrt(), 1.0))
 }

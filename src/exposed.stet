@@ -10,6 +10,6 @@ pub data Exposed { film: F64, fluid: F64, radiator: Radiator?, seen: F64, absorb
 pub fn Exposed.equivalent(self, face: F64) -> (F64, F64) {
   radiator = @radiator else return (@fluid, 1.0 / @film)
   inflow = @film * (@fluid - face) + radiator.flow(@seen, face)
-  conductance = radiator.tangent(face, @seen, @film)
+  conductance = radiator.tangent(face, @film)
   (face + inflow / conductance, 1.0 / conductance)
 }

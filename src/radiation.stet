@@ -6,10 +6,6 @@ import ./problem { Boundary, Problem }
 // In W/(m² K⁴).
 const stefan_boltzmann = 5.670374419e-8
 
-// A tangent is taken no colder than this share of what its face exchanges with. A flatter one would
-// stand for a vast temperature behind a vast resistance, whose rounding would swamp the face.
-const least_share = 1.0 / 16.0
-
 // At absolute zero a face may have no conductance at all. This much keeps its resistance finite.
 const least_conductance = 1e-100
 
@@ -50,12 +46,8 @@ pub fn Radiator.flow(self, from: F64, to: F64) -> F64 {
 
 // How much more a face gives off for each degree, with a conductance that works beside the
 // radiation.
-pub fn Radiator.tangent(self, value: F64, facing: F64, conductance: F64) -> F64 {
-  max(conductance + @slope(value, facing), least_conductance)
-}
-
-pub fn Radiator.slope(self, value: F64, facing: F64) -> F64 {
-  4.0 * @strength * max(@absolute(value), least_share * @absolute(facing)).powi(3)
+pub fn Radiator.tangent(self, value: F64, conductance: F64) -> F64 {
+  max(conductance + 4.0 * @strength * @absolute(value).powi(3), least_conductance)
 }
 
 // The absolute temperature at which a face emits this much.

@@ -6,14 +6,20 @@
 // move one way in each loop, so it always ends, and on the exact answer.
 //
 // Radiation is settled around all that, by Newton's method on the faces' temperatures. Every round
-// conserves heat, so only the law of radiation waits for the last one.
+// conserves heat, so only the law of radiation waits for the last one. If that's slow, it's nested
+// too. A tangent at a layer's outer face makes every outward flow too small, and one at an inner
+// face makes them too large. So when the first kind are settled for each move of the second, the
+// flows move one way in each loop.
 
 import ./body { Body }
-import ./bounds { rounding }
 import ./conduction { Conducted, Faces, Line, Linearized, Scale, conduct }
 import ./emitter { emitters }
 import ./melt { Melt, Phase }
+import ./problem { Side }
 import ./surroundings { Conditions }
+
+// Moving every face at once is quickest, and nearly always takes far fewer rounds than this.
+const eager_rounds = 24
 
 // A round takes at least a quarter off a face that's too hot, so this many reach any rounding.
 const patient_rounds = 128
@@ -60,39 +66,44 @@ fn Task.first_guess(self) -> List<Faces> {
   })
 }
 
-// Rounding alone can keep a face moving, so the slack widens once there have been rounds enough.
+// Rounding alone can keep a face moving, so each loop's slack widens once it has had rounds enough.
 fn Task.settle_radiation(self, edit guess: Guess) {
-  start_size = magnitude(@first_guess())
+  for _ in 0..eager_rounds {
+    if not @move_tangents(edit guess, Side.all, 0) { return }
+  }
+
   var rounds = 0
-  while @move_tangents(edit guess, start_size, 2.0.powi(max(rounds - patient_rounds, 0))) {
+  loop {
+    var nested_rounds = 0
+    while @move_tangents(edit guess, [:outer], nested_rounds) { nested_rounds += 1 }
+    if not @move_tangents(edit guess, [:inner], rounds) { return }
     rounds += 1
-    guess.stage = @solve(guess.phases, guess.liquid_faces, guess.faces)
-    @settle_faces(edit guess)
   }
 }
 
-// Guesses the radiating faces anew. Returns false if the last guess was close enough.
-fn Task.move_tangents(self, edit guess: Guess, start_size: F64, widening: F64) -> Bool {
+// Guesses anew at the radiating faces on these sides of their layers, and solves again. Returns
+// false if they were all close enough.
+fn Task.move_tangents(self, edit guess: Guess, sides: [Side], rounds: Int) -> Bool {
+  var moving = emitters(@body, @conditions, guess.faces)
+  moving.retain(emitter => sides.has(emitter.side))
+  found = guess.stage.faces
+
   // A face has the rounding of where it began, however near 0 it ends.
-  size = max(magnitude(guess.stage.faces), start_size)
-
-  var has_moved = false
-  for emitter in emitters(@body, @conditions, guess.faces) {
-    found = guess.stage.faces[emitter.layer].on(emitter.side)
-    miss = (max(found, emitter.radiator.zero) - emitter.value).abs()
-
-    // A tangent's error is about the square of its miss, over the absolute temperature.
-    harmless = (F64.epsilon() * size * emitter.radiator.absolute(found)).sqrt()
-    if miss > (harmless + rounding * size + @body.grain()) * widening { has_moved = true }
-    edit faces = guess.faces[emitter.layer]
-    if emitter.side == :inner {
-      faces.inner = emitter.next_guess(found)
-    } else {
-      faces.outer = emitter.next_guess(found)
-    }
+  size = max(magnitude(found), magnitude(@first_guess()))
+  widening = 2.0.powi(max(rounds - patient_rounds, 0))
+  if not moving.any(
+    emitter => emitter.miss(found) > (emitter.harmless_miss(size) + @body.grain()) * widening
+  ) {
+    return false
   }
 
-  has_moved
+  for emitter in moving {
+    guess.faces[emitter.layer].set(emitter.side, emitter.next_guess(found))
+  }
+
+  guess.stage = @solve(guess.phases, guess.liquid_faces, guess.faces)
+  @settle_faces(edit guess)
+  true
 }
 
 fn magnitude(faces: [Faces]) -> F64 {

@@ -1,6 +1,8 @@
 import ./body { Node }
+import ./exposed { Exposed }
 import ./material { Material, Melting }
 import ./problem { Layer, Problem }
+import ./radiation { Radiator }
 import ./samples { are_near, material_of, unit_layer }
 import ./shape { Shape }
 import ./surroundings { Link }
@@ -22,15 +24,27 @@ data DrawnLayer {
   value: Small,
   source: Small,
   melting: DrawnMelting?,
+  has_gap: Bool = false,
 }
 
-type DrawnLink = supplied(Small) | held(Small) | film(Small, Positive)
+type DrawnLink =
+  | supplied(Small)
+  | held(Small)
+  | film(Small, Positive)
+  | exposed(Small, Positive, Small, Small)
 
 fn DrawnLink.link(self) -> Link {
   match self {
     :supplied(rate) => :supplied(F64(rate))
     :held(value) => :resisted(F64(value), 0.0)
     :film(value, resistance) => :resisted(F64(value), F64(resistance))
+    :exposed(fluid, film, seen, absorbed) => :exposed(Exposed {
+      film: F64(film - 1),
+      fluid: F64(fluid),
+      radiator: Radiator { strength: 1e-8, zero: -273.15 },
+      seen: 30.0 * F64(seen),
+      absorbed: F64(absorbed),
+    })
   }
 }
 
@@ -50,9 +64,10 @@ fn drawn_body(shape: Shape, drawn: [DrawnLayer]) -> Body {
     ..unit_layer(F64(drawn[i].value), drawn[i].cells),
     material: drawn[i].material(),
     contact_resistance: if i == 0 { 0.0 } else { F64(drawn[i].contact - 1) },
+    contact_emissivity: if i > 0 and drawn[i].contact > 1 and drawn[i].has_gap { 0.5 } else { 0.0 },
   })
 
-  Body.new(Problem { shape, inner_position: 0.5, layers })
+  Body.new(Problem { shape, inner_position: 0.5, layers, scale: :celsius })
 }
 
 // Fourier's law, with the conductivity of whichever phase each temperature on the way is in.
@@ -73,12 +88,23 @@ fn plain_flows(material: Material, nodes: [Node], values: [F64], faces: Faces) -
   })
 }
 
+fn plain_radiation(radiator: Radiator?, from: F64, to: F64) -> F64 {
+  strength = radiator?.strength else 0.0
+  strength * ((from + 273.15).powi(4) - (to + 273.15).powi(4))
+}
+
 fn meets(link: Link, surface: F64, inflow: F64, tolerance: F64) -> Bool {
   match link {
     :supplied(rate) => inflow.is_near(rate, tolerance)
     :resisted(outside, resistance) =>
       surface.is_near(outside - inflow * resistance, 1e-9 + tolerance * resistance)
-    :exposed(_) => panic("none is drawn")
+    :exposed(exposed) => {
+      radiated = plain_radiation(exposed.radiator, exposed.seen, surface)
+      inflow.is_near(
+        exposed.film * (exposed.fluid - surface) + radiated + exposed.absorbed,
+        tolerance,
+      )
+    }
   }
 }
 
@@ -94,7 +120,8 @@ fn expect_balance(
   outer: DrawnLink,
   duration: F64,
 ) {
-  body = drawn_body(shape, drawn)
+  var body = drawn_body(shape, drawn)
+  if inner is :exposed(_, _, _, _) or outer is :exposed(_, _, _, _) { body.absolute_zero = -273.15 }
   sources = drawn.map(layer => F64(layer.source))
   conditions = Conditions { inner: inner.link(), outer: outer.link(), sources }
   stage = solve_stage(body, body.initial, duration, conditions)
@@ -114,7 +141,9 @@ fn expect_balance(
     expect are_near(stage.flows[layer..layer + 2], [flows[0], flows[nodes.size]], tolerance)
     if layer > 0 {
       contact = Link.resisted(stage.faces[layer - 1].outer, body.contacts[layer])
-      expect meets(contact, stage.faces[layer].inner, stage.flows[layer], tolerance)
+      radiated =
+        plain_radiation(body.gaps[layer], stage.faces[layer - 1].outer, stage.faces[layer].inner)
+      expect meets(contact, stage.faces[layer].inner, stage.flows[layer] - radiated, tolerance)
     }
   }
 

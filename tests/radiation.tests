@@ -1,7 +1,8 @@
 // Worked cases of radiation: a plate, a roast, a fire, a sunlit board, a frost and a cavity.
 
 import diffusion {
-  Boundary, Change, Exposure, Layer, Material, Need, Problem, Schedule, TemperatureScale, solve,
+  Boundary, Change, Exposure, Layer, Material, Need, Probe, Problem, Schedule, Steps,
+  TemperatureScale, solve,
 }
 import ../src/samples { are_near, ice, steel }
 
@@ -186,4 +187,26 @@ test "a stack of shields in a vacuum shares out the fourth powers evenly, in one
     expected = inner.powi(4) + (outer.powi(4) - inner.powi(4)) * F64(i) / 40.0
     expect faces.inner.powi(4).is_near(expected, 1e-9 * 300.0.powi(4))
   }
+}
+
+test "a plate at absolute zero warms to what it sees in one long step, in either scale" {
+  (problem, seen) = each((plate(0.0, 300.0), 300.0), (plate(-273.15, 26.85, :celsius), 26.85))
+  values = solve(problem, [1e12], steps: :fixed(1e12)).profiles[0].values
+  expect values.all(value => value.is_near(seen, 1e-9))
+}
+
+test "a face that's kept far colder than what it sees keeps its digits, however long the run" {
+  (cold, fire) = (plate(0.0, 1000.0), Boundary.held(:constant(1000.0)))
+  shielded = Layer { ..cold.layers[0], contact_resistance: 1e30, contact_emissivity: 0.8 }
+  hot = Layer { ..cold.layers[0], thickness: 1e-15, cells: 1, initial: :uniform(1000.0) }
+  void = Boundary.held(:constant(0.0))
+  (problem, probe) = each(
+    (Problem { ..cold, inner: void }, Probe.outer_face(0)),
+    (Problem { ..cold, inner: cold.outer, outer: void }, Probe.inner_face(0)),
+    (Problem { ..cold, layers: [hot, shielded], inner: fire, outer: void }, Probe.inner_face(1)),
+  )
+
+  steps = each(Steps.adaptive(1e-4), Steps.fixed(1e19))
+  found = solve(problem, [1e20], steps: steps, max_steps: 5000).profiles[0].measure(probe)
+  expect is_about(found, 0.8 * 5.670374419e-8 * 1e12 * 0.001 / 400.0, 1e-9)
 }
