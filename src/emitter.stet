@@ -5,6 +5,7 @@ import ./bounds { rounding }
 import ./conduction { Faces }
 import ./problem { Side }
 import ./radiation { Radiator }
+import ./stage { Stage }
 import ./surroundings { Conditions }
 
 pub data Emitter {
@@ -12,8 +13,12 @@ pub data Emitter {
   side: Side,
   radiator: Radiator,
   value: F64,
+  // The temperature that it exchanges radiation with.
+  facing: F64,
   // Of the film or the contact that works beside the radiation.
   conductance: F64,
+  // The heat that it gives off in other ways.
+  other_loss: F64,
 }
 
 // They are in the same order throughout a step.
@@ -26,7 +31,15 @@ pub fn emitters(body: Body, conditions: Conditions, faces: [Faces]) -> List<Emit
     :exposed(exposed) = link else continue
     radiator = exposed.radiator else continue
     value = faces[layer].on(side)
-    found.push(Emitter { layer, side, radiator, value, conductance: exposed.film })
+    found.push(Emitter {
+      layer,
+      side,
+      radiator,
+      value,
+      facing: exposed.seen,
+      conductance: exposed.film,
+      other_loss: exposed.film * (value - exposed.fluid) - exposed.absorbed,
+    })
   }
 
   for layer, gap in body.gaps {
@@ -37,14 +50,47 @@ pub fn emitters(body: Body, conditions: Conditions, faces: [Faces]) -> List<Emit
       side: :outer,
       radiator,
       value: inner,
+      facing: outer,
       conductance: 1.0 / body.contacts[layer],
+      other_loss: (inner - outer) / body.contacts[layer],
     }
 
     found.push(near)
-    found.push(Emitter { ..near, layer, side: :inner, value: outer })
+    found.push(Emitter {
+      ..near,
+      layer,
+      side: :inner,
+      value: outer,
+      facing: inner,
+      other_loss: -near.other_loss,
+    })
   }
 
   found
+}
+
+// The part of each outward flow that's radiation. Either face of a gap gives the same.
+pub fn radiant_flows(body: Body, conditions: Conditions, stage: Stage) -> List<F64> {
+  var radiant = List.filled(stage.flows.size, 0.0)
+  for emitter in emitters(body, conditions, stage.faces) {
+    (surface, outward) = if emitter.side == :inner {
+      (emitter.layer, -1.0)
+    } else {
+      (emitter.layer + 1, 1.0)
+    }
+
+    radiant[surface] = outward * emitter.radiated(outward * stage.flows[surface])
+  }
+
+  radiant
+}
+
+// How much of the face's `loss` is radiation. The law gives that, and so does what's left of the
+// loss. The face's rounding moves those opposite ways, and this blend cancels it. Otherwise a body
+// at rest would add it up for as long as the run went on.
+fn Emitter.radiated(self, loss: F64) -> F64 {
+  share = @conductance / @radiator.tangent(@value, @conductance)
+  share * @radiator.flow(@value, @facing) + (1.0 - share) * (loss - @other_loss)
 }
 
 // How far a stage put the face from its tangent. The law is the same anywhere below absolute zero.

@@ -37,6 +37,9 @@ fn Account.turnover(self) -> F64 {
 
 pub data Ledger {
   layers: List<Account>,
+  // The net heat that radiation has carried outward through the inner surface, each interface and
+  // the outer surface. The layers' accounts include it.
+  radiated: List<F64>,
   // The largest imbalance that's put down to rounding.
   tolerance: F64,
 }
@@ -81,12 +84,12 @@ pub fn enter_step(edit accounts: [Account], passed: [Tally], generated: [Tally])
 }
 
 // `held` is the size of the body's whole heat content, which sets the size of its rounding.
-pub fn close_ledger(take accounts: List<Account>, held: F64) -> Ledger {
+pub fn close_ledger(take accounts: List<Account>, take radiated: List<F64>, held: F64) -> Ledger {
   claim identical(result.layers, old accounts)
   claim identical(result.tolerance, 1e-9 * (held + result.exchanged()))
 
   tolerance = tolerated_share * (held + accounts.sum(account => account.turnover()))
-  Ledger { layers: accounts, tolerance }
+  Ledger { layers: accounts, radiated, tolerance }
 }
 
 // The claims' own statement of the rule. It reads only fields, so a slip in a method can't change

@@ -6,7 +6,7 @@ fn ledger_storing(first: F64, second: F64) -> Ledger {
   var accounts: List<Account> = [Account { sensible: first }, Account { sensible: second }]
   enter_step(edit accounts, one_way([5.0, 2.0, 1.0]), one_way([0.0, 4.0]))
   enter_step(edit accounts, one_way([-1.0, 0.0, 0.0]), one_way([0.0, -2.0]))
-  close_ledger(accounts, 100.0)
+  close_ledger(accounts, [0.0, 0.0, 0.0], 100.0)
 }
 
 test "gains and losses are kept apart" {

@@ -18,6 +18,8 @@ pub type Profile {
   pub readonly faces: List<Faces>,
   // The outward rate of flow through the inner surface, each interface and the outer surface.
   pub readonly flows: List<F64>,
+  // The part of each of those flows that's radiation.
+  pub readonly radiation: List<F64>,
   pub readonly fronts: List<Front>,
   pub readonly ledger: Ledger,
   body: Frozen<Body>,
@@ -33,7 +35,13 @@ pub spec fn Profile.conserves_heat(self) -> Bool {
     and @ledger.tolerance <= 1e-9 * (held + @ledger.exchanged())
 }
 
-pub fn profile_of(take body: Frozen<Body>, time: F64, now: Stage, take ledger: Ledger) -> Profile {
+pub fn profile_of(
+  take body: Frozen<Body>,
+  time: F64,
+  now: Stage,
+  take radiation: List<F64>,
+  take ledger: Ledger,
+) -> Profile {
   values = body.values(now.levels)
   melted = body.melted(now.levels)
   fronts = find_fronts(body, melted, now.faces)
@@ -43,6 +51,7 @@ pub fn profile_of(take body: Frozen<Body>, time: F64, now: Stage, take ledger: L
     melted,
     faces: now.faces,
     flows: now.flows,
+    radiation,
     fronts,
     ledger,
     body,

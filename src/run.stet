@@ -3,6 +3,7 @@
 import ./body { Body }
 import ./bounds { rounding }
 import ./conduction { supplied_drop }
+import ./emitter { radiant_flows }
 import ./events { has_corner_at, is_smooth }
 import ./failure { Failure }
 import ./ledger { Account, Ledger, close_ledger, enter_step }
@@ -10,7 +11,7 @@ import ./pace { Pace }
 import ./profile { Profile, profile_of }
 import ./stage { Stage, solve_stage }
 import ./step { take_step }
-import ./surroundings { Surroundings }
+import ./surroundings { Conditions, Surroundings }
 import ./watch { Passage, Watch, are_within }
 
 pub type Run {
@@ -20,6 +21,7 @@ pub type Run {
   pace: Pace,
   state: Stage,
   accounts: List<Account>,
+  radiated: List<F64>,
   pub readonly watch: Watch,
   pub readonly time: F64 = 0.0,
   last_step_start: F64 = 0.0,
@@ -52,6 +54,7 @@ pub fn Run.new(
   accounts = List.filled(body.grid.layers.size, Account {})
   var run = Run {
     accounts,
+    radiated: List.filled(body.grid.layers.size + 1, 0.0),
     corners: surroundings.corners().sorted(),
     state: solve_stage(body, body.initial, 0.0, surroundings.at(0.0, 0.0)),
     body: Frozen.of(body),
@@ -136,6 +139,7 @@ fn Run.step_toward(edit self, stop: F64) fails Failure {
   })
 
   enter_step(edit @accounts, step.passed, step.generated)
+  for surface, heat in step.radiated { @radiated[surface] += heat }
   @state = take step.after
   @last_step_start = @time
   @time = end
@@ -147,8 +151,10 @@ fn Run.step_toward(edit self, stop: F64) fails Failure {
 pub fn Run.profile(self) -> Profile fails Failure {
   claim if succeeds { identical(result.time, @time) and result.conserves_heat() }
 
-  now = @present()
-  profile = profile_of(@body, @time, now, @ledger(now.levels))
+  conditions = @surroundings.at(@last_step_start, @time)
+  now = @present(conditions)
+  profile =
+    profile_of(@body, @time, now, radiant_flows(@body, conditions, now), @ledger(now.levels))
   if not is_finite(profile) { fail :overflow(@time) }
   if not profile.ledger.is_balanced() { fail :unbalanced(@time) }
   profile
@@ -157,8 +163,7 @@ pub fn Run.profile(self) -> Profile fails Failure {
 // An instant's flow is a difference over half a cell's resistance, and in a foil that's mostly
 // rounding. So the flows are the last step's own, but where there's a given or an absorbed flux,
 // which it may have read early.
-fn Run.present(self) -> Stage {
-  conditions = @surroundings.at(@last_step_start, @time)
+fn Run.present(self, conditions: Conditions) -> Stage {
   var now = solve_stage(@body, @state.levels, 0.0, conditions)
   for surface, flow in @state.flows {
     if not (conditions.gives_flux_at(surface) or conditions.is_exposed_at(surface)) {
@@ -172,6 +177,8 @@ fn Run.present(self) -> Stage {
 fn is_finite(profile: Profile) -> Bool {
   are_finite(profile.values)
     and are_finite(profile.flows)
+    and are_finite(profile.radiation)
+    and are_finite(profile.ledger.radiated)
     and profile.ledger.tolerance.is_finite()
     and profile.faces.all(faces => are_finite([faces.inner, faces.outer]))
 }
@@ -195,7 +202,7 @@ fn Run.ledger(self, levels: [F64]) -> Ledger {
     held += capacity * max(now.abs(), before.abs())
   }
 
-  close_ledger(accounts, held)
+  close_ledger(accounts, @radiated, held)
 }
 
 fn are_finite(numbers: [F64]) -> Bool { numbers.all(number => number.is_finite()) }

@@ -2,6 +2,7 @@
 
 import ./body { Body }
 import ./bounds { overshoots }
+import ./emitter { radiant_flows }
 import ./events { follows_abrupt_change, is_smooth }
 import ./ledger { Tally }
 import ./melt { Melt }
@@ -34,6 +35,9 @@ pub data Step {
   // What the outer side of each surface gained and lost through it, and each layer from its source.
   passed: List<Tally>,
   generated: List<Tally>,
+  // The net heat that radiation carried outward through each surface. It's empty if nothing
+  // radiates.
+  radiated: List<F64>,
 }
 
 // How far through the step `midway` is.
@@ -124,6 +128,12 @@ fn step_by(
     trend.tally(trend.ends(), length)
   })
 
+  var radiated = List<F64>()
+  if body.absolute_zero is not none {
+    (from, to) = (radiant_flows(body, early, first), radiant_flows(body, late, second))
+    radiated = List.filled_by(from.size, i => length * scheme.trend(from[i], to[i]).mean)
+  }
+
   Step {
     is_damped: scheme == :damped,
     errors,
@@ -131,6 +141,7 @@ fn step_by(
     values: body.values(second.levels),
     passed,
     generated,
+    radiated,
     midway: first,
     after: second,
   }

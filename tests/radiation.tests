@@ -60,6 +60,7 @@ test "a roast is done while it rests" {
   expect profile.measure(:at(0.0)).is_near(45.57, 0.15)
   expect profile.faces[0].outer.is_near(117.60, 0.15)
   expect is_about(profile.ledger.outer().net(), 285.35e3, 0.003)
+  expect is_about(profile.ledger.radiated[1], -174.09e3, 0.003)
   expect is_about(solution.crossings[0], 5035.0, 0.003)
 }
 
@@ -90,6 +91,7 @@ test "a fire soaks through a concrete wall" {
   profile = solution.profiles[0]
   expect profile.faces[0].inner.is_near(844.3, 0.5) and profile.faces[0].outer.is_near(179.1, 0.5)
   expect is_about(profile.ledger.inner().net(), 84.93e6, 0.005)
+  expect is_about(profile.ledger.radiated[0], 73.76e6, 0.005)
 }
 
 fn board(absorbed: F64) -> Problem {
@@ -144,6 +146,8 @@ test "a cavity passes the same heat either way" {
   profile = solve(problem, [1e4]).profiles[0]
   expect are_near([profile.faces[0].outer, profile.faces[1].inner], faces, 0.001)
   expect are_near(profile.flows, List.filled(3, sign * 12_145.7), 0.1)
+  expect profile.radiation[1].is_near(sign * 9772.7, 0.1)
+  expect profile.radiation[0] == 0.0 and profile.radiation[2] == 0.0
 }
 
 test "a gap needs a resistance, a layer before it, a share and a scale" {
@@ -209,4 +213,21 @@ test "a face that's kept far colder than what it sees keeps its digits, however 
   steps = each(Steps.adaptive(1e-4), Steps.fixed(1e19))
   found = solve(problem, [1e20], steps: steps, max_steps: 5000).profiles[0].measure(probe)
   expect is_about(found, 0.8 * 5.670374419e-8 * 1e12 * 0.001 / 400.0, 1e-9)
+}
+
+test "a body at rest radiates no more, however long the run" {
+  problem = each(
+    plate(1000.0, 300.1),
+    Problem { ..roast(), changes: [] },
+    Problem { ..cavity(500.0, 20.0), inner: :insulated },
+  )
+  profiles = solve(problem, [1e7, 1e20]).profiles
+  for i, heat in profiles[0].ledger.radiated {
+    expect is_about(profiles[1].ledger.radiated[i], heat, 1e-6)
+  }
+}
+
+test "a problem that doesn't radiate reports no radiation" {
+  profile = solve(roast(0.0), [100.0]).profiles[0]
+  expect profile.radiation == [0.0, 0.0] and profile.ledger.radiated == [0.0, 0.0]
 }
