@@ -5,8 +5,9 @@ import ./grid { Cell, Cut, Grid, Span, cut_layers }
 import ./material { check_material }
 import ./melt { Melt, Phase }
 import ./problem { Layer, Problem }
-import ./radiation { Radiator, absolute_zero_of }
+import ./radiation { Radiator }
 import ./shape { Shape }
+import ./temperatures { absolute_zero_of }
 
 // A cell's part in the chain. Each resistance is from the cell's center to that edge.
 pub data Node { volume: F64, capacity: F64, inner_resistance: F64, outer_resistance: F64 }

@@ -24,6 +24,7 @@ pub table Need     | wording: Str {
   meltable         | "be a temperature, since the material doesn't melt"
   in_body          | "name a position or a layer in the body"
   named_scale      | "be :celsius or :kelvin, since the problem radiates"
+  temperature      | "be no lower than absolute zero, since the problem radiates"
   resolvable       | "be large enough for a float to tell its two ends apart"
 }
 

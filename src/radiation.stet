@@ -1,28 +1,10 @@
 // The fourth-power law.
 
-import ./failure { Failure }
-import ./problem { Boundary, Problem }
-
 // In W/(m² K⁴).
 const stefan_boltzmann = 5.670374419e-8
 
 // At absolute zero a face may have no conductance at all. This much keeps its resistance finite.
 const least_conductance = 1e-100
-
-// The problem's absolute zero, or none if it doesn't radiate.
-pub fn absolute_zero_of(problem: Problem) -> F64? fails Failure {
-  radiates = emits(problem.inner)
-    or emits(problem.outer)
-    or problem.changes.any(change => emits(change.boundary))
-    or problem.layers.any(layer => layer.contact_emissivity > 0.0)
-  if not radiates { return none }
-  scale = problem.scale else fail :invalid("scale", :named_scale)
-  scale.absolute_zero
-}
-
-fn emits(boundary: Boundary) -> Bool {
-  boundary is :exposed(exposure) and exposure.emissivity > 0.0
-}
 
 // `strength` is emissivity × σ × area, and `zero` is absolute zero in the problem's scale.
 pub data Radiator { strength: F64, zero: F64 }

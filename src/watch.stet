@@ -7,6 +7,7 @@ import ./probe { Probe, View, check_probe }
 import ./stage { Stage, solve_stage }
 import ./step { Step }
 import ./surroundings { Surroundings }
+import ./temperatures { check_temperature }
 
 // It's crossed as soon as the probe is at or past the number, which may be at time 0. After that,
 // creeping up to a melting point doesn't count: the probe has to pass it, or be where melting or
@@ -98,6 +99,9 @@ pub fn Watch.new(thresholds: [Threshold], body: Body) -> Watch fails Failure {
     (:rises_to(probe, target) | :falls_to(probe, target)) = threshold
     check_probe(probe, body, "thresholds[{index}]")
     check_finite(target, "thresholds[{index}]")
+    if body.absolute_zero is some(zero) and probe is not :melted(_) {
+      check_temperature(target, zero, "thresholds[{index}]")
+    }
   }
 
   Watch { thresholds, crossings: List.filled(thresholds.size, none) }

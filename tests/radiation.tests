@@ -76,6 +76,16 @@ test "a roast needs a scale just when it has an emissivity" {
   expect is_about(crossings[0], 7577.0, 0.002)
 }
 
+test "a roast can't start below absolute zero, and a plate can't see anything there" {
+  frozen = Problem { ..roast(), layers: [Layer { ..roast().layers[0], initial: :uniform(-300.0) }] }
+  expect solve(frozen, [1.0]) fails :invalid("layers[0].initial", :temperature)
+  void = Exposure { ..bathed(0.0, 0.8, :constant(0.0)), seen: :constant(-1.0) }
+  expect solve(Problem { ..plate(1000.0, 0.0), outer: :exposed(void) }, [1.0]) fails :invalid(
+    "outer.seen",
+    :temperature,
+  )
+}
+
 test "a fire soaks through a concrete wall" {
   concrete = Material { conductivity: 1.4, density: 2300.0, specific_heat: 880.0 }
   wall = Problem {
