@@ -9,7 +9,7 @@ import ./problem { Side }
 import ./surroundings { Conditions }
 
 // A step can leave several roundings in a value before anything counts as an error.
-const roundings = 16.0
+pub const roundings = 16.0
 
 // Rounding can add to a waiting cell's latent heat in every step. This allows for a long run of
 // them.

@@ -69,6 +69,12 @@ pub fn emitters(body: Body, conditions: Conditions, faces: [Faces]) -> List<Emit
   found
 }
 
+// Whether a radiating face is more than `slack` below absolute zero.
+pub fn is_below_zero(body: Body, conditions: Conditions, faces: [Faces], slack: F64) -> Bool {
+  zero = body.absolute_zero else return false
+  emitters(body, conditions, faces).any(emitter => emitter.value < zero - slack)
+}
+
 // The part of each outward flow that's radiation. Either face of a gap gives the same.
 pub fn radiant_flows(body: Body, conditions: Conditions, stage: Stage) -> List<F64> {
   var radiant = List.filled(stage.flows.size, 0.0)

@@ -9,6 +9,8 @@ pub type Failure =
   | unbalanced(F64)
   // The run had only reached this time when it used up the caller's `max_steps`.
   | too_many_steps(F64)
+  // By this time, a sink or a flux had dragged a radiating face below absolute zero.
+  | below_absolute_zero(F64)
 
 pub table Need     | wording: Str {
   finite           | "be a finite number"
@@ -34,6 +36,7 @@ Failure is Shown {
       :invalid(field, need) => "{field} must {need.wording}"
       :overflow(time) => "a number left the range of a float at time {time}"
       :too_many_steps(time) => "max_steps was used up at time {time}"
+      :below_absolute_zero(time) => "a radiating face fell below absolute zero at time {time}"
       :unbalanced(time) => "the ledger doesn't balance at time {time}"
     }
   }

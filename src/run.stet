@@ -1,9 +1,10 @@
 // Carries a body forward in time.
 
+import ./arrival { roundings }
 import ./body { Body }
 import ./bounds { rounding }
-import ./conduction { supplied_drop }
-import ./emitter { radiant_flows }
+import ./conduction { Faces, supplied_drop }
+import ./emitter { is_below_zero, radiant_flows }
 import ./events { has_corner_at, is_smooth }
 import ./failure { Failure }
 import ./ledger { Account, Ledger, close_ledger, enter_step }
@@ -25,7 +26,7 @@ pub type Run {
   pub readonly watch: Watch,
   pub readonly time: F64 = 0.0,
   last_step_start: F64 = 0.0,
-  // The most rounding that the values have had. It's only kept for a body that can melt.
+  // The most rounding that the values have had. It's only kept for a body that melts or radiates.
   noise: F64 = 0.0,
   pub readonly step_count: Int = 0,
   pub readonly damped_step_count: Int = 0,
@@ -77,6 +78,7 @@ pub fn Run.advance_to(edit self, time: F64, max_steps: Int) fails Failure {
     corner = @corners.get(@corners.partition_point(each => each <= @time)) else time
     stop = min(corner, time)
     @observe_instant()
+    @check_above_zero(@state.faces, @time, @time)
     while @time < stop {
       invariant is_smooth(@surroundings.given, @time, stop)
 
@@ -104,9 +106,18 @@ fn Run.observe_instant(edit self) {
 
 // Rounding stays in the values after whatever caused it has stopped.
 fn Run.observe_noise(edit self, time: F64) {
-  slack = @body.melts.filter_map(melt => melt.map(each => each.slack())).max() else return
+  slack = @body.melts.filter_map(melt => melt.map(each => each.slack())).max()
+  if slack is none and @body.absolute_zero is none { return }
   drop = supplied_drop(@body, @surroundings.at(@time, time))
-  @noise = max(@noise, @pace.noise(@body) + slack + rounding * drop)
+  @noise = max(@noise, @pace.noise(@body) + (slack else 0.0) + rounding * drop)
+}
+
+// The faces are at `time`, within a step that begins at `start`.
+fn Run.check_above_zero(self, faces: [Faces], start: F64, time: F64) fails Failure {
+  if @body.absolute_zero is none { return }
+  if is_below_zero(@body, @surroundings.at(start, time), faces, roundings * @noise) {
+    fail :below_absolute_zero(time)
+  }
 }
 
 // Tries one step. If it isn't accurate enough, only the pace changes.
@@ -128,6 +139,13 @@ fn Run.step_toward(edit self, stop: F64) fails Failure {
 
   @pace.observe(step.values, step.after.faces)
   @observe_noise(end)
+
+  // Only a damped step's first stage is a state that the body passes through.
+  if step.is_damped {
+    @check_above_zero(step.midway.faces, @time, @time + (end - @time) / 2.0)
+  }
+
+  @check_above_zero(step.after.faces, @time, end)
   @watch.look(Passage {
     body: @body,
     surroundings: @surroundings,
@@ -156,6 +174,7 @@ pub fn Run.profile(self) -> Profile fails Failure {
   profile =
     profile_of(@body, @time, now, radiant_flows(@body, conditions, now), @ledger(now.levels))
   if not is_finite(profile) { fail :overflow(@time) }
+  @check_above_zero(now.faces, @last_step_start, @time)
   if not profile.ledger.is_balanced() { fail :unbalanced(@time) }
   profile
 }

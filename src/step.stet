@@ -2,7 +2,7 @@
 
 import ./body { Body }
 import ./bounds { overshoots }
-import ./emitter { radiant_flows }
+import ./emitter { is_below_zero, radiant_flows }
 import ./events { follows_abrupt_change, is_smooth }
 import ./ledger { Tally }
 import ./melt { Melt }
@@ -70,6 +70,7 @@ pub fn take_step(
     }
 
     oscillates = overshoots(body, body.values(before.levels), step.values, limits, end - start)
+      or is_below_zero(body, limits[1], step.after.faces, 0.0)
       or trial.changes_phase()
       or trial.swings(surroundings, start, end)
     if not oscillates { return step }

@@ -1,7 +1,7 @@
 // Worked cases of radiation: a plate, a roast, a fire, a sunlit board, a frost and a cavity.
 
 import diffusion {
-  Boundary, Change, Exposure, Layer, Material, Need, Probe, Problem, Schedule, Steps,
+  Boundary, Change, Exposure, Failure, Layer, Material, Need, Probe, Problem, Schedule, Steps,
   TemperatureScale, solve,
 }
 import ../src/samples { are_near, ice, steel }
@@ -40,6 +40,19 @@ test "long steps bring a plate steadily down to what it sees" {
   }
 
   expect profiles[10].values.all(value => value.is_near(300.0, 0.01))
+}
+
+test "a sink that drags a plate below absolute zero fails the run, in the step where it does" {
+  (cooled, zero) = each((plate(300.0, 0.0), 0.0), (plate(26.85, -273.15, :celsius), -273.15))
+  problem = Problem { ..cooled, layers: [Layer { ..cooled.layers[0], source: :constant(-1e6) }] }
+  expect solve(problem, [900.0]).profiles[0].faces[0].outer > zero
+
+  // Fixed steps of 10 s cross in the right one.
+  expect solve(problem, [2000.0], steps: :fixed(10.0)) fails :below_absolute_zero(time)
+    and 970.0 < time <= 980.0
+  expect solve(problem, [2000.0]) fails :below_absolute_zero(time) and 970.0 < time <= 2000.0
+  expect "{Failure.below_absolute_zero(971.0)}"
+    == "a radiating face fell below absolute zero at time 971"
 }
 
 fn roast(emissivity: F64 = 0.9) -> Problem {

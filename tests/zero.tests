@@ -1,7 +1,7 @@
 // Absolute zero, in what's given and in what a run comes to.
 
 import diffusion {
-  Boundary, Change, Exposure, Initial, Layer, Material, Melting, Problem, Schedule,
+  Boundary, Change, Exposure, Initial, Layer, Material, Melting, Problem, Schedule, Side,
   TemperatureScale, Threshold, solve,
 }
 import ../src/samples { unit_layer }
@@ -85,4 +85,39 @@ test "a threshold is a temperature too, unless it's a melted share" {
     "thresholds[0]",
     :temperature,
   )
+}
+
+test "a flux fails the run as soon as it drags a radiating face below absolute zero" {
+  drain = Schedule.constant(-1e3)
+  drained = Boundary.exposed(Exposure { ..exposure(1.0), absorbed: drain })
+  problem = Problem {
+    ..slab(:kelvin, 0.0),
+    changes: [Change { time: 2.0, side: each(Side.all), boundary: drained }],
+  }
+
+  expect solve(problem, [2.0]) succeeds
+  expect solve(problem, [3.0]) fails :below_absolute_zero(time) and time == 2.0
+  expect solve(Problem { ..problem, outer: drained }, [0.0]) fails :below_absolute_zero(time)
+    and time == 0.0
+}
+
+test "either face of a gap fails the run, and a face that doesn't radiate may go below" {
+  (layer, sink) = (unit_layer(1.0, 2), Layer { ..unit_layer(1.0, 2), source: :constant(-1.0) })
+  (first, second) = each((sink, layer), (layer, sink))
+  apart = Layer { ..second, contact_resistance: 1e6 }
+  gap = Problem { layers: [first, Layer { ..apart, contact_emissivity: 1.0 }], scale: :kelvin }
+  expect solve(gap, [2.0], steps: :fixed(0.3)) fails :below_absolute_zero(time) and 0.9 < time < 1.3
+
+  wall = Problem {
+    ..slab(:kelvin, 1.0),
+    layers: [sink, Layer { ..layer, contact_resistance: 1e6 }],
+  }
+
+  expect solve(wall, [2.0]).profiles[0].values[0] < -0.9
+}
+
+test "a dip below absolute zero isn't forgiven because the step ends above it" {
+  pulse = Layer { ..unit_layer(1.0, 2), source: :linear([(0.0, -8.0), (2.0, 12.0)]) }
+  problem = Problem { ..slab(:kelvin, 1.0), layers: [pulse] }
+  expect solve(problem, [2.0], steps: :fixed(2.0)) fails :below_absolute_zero(time) and time == 1.0
 }
