@@ -15,8 +15,7 @@ import ./problem { Side }
 import ./radiation { Radiator }
 import ./surroundings { Conditions }
 
-// A flux has a rounding of its own, so it only stands in for a resistance this many times the
-// body's.
+// A flux has a rounding of its own, so it only stands in for what's this many times too large.
 const vast_ratio = 1024.0
 
 // The values at a layer's two faces.
@@ -70,12 +69,10 @@ pub fn conduct(body: Body, linear: Linearized, duration: F64, conditions: Condit
   last = elimination.outermost
   var excess = match conditions.outer {
     :supplied(rate) => 0.0 - rate - last.supplied
-    :resisted(value, resistance) =>
-      (last.value - value - resistance * last.supplied) / (last.resistance + resistance)
+    :resisted(value, resistance) => last.excess_into(value, resistance)
     :exposed(exposed) => {
       (value, resistance) = exposed.equivalent(linear.guessed[linear.guessed.size - 1].outer)
-      supplied = last.supplied + exposed.absorbed
-      (last.value - value - resistance * supplied) / (last.resistance + resistance)
+      last.excess_into(value, resistance)
     }
   }
 
@@ -100,7 +97,7 @@ pub fn conduct(body: Body, linear: Linearized, duration: F64, conditions: Condit
 // How far the value would drop if all that's supplied had to flow out through the whole body. The
 // ladder works with that drop, so values have its rounding even where the heat never gets to.
 pub fn supplied_drop(body: Body, conditions: Conditions) -> F64 {
-  var supplied = conditions.inner.supply().abs()
+  var supplied = if conditions.inner is :supplied(rate) { rate.abs() } else { 0.0 }
   var total = 0.0
   for layer, span in body.grid.layers {
     drop = supplied * body.contacts[layer]
@@ -121,7 +118,7 @@ fn eliminate(body: Body, linear: Linearized, duration: F64, conditions: Conditio
     :resisted(value, resistance) => Upstream { value, resistance, supplied: 0.0 }
     :exposed(exposed) => {
       (value, resistance) = exposed.equivalent(linear.guessed[0].inner)
-      Upstream { value, resistance, supplied: exposed.absorbed }
+      Upstream { value, resistance, supplied: 0.0 }
     }
   }
 
@@ -139,8 +136,10 @@ fn eliminate(body: Body, linear: Linearized, duration: F64, conditions: Conditio
       upstream.pass(body.contacts[layer])
     }
 
-    is_flux = acts_as_flux(body, layer, upstream, duration)
-    shifts.push(if is_flux { upstream.shift_to(linear.guessed[layer].inner) } else { 0.0 })
+    face = linear.guessed[layer].inner
+    is_flux =
+      radiates_into(body, conditions, layer) and upstream.acts_as_flux(body, layer, face, duration)
+    shifts.push(if is_flux { upstream.shift_to(face) } else { 0.0 })
     supplied.push(upstream.supplied)
     upstream.enter_layer(linear.scales[2 * layer])
     for i in span.first..span.end {
@@ -175,13 +174,19 @@ fn eliminate(body: Body, linear: Linearized, duration: F64, conditions: Conditio
   Elimination { gains, supplied, shifts, outermost: upstream }
 }
 
+fn radiates_into(body: Body, conditions: Conditions, layer: Size) -> Bool {
+  if layer > 0 { return body.gaps[layer] is not none }
+  conditions.inner is :exposed(exposed) and exposed.radiator is not none
+}
+
 // To a face that's kept far colder than what it sees, radiation's tangent is a vast value behind a
 // vast resistance. A long stage would leave that value's rounding in the cells, so it's better
 // carried as the flux that it nearly is.
-fn acts_as_flux(body: Body, layer: Size, upstream: Upstream, duration: F64) -> Bool {
-  if body.absolute_zero is none { return false }
+fn Upstream.acts_as_flux(self, body: Body, layer: Size, face: F64, duration: F64) -> Bool {
+  zero = body.absolute_zero else return false
   response = duration / body.nodes[body.grid.layers[layer].first].capacity
-  min(upstream.resistance, response) > vast_ratio * body.onward[layer]
+  (@value - face).abs() > vast_ratio * (face - zero)
+    and min(@resistance, response) > vast_ratio * body.onward[layer]
 }
 
 // Says the same of the point from another value. Returns the flow that's now counted as supplied.
@@ -190,6 +195,10 @@ fn Upstream.shift_to(edit self, value: F64) -> F64 {
   @value = value
   @supplied += shift
   shift
+}
+
+fn Upstream.excess_into(self, value: F64, resistance: F64) -> F64 {
+  (@value - value - resistance * @supplied) / (@resistance + resistance)
 }
 
 fn Upstream.pass(edit self, resistance: F64) {

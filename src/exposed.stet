@@ -5,11 +5,12 @@ import ./radiation { Radiator }
 // The film's conductance and the absorbed heat are for the whole surface.
 pub data Exposed { film: F64, fluid: F64, radiator: Radiator?, seen: F64, absorbed: F64 }
 
-// One outside value, and the resistance behind which it gives all but the absorbed heat. That's
-// exact for a surface at `face`, and follows the tangent from there.
+// One outside value, and the resistance behind which it gives the same heat. That's exact for a
+// surface at `face`, and follows the tangent from there. The absorbed heat is part of it, or a body
+// at rest would have that heat's rounding in its ledger for as long as the run went on.
 pub fn Exposed.equivalent(self, face: F64) -> (F64, F64) {
-  radiator = @radiator else return (@fluid, 1.0 / @film)
-  inflow = @film * (@fluid - face) + radiator.flow(@seen, face)
+  radiator = @radiator else return (@fluid + @absorbed / @film, 1.0 / @film)
+  inflow = @film * (@fluid - face) + radiator.flow(@seen, face) + @absorbed
   conductance = radiator.tangent(face, @film)
   (face + inflow / conductance, 1.0 / conductance)
 }

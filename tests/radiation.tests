@@ -254,3 +254,17 @@ test "a problem that doesn't radiate reports no radiation" {
   profile = solve(roast(0.0), [100.0]).profiles[0]
   expect profile.radiation == [0.0, 0.0] and profile.ledger.radiated == [0.0, 0.0]
 }
+
+test "a board that gives back all that it absorbs balances its ledger for ever" {
+  :exposed(sunlit) = board(7000.0).inner else panic("it's exposed")
+  (emissivity, settled) = each((0.9, 279.98), (0.0, 720.0))
+  boundary = Boundary.exposed(Exposure { ..sunlit, emissivity })
+  foil = Layer { ..board(0.0).layers[0], thickness: each(0.1, 1e-6) }
+  problem = each(
+    Problem { layers: [foil], inner: boundary, scale: :celsius },
+    Problem { layers: [foil], outer: boundary, scale: :celsius },
+  )
+  values =
+    solve(problem, [1e20], steps: each(Steps.adaptive(1e-4), Steps.fixed(1e20))).profiles[0].values
+  expect values.all(value => value.is_near(settled, 0.01))
+}
