@@ -95,9 +95,11 @@ pub fn radiant_flows(body: Body, conditions: Conditions, stage: Stage) -> List<F
 // loss. The face's rounding moves those opposite ways, and this blend cancels it. Otherwise a body
 // at rest would add it up for as long as the run went on.
 fn Emitter.radiated(self, loss: F64) -> F64 {
-  share = @conductance / @radiator.tangent(@value, @conductance)
+  share = @conductance / @tangent_at(@value)
   share * @radiator.flow(@value, @facing) + (1.0 - share) * (loss - @other_loss)
 }
+
+pub fn Emitter.tangent_at(self, value: F64) -> F64 { @radiator.tangent(value, @conductance) }
 
 // How far a stage put the face from its tangent. The law is the same anywhere below absolute zero.
 pub fn Emitter.miss(self, faces: [Faces]) -> F64 {
@@ -116,7 +118,7 @@ pub fn Emitter.harmless_miss(self, size: F64) -> F64 {
 pub fn Emitter.next_guess(self, faces: [Faces]) -> F64 {
   found = faces[@layer].on(@side)
   if found <= @value { return max(found, @radiator.zero) }
-  given_off = @radiator.tangent(@value, @conductance) * (found - @value)
+  given_off = @tangent_at(@value) * (found - @value)
   fourth_power = @radiator.absolute(@value).powi(4) + given_off / @radiator.strength
   min(found, @radiator.zero + max(fourth_power.sqrt().sqrt(), 1.0))
 }

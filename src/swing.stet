@@ -7,8 +7,9 @@
 
 import ./body { Body }
 import ./bounds { Range, rounding }
+import ./emitter { emitters }
 import ./stage { Stage, solve_stage }
-import ./surroundings { Surroundings }
+import ./surroundings { Conditions, Surroundings }
 
 // Whatever the accurate scheme overshoots keeps less than 2 - √2 of its speed from stage to stage.
 const dying_share = 0.6
@@ -55,8 +56,10 @@ pub fn Trial.swings(self, surroundings: Surroundings, start: F64, end: F64) -> B
   var turns = @turns(duration)
   if turns.is_empty() { return false }
 
-  next = solve_stage(@body, @after.levels, duration, surroundings.at(start, end + duration))
-  turns.retain(turn => turn.share_kept(@after, next) < dying_share)
+  ahead = surroundings.at(start, end + duration)
+  next = solve_stage(@body, @after.levels, duration, ahead)
+  dying = dying_share / (dying_share + (1.0 - dying_share) * @weakening(ahead))
+  turns.retain(turn => turn.share_kept(@after, next) < dying)
   if turns.any(turn => turn.gauge is :level(_)) { return true }
 
   // At a corner in a schedule, a flow can seem to turn though it hasn't overshot. So it only counts
@@ -65,7 +68,23 @@ pub fn Trial.swings(self, surroundings: Surroundings, start: F64, end: F64) -> B
   if turns.is_empty() { return false }
 
   last = solve_stage(@body, next.levels, duration, surroundings.at(start, end + 2.0 * duration))
-  turns.any(turn => turn.share_kept(next, last) < dying_share * turn.share_kept(@after, next))
+  turns.any(turn => turn.share_kept(next, last) < dying * turn.share_kept(@after, next))
+}
+
+// Radiation is weaker at a colder face, so it can pull back much more slowly than it pushed. This
+// is the least share of its strongest pull in the step that any face has had.
+fn Trial.weakening(self, conditions: Conditions) -> F64 {
+  var least = 1.0
+  for emitter in emitters(@body, conditions, @after.faces) {
+    values = Range.of(
+      [@before.faces[emitter.layer], @midway.faces[emitter.layer], @after.faces[emitter.layer]].map(
+        faces => faces.on(emitter.side)
+      )
+    )
+    least = min(least, emitter.tangent_at(values.low) / emitter.tangent_at(values.high))
+  }
+
+  least
 }
 
 // A gauge that ended the step on its way back, and how far it rose in the second stage.

@@ -4,6 +4,7 @@ import diffusion { Layer, Material, Melting, Problem, Profile, Schedule, Solutio
 import math { pi }
 import ../src/samples { material_of, unit_layer }
 import ./drawn { DrawnProblem, DrawnSteps }
+import ./radiant { DrawnRadiant }
 
 // The terms are kept apart, since their sizes set the rounding even where their sum is 0.
 fn heat_terms(problem: Problem, solution: Solution, profile: Profile) -> List<F64> {
@@ -38,8 +39,15 @@ fn enthalpy_terms(material: Material, value: F64, melted: F64) -> List<F64> {
 }
 
 test "the heat in the profiles changes by what came in" (drawn: DrawnProblem, steps: DrawnSteps) {
-  problem = drawn.build()
-  solution = solve(problem, [0.0, 2.5, 10.0], steps: steps.build())
+  expect_heat_explained(drawn.build(), steps.build())
+}
+
+test "and so it does with radiation" (drawn: DrawnRadiant, steps: DrawnSteps) {
+  expect_heat_explained(drawn.build(), steps.build())
+}
+
+fn expect_heat_explained(problem: Problem, steps: Steps) {
+  solution = solve(problem, [0.0, 2.5, 10.0], steps: steps)
   before = heat_terms(problem, solution, solution.profiles[0])
   for profile in solution.profiles {
     after = heat_terms(problem, solution, profile)

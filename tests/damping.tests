@@ -1,8 +1,9 @@
 // Abrupt changes, met with steps that are far longer than a cell's own time scale.
 
-import diffusion { Boundary, Change, Layer, Problem, Schedule, solve }
+import diffusion { Boundary, Change, Layer, Problem, Schedule, Steps, solve }
 import ../src/samples { are_near, steel, unit_layer }
 import ./drawn { DrawnProblem, DrawnSteps }
+import ./radiant { DrawnRadiant }
 
 fn jump_at_one() -> Schedule { :steps([(0.0, 0.0), (1.0, 1.0)]) }
 
@@ -96,6 +97,11 @@ test "the highs and lows that a source does explain aren't damped" {
 }
 
 fn outside_values(boundary: Boundary) -> List<F64> {
+  if boundary is :exposed(exposure) {
+    fluid = if exposure.coefficient > 0.0 { values_of(exposure.fluid) } else { [] }
+    return if exposure.emissivity > 0.0 { fluid + values_of(exposure.seen) } else { fluid }
+  }
+
   (:held(schedule) | :convective(_, schedule)) = boundary else return []
   values_of(schedule)
 }
@@ -111,15 +117,23 @@ test "with no heater or cooler, there's never a new high or low" (
   drawn: DrawnProblem,
   steps: DrawnSteps,
 ) {
-  problem = drawn.build(is_passive: true)
-  profiles = solve(problem, List.filled_by(12, i => F64(i)), steps: steps.build()).profiles
+  expect_no_new_extreme(drawn.build(is_passive: true), steps.build(), 1.0)
+}
+
+test "nor does radiation make one, even at absolute zero" (drawn: DrawnRadiant, steps: DrawnSteps) {
+  // These values are 200 times as large, and so is their rounding.
+  expect_no_new_extreme(drawn.build(is_passive: true), steps.build(), 200.0)
+}
+
+fn expect_no_new_extreme(problem: Problem, steps: Steps, size: F64) {
+  profiles = solve(problem, List.filled_by(12, i => F64(i)), steps: steps).profiles
   boundaries = problem.changes.map(change => change.boundary) + [problem.inner, problem.outer]
   given = (profiles[0].values + boundaries.flat_map(outside_values)).sorted()
   (low, high) = (given[0], given[given.size - 1])
   for profile in profiles {
-    expect profile.values.all(value => low - 1e-11 <= value <= high + 1e-11)
+    expect profile.values.all(value => low - 1e-11 * size <= value <= high + 1e-11 * size)
     faces = profile.faces.flat_map(each => [each.inner, each.outer])
-    expect faces.all(value => low - 1e-9 <= value <= high + 1e-9)
+    expect faces.all(value => low - 1e-9 * size <= value <= high + 1e-9 * size)
   }
 }
 

@@ -27,7 +27,7 @@ pub type DrawnSchedule =
   | jump(Tick, Level, Level)
   | ramp(Tick, Power, Level, Level)
 
-fn DrawnSchedule.build(self) -> Schedule {
+pub fn DrawnSchedule.build(self) -> Schedule {
   match self {
     :constant(level) => :constant(F64(level))
     :jump(at, from, to) => :steps([(-1.0, F64(from)), (F64(at), F64(to))])

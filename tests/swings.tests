@@ -1,9 +1,12 @@
 // False oscillations that stay inside the body's range of values.
 
-import diffusion { Boundary, Layer, Material, Melting, Problem, Profile, Schedule, Shape, solve }
+import diffusion {
+  Boundary, Exposure, Layer, Material, Melting, Problem, Profile, Schedule, Shape, solve,
+}
 import math { tau }
 import ../src/samples { material_of, steel, unit_layer }
 import ./drawn { DrawnProblem, Level, Power }
+import ./radiant { DrawnRadiant }
 
 // How often the numbers change direction, leaving out moves of no more than `noise`.
 fn count_turns(numbers: [F64], noise: F64) -> Int {
@@ -139,4 +142,51 @@ test "a cell doesn't overshoot when its face melts" {
 test "a swing in a liquid of little capacity isn't taken for rounding" {
   thick = Layer { ..melter(2.0, 1.0, (10.0, 0.01), material_of(1.0, 100.0)), thickness: 10.0 }
   expect_only_warming(:slab, [melter(3.0, 1.0, (0.01, 1.0)), thick], 3.0, (1.0, 10.0))
+}
+
+fn radiating(seen: Schedule, emissivity: F64 = 1.0) -> Boundary {
+  :exposed(Exposure { coefficient: 0.0, fluid: :constant(0.0), emissivity, seen })
+}
+
+// Radiation is far weaker once the plate has cooled, so an overshoot would be slow to come back.
+test "a plate isn't carried below what it sees, though a colder layer widens the range" {
+  (seen, length) = (each(10.0, 100.0, 300.0, 600.0), 10.0 * 1.2.powi(each(0..50)))
+  colder = Layer { ..steel(0.0), cells: 1 }
+  plate = Layer { ..steel(1000.0), thickness: 0.002, cells: 2, contact_resistance: 1e30 }
+
+  // The fire dies down slowly enough that this isn't an abrupt change.
+  fire = Schedule.linear([(2.0 * length, 1000.0), (each(2.6, 3.0) * length, seen)])
+  problem = Problem { layers: [colder, plate], outer: radiating(fire), scale: :kelvin }
+  times = List.filled_by(9, i => length * F64(i))
+  for profile in solve(problem, times, steps: :fixed(length)).profiles {
+    expect profile.faces[1].outer >= seen - 1e-9
+  }
+}
+
+test "a radiating body at rest only follows what it sees, up or down" (
+  drawn: DrawnRadiant,
+  levels: (Level, Level),
+  film: Power?,
+  length: Power,
+) {
+  (rest, end) = (drawn.temperature(F64(levels.0)), drawn.temperature(F64(levels.1)))
+  step = 10.0.powi(length)
+  seen = Schedule.linear([(3.0 * step, rest), ((3.0 + each(0.0, 0.6, 1.0, 3.0)) * step, end)])
+  problem = Problem {
+    shape: drawn.plain.shape,
+    inner_position: 1.0,
+    layers: drawn.build(is_passive: true).layers
+      .map(layer => Layer { ..layer, initial: :uniform(rest) }),
+    inner: :convective(film.map(power => 10.0.powi(power)) else 0.0, :constant(rest)),
+    outer: radiating(seen),
+    scale: drawn.scale,
+  }
+
+  profiles = solve(problem, List.filled_by(12, i => F64(i) * step), steps: :fixed(step)).profiles
+  sign = if end < rest { -1.0 } else { 1.0 }
+  for n in 1..profiles.size {
+    for i, value in profiles[n].values {
+      expect sign * (value - profiles[n - 1].values[i]) >= -1e-7
+    }
+  }
 }
