@@ -99,6 +99,17 @@ fn Emitter.radiated(self, loss: F64) -> F64 {
   share * @radiator.flow(@value, @facing) + (1.0 - share) * (loss - @other_loss)
 }
 
+// How far the face, or what it exchanges with, has moved by `later`, as a share of the hotter.
+// Counting from at least 1 K saves following a body for ever on its way to absolute zero.
+pub fn Emitter.drift(self, later: Emitter) -> F64 {
+  (face, facing) = (@radiator.absolute(@value), @radiator.absolute(@facing))
+  moved = max(
+    (@radiator.absolute(later.value) - face).abs(),
+    (@radiator.absolute(later.facing) - facing).abs(),
+  )
+  moved / max(max(face, facing), 1.0)
+}
+
 pub fn Emitter.tangent_at(self, value: F64) -> F64 { @radiator.tangent(value, @conductance) }
 
 // How far a stage put the face from its tangent. The law is the same anywhere below absolute zero.

@@ -110,7 +110,10 @@ fn Pace.error_ratio(self, body: Body, step: Step, tolerance: F64, range: F64) ->
 
   // A body that keeps up with a ramp shows no error in its cells, however long the step. But a bias
   // then sends too much heat through it, unless the flows hardly feel the ramp.
-  var worst = min(step.bias / degrees, flow_drift(step) / tolerance)
+  var worst = min(step.bias / degrees, max(flow_drift(step), step.radiant_drift) / tolerance)
+
+  // Nor do its cells show that radiation follows a curve, along a ramp that's straight.
+  worst = max(worst, step.radiant_drift.powi(2) / max(tolerance, rounding))
   for i, error in step.errors {
     allowed = body.melt_of(i)
         .map(melt => melt.allowed_error(step.after.levels[i], degrees, tolerance))

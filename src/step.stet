@@ -2,7 +2,7 @@
 
 import ./body { Body }
 import ./bounds { overshoots }
-import ./emitter { is_below_zero, radiant_flows }
+import ./emitter { emitters, is_below_zero, radiant_flows }
 import ./events { follows_abrupt_change, is_smooth }
 import ./ledger { Tally }
 import ./melt { Melt }
@@ -32,6 +32,8 @@ pub data Step {
   errors: List<F64>,
   // How far an outside value, as the stages read it, is from its mean over the step.
   bias: F64,
+  // The most that a temperature which radiates changes over the step, as a share of its size.
+  radiant_drift: F64,
   // What the outer side of each surface gained and lost through it, and each layer from its source.
   passed: List<Tally>,
   generated: List<Tally>,
@@ -129,16 +131,21 @@ fn step_by(
     trend.tally(trend.ends(), length)
   })
 
-  var radiated = List<F64>()
+  var radiated = List<F64>(), radiant_drift = 0.0
   if body.absolute_zero is not none {
     (from, to) = (radiant_flows(body, early, first), radiant_flows(body, late, second))
     radiated = List.filled_by(from.size, i => length * scheme.trend(from[i], to[i]).mean)
+    later = emitters(body, late, second.faces)
+    for i, emitter in emitters(body, early, first.faces) {
+      radiant_drift = max(radiant_drift, emitter.drift(later[i]) / (1.0 - share))
+    }
   }
 
   Step {
     is_damped: scheme == :damped,
     errors,
     bias: if scheme == :damped { bias_of_halves(early, late) } else { 0.0 },
+    radiant_drift,
     values: body.values(second.levels),
     passed,
     generated,

@@ -47,10 +47,9 @@ test "a sink that drags a plate below absolute zero fails the run, in the step w
   problem = Problem { ..cooled, layers: [Layer { ..cooled.layers[0], source: :constant(-1e6) }] }
   expect solve(problem, [900.0]).profiles[0].faces[0].outer > zero
 
-  // Fixed steps of 10 s cross in the right one.
   expect solve(problem, [2000.0], steps: :fixed(10.0)) fails :below_absolute_zero(time)
     and 970.0 < time <= 980.0
-  expect solve(problem, [2000.0]) fails :below_absolute_zero(time) and 970.0 < time <= 2000.0
+  expect solve(problem, [2000.0]) fails :below_absolute_zero(time) and time.is_near(971.0, 1.0)
   expect "{Failure.below_absolute_zero(971.0)}"
     == "a radiating face fell below absolute zero at time 971"
 }

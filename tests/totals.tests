@@ -1,9 +1,12 @@
 // A ledger can balance and still be wrong, since heat that passes through the body is on both sides
 // of it. These check the totals themselves.
 
-import diffusion { Layer, Ledger, Material, Problem, Profile, Schedule, Steps, Tally, solve }
+import diffusion {
+  Boundary, Exposure, Layer, Ledger, Material, Problem, Profile, Schedule, Steps, Tally, solve,
+}
 import ../src/samples { steel, unit_layer }
 import ./drawn { DrawnProblem, Level, Power }
+import ./radiant { DrawnRadiant }
 
 // It passes 5.917 W/(m² K) to a room at 20 °C, and lags the air outside by 265 s.
 fn window(dawn: F64, dusk: F64) -> Problem {
@@ -110,4 +113,71 @@ test "a flow that only dies away isn't said to turn round" {
   problem = Problem { layers: [steel(850.0)], outer: :held(:constant(30.0)) }
   steps = each(Steps.adaptive(1e-4), Steps.fixed(100.0), Steps.fixed(1000.0))
   expect solve(problem, [1000.0], steps: steps).profiles[0].ledger.outer().gained == 0.0
+}
+
+// The foil keeps up with any ramp, so its cells show no error however long the step.
+test "a foil radiates the area under the fourth power, whichever side of it ramps" {
+  ramp = Schedule.linear([(0.0, 300.0), (1e6, 1300.0)])
+  (still, fixed) = (Schedule.constant(300.0), Boundary.held(:constant(300.0)))
+  foil = Layer { ..steel(300.0), thickness: 1e-7, cells: 3 }
+  exposed = Exposure { coefficient: 0.0, fluid: still, emissivity: 1.0, seen: still }
+  behind = Layer { ..foil, contact_resistance: 1.0, contact_emissivity: 1.0 }
+  (layers, inner, outer, sign) = each(
+    ([foil][..], Boundary.held(ramp), Boundary.exposed(exposed), 1.0),
+    (
+      [foil][..],
+      Boundary.held(:steps([(0.0, 1300.0), (1e-9, 300.0)])),
+      Boundary.exposed(Exposure { ..exposed, seen: ramp }),
+      -1.0,
+    ),
+    ([foil, behind][..], Boundary.held(ramp), fixed, 1.0),
+  )
+
+  ledger = solve(Problem { layers, inner, outer, scale: :kelvin }, [1e6]).profiles[0].ledger
+  expected = 5.670374419e-8 * 1e6 * ((1300.0.powi(5) - 300.0.powi(5)) / 5000.0 - 300.0.powi(4))
+  expect (sign * ledger.radiated[1] / expected).is_near(1.0, 1e-3)
+}
+
+test "the heat that's radiated is what a closely watched run finds" (
+  drawn: DrawnRadiant,
+  weather: (Level, Level),
+  film: Power?,
+  is_sky_still: Bool,
+  length: Power,
+) {
+  (end, rest) = (1e3.powi(length + 1), drawn.temperature(-2.0))
+  ramp = Schedule.linear([
+    (0.0, rest),
+    (end / 4.0, drawn.temperature(F64(weather.0))),
+    (end, drawn.temperature(F64(weather.1))),
+  ])
+  problem = Problem {
+    shape: drawn.plain.shape,
+    inner_position: 1.0,
+    layers: drawn.build(is_passive: true).layers
+      .map(layer => Layer { ..layer, initial: :uniform(rest) }),
+    inner: :held(:constant(rest)),
+    outer: :exposed(Exposure {
+      coefficient: film.map(power => 100.0.powi(power)) else 0.0,
+      fluid: ramp,
+      emissivity: 1.0,
+      seen: if is_sky_still { :constant(rest) } else { ramp },
+    }),
+    scale: drawn.scale,
+  }
+
+  found = solve(problem, [end]).profiles[0].ledger
+  ledgers = solve(problem, List.filled_by(401, i => end * F64(i) / 400.0)).profiles
+    .map(profile => profile.ledger)
+  expected = ledgers[400]
+  var radiated = 0.0
+  for n in 1..ledgers.size {
+    for i, heat in ledgers[n].radiated { radiated += (heat - ledgers[n - 1].radiated[i]).abs() }
+  }
+
+  for i, heat in found.radiated {
+    expect heat.is_near(expected.radiated[i], allowed_error(expected) + 3e-3 * radiated)
+  }
+
+  expect found.outer().net().is_near(expected.outer().net(), allowed_error(expected))
 }
