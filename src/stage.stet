@@ -27,12 +27,17 @@ const patient_rounds = 128
 // The body at the end of a stage. Its faces and flows are as in a profile.
 pub data Stage { levels: List<F64>, faces: List<Faces>, flows: List<F64> }
 
-// What a stage has to solve.
-data Task { body: read Body, base: [F64], duration: F64, conditions: read Conditions }
+// What a stage has to solve, with radiation following its tangents at the `guessed` faces.
+data Task {
+  body: read Body,
+  base: [F64],
+  duration: F64,
+  conditions: read Conditions,
+  guessed: List<Faces>,
+}
 
-// A guess at the phases and the radiating faces, and the answer that follows from it. Each layer
-// has two faces.
-data Guess { phases: List<Phase>, liquid_faces: List<Bool>, faces: List<Faces>, stage: Stage }
+// A guess at the phases, and the answer that follows from it. Each layer has two faces.
+data Guess { phases: List<Phase>, liquid_faces: List<Bool>, stage: Stage }
 
 // A cell that was guessed to be in one phase has left it.
 table Correction   | from: Phase | to: Phase {
@@ -44,65 +49,79 @@ table Correction   | from: Phase | to: Phase {
 
 // A stage that takes no time leaves the cells as they are, and finds their faces and flows.
 pub fn solve_stage(body: Body, base: [F64], duration: F64, conditions: Conditions) -> Stage {
-  task = Task { body, base, duration, conditions }
-  phases = body.phases(base)
-  liquid_faces = body.grid.layers.flat_map(span => [
-    phases[span.first] == :liquid,
-    phases[span.end - 1] == :liquid,
-  ])
-  faces = task.first_guess()
-  var guess = Guess { stage: task.solve(phases, liquid_faces, faces), phases, liquid_faces, faces }
-  task.settle_faces(edit guess)
-  if body.absolute_zero is not none { task.settle_radiation(edit guess) }
-  guess.stage
+  guessed = first_guess(body, base)
+  if body.absolute_zero is none {
+    return Task { body, base, duration, conditions, guessed }.settle_phases()
+  }
+
+  var levels = copy base, rest = copy conditions
+  put_in_sources(body, duration, edit levels, edit rest.sources)
+  var task = Task { body, base: levels, duration, conditions: rest, guessed }
+  var stage = task.settle_phases()
+  task.settle_radiation(edit stage)
+  stage
+}
+
+// The ladder carries a source's heat past every face, and its rounding with it, which can keep a
+// radiating face from settling. So where the stage is too short for that heat to leave its layer,
+// it's put straight into the cells.
+fn put_in_sources(body: Body, duration: F64, edit levels: [F64], edit sources: [F64]) {
+  for layer, span in body.grid.layers {
+    if sources[layer] == 0.0 { continue }
+    nodes = body.nodes[span.first..span.end]
+    resistance = nodes.sum(node => node.inner_resistance + node.outer_resistance)
+    if duration >= resistance * nodes.sum(node => node.capacity) { continue }
+    for i, node in nodes {
+      levels[span.first + i] += sources[layer] * node.volume * (duration / node.capacity)
+    }
+
+    sources[layer] = 0.0
+  }
 }
 
 // Each face is taken to be at its cell's value.
-fn Task.first_guess(self) -> List<Faces> {
-  zero = @body.absolute_zero else -F64.infinity()
-  @body.grid.layers.map(span => Faces {
-    inner: max(@body.value(span.first, @base[span.first]), zero),
-    outer: max(@body.value(span.end - 1, @base[span.end - 1]), zero),
+fn first_guess(body: Body, base: [F64]) -> List<Faces> {
+  zero = body.absolute_zero else -F64.infinity()
+  body.grid.layers.map(span => Faces {
+    inner: max(body.value(span.first, base[span.first]), zero),
+    outer: max(body.value(span.end - 1, base[span.end - 1]), zero),
   })
 }
 
 // Rounding alone can keep a face moving, so each loop's slack widens once it has had rounds enough.
-fn Task.settle_radiation(self, edit guess: Guess) {
+fn Task.settle_radiation(edit self, edit stage: Stage) {
   for _ in 0..eager_rounds {
-    if not @move_tangents(edit guess, Side.all, 0) { return }
+    if not @move_tangents(edit stage, Side.all, 0) { return }
   }
 
   var rounds = 0
   loop {
     var nested_rounds = 0
-    while @move_tangents(edit guess, [:outer], nested_rounds) { nested_rounds += 1 }
-    if not @move_tangents(edit guess, [:inner], rounds) { return }
+    while @move_tangents(edit stage, [:outer], nested_rounds) { nested_rounds += 1 }
+    if not @move_tangents(edit stage, [:inner], rounds) { return }
     rounds += 1
   }
 }
 
 // Guesses anew at the radiating faces on these sides of their layers, and solves again. Returns
 // false if they were all close enough.
-fn Task.move_tangents(self, edit guess: Guess, sides: [Side], rounds: Int) -> Bool {
-  var moving = emitters(@body, @conditions, guess.faces)
+fn Task.move_tangents(edit self, edit stage: Stage, sides: [Side], rounds: Int) -> Bool {
+  var moving = emitters(@body, @conditions, @guessed)
   moving.retain(emitter => sides.has(emitter.side))
-  found = guess.stage.faces
 
   // A face has the rounding of where it began, however near 0 it ends.
-  size = max(magnitude(found), magnitude(@first_guess()))
-  widening = 2.0.powi(max(rounds - patient_rounds, 0))
-  if not moving.any(
-    emitter => emitter.miss(found) > (emitter.harmless_miss(size) + @body.grain()) * widening
-  ) {
-    return false
-  }
+  size = max(magnitude(stage.faces), magnitude(first_guess(@body, @base)))
+  (grain, widening) = (@body.grain(), 2.0.powi(max(rounds - patient_rounds, 0)))
+  is_off = moving.any(
+    emitter => emitter.miss(stage.faces) > (emitter.harmless_miss(size) + grain) * widening
+  )
+  if not is_off { return false }
 
   for emitter in moving {
-    guess.faces[emitter.layer].set(emitter.side, emitter.next_guess(found))
+    @guessed[emitter.layer].set(emitter.side, emitter.next_guess(stage.faces))
   }
 
-  guess.stage = @solve(guess.phases, guess.liquid_faces, guess.faces)
-  @settle_faces(edit guess)
+  stage = @settle_phases()
   true
 }
 
@@ -110,6 +129,20 @@ fn magnitude(faces: [Faces]) -> F64 {
   var size = 0.0
   for each in faces { size = max(size, max(each.inner.abs(), each.outer.abs())) }
   size
+}
+
+// This always starts from the phases that the stage began in. After a long stage at the melting
+// point, any phases fit to within rounding, so those that a poor tangent had melted would stay
+// melted.
+fn Task.settle_phases(self) -> Stage {
+  phases = @body.phases(@base)
+  liquid_faces = @body.grid.layers.flat_map(span => [
+    phases[span.first] == :liquid,
+    phases[span.end - 1] == :liquid,
+  ])
+  var guess = Guess { stage: @solve(phases, liquid_faces), phases, liquid_faces }
+  @settle_faces(edit guess)
+  guess.stage
 }
 
 // Finds which faces are liquid, by Murty's rule of changing the first that's wrong. Rounding alone
@@ -121,7 +154,7 @@ fn Task.settle_faces(self, edit guess: Guess) {
   while @first_wrong_face(guess, widenings) is some(face) {
     guess.liquid_faces[face] = not guess.liquid_faces[face]
     widenings[face] *= 1.0 + 2.0 / F64(widenings.size)
-    guess.stage = @solve(guess.phases, guess.liquid_faces, guess.faces)
+    guess.stage = @solve(guess.phases, guess.liquid_faces)
     @settle_cells(edit guess)
   }
 }
@@ -164,9 +197,7 @@ fn Task.correct(self, edit guess: Guess, correction: Correction) -> Bool {
     }
   }
 
-  if has_changed {
-    guess.stage = @solve(guess.phases, guess.liquid_faces, guess.faces)
-  }
+  if has_changed { guess.stage = @solve(guess.phases, guess.liquid_faces) }
 
   has_changed
 }
@@ -180,7 +211,7 @@ fn Correction.is_due(self, melt: Melt, level: F64) -> Bool {
   }
 }
 
-fn Task.solve(self, phases: [Phase], liquid_faces: [Bool], guessed: [Faces]) -> Stage {
+fn Task.solve(self, phases: [Phase], liquid_faces: [Bool]) -> Stage {
   var lines = @base.map(level => Line { potential: level, slope: 1.0 })
   var scales = List.filled(liquid_faces.size, Scale {})
   for layer, span in @body.grid.layers {
@@ -193,7 +224,7 @@ fn Task.solve(self, phases: [Phase], liquid_faces: [Bool], guessed: [Faces]) -> 
   }
 
   Conducted { rises, faces, flows } =
-    conduct(@body, Linearized { lines, scales, guessed }, @duration, @conditions)
+    conduct(@body, Linearized { lines, scales, guessed: @guessed }, @duration, @conditions)
   Stage { levels: List.filled_by(rises.size, i => @base[i] + rises[i]), faces, flows }
 }
 

@@ -1,6 +1,9 @@
 // Numbers of every size. The answer has to be finite, or else an honest failure.
 
-import diffusion { Layer, Material, Melting, Problem, Profile, Shape, Steps, solve }
+import arrays
+import diffusion {
+  Boundary, Exposure, Layer, Material, Melting, Problem, Profile, Shape, Steps, solve,
+}
 
 type Wild = Int where -320 <= it <= 308
 
@@ -44,6 +47,8 @@ fn is_finite(profile: Profile) -> Bool {
   numbers = profile.values
     + profile.melted
     + profile.flows
+    + profile.radiation
+    + profile.ledger.radiated
     + profile.fronts.map(front => front.position)
     + [
       profile.ledger.stored(),
@@ -65,19 +70,23 @@ test "wild numbers give a finite answer or a failure" (
   expect solution.profiles.all(is_finite)
 }
 
-test "real sizes are always solved, in a modest number of steps" (
-  shape: Shape,
-  melting: [Ratio; 3],
-  exponents: [Real; 9],
-  time: Real,
-) {
+fn real_problem(shape: Shape, melting: [Ratio; 3], exponents: [Real; 9]) -> Problem {
   (conductivity, specific_heat) = (exponents[1], exponents[2])
   of_melting: List<Int> = [
     specific_heat + melting[0],
     conductivity + melting[1],
     specific_heat + melting[2],
   ]
-  problem = problem_of(shape, of_melting + exponents.map(exponent => Int(exponent)))
+  problem_of(shape, of_melting + exponents.map(exponent => Int(exponent)))
+}
+
+test "real sizes are always solved, in a modest number of steps" (
+  shape: Shape,
+  melting: [Ratio; 3],
+  exponents: [Real; 9],
+  time: Real,
+) {
+  problem = real_problem(shape, melting, exponents)
   solution = solve(problem, [power(2 * time)], steps: :adaptive(1e-2), max_steps: 20_000)
   expect is_finite(solution.profiles[0])
 }
@@ -155,4 +164,63 @@ test "a body at rest in either phase follows the faintest ramp in a modest numbe
   }
 
   expect solve(problem, [1.0], max_steps: 20_000) succeeds
+}
+
+// The same body in kelvin, with a gap in it and its surfaces exposed.
+fn radiating(plain: Problem, exponents: [Int; 5]) -> Problem {
+  [start, seen, absorbed, contact, emissivity] =
+    exponents.map(exponent => power(exponent)) else panic("there are five")
+  :convective(coefficient, fluid) = plain.outer else panic("it has a film")
+  exposure = Exposure {
+    coefficient,
+    fluid,
+    emissivity: min(emissivity, 1.0),
+    seen: :constant(seen),
+    absorbed: :constant(absorbed),
+  }
+
+  Problem {
+    ..plain,
+    layers: [
+      Layer { ..plain.layers[0], initial: :uniform(start) },
+      Layer {
+        ..plain.layers[1],
+        contact_resistance: contact,
+        contact_emissivity: exposure.emissivity,
+      },
+    ],
+    inner: if plain.shape == :slab {
+      Boundary.exposed(Exposure { ..exposure, coefficient: 0.0 })
+    } else {
+      :insulated
+    },
+    outer: :exposed(exposure),
+    scale: :kelvin,
+  }
+}
+
+test "wild radiation gives a finite answer or a failure" (
+  shape: Shape,
+  exponents: [Real; 12],
+  radiant: [Wild; 5],
+  time: Wild,
+) {
+  plain = problem_of(shape, exponents.map(exponent => Int(exponent)))
+  problem = radiating(plain, arrays.map(radiant, exponent => Int(exponent)))
+  steps = each(Steps.fixed(power(time) / 4.0), Steps.adaptive(0.1))
+  solution = solve(problem, [0.0, power(time)], steps: steps, max_steps: 500) catch _ { return }
+  expect solution.profiles.all(is_finite)
+}
+
+test "real sizes are solved with radiation too" (
+  shape: Shape,
+  melting: [Ratio; 3],
+  exponents: [Real; 9],
+  radiant: [Real; 5],
+  time: Real,
+) {
+  plain = real_problem(shape, melting, exponents)
+  problem = radiating(plain, arrays.map(radiant, exponent => Int(exponent)))
+  solution = solve(problem, [power(2 * time)], steps: :adaptive(1e-2), max_steps: 20_000)
+  expect is_finite(solution.profiles[0])
 }

@@ -1,7 +1,7 @@
 // Surfaces that meet a flux or a film, and cross a threshold before heat has soaked far in.
 
 import diffusion {
-  Boundary, Change, Layer, Material, Probe, Problem, Shape, Side, Threshold, solve,
+  Boundary, Change, Exposure, Layer, Material, Probe, Problem, Shape, Side, Threshold, solve,
 }
 import math { pi }
 import ../src/samples { material_of, unit_layer }
@@ -115,27 +115,57 @@ fn DrawnShock.build(self, start: F64) -> Problem {
   }
 }
 
-// What the surface reads after `duration`, going by many cells and many steps.
-fn DrawnShock.reading(self) -> F64 {
-  var problem = @build(0.0)
+// What the surface reads `duration` after a shock at 0, going by many cells and many steps.
+fn DrawnShock.reading(self, take problem: Problem) -> F64 {
   for edit layer in problem.layers { layer.cells = 2000 }
   solve(problem, [@duration()], steps: :fixed(@duration() / 100.0)).profiles[0].measure(@probe())
+}
+
+fn DrawnShock.expect_on_time(self, problem: Problem, target: F64, run_length: Tick) {
+  threshold: Threshold = if @is_warming {
+    :rises_to(@probe(), target)
+  } else {
+    :falls_to(@probe(), target)
+  }
+
+  end = @start() + 2.0 * @duration() * 10.0.powi(run_length)
+  crossing = solve(problem, [end], [threshold]).crossings[0]
+  expect crossing is some(time) and ((time - @start()) / @duration()).is_near(1.0, 0.05)
 }
 
 test "a surface's crossing is within 5% once heat has soaked in a 150th of its layer" (
   shock: DrawnShock,
   run_length: Tick,
 ) {
-  (probe, target) = (shock.probe(), shock.reading())
-  threshold: Threshold = if shock.is_warming {
-    :rises_to(probe, target)
-  } else {
-    :falls_to(probe, target)
+  shock.expect_on_time(shock.build(shock.start()), shock.reading(shock.build(0.0)), run_length)
+}
+
+// The same body, between 1200 K and something colder. Its radiation is from a hundredth to a
+// hundred times what it conducts.
+fn DrawnShock.exposed(self, start: F64) -> Problem {
+  cold = 100.0 * F64(@rest + 5)
+  (rest, seen) = if @is_warming { (cold, 1200.0) } else { (1200.0, cold) }
+  conductance = 400.0 / 10.0.powi(@strength)
+  factor = conductance * @depth() / 10.0.powi(@conductivity)
+  var problem = Problem { ..@build(start), scale: :kelvin }
+  for edit layer in problem.layers {
+    layer.material = material_of(factor * layer.material.conductivity, factor)
+    layer.initial = :uniform(rest)
   }
 
-  end = shock.start() + 2.0 * shock.duration() * 10.0.powi(run_length)
-  crossing = solve(shock.build(shock.start()), [end], [threshold]).crossings[0]
-  expect crossing is some(time) and ((time - shock.start()) / shock.duration()).is_near(1.0, 0.05)
+  problem.changes[0].boundary = :exposed(Exposure {
+    coefficient: @film.map(power => conductance * 10.0.powi(power)) else 0.0,
+    fluid: :constant(seen),
+    emissivity: 1.0,
+    seen: :constant(seen),
+  })
+
+  problem
+}
+
+test "so is the crossing of one that's suddenly exposed" (shock: DrawnShock, run_length: Tick) {
+  set_time_limit(120s)
+  shock.expect_on_time(shock.exposed(shock.start()), shock.reading(shock.exposed(0.0)), run_length)
 }
 
 test "a faint flux is timed though a layer far behind the surface is doing much more" {

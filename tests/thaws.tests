@@ -1,7 +1,8 @@
 // Thresholds at a melting point, which a core creeps up to long before it melts or freezes.
 
 import diffusion {
-  Boundary, Layer, Material, Melting, Probe, Problem, Shape, Spacing, Steps, Threshold, solve,
+  Boundary, Exposure, Layer, Material, Melting, Probe, Problem, Schedule, TemperatureScale, Shape,
+  Spacing, Steps, Threshold, solve,
 }
 import ../src/samples { ice, material_of, steel }
 import ./drawn { Count, DrawnMelting, Power, Tick }
@@ -364,4 +365,80 @@ test "a liquid that starts at another layer's melting point has met it, however 
   thresholds: List<Threshold> = [:rises_to(probe, start), :falls_to(probe, start)]
   expect solve(Problem { layers: [liquid, solid] }, [1.0], thresholds).crossings
     .all(crossing => crossing == 0.0)
+}
+
+// Radiation takes the place of the film, and works beside any contact.
+fn DrawnThaw.radiating(self, seen: F64) -> Problem {
+  var problem = @build(seen)
+  for edit layer in problem.layers {
+    if layer.contact_resistance > 0.0 { layer.contact_emissivity = 1.0 }
+  }
+
+  exposure = Exposure {
+    coefficient: 0.0,
+    fluid: :constant(seen),
+    emissivity: 1.0,
+    seen: :constant(seen),
+  }
+
+  Problem {
+    ..problem,
+    outer: :exposed(exposure),
+    scale: if @is_in_kelvin { :kelvin } else { :celsius },
+  }
+}
+
+test "radiation brings a core to the melting point with the front too" (thaw: DrawnThaw) {
+  set_time_limit(120s)
+  problem = thaw.radiating(thaw.past(1.0))
+  shell = problem.layers.size - 1
+  probes: List<Probe> = [:at(0.0), thaw.laggard(0), :inner_face(shell), thaw.laggard(shell)]
+  expect_arrival_with_front(thaw, problem, probes, shell * 4 * thaw.cells + 1)
+}
+
+test "seeing the melting point brings nothing to it" (thaw: DrawnThaw, length: Tick) {
+  problem = thaw.radiating(thaw.point())
+  shell = problem.layers.size - 1
+  probes: List<Probe> = [
+    :at(0.0),
+    :outer_face(0),
+    :inner_face(shell),
+    :outer_face(shell),
+    :mean(shell),
+  ]
+  end = 10.0 * 100.0.powi(length)
+  solution =
+    solve(problem, [end], probes.map(probe => thaw.threshold(probe)), any_steps(end / 200.0))
+  expect solution.crossings.all(crossing => crossing is none)
+}
+
+test "nor does it in one vast step, at a surface or across a gap" {
+  (scale, point) = each((TemperatureScale.celsius, 0.0), (TemperatureScale.kelvin, 273.15))
+  melting = ice().melting.map(plain => Melting { ..plain, point, latent_heat: 1.0 })
+  cold = Layer {
+    ..ice_layer(0.001, point - 1e-6 * 1.5.powi(each(0..46))),
+    material: Material { ..ice(), melting },
+    cells: 3,
+  }
+
+  (mild, wall) = (Schedule.constant(point), Layer { ..steel(point), cells: 1 })
+  exposed =
+    Boundary.exposed(Exposure { coefficient: 0.0, fluid: mild, emissivity: 1.0, seen: mild })
+  problem = each(
+    Problem { layers: [cold], outer: exposed, scale },
+    Problem { layers: [cold], inner: exposed, scale },
+    Problem {
+      layers: [cold, Layer { ..wall, contact_resistance: 1e3, contact_emissivity: 1.0 }],
+      outer: :held(mild),
+      scale,
+    },
+    Problem {
+      layers: [wall, Layer { ..cold, contact_resistance: 1e3, contact_emissivity: 1.0 }],
+      inner: :held(mild),
+      scale,
+    },
+  )
+
+  melted = solve(problem, [1e15], steps: :fixed(1e15)).profiles[0].melted
+  expect melted.all(share => share < 1e-9)
 }
