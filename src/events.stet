@@ -13,6 +13,8 @@ pub spec fn is_smooth(problem: Problem, start: F64, end: F64) -> Bool {
 
 // Whether a `Change`, or a point of any schedule, is at this time.
 pub spec fn has_corner_at(problem: Problem, time: F64) -> Bool {
+  opaque
+
   (any layer in problem.layers { layer.source.has_point_at(time) })
     or side_has_corner_at(problem, :inner, time)
     or side_has_corner_at(problem, :outer, time)

@@ -113,7 +113,7 @@ fn Pace.error_ratio(self, body: Body, step: Step, tolerance: F64, range: F64) ->
   var worst = min(step.bias / degrees, max(flow_drift(step), step.radiant_drift) / tolerance)
 
   // Nor do its cells show that radiation follows a curve, along a ramp that's straight.
-  worst = max(worst, step.radiant_drift.powi(2) / max(tolerance, rounding))
+  worst = max(worst, step.radiant_drift * step.radiant_drift / max(tolerance, rounding))
   for i, error in step.errors {
     allowed = body.melt_of(i)
         .map(melt => melt.allowed_error(step.after.levels[i], degrees, tolerance))

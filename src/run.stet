@@ -124,7 +124,7 @@ fn Run.check_above_zero(self, faces: [Faces], start: F64, time: F64) fails Failu
 fn Run.step_toward(edit self, stop: F64) fails Failure {
   require @time < stop
   proved require is_smooth(@surroundings.given, @time, stop)
-  claim if succeeds { @time <= stop }
+  claim if succeeds { old @time <= @time <= stop }
 
   end = @pace.next_end(@time, stop)
   step = take_step(@body, @surroundings, @state, @time, end)

@@ -92,6 +92,8 @@ spec fn Period.is_from(self, problem: Problem, side: Side) -> Bool {
 }
 
 spec fn Period.follows(self, boundary: Boundary) -> Bool {
+  opaque
+
   identical(@curve.given, events.driver_of(boundary))
     and identical(@seen.given, events.seen_by(boundary))
     and identical(@absorbed.given, events.absorbed_by(boundary))
@@ -125,7 +127,10 @@ fn periods_of(problem: Problem, body: Body, side: Side, position: F64) -> List<P
 
   var periods: List<Period> = [period_of(0.0, first, body, position, side.name, proof_only(0))]
   for index, change in problem.changes {
-    invariant every period in periods { period.is_from(problem, side) and period.entry <= index }
+    invariant every period in periods {
+      period.is_from(problem, side) and period.entry <= index and period.from.is_finite()
+    }
+
     invariant every entry in 0..=index {
       if events.is_on(problem, side, entry) { has_entry(periods, entry) }
     }
@@ -149,9 +154,51 @@ fn periods_of(problem: Problem, body: Body, side: Side, position: F64) -> List<P
     )
   }
 
+  sort_by_start(edit periods)
+  periods
+}
+
+// Of two periods that begin together, the one that was listed first stays first.
+fn sort_by_start(edit periods: List<Period>) {
+  proved require every period in periods { period.from.is_finite() }
+  proved require every j in 0..periods.size {
+    every i in 0..j { periods[i].entry < periods[j].entry }
+  }
+
+  claim every period in periods {
+    any given in old periods { identical(period, given) }
+  }
+
+  claim every given in old periods { has_entry(periods, given.entry) }
+  claim every j in 0..periods.size {
+    every i in 0..j {
+      periods[i].from < periods[j].from
+        or (periods[i].from == periods[j].from and periods[i].entry < periods[j].entry)
+    }
+  }
+
   // Adding 0 turns -0 into 0, which would otherwise sort before the first period.
   periods.sort_by(period => period.from + 0.0)
-  periods
+  prove every period in periods { period.from.is_finite() and period.from + 0.0 == period.from }
+  prove every j in 0..periods.size {
+    every i in 0..j { periods[i].from <= periods[j].from }
+  }
+
+  prove every j in 0..periods.size {
+    every i in 0..j {
+      if identical(periods[i].from + 0.0, periods[j].from + 0.0) {
+        periods[i].entry < periods[j].entry
+      }
+    }
+  }
+
+  prove every j in 0..periods.size {
+    every i in 0..j {
+      if periods[i].from == periods[j].from {
+        identical(periods[i].from + 0.0, periods[j].from + 0.0)
+      }
+    }
+  }
 }
 
 fn period_of(
