@@ -80,6 +80,7 @@ pub fn Run.advance_to(edit self, time: F64, max_steps: Int) fails Failure {
     @observe_instant()
     @check_above_zero(@state.faces, @time, @time)
     while @time < stop {
+      // No corner lies before the stop, so no step toward it can pass over one.
       invariant is_smooth(@surroundings.given, @time, stop)
 
       if @step_count >= max_steps { fail :too_many_steps(@time) }

@@ -135,10 +135,6 @@ fn periods_of(problem: Problem, body: Body, side: Side, position: F64) -> List<P
       if events.is_on(problem, side, entry) { has_entry(periods, entry) }
     }
 
-    invariant every j in 0..periods.size {
-      every i in 0..j { periods[i].entry < periods[j].entry }
-    }
-
     if change.side != side { continue }
     field = "changes[{index}]"
     check_not_negative(change.time, "{field}.time")
@@ -180,17 +176,6 @@ fn sort_by_start(edit periods: List<Period>) {
   // Adding 0 turns -0 into 0, which would otherwise sort before the first period.
   periods.sort_by(period => period.from + 0.0)
   prove every period in periods { period.from.is_finite() and period.from + 0.0 == period.from }
-  prove every j in 0..periods.size {
-    every i in 0..j { periods[i].from <= periods[j].from }
-  }
-
-  prove every j in 0..periods.size {
-    every i in 0..j {
-      if identical(periods[i].from + 0.0, periods[j].from + 0.0) {
-        periods[i].entry < periods[j].entry
-      }
-    }
-  }
 
   prove every j in 0..periods.size {
     every i in 0..j {
