@@ -40,7 +40,7 @@ fn Scale.potential(self, value: F64) -> F64 { (value - @origin) * @ratio }
 fn Scale.value(self, potential: F64) -> F64 { @origin + potential / @ratio }
 
 // A line for each cell, and a scale for each layer's inner face and then its outer one. Radiation
-// follows its tangent at the values in `guessed`.
+// follows its tangent at the values in `guessed`, which is empty if there is none.
 pub data Linearized { lines: List<Line>, scales: List<Scale>, guessed: [Faces] }
 
 pub data Conducted {
@@ -61,8 +61,10 @@ data Upstream { value: F64, resistance: F64, supplied: F64 }
 // since either may be too small to find from the other.
 data Gain { drive: F64, leak: F64, draw: F64 }
 
-// `shifts` is how much of the excess was moved into `supplied` at each layer's inner face.
-data Elimination { gains: List<Gain>, supplied: List<F64>, shifts: List<F64>, outermost: Upstream }
+// What's supplied at a layer's inner face, and how much of that was excess until just there.
+data Entry { supplied: F64, shift: F64 }
+
+data Elimination { gains: List<Gain>, entries: List<Entry>, outermost: Upstream }
 
 pub fn conduct(body: Body, linear: Linearized, duration: F64, conditions: Conditions) -> Conducted {
   elimination = eliminate(body, linear, duration, conditions)
@@ -71,13 +73,13 @@ pub fn conduct(body: Body, linear: Linearized, duration: F64, conditions: Condit
     :supplied(rate) => 0.0 - rate - last.supplied
     :resisted(value, resistance) => last.excess_into(value, resistance)
     :exposed(exposed) => {
-      (value, resistance) = exposed.equivalent(linear.guessed[linear.guessed.size - 1].outer)
+      (value, resistance) = exposed.equivalent(linear.guessed.last()?.outer)
       last.excess_into(value, resistance)
     }
   }
 
   var rises = List.filled(linear.lines.size, 0.0)
-  var flows = List.filled(elimination.supplied.size + 1, 0.0)
+  var flows = List.filled(elimination.entries.size + 1, 0.0)
   flows[flows.size - 1] = last.supplied + excess
   for layer, span in reverse body.grid.layers {
     for i in reverse span.first..span.end {
@@ -86,8 +88,8 @@ pub fn conduct(body: Body, linear: Linearized, duration: F64, conditions: Condit
       excess = gain.drive + gain.draw * excess
     }
 
-    flows[layer] = elimination.supplied[layer] + excess
-    excess += elimination.shifts[layer]
+    flows[layer] = elimination.entries[layer].supplied + excess
+    excess += elimination.entries[layer].shift
   }
 
   faces = faces_of(body, linear, rises, flows, conditions)
@@ -117,12 +119,12 @@ fn eliminate(body: Body, linear: Linearized, duration: F64, conditions: Conditio
     :supplied(rate) => Upstream { value: 0.0, resistance: 0.0, supplied: rate }
     :resisted(value, resistance) => Upstream { value, resistance, supplied: 0.0 }
     :exposed(exposed) => {
-      (value, resistance) = exposed.equivalent(linear.guessed[0].inner)
+      (value, resistance) = exposed.equivalent(linear.guessed.first()?.inner)
       Upstream { value, resistance, supplied: 0.0 }
     }
   }
 
-  var gains = List<Gain>(), supplied = List<F64>(), shifts = List<F64>()
+  var gains = List<Gain>(), entries = List<Entry>()
   gains.reserve(linear.lines.size)
   for layer, span in body.grid.layers {
     if body.gaps[layer] is some(gap) {
@@ -136,11 +138,13 @@ fn eliminate(body: Body, linear: Linearized, duration: F64, conditions: Conditio
       upstream.pass(body.contacts[layer])
     }
 
-    face = linear.guessed[layer].inner
-    is_flux =
-      radiates_into(body, conditions, layer) and upstream.acts_as_flux(body, layer, face, duration)
-    shifts.push(if is_flux { upstream.shift_to(face) } else { 0.0 })
-    supplied.push(upstream.supplied)
+    var shift = 0.0
+    if radiates_into(body, conditions, layer) {
+      face = linear.guessed[layer].inner
+      if upstream.acts_as_flux(body, layer, face, duration) { shift = upstream.shift_to(face) }
+    }
+
+    entries.push(Entry { supplied: upstream.supplied, shift })
     upstream.enter_layer(linear.scales[2 * layer])
     for i in span.first..span.end {
       node = body.nodes[i]
@@ -171,7 +175,7 @@ fn eliminate(body: Body, linear: Linearized, duration: F64, conditions: Conditio
     upstream.leave_layer(linear.scales[2 * layer + 1])
   }
 
-  Elimination { gains, supplied, shifts, outermost: upstream }
+  Elimination { gains, entries, outermost: upstream }
 }
 
 fn radiates_into(body: Body, conditions: Conditions, layer: Size) -> Bool {

@@ -49,14 +49,20 @@ table Correction   | from: Phase | to: Phase {
 
 // A stage that takes no time leaves the cells as they are, and finds their faces and flows.
 pub fn solve_stage(body: Body, base: [F64], duration: F64, conditions: Conditions) -> Stage {
-  guessed = first_guess(body, base)
   if body.absolute_zero is none {
-    return Task { body, base, duration, conditions, guessed }.settle_phases()
+    return Task { body, base, duration, conditions, guessed: [] }.settle_phases()
   }
 
   var levels = copy base, rest = copy conditions
   put_in_sources(body, duration, edit levels, edit rest.sources)
-  var task = Task { body, base: levels, duration, conditions: rest, guessed }
+  var task = Task {
+    body,
+    base: levels,
+    duration,
+    conditions: rest,
+    guessed: first_guess(body, base),
+  }
+
   var stage = task.settle_phases()
   task.settle_radiation(edit stage)
   stage
@@ -81,7 +87,7 @@ fn put_in_sources(body: Body, duration: F64, edit levels: [F64], edit sources: [
 
 // Each face is taken to be at its cell's value.
 fn first_guess(body: Body, base: [F64]) -> List<Faces> {
-  zero = body.absolute_zero else -F64.infinity()
+  zero = body.absolute_zero else panic("only radiation needs a guess")
   body.grid.layers.map(span => Faces {
     inner: max(body.value(span.first, base[span.first]), zero),
     outer: max(body.value(span.end - 1, base[span.end - 1]), zero),
