@@ -75,6 +75,19 @@ pub fn is_below_zero(body: Body, conditions: Conditions, faces: [Faces], slack: 
   emitters(body, conditions, faces).any(emitter => emitter.value < zero - slack)
 }
 
+// Whether any face clearly radiates one way in `found`, and doesn't in `other`.
+pub fn has_reversed(found: [Emitter], other: [Emitter]) -> Bool {
+  any i, emitter in found {
+    emitter.direction() != 0 and emitter.direction() != other[i].direction()
+  }
+}
+
+// This is 0 for a difference that may only be rounding.
+fn Emitter.direction(self) -> Int {
+  if @value.is_near(@facing, rounding * max(@value.abs(), @facing.abs())) { return 0 }
+  if @value > @facing { 1 } else { -1 }
+}
+
 // The part of each outward flow that's radiation. Either face of a gap gives the same.
 pub fn radiant_flows(body: Body, conditions: Conditions, stage: Stage) -> List<F64> {
   var radiant = List.filled(stage.flows.size, 0.0)

@@ -2,7 +2,7 @@
 
 import ./body { Body }
 import ./bounds { overshoots }
-import ./emitter { emitters, is_below_zero, radiant_flows }
+import ./emitter { emitters, has_reversed, is_below_zero, radiant_flows }
 import ./events { follows_abrupt_change, is_smooth }
 import ./ledger { Tally }
 import ./melt { Melt }
@@ -75,7 +75,20 @@ pub fn take_step(
       or is_below_zero(body, limits[1], step.after.faces, 0.0)
       or trial.changes_phase()
       or trial.swings(surroundings, start, end)
-    if not oscillates { return step }
+    if not oscillates {
+      if body.absolute_zero is none { return step }
+
+      // A face can be carried past what warms it with no turn to show for it. So radiation only
+      // changes its direction if it does in a damped step too.
+      found = emitters(body, limits[1], step.after.faces)
+      if not has_reversed(found, emitters(body, limits[0], before.faces)) { return step }
+      damped = step_by(:damped, body, surroundings, before, start, end)
+      return if has_reversed(found, emitters(body, limits[1], damped.after.faces)) {
+        damped
+      } else {
+        step
+      }
+    }
   }
 
   step_by(:damped, body, surroundings, before, start, end)

@@ -190,3 +190,27 @@ test "a radiating body at rest only follows what it sees, up or down" (
     }
   }
 }
+
+test "a hot plate never ends up colder than the one that it warms across a gap" {
+  (cold, ratio, length) = (each(0.0, 300.0), each(0.01, 1.0, 100.0), 1.3.powi(each(0..50)))
+  plate = Layer { ..steel(cold), thickness: 0.002, cells: 2 }
+
+  // The heater fades slowly enough that this isn't an abrupt change.
+  fading = Schedule.linear([(2.0 * length, 1e9 / length), (2.6 * length, 0.0)])
+  layers = [
+    Layer { ..plate, source: fading },
+    Layer { ..plate, thickness: 0.002 * ratio, contact_resistance: 1e30, contact_emissivity: 1.0 },
+  ]
+  times = List.filled_by(10, i => length * F64(i))
+  for profile in solve(Problem { layers, scale: :kelvin }, times, steps: :fixed(length)).profiles {
+    expect profile.faces[0].outer >= profile.faces[1].inner - 1e-9
+  }
+}
+
+test "radiation that really turns round twice a day has at most one damped step each time" {
+  sky = Schedule.linear(
+    List.filled_by(241, hour => (F64(hour) / 24.0, 280.0 + 20.0 * (tau * F64(hour) / 24.0).sin()))
+  )
+  problem = Problem { layers: [unit_layer(280.0)], outer: radiating(sky), scale: :kelvin }
+  expect solve(problem, [10.0], steps: :fixed(1.0 / 24.0)).damped_step_count <= 2 + 20
+}
