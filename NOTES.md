@@ -66,4 +66,5 @@ None.
   start, ignored schedules, and thresholds other than `:melted`.
 - A radiating face is either face of a gap, or a surface while its emissivity is above 0. Only those
   fail a run, so a sink may still take any other part of the body below absolute zero.
+- The time of that failure is the end of the first step, or half of a damped step, that went below.
 - An absorbed flux isn't counted as radiation, even if it's sunshine.
