@@ -1,6 +1,5 @@
 // Numbers of every size. The answer has to be finite, or else an honest failure.
 
-import arrays
 import diffusion {
   Boundary, Exposure, Layer, Material, Melting, Problem, Profile, Shape, Steps, solve,
 }
@@ -167,7 +166,7 @@ test "a body at rest in either phase follows the faintest ramp in a modest numbe
 }
 
 // The same body in kelvin, with a gap in it and its surfaces exposed.
-fn radiating(plain: Problem, exponents: [Int; 5]) -> Problem {
+fn radiating(plain: Problem, exponents: [Int]) -> Problem {
   [start, seen, absorbed, contact, emissivity] =
     exponents.map(exponent => power(exponent)) else panic("there are five")
   :convective(coefficient, fluid) = plain.outer else panic("it has a film")
@@ -206,7 +205,7 @@ test "wild radiation gives a finite answer or a failure" (
   time: Wild,
 ) {
   plain = problem_of(shape, exponents.map(exponent => Int(exponent)))
-  problem = radiating(plain, arrays.map(radiant, exponent => Int(exponent)))
+  problem = radiating(plain, radiant.map(exponent => Int(exponent)))
   steps = each(Steps.fixed(power(time) / 4.0), Steps.adaptive(0.1))
   solution = solve(problem, [0.0, power(time)], steps: steps, max_steps: 500) catch _ { return }
   expect solution.profiles.all(is_finite)
@@ -220,7 +219,7 @@ test "real sizes are solved with radiation too" (
   time: Real,
 ) {
   plain = real_problem(shape, melting, exponents)
-  problem = radiating(plain, arrays.map(radiant, exponent => Int(exponent)))
+  problem = radiating(plain, radiant.map(exponent => Int(exponent)))
   solution = solve(problem, [power(2 * time)], steps: :adaptive(1e-2), max_steps: 20_000)
   expect is_finite(solution.profiles[0])
 }
