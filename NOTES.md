@@ -23,6 +23,7 @@ None.
 10. Radiation never carries anything past the temperature of what warms or cools it.
 11. A problem that radiates names its scale, and is refused for any temperature that it gives below
     absolute zero. A run fails if a radiating face is dragged below that by more than rounding.
+12. A repeating schedule goes through the same values in every cycle, however many have passed.
 
 ## Other rules
 - "Within tolerance" is one part in 10^9 of the heat that the body holds and has exchanged. Heat held
@@ -40,10 +41,18 @@ None.
 - A profile at the time of a jump shows the body just before it. One at time 0 has the starting
   cells, with the faces and flows that the first boundaries give them.
 - Abrupt changes are the start, a `Change`, a jump in any schedule, and a ramp shorter than half a step.
+  A cycle whose last value isn't its first jumps at the end of every period.
 - Steps end on every requested time and every point of a schedule, so no pulse is missed. A
-  schedule whose film coefficient or emissivity is 0 is checked, and then ignored.
-- A schedule's points must be in order. Its first and last values hold before and after them, and its
-  times count from 0 even inside a `Change`. Of two changes to a side at one time, the last listed wins.
+  schedule whose film coefficient or emissivity is 0 is checked, and then ignored. A repeating one
+  only ends steps while its boundary is in force.
+- A schedule's points must be in order. Unless it repeats, its first and last values hold before and
+  after them. Its times, and its cycles, count from 0 even inside a `Change`. Of two changes to a side at
+  one time, the last listed wins.
+- A period must be finite and above 0. A cycle's first point must be at 0, and none may be later than the
+  period. If one is, the refusal names that point, and not the period.
+- A cycle's last value holds until the period is over, so a step that's at the period itself lasts no time.
+- In cycle `n`, a point falls at `n × period + time` as floats work that out, but never after the next
+  cycle has begun. One at the period falls just where the next begins.
 - A solid cylinder's or sphere's inner boundary must be insulated, and the first layer can't have a
   contact resistance.
 - Every layer is graded alike, at an interface or a solid's center as at a surface.
