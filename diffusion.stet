@@ -32,6 +32,7 @@ pub type Boundary = problem.Boundary
 pub type Exposure = problem.Exposure
 pub type TemperatureScale = problem.TemperatureScale
 pub type Schedule = schedule.Schedule
+pub type Cycle = schedule.Cycle
 pub type Change = problem.Change
 pub type Side = problem.Side
 

@@ -18,6 +18,8 @@ pub table Need     | wording: Str {
   not_negative     | "be finite and at least 0"
   not_empty        | "have at least one item"
   in_order         | "be no earlier than the time before it"
+  cycle_start      | "be 0, since a cycle begins there"
+  in_period        | "be no later than the period"
   one_per_cell     | "have one value for each cell"
   no_contact       | "be 0, since no layer comes before it"
   no_gap           | "be 0 where the contact resistance is 0"

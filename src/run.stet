@@ -76,7 +76,7 @@ pub fn Run.advance_to(edit self, time: F64, max_steps: Int) fails Failure {
     invariant @time <= time
 
     corner = @corners.get(@corners.partition_point(each => each <= @time)) else time
-    stop = min(corner, time)
+    stop = min(min(corner, @surroundings.next_repeat(@time)), time)
     @observe_instant()
     @check_above_zero(@state.faces, @time, @time)
     while @time < stop {

@@ -1,6 +1,7 @@
 // Quantities that change with time.
 
-import ./failure { Failure, check, check_finite }
+import ./failure { Failure, check, check_finite, check_positive }
+import ./lap { Lap, lap_number }
 
 // A point is `(time, value)`. The first value also holds before its time, and the last one after.
 pub type Schedule =
@@ -9,10 +10,15 @@ pub type Schedule =
   | linear(List<(F64, F64)>)
   // Each value holds until the next point.
   | steps(List<(F64, F64)>)
+  // A period, and the cycle that begins at time 0 and again after every period.
+  | repeating(F64, Cycle)
+
+// Its points go from time 0 to no later than the period, and its last value holds until then.
+pub type Cycle = linear(List<(F64, F64)>) | steps(List<(F64, F64)>)
 
 spec fn Schedule.pairs(self) -> [(F64, F64)] {
   match self {
-    :constant(_) => []
+    :constant(_) | :repeating(_, _) => []
     :linear(pairs) | :steps(pairs) => pairs
   }
 }
@@ -34,8 +40,14 @@ spec fn Schedule.jumps_at(self, i: Int, duration: F64) -> Bool {
 
 data Point { time: F64, value: F64 }
 
-// A schedule that has been checked, as points that straight lines join.
-pub type Curve { points: List<Point>, pub readonly given: ProofOnly<Schedule> }
+// The point with its time on the clock. With no lap, it already is.
+fn Point.on(self, lap: Lap?) -> Point {
+  if lap is some(found) { Point { ..self, time: found.place(@time) } } else { self }
+}
+
+// A schedule that has been checked, as points that straight lines join. If it has a period, they
+// are one cycle's, and end with the jump back to its first value.
+pub type Curve { points: List<Point>, period: F64? = none, pub readonly given: ProofOnly<Schedule> }
   where points.size > 0
   claim are_in_order(@points) and follow(@points, @given)
 
@@ -54,6 +66,7 @@ spec fn follow(points: [Point], schedule: Schedule) -> Bool {
       points[2 * i].is_at(pair.0, pair.1)
         and (i == 0 or points[2 * i - 1].is_at(pair.0, pairs[i - 1].1))
     }
+    :repeating(_, _) => true
   }
 }
 
@@ -71,6 +84,13 @@ pub fn Curve.new(schedule: Schedule, field: Str) -> Curve fails Failure {
     }
     :linear(pairs) => checked_points(pairs, field)
     :steps(pairs) => staircase(checked_points(pairs, field))
+    :repeating(period, cycle) => {
+      return Curve {
+        points: cycle_points(period, cycle, field),
+        period,
+        given: proof_only(schedule),
+      }
+    }
   }
 
   Curve { points, given: proof_only(schedule) }
@@ -94,6 +114,19 @@ fn checked_points(pairs: [(F64, F64)], field: Str) -> List<Point> fails Failure 
   pairs.map(((time, value)) => Point { time, value })
 }
 
+fn cycle_points(period: F64, cycle: Cycle, field: Str) -> List<Point> fails Failure {
+  check_positive(period, "{field}.period")
+  (:linear(pairs) | :steps(pairs)) = cycle
+  var points = checked_points(pairs, field)
+  check(points[0].time == 0.0, "{field}[0].time", :cycle_start)
+  for i, point in points { check(point.time <= period, "{field}[{i}].time", :in_period) }
+
+  if cycle is :steps(_) { points = staircase(points) }
+  points.push(Point { time: period, value: points[points.size - 1].value })
+  points.push(Point { time: period, value: points[0].value })
+  points
+}
+
 fn staircase(points: [Point]) -> List<Point> {
   List.filled_by(2 * points.size - 1, i => Point {
     time: points[(i + 1) / 2].time,
@@ -101,22 +134,30 @@ fn staircase(points: [Point]) -> List<Point> {
   })
 }
 
-// The times at which the curve may bend or jump.
+// The times at which the curve may bend or jump. If it repeats, `next_repeat` finds them instead.
 pub fn Curve.corners(self) -> List<F64> {
   claim every time: F64 {
     if @given.has_point_at(time) { result.has(time) }
   }
 
-  @points.map(point => point.time)
+  if @period is none { @points.map(point => point.time) } else { [] }
+}
+
+// The first corner after `now` of a curve that repeats. For any other, it's infinity.
+pub fn Curve.next_repeat(self, now: F64) -> F64 {
+  lap = @lap_at(now) else return F64.infinity()
+  @points[@count_until(lap, now)].on(lap).time
 }
 
 // Returns the value at `time` on the straight piece that follows `start`. So a step that ends at a
 // jump sees the value before it, and one that starts there sees the value after it.
 pub fn Curve.value(self, start: F64, time: F64) -> F64 {
-  passed = @count_until(start)
+  lap = @lap_at(start)
+  passed = @count_until(lap, start)
   if passed == 0 { return @points[0].value }
-  before = @points[passed - 1]
-  after = @points.get(passed) else return before.value
+  before = @points[passed - 1].on(lap)
+  if passed == @points.size { return before.value }
+  after = @points[passed].on(lap)
   if time == after.time { return after.value }
   before.value + (after.value - before.value) * ((time - before.time) / (after.time - before.time))
 }
@@ -125,8 +166,15 @@ pub fn Curve.value(self, start: F64, time: F64) -> F64 {
 pub fn Curve.has_jumped(self, since: F64, now: F64, duration: F64) -> Bool {
   claim if @given.jumps(since, now, duration) { result }
 
-  any i in max(@count_until(since), 1)..@count_until(now) {
-    is_jump(@points[i - 1], @points[i], duration)
+  period = @period else return @has_jumped_on(none, since, now, duration)
+  any number in lap_number(period, max(since, 0.0))..=lap_number(period, now) {
+    @has_jumped_on(Lap.new(period, number), since, now, duration)
+  }
+}
+
+fn Curve.has_jumped_on(self, lap: Lap?, since: F64, now: F64, duration: F64) -> Bool {
+  any i in max(@count_until(lap, since), 1)..@count_until(lap, now) {
+    is_jump(@points[i - 1].on(lap), @points[i].on(lap), duration)
   }
 }
 
@@ -134,9 +182,14 @@ fn is_jump(from: Point, to: Point, duration: F64) -> Bool {
   from.value != to.value and (from.time == to.time or to.time - from.time < duration)
 }
 
-fn Curve.count_until(self, time: F64) -> Size {
-  claim result <= @points.size
-    and every i, point in @points { (i < result) == (point.time <= time) }
+fn Curve.lap_at(self, time: F64) -> Lap? {
+  period = try @period
+  Lap.new(period, lap_number(period, time))
+}
 
-  @points.partition_point(point => point.time <= time)
+fn Curve.count_until(self, lap: Lap?, time: F64) -> Size {
+  claim result <= @points.size
+    and every i, point in @points { (i < result) == (point.on(lap).time <= time) }
+
+  @points.partition_point(point => point.on(lap).time <= time)
 }

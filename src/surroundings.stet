@@ -242,7 +242,8 @@ fn period_of(
   }
 }
 
-// The times at which anything bends or jumps, in no order. No step may pass over one.
+// The times at which anything bends or jumps, in no order. No step may pass over one. Those that
+// repeat never run out, so they're left to `next_repeat`.
 pub fn Surroundings.corners(self) -> List<F64> {
   claim every time: F64 {
     if events.has_corner_at(@given, time) { result.has(time) }
@@ -284,6 +285,18 @@ spec fn Period.has_corner_at(self, time: F64) -> Bool {
     or @curve.given.has_point_at(time)
     or @seen.given.has_point_at(time)
     or @absorbed.given.has_point_at(time)
+}
+
+// The first time after `now` that a repeating schedule bends or jumps, or infinity. Only the
+// boundaries that are in force count, or one that had been replaced would end steps forever.
+pub fn Surroundings.next_repeat(self, now: F64) -> F64 {
+  var next = min(period_at(@inner, now).next_repeat(now), period_at(@outer, now).next_repeat(now))
+  for curve in @sources { next = min(next, curve.next_repeat(now)) }
+  next
+}
+
+fn Period.next_repeat(self, now: F64) -> F64 {
+  min(@curve.next_repeat(now), min(@seen.next_repeat(now), @absorbed.next_repeat(now)))
 }
 
 // The conditions within a step that begins at `start`. Values are read at one time, and fluxes and

@@ -58,7 +58,10 @@ fn check_boundary(boundary: Boundary, zero: F64, field: Str) fails Failure {
 fn check_schedule(schedule: Schedule, zero: F64, field: Str) fails Failure {
   match schedule {
     :constant(value) => check_temperature(value, zero, field)
-    :linear(points) | :steps(points) => for i, (_, value) in points {
+    :linear(points) | :steps(points) | :repeating(_, :linear(points) | :steps(points)) => for i, (
+      _,
+      value,
+    ) in points {
       check_temperature(value, zero, "{field}[{i}].value")
     }
   }

@@ -119,6 +119,7 @@ fn total_of(schedule: Schedule, end: F64) -> F64 {
   points: List<(F64, F64)> = match schedule {
     :constant(value) => [(0.0, value)]
     :linear(given) | :steps(given) => given
+    :repeating(_, _) => panic("it has no last point")
   }
 
   var total = 0.0, time = 0.0, value = points[0].1

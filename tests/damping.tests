@@ -110,6 +110,7 @@ fn values_of(schedule: Schedule) -> List<F64> {
   match schedule {
     :constant(value) => [value]
     :linear(points) | :steps(points) => points.map(point => point.1)
+    :repeating(_, :linear(points) | :steps(points)) => points.map(point => point.1)
   }
 }
 

@@ -19,6 +19,7 @@ fn value_at(schedule: Schedule, time: F64) -> F64 {
       (from, to) = (points[0], points[1])
       from.1 + (to.1 - from.1) * ((time - from.0) / (to.0 - from.0)).clamp(0.0, 1.0)
     }
+    :repeating(_, _) => panic("no drawn schedule repeats")
   }
 }
 

@@ -36,6 +36,7 @@ fn mapped(schedule: Schedule, convert: fn(F64) -> F64) -> Schedule {
     :constant(value) => :constant(convert(value))
     :linear(points) => :linear(points.map(((time, value)) => (time, convert(value))))
     :steps(points) => :steps(points.map(((time, value)) => (time, convert(value))))
+    :repeating(_, _) => panic("no drawn schedule repeats")
   }
 }
 

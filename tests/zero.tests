@@ -31,6 +31,8 @@ fn giving(value: F64, plain: Problem) -> (Problem, Text) {
     (Schedule.constant(value), ""),
     (Schedule.linear([(0.0, 1.0), (9.0, value)]), "[1].value"),
     (Schedule.steps([(0.0, value), (9.0, 1.0)]), "[0].value"),
+    (Schedule.repeating(9.0, :linear([(0.0, 1.0), (9.0, value)])), "[1].value"),
+    (Schedule.repeating(9.0, :steps([(0.0, value), (5.0, 1.0)])), "[0].value"),
   )
 
   (boundary, part) = each(
