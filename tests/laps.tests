@@ -1,0 +1,61 @@
+// A repeating schedule is the same in every cycle, whatever the clock's rounding does.
+
+import diffusion { Change, Layer, Problem, Schedule, Steps, solve }
+import ../src/samples { unit_layer }
+
+fn lump() -> Problem { Problem { layers: [unit_layer(cells: 1)] } }
+
+// A float can't hold any of these, so their multiples round both ways.
+fn awkward_period() -> F64 { each(0.1, 0.3, 0.7, 1.0 / 3.0, 1e-7, 86_164.0905) }
+
+// The first cycle that's looked at.
+fn some_cycle() -> F64 { each(0.0, 1e3, 1e6, 1e12) }
+
+fn from(time: F64, schedule: Schedule) -> Problem {
+  Problem { ..lump(), changes: [Change { time, side: :outer, boundary: :held(schedule) }] }
+}
+
+test "every cycle has the same steps, and a profile at a jump shows the one before it" {
+  (period, first) = (awkward_period(), some_cycle())
+  steps = Schedule.repeating(period, :steps([(0.0, 1.0), (0.1 * period, 5.0), (0.7 * period, 2.0)]))
+  times = List
+    .filled_by(200, n => (first + F64(n)) * period)
+    .flat_map(start => [0.0, 0.05, 0.1, 0.4, 0.7, 0.9].map(share => start + share * period))
+  profiles = solve(from(times[0], steps), times, steps: :fixed(1e30)).profiles
+  for i in 1..profiles.size {
+    expect profiles[i].faces[0].outer == [2.0, 1.0, 1.0, 5.0, 5.0, 2.0][i % 6]
+  }
+}
+
+test "every cycle of a sawtooth reaches its peak, in one step" {
+  (period, first) = (awkward_period(), some_cycle())
+  saw = Schedule.repeating(period, :linear([(0.0, -1.0), (period, 3.0)]))
+  times = List.filled_by(200, n => (first + F64(n + 1)) * period)
+  solution = solve(from(first * period, saw), times, steps: :fixed(1e30))
+  expect solution.profiles.all(profile => profile.faces[0].outer == 3.0)
+  expect solution.step_count == if first == 0.0 { 200 } else { 201 }
+}
+
+test "no pulse is missed in thousands of cycles that nobody looks at" {
+  period = awkward_period()
+  pulse = [(0.0, 0.0), (0.3 * period, 100.0 / period), (0.31 * period, 0.0)]
+  problem = Problem {
+    layers: [Layer { ..unit_layer(cells: 1), source: :repeating(period, :steps(pulse)) }],
+  }
+
+  steps = each(Steps.adaptive(1e-4), Steps.fixed(1e30))
+  ledger = solve(problem, [3000.0 * period], steps: steps).profiles[0].ledger
+  expect ledger.generated().is_near(3000.0, 1e-6)
+}
+
+test "the jump back to a cycle's first value is damped, and a smooth join isn't" {
+  (last, damped) = each((1.0, 2), (0.0, 6))
+  cycle = Schedule.repeating(1.0, :linear([(0.0, 1.0), (each(0.5, 1.0), last)]))
+  problem = Problem { layers: [Layer { ..unit_layer(), source: cycle }] }
+  expect solve(problem, [2.5], steps: :fixed(0.01)).damped_step_count == damped
+}
+
+test "cycles aren't written out, so max_steps ends a run of a trillion" {
+  problem = from(0.0, :repeating(1.0, :steps([(0.0, 0.0), (0.5, 1.0)])))
+  expect solve(problem, [1e12], max_steps: 100) fails :too_many_steps(_)
+}
