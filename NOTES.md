@@ -1,7 +1,9 @@
 # Notes
 
 ## Open questions
-None.
+- What should happen once the clock is too coarse for a cycle, as it is for a pulse of a nanosecond
+  after a year? Cycles "never run out", but a float's time would then skip the pulse. I keep rules 4 and
+  12, and refuse the problem by that schedule's field.
 
 ## Rules that must always hold
 1. Every cell lies within exactly one layer, and the cells fill the layers that I gave, with no gaps.
@@ -53,6 +55,9 @@ None.
 - A cycle's last value holds until the period is over, so a step that's at the period itself lasts no time.
 - In cycle `n`, a point falls at `n × period + time` as floats work that out, but never after the next
   cycle has begun. One at the period falls just where the next begins.
+- A cycle is refused if its period, or a pulse in it, is shorter than 16 roundings of the latest time that
+  it's in force in the run. A pulse counts with its ramps. A quick ramp alone may become a jump, and a
+  step that's within 16 roundings of the period may last no time.
 - A solid cylinder's or sphere's inner boundary must be insulated, and the first layer can't have a
   contact resistance.
 - Every layer is graded alike, at an interface or a solid's center as at a surface.

@@ -93,9 +93,11 @@ pub fn solve(
   check(thresholds.is_empty() or not times.is_empty(), "times", :not_empty)
   horizon = times.max() else 0.0
   body = Body.new(problem)
+  surroundings = Surroundings.new(problem, body)
+  surroundings.check_until(horizon)
   var run = Run.new(
     body,
-    Surroundings.new(problem, body),
+    surroundings,
     Pace.new(steps, horizon, body.quickest_time()),
     Watch.new(thresholds, body),
   )

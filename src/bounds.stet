@@ -6,6 +6,9 @@ import ./surroundings { Conditions }
 // How far rounding can move a number in one step, as a share of its size.
 pub const rounding = 64.0 * F64.epsilon()
 
+// The clock's rounding would be a large part of any shorter step.
+pub fn clock_limit(time: F64) -> F64 { max(16.0 * F64.epsilon() * time, F64.smallest_normal()) }
+
 // The least and the greatest of the numbers that it has been given.
 pub data Range { low: F64 = F64.infinity(), high: F64 = -F64.infinity() }
 

@@ -20,6 +20,7 @@ pub table Need     | wording: Str {
   in_order         | "be no earlier than the time before it"
   cycle_start      | "be 0, since a cycle begins there"
   in_period        | "be no later than the period"
+  lasting          | "have a period and pulses that outlast the clock's rounding, late in the run"
   one_per_cell     | "have one value for each cell"
   no_contact       | "be 0, since no layer comes before it"
   no_gap           | "be 0 where the contact resistance is 0"

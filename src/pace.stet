@@ -1,7 +1,7 @@
 // Chooses how long each step is.
 
 import ./body { Body }
-import ./bounds { Range, rounding }
+import ./bounds { Range, clock_limit, rounding }
 import ./conduction { Faces }
 import ./failure { Failure, check, check_positive }
 import ./step { Step }
@@ -40,9 +40,6 @@ pub fn Pace.new(steps: Steps, horizon: F64, quickest: F64) -> Pace fails Failure
 }
 
 pub fn Pace.is_adaptive(self) -> Bool { @tolerance is not none }
-
-// The clock's rounding would be a large part of any shorter step.
-fn clock_limit(time: F64) -> F64 { max(16.0 * F64.epsilon() * time, F64.smallest_normal()) }
 
 // When the next step should end. The time until `stop` is shared evenly, so that no sliver is left.
 pub fn Pace.next_end(self, time: F64, stop: F64) -> F64 {

@@ -1,5 +1,6 @@
 // Quantities that change with time.
 
+import ./bounds { clock_limit }
 import ./failure { Failure, check, check_finite, check_positive }
 import ./lap { Lap, lap_number }
 
@@ -47,8 +48,12 @@ fn Point.on(self, lap: Lap?) -> Point {
 
 // A schedule that has been checked, as points that straight lines join. If it has a period, they
 // are one cycle's, and end with the jump back to its first value.
-pub type Curve { points: List<Point>, period: F64? = none, pub readonly given: ProofOnly<Schedule> }
-  where points.size > 0
+pub type Curve {
+  points: List<Point>,
+  period: F64? = none,
+  field: Text = "",
+  pub readonly given: ProofOnly<Schedule>,
+} where points.size > 0
   claim are_in_order(@points) and follow(@points, @given)
 
 spec fn are_in_order(points: [Point]) -> Bool {
@@ -88,6 +93,7 @@ pub fn Curve.new(schedule: Schedule, field: Str) -> Curve fails Failure {
       return Curve {
         points: cycle_points(period, cycle, field),
         period,
+        field,
         given: proof_only(schedule),
       }
     }
@@ -132,6 +138,35 @@ fn staircase(points: [Point]) -> List<Point> {
     time: points[(i + 1) / 2].time,
     value: points[i / 2].value,
   })
+}
+
+// The clock gets coarser as it goes on, and would at last skip a cycle's pulses without a sign.
+pub fn Curve.check_until(self, end: F64) fails Failure {
+  period = @period else return
+  check(briefest_pulse(@points, period) >= clock_limit(end), @field, :lasting)
+  if not Lap.new(period, lap_number(period, end)).end.is_finite() { fail :overflow(end) }
+}
+
+// A pulse lasts from the start of one move in the value to the end of the next. So a quick ramp
+// between two lasting values isn't one, and may become a jump.
+fn briefest_pulse(points: [Point], period: F64) -> F64 {
+  var moves = List<(F64, F64)>(), briefest = period
+  for i in 1..points.size {
+    if points[i - 1].value != points[i].value { moves.push((points[i - 1].time, points[i].time)) }
+  }
+
+  for i, (from, _) in moves {
+    (start, end) = if i + 1 < moves.size {
+      (from, moves[i + 1].1)
+    } else {
+      (from - period, moves[0].1)
+    }
+
+    // A last step that only rounding parts from the period is meant to be at it, and last no time.
+    if start < min(end, period - clock_limit(period)) { briefest = min(briefest, end - start) }
+  }
+
+  briefest
 }
 
 // The times at which the curve may bend or jump. If it repeats, `next_repeat` finds them instead.

@@ -242,6 +242,23 @@ fn period_of(
   }
 }
 
+// Refuses a cycle that's too fine for the clock, at any time that it's in force before `horizon`.
+pub fn Surroundings.check_until(self, horizon: F64) fails Failure {
+  for curve in @sources { curve.check_until(horizon) }
+  check_periods(@inner, horizon)
+  check_periods(@outer, horizon)
+}
+
+fn check_periods(periods: [Period], horizon: F64) fails Failure {
+  for i, period in periods {
+    end = min(periods.get(i + 1)?.from else horizon, horizon)
+    if end <= period.from { continue }
+    period.curve.check_until(end)
+    period.seen.check_until(end)
+    period.absorbed.check_until(end)
+  }
+}
+
 // The times at which anything bends or jumps, in no order. No step may pass over one. Those that
 // repeat never run out, so they're left to `next_repeat`.
 pub fn Surroundings.corners(self) -> List<F64> {

@@ -1,6 +1,6 @@
 // A repeating schedule is the same in every cycle, whatever the clock's rounding does.
 
-import diffusion { Change, Layer, Problem, Schedule, Steps, solve }
+import diffusion { Change, Exposure, Layer, Problem, Schedule, Steps, solve }
 import ../src/samples { unit_layer }
 
 fn lump() -> Problem { Problem { layers: [unit_layer(cells: 1)] } }
@@ -58,4 +58,54 @@ test "the jump back to a cycle's first value is damped, and a smooth join isn't"
 test "cycles aren't written out, so max_steps ends a run of a trillion" {
   problem = from(0.0, :repeating(1.0, :steps([(0.0, 0.0), (0.5, 1.0)])))
   expect solve(problem, [1e12], max_steps: 100) fails :too_many_steps(_)
+}
+
+test "a cycle that the clock would blur is refused, and only once it would" {
+  schedule = each(
+    Schedule.repeating(1e-9, :linear([(0.0, 1.0)])),
+    Schedule.repeating(1.0, :steps([(0.0, 0.0), (0.5, 1.0), (0.5 + 1e-9, 0.0)])),
+    Schedule.repeating(1.0, :steps([(0.0, 1.0), (1e-9, 0.0), (1.0, each(0.0, 9.0))])),
+    Schedule.repeating(1.0, :steps([(0.0, 0.0), (1.0 - 1e-9, 1.0)])),
+    Schedule.repeating(1.0, :linear([(0.0, 1.0), (1e-9, 0.0), (1.0 - 1e-9, 0.0), (1.0, 1.0)])),
+  )
+
+  expect solve(from(1e7, schedule), [1e7 + 2.0]) fails :invalid("changes[0].boundary", :lasting)
+  expect solve(from(1e7, schedule), [1e7]) succeeds
+  expect solve(from(1e3, schedule), [1e3 + 1e-7]) succeeds
+}
+
+test "a period or a pulse that's far too short is refused at once, wherever it is" {
+  blur = each(
+    Schedule.repeating(each(1e-20, 5e-324), :steps([(0.0, 1.0)])),
+    Schedule.repeating(0.1, :steps([(0.0, 1.0), (0.05, 2.0), (0.05.nextafter(1.0), 1.0)])),
+  )
+
+  calm = Exposure { coefficient: 1.0, fluid: :constant(1.0), emissivity: 1.0, seen: :constant(1.0) }
+  plain = Problem { ..lump(), scale: :kelvin }
+  (problem, field) = each(
+    (Problem { layers: [Layer { ..unit_layer(), source: blur }] }, "layers[0].source"),
+    (Problem { ..plain, inner: :flux(blur) }, "inner"),
+    (Problem { ..plain, outer: :exposed(Exposure { ..calm, fluid: blur }) }, "outer.fluid"),
+    (Problem { ..plain, outer: :exposed(Exposure { ..calm, seen: blur }) }, "outer.seen"),
+    (Problem { ..plain, outer: :exposed(Exposure { ..calm, absorbed: blur }) }, "outer.absorbed"),
+  )
+
+  expect solve(problem, [1.0]) fails :invalid(found, :lasting) and found == field
+}
+
+test "quick ramps, and a last step that only rounding parts from the period, aren't pulses" {
+  period = 0.1 + 0.2
+  schedule = each(
+    Schedule.repeating(period, :linear([(0.0, 0.0), (1e-13, 1.0), (0.2, 1.0), (0.2 + 1e-13, 0.0)])),
+    Schedule.repeating(period, :steps([(0.0, 1.0), (0.2, 0.0), (0.3, 7.0)])),
+  )
+
+  start = 1e9 * period
+  profiles = solve(from(start, schedule), [start + 0.1, start + 0.25, start + 0.4]).profiles
+  expect profiles.map(profile => profile.faces[0].outer) == [1.0, 0.0, 1.0]
+}
+
+test "a cycle whose end is too late for a float is reported" {
+  ramp = Schedule.repeating(1e308, :linear([(0.0, 0.0), (1e308, 1.0)]))
+  expect solve(from(0.0, ramp), [1.5e308]) fails :overflow(_)
 }
