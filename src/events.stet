@@ -7,11 +7,11 @@ import ./schedule { Schedule }
 // Whether nothing bends or jumps strictly between two times.
 pub spec fn is_smooth(problem: Problem, start: F64, end: F64) -> Bool {
   every time: F64 {
-    if has_corner_at(problem, time) { not (start < time < end) }
+    if has_corner_at(problem, time) or repeats_at(problem, time) { not (start < time < end) }
   }
 }
 
-// Whether a `Change`, or a point of any schedule, is at this time.
+// Whether a `Change`, or a point of any schedule that doesn't repeat, is at this time.
 pub spec fn has_corner_at(problem: Problem, time: F64) -> Bool {
   opaque
 
@@ -25,6 +25,24 @@ pub spec fn side_has_corner_at(problem: Problem, side: Side, time: F64) -> Bool 
     is_on(problem, side, entry)
       and (start_of(problem, entry) == time
         or has_point_at(boundary_of(problem, side, entry), time))
+  }
+}
+
+// Whether a source, or a boundary that's in force, has a point of one of its cycles at this time.
+pub spec fn repeats_at(problem: Problem, time: F64) -> Bool {
+  opaque
+
+  (any layer in problem.layers { layer.source.repeats_at(time) })
+    or side_repeats_at(problem, :inner, time)
+    or side_repeats_at(problem, :outer, time)
+}
+
+pub spec fn side_repeats_at(problem: Problem, side: Side, time: F64) -> Bool {
+  any entry in 0..=problem.changes.size {
+    is_on(problem, side, entry)
+      and start_of(problem, entry) <= time
+      and not is_replaced(problem, side, entry, time)
+      and has_repeat_at(boundary_of(problem, side, entry), time)
   }
 }
 
@@ -79,6 +97,12 @@ spec fn has_point_at(boundary: Boundary, time: F64) -> Bool {
   driver_of(boundary).has_point_at(time)
     or seen_by(boundary).has_point_at(time)
     or absorbed_by(boundary).has_point_at(time)
+}
+
+spec fn has_repeat_at(boundary: Boundary, time: F64) -> Bool {
+  driver_of(boundary).repeats_at(time)
+    or seen_by(boundary).repeats_at(time)
+    or absorbed_by(boundary).repeats_at(time)
 }
 
 spec fn jumps(boundary: Boundary, since: F64, now: F64, duration: F64) -> Bool {

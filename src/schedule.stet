@@ -2,7 +2,7 @@
 
 import ./bounds { clock_limit }
 import ./failure { Failure, check, check_finite, check_positive }
-import ./lap { Lap, lap_number }
+import ./lap { Lap, lap_number, laps_are_in_order, places_are_in_order }
 
 // A point is `(time, value)`. The first value also holds before its time, and the last one after.
 pub type Schedule =
@@ -19,24 +19,64 @@ pub type Cycle = linear(List<(F64, F64)>) | steps(List<(F64, F64)>)
 
 spec fn Schedule.pairs(self) -> [(F64, F64)] {
   match self {
-    :constant(_) | :repeating(_, _) => []
-    :linear(pairs) | :steps(pairs) => pairs
+    :constant(_) => []
+    :linear(pairs) | :steps(pairs) | :repeating(_, :linear(pairs) | :steps(pairs)) => pairs
   }
 }
 
+spec fn Schedule.is_stepped(self) -> Bool { self is :steps(_) | :repeating(_, :steps(_)) }
+
+spec fn Schedule.period(self) -> F64? {
+  if self is :repeating(period, _) { period } else { none }
+}
+
+// When a point that's given this time comes round, after `number` whole periods.
+spec fn Schedule.time_of(self, number: Int, given: F64) -> F64 {
+  period = @period() else return given
+  next = F64(number + 1) * period
+  if given < period { min(F64(number) * period + given, next) } else { next }
+}
+
+// Whether it has a point at this time, and doesn't repeat.
 pub spec fn Schedule.has_point_at(self, time: F64) -> Bool {
-  any pair in @pairs() { pair.0 == time }
+  @period() is none and any pair in @pairs() { pair.0 == time }
+}
+
+// Whether it repeats, and has a point at this time in one of its cycles.
+pub spec fn Schedule.repeats_at(self, time: F64) -> Bool {
+  opaque
+
+  @period() is not none and any number: Size {
+    any pair in @pairs() { @time_of(number, pair.0) == time }
+  }
 }
 
 // Whether it jumps, or ends a ramp that's shorter than `duration`, after `since` and by `now`.
 pub spec fn Schedule.jumps(self, since: F64, now: F64, duration: F64) -> Bool {
-  any i in 1..@pairs().size { since < @pairs()[i].0 <= now and @jumps_at(i, duration) }
+  opaque
+
+  any number: Size { @jumps_in(number, since, now, duration) }
 }
 
-spec fn Schedule.jumps_at(self, i: Int, duration: F64) -> Bool {
+spec fn Schedule.jumps_in(self, number: Int, since: F64, now: F64, duration: F64) -> Bool {
+  @jumps_back(number, since, now) or any i in 1..@pairs().size {
+    since < @time_of(number, @pairs()[i].0) <= now and @jumps_at(number, i, duration)
+  }
+}
+
+// A cycle ends, and its last value isn't its first.
+spec fn Schedule.jumps_back(self, number: Int, since: F64, now: F64) -> Bool {
+  period = @period() else return false
+  @pairs().size > 0
+    and @pairs()[@pairs().size - 1].1 != @pairs()[0].1
+    and since < F64(number + 1) * period <= now
+}
+
+spec fn Schedule.jumps_at(self, number: Int, i: Int, duration: F64) -> Bool {
   if not (1 <= i < @pairs().size) { return false }
   (from, to) = (@pairs()[i - 1], @pairs()[i])
-  from.1 != to.1 and (self is :steps(_) or from.0 == to.0 or to.0 - from.0 < duration)
+  (start, end) = (@time_of(number, from.0), @time_of(number, to.0))
+  from.1 != to.1 and (@is_stepped() or start == end or end - start < duration)
 }
 
 data Point { time: F64, value: F64 }
@@ -55,6 +95,7 @@ pub type Curve {
   pub readonly given: ProofOnly<Schedule>,
 } where points.size > 0
   claim are_in_order(@points) and follow(@points, @given)
+  claim identical(@period, @given.period())
 
 spec fn are_in_order(points: [Point]) -> Bool {
   every j in 0..points.size {
@@ -63,16 +104,29 @@ spec fn are_in_order(points: [Point]) -> Bool {
 }
 
 spec fn follow(points: [Point], schedule: Schedule) -> Bool {
-  match schedule {
-    :constant(_) => points.size == 1
-    :linear(pairs) => points.size == pairs.size
-      and every i, pair in pairs { points[i].is_at(pair.0, pair.1) }
-    :steps(pairs) => points.size == 2 * pairs.size - 1 and every i, pair in pairs {
-      points[2 * i].is_at(pair.0, pair.1)
-        and (i == 0 or points[2 * i - 1].is_at(pair.0, pairs[i - 1].1))
-    }
-    :repeating(_, _) => true
+  if schedule is :constant(_) { return points.size == 1 }
+  pairs = schedule.pairs()
+  count = if schedule.is_stepped() { 2 * pairs.size - 1 } else { pairs.size }
+  is_whole = match schedule.period() {
+    none => points.size == count
+    some(period) => pairs.size > 0
+      and points.size == count + 2
+      and period.is_finite()
+      and period > 0.0
+      and points[0].time == 0.0
+      and points[count].is_at(period, pairs[pairs.size - 1].1)
+      and points[count + 1].is_at(period, pairs[0].1)
   }
+
+  is_whole
+    and if schedule.is_stepped() {
+      every i, pair in pairs {
+        points[2 * i].is_at(pair.0, pair.1)
+          and (i == 0 or points[2 * i - 1].is_at(pair.0, pairs[i - 1].1))
+      }
+    } else {
+      every i, pair in pairs { points[i].is_at(pair.0, pair.1) }
+    }
 }
 
 spec fn Point.is_at(self, time: F64, value: F64) -> Bool {
@@ -180,14 +234,40 @@ pub fn Curve.corners(self) -> List<F64> {
 
 // The first corner after `now` of a curve that repeats. For any other, it's infinity.
 pub fn Curve.next_repeat(self, now: F64) -> F64 {
-  lap = @lap_at(now) else return F64.infinity()
-  @points[@count_until(lap, now)].on(lap).time
+  proved require now >= 0.0
+  claim now <= result
+  claim every time: F64 {
+    if @given.repeats_at(time) and now < time { result <= time }
+  }
+
+  period = @period else return F64.infinity()
+  number = lap_number(period, now)
+  lap = Lap.new(period, number)
+  proof laps_are_in_order(period, number, number + 1)
+  passed = @count_until(lap, now)
+  next = @points[passed].on(lap).time
+  prove now < next <= lap.end by { places_are_in_order(lap, @points[passed].time, period) }
+  prove every other: Size {
+    every i, pair in @given.pairs() {
+      if now < @given.time_of(other, pair.0) { next <= @given.time_of(other, pair.0) }
+    }
+  } by {
+    spec at = if @given.is_stepped() { 2 * i } else { i }
+    prove identical(@points[at].time, pair.0) and 0.0 <= pair.0
+    laps_are_in_order(period, other, other + 1)
+    places_are_in_order(Lap.new(period, other), pair.0, pair.0)
+    if other < number { laps_are_in_order(period, other + 1, number) }
+    if other > number { laps_are_in_order(period, number + 1, other) }
+    if at >= passed { places_are_in_order(lap, @points[passed].time, pair.0) }
+  }
+
+  next
 }
 
 // Returns the value at `time` on the straight piece that follows `start`. So a step that ends at a
 // jump sees the value before it, and one that starts there sees the value after it.
 pub fn Curve.value(self, start: F64, time: F64) -> F64 {
-  lap = @lap_at(start)
+  lap = @period.map(period => Lap.new(period, lap_number(period, start)))
   passed = @count_until(lap, start)
   if passed == 0 { return @points[0].value }
   before = @points[passed - 1].on(lap)
@@ -202,12 +282,83 @@ pub fn Curve.has_jumped(self, since: F64, now: F64, duration: F64) -> Bool {
   claim if @given.jumps(since, now, duration) { result }
 
   period = @period else return @has_jumped_on(none, since, now, duration)
-  any number in lap_number(period, max(since, 0.0))..=lap_number(period, now) {
-    @has_jumped_on(Lap.new(period, number), since, now, duration)
+  (first, last) = (lap_number(period, max(since, 0.0)), lap_number(period, now))
+  prove every number: Size {
+    if @given.jumps_in(number, since, now, duration) {
+      first <= number <= last
+        and @fits(Lap.new(period, number))
+        and @jumps_on(Lap.new(period, number), since, now, duration)
+    }
+  } by {
+    @jump_is_on_its_lap(period, number, since, now, duration)
+    if number < first {
+      laps_are_in_order(period, number + 1, first)
+      laps_are_in_order(period, 1, first)
+      prove F64(1) * period > 0.0
+      prove since >= 0.0 or since < 0.0
+      prove F64(first) * period <= since
+    }
+
+    if number > last { laps_are_in_order(period, last + 1, number) }
+  }
+
+  for number in first..last + 1 {
+    invariant every earlier in first..number { not @given.jumps_in(earlier, since, now, duration) }
+
+    if @has_jumped_on(Lap.new(period, number), since, now, duration) { return true }
+  }
+
+  false
+}
+
+proof fn Curve.jump_is_on_its_lap(
+  self,
+  period: F64,
+  number: Size,
+  since: F64,
+  now: F64,
+  duration: F64,
+) {
+  require identical(@period, some(period)) and @given.jumps_in(number, since, now, duration)
+
+  spec lap = Lap.new(period, number)
+  claim since < lap.end and 0.0 <= lap.start <= now and @fits(lap)
+  claim @jumps_on(lap, since, now, duration)
+
+  laps_are_in_order(period, number, number + 1)
+  if @given.jumps_back(number, since, now) {
+    prove @jumps_to(@points.size - 1, lap, since, now, duration)
+  } else {
+    prove every i in 1..@given.pairs().size {
+      if since < @given.time_of(number, @given.pairs()[i].0) <= now
+          and @given.jumps_at(number, i, duration) {
+        since < lap.end and lap.start <= now and @jumps_on(lap, since, now, duration)
+      }
+    } by {
+      spec at = if @given.is_stepped() { 2 * i } else { i }
+      prove identical(@points[at].time, @given.pairs()[i].0) and 0.0 <= @points[at].time
+      places_are_in_order(lap, @points[at].time, @points[at].time)
+      prove if since < @given.time_of(number, @given.pairs()[i].0) <= now
+          and @given.jumps_at(number, i, duration) {
+        @jumps_to(at, lap, since, now, duration)
+      }
+    }
   }
 }
 
+spec fn Curve.jumps_on(self, lap: Lap?, since: F64, now: F64, duration: F64) -> Bool {
+  any i in 1..@points.size { @jumps_to(i, lap, since, now, duration) }
+}
+
+spec fn Curve.jumps_to(self, i: Int, lap: Lap?, since: F64, now: F64, duration: F64) -> Bool {
+  1 <= i < @points.size
+    and since < @points[i].on(lap).time <= now
+    and is_jump(@points[i - 1].on(lap), @points[i].on(lap), duration)
+}
+
 fn Curve.has_jumped_on(self, lap: Lap?, since: F64, now: F64, duration: F64) -> Bool {
+  claim if @fits(lap) and @jumps_on(lap, since, now, duration) { result }
+
   any i in max(@count_until(lap, since), 1)..@count_until(lap, now) {
     is_jump(@points[i - 1].on(lap), @points[i].on(lap), duration)
   }
@@ -217,14 +368,25 @@ fn is_jump(from: Point, to: Point, duration: F64) -> Bool {
   from.value != to.value and (from.time == to.time or to.time - from.time < duration)
 }
 
-fn Curve.lap_at(self, time: F64) -> Lap? {
-  period = try @period
-  Lap.new(period, lap_number(period, time))
+spec fn Curve.fits(self, lap: Lap?) -> Bool {
+  if lap is some(found) { @period is not none and 0.0 <= found.start <= found.end }
 }
 
 fn Curve.count_until(self, lap: Lap?, time: F64) -> Size {
-  claim result <= @points.size
-    and every i, point in @points { (i < result) == (point.on(lap).time <= time) }
+  claim if @fits(lap) {
+    result <= @points.size
+      and every i, point in @points { (i < result) == (point.on(lap).time <= time) }
+  }
+
+  prove every j in 0..@points.size {
+    every i in 0..=j {
+      if @fits(lap) { @points[i].on(lap).time <= @points[j].on(lap).time }
+    }
+  } by {
+    if @fits(lap) and lap is some(found) {
+      places_are_in_order(found, @points[i].time, @points[j].time)
+    }
+  }
 
   @points.partition_point(point => point.on(lap).time <= time)
 }

@@ -307,13 +307,64 @@ spec fn Period.has_corner_at(self, time: F64) -> Bool {
 // The first time after `now` that a repeating schedule bends or jumps, or infinity. Only the
 // boundaries that are in force count, or one that had been replaced would end steps forever.
 pub fn Surroundings.next_repeat(self, now: F64) -> F64 {
-  var next = min(period_at(@inner, now).next_repeat(now), period_at(@outer, now).next_repeat(now))
-  for curve in @sources { next = min(next, curve.next_repeat(now)) }
+  proved require now >= 0.0
+  claim now <= result
+
+  // A boundary that takes over first is a corner, and may repeat from then on.
+  claim every time: F64 {
+    if events.repeats_at(@given, time) and now < time {
+      result <= time or any corner: F64 {
+        events.has_corner_at(@given, corner) and now < corner <= time
+      }
+    }
+  }
+
+  var next = min(
+    side_repeat(@inner, now, @given, proof_only(Side.inner)),
+    side_repeat(@outer, now, @given, proof_only(Side.outer)),
+  )
+  spec of_sides = next
+  for n, curve in @sources {
+    invariant now <= next <= of_sides
+    invariant every time: F64 {
+      if now < time and any i in 0..n { @sources[i].given.repeats_at(time) } { next <= time }
+    }
+
+    next = min(next, curve.next_repeat(now))
+  }
+
   next
 }
 
+fn side_repeat(
+  periods: [Period],
+  now: F64,
+  problem: ProofOnly<Problem>,
+  side: ProofOnly<Side>,
+) -> F64 {
+  proved require now >= 0.0 and are_periods_of(periods, problem, side)
+  claim now <= result
+  claim every time: F64 {
+    if events.side_repeats_at(problem, side, time) and now < time {
+      result <= time or any period in periods { now < period.from <= time }
+    }
+  }
+
+  period_at(periods, now).next_repeat(now)
+}
+
 fn Period.next_repeat(self, now: F64) -> F64 {
+  proved require now >= 0.0
+  claim now <= result
+  claim every time: F64 {
+    if @repeats_at(time) and now < time { result <= time }
+  }
+
   min(@curve.next_repeat(now), min(@seen.next_repeat(now), @absorbed.next_repeat(now)))
+}
+
+spec fn Period.repeats_at(self, time: F64) -> Bool {
+  @curve.given.repeats_at(time) or @seen.given.repeats_at(time) or @absorbed.given.repeats_at(time)
 }
 
 // The conditions within a step that begins at `start`. Values are read at one time, and fluxes and
