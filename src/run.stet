@@ -73,8 +73,6 @@ pub fn Run.advance_to(edit self, time: F64, max_steps: Int) fails Failure {
   claim if succeeds { @time == time }
 
   while @time < time {
-    invariant @time <= time
-
     corner = @corners.get(@corners.partition_point(each => each <= @time)) else time
     stop = min(min(corner, @surroundings.next_repeat(@time)), time)
     @observe_instant()

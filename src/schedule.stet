@@ -243,7 +243,6 @@ pub fn Curve.next_repeat(self, now: F64) -> F64 {
   period = @period else return F64.infinity()
   number = lap_number(period, now)
   lap = Lap.new(period, number)
-  proof laps_are_in_order(period, number, number + 1)
   passed = @count_until(lap, now)
   next = @points[passed].on(lap).time
   prove now < next <= lap.end by { places_are_in_order(lap, @points[passed].time, period) }

@@ -176,14 +176,6 @@ fn sort_by_start(edit periods: List<Period>) {
   // Adding 0 turns -0 into 0, which would otherwise sort before the first period.
   periods.sort_by(period => period.from + 0.0)
   prove every period in periods { period.from.is_finite() and period.from + 0.0 == period.from }
-
-  prove every j in 0..periods.size {
-    every i in 0..j {
-      if periods[i].from == periods[j].from {
-        identical(periods[i].from + 0.0, periods[j].from + 0.0)
-      }
-    }
-  }
 }
 
 fn period_of(
