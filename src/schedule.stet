@@ -266,7 +266,13 @@ pub fn Curve.next_repeat(self, now: F64) -> F64 {
 // Returns the value at `time` on the straight piece that follows `start`. So a step that ends at a
 // jump sees the value before it, and one that starts there sees the value after it.
 pub fn Curve.value(self, start: F64, time: F64) -> F64 {
-  lap = @period.map(period => Lap.new(period, lap_number(period, start)))
+  // Most curves are constants, and every stage reads them all.
+  if @points.size == 1 { return @points[0].value }
+  period = @period else return @value_on(none, start, time)
+  @value_on(Lap.new(period, lap_number(period, start)), start, time)
+}
+
+inline fn Curve.value_on(self, lap: Lap?, start: F64, time: F64) -> F64 {
   passed = @count_until(lap, start)
   if passed == 0 { return @points[0].value }
   before = @points[passed - 1].on(lap)
@@ -280,6 +286,7 @@ pub fn Curve.value(self, start: F64, time: F64) -> F64 {
 pub fn Curve.has_jumped(self, since: F64, now: F64, duration: F64) -> Bool {
   claim if @given.jumps(since, now, duration) { result }
 
+  if @points.size == 1 { return false }
   period = @period else return @has_jumped_on(none, since, now, duration)
   (first, last) = (lap_number(period, max(since, 0.0)), lap_number(period, now))
   prove every number: Size {
@@ -371,7 +378,7 @@ spec fn Curve.fits(self, lap: Lap?) -> Bool {
   if lap is some(found) { @period is not none and 0.0 <= found.start <= found.end }
 }
 
-fn Curve.count_until(self, lap: Lap?, time: F64) -> Size {
+inline fn Curve.count_until(self, lap: Lap?, time: F64) -> Size {
   claim if @fits(lap) {
     result <= @points.size
       and every i, point in @points { (i < result) == (point.on(lap).time <= time) }
