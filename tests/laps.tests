@@ -109,3 +109,42 @@ test "a cycle whose end is too late for a float is reported" {
   ramp = Schedule.repeating(1e308, :linear([(0.0, 0.0), (1e308, 1.0)]))
   expect solve(from(0.0, ramp), [1.5e308]) fails :overflow(_)
 }
+
+test "periods that only meet to within rounding still give their exact heat" {
+  problem = Problem {
+    layers: [unit_layer(cells: 5)],
+    inner: :flux(:repeating(0.1, :steps([(0.0, 20.0), (0.05, 0.0)]))),
+    outer: :flux(:repeating(0.3, :linear([(0.0, 0.0), (0.3, -20.0)]))),
+  }
+
+  ledger =
+    solve(problem, [30.0], steps: each(Steps.adaptive(1e-2), Steps.fixed(0.02))).profiles[0].ledger
+  expect ledger.inner().gained.is_near(300.0, 1e-9) and ledger.outer().lost.is_near(300.0, 1e-9)
+}
+
+type Wild = Int where -323 <= it <= 307
+type Depth = Int where 0 <= it <= 20
+
+test "a cycle of any size, at any time, shows its pulse or fails" (
+  size: Wild,
+  narrowing: Depth,
+  lateness: Depth,
+) {
+  period = 0.7 * F64.from_decimal(1, size)
+  width = period * 0.3 * F64.from_decimal(1, -narrowing)
+  start = (F64.from_decimal(1, lateness) - 1.0) * period
+  pulse = Schedule.repeating(period, :steps([(0.0, 2.0), (width, 1.0)]))
+  solution = solve(
+    from(start, pulse),
+    [max(start + 2.0 * period, start.nextafter(F64.infinity()))],
+    [:rises_to(:outer_face(0), 2.0)],
+    :fixed(F64.max_value()),
+  ) catch _ {
+    // Anything of a sensible size has to be solved.
+    expect size.abs() > 100 or narrowing + lateness > 13
+    return
+  }
+
+  // The narrowest widths underflow to 0, and then there's no pulse.
+  expect solution.crossings[0] == if width > 0.0 { some(start) } else { none }
+}
