@@ -4,8 +4,8 @@
 
 Four bugs. None needs a repeating schedule, and the ticket's six cases pass.
 
-I called the package from a separate program. Besides cases by hand, I ran some 30,000 generated
-problems, nearly all of real materials, with every shape and boundary, melting, gaps, cycles and late
+I called the package from a separate program. Besides cases by hand, I ran over 30,000 generated
+problems, most of real materials, with every shape and boundary, melting, gaps, cycles and late
 times. Some were only checked for failures and stalls. The others were compared with tighter steps,
 more cells, their mirror images, the law at a gap, the range of their surroundings, or a dense record
 of their peaks. That showed bug 1, and otherwise only the errors that steps and cells are said to have.
@@ -24,7 +24,7 @@ conductivity, density and specific heat. Steel is 45, 7850, 480.
 - Seen: no answer after 7 minutes, even with `max_steps: 5000`. Until 240 h takes 0.05 s, and until
   288 h hadn't ended after 150 s.
 - Exposed surfaces and fixed steps do it too. Of 600 ordinary plates and walls with surroundings at
-  0 °C, and 365 to 1,440 profiles or fixed steps, 252 took over a second, most of those over 4 s.
+  0 °C, and 365 to 1,440 profiles or fixed steps, 251 were still running when I stopped them at 2 s.
 
 **2. Heated ice behind a vacuum reaches its melting point at time 0, or never.**
 - Input: 0.02 m of ice at -18 (2.2, 1000, 2100, melting at 0 with 334,000, to a liquid of 0.56 and
