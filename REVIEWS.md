@@ -70,3 +70,64 @@ conductivity, density and specific heat. Steel is 45, 7850, 480.
 
 These gaps showed no harm: a brief peak with adaptive steps (one that passed its threshold by 0.001 was
 found), a held foil's flow one rounding after another time, and refusing a nanosecond's pulse after a year.
+
+## 2027-01-08, a second review, of commit 5cf7786
+
+Two more bugs. The code hasn't changed, so the four above still stand.
+
+I called the package from a separate program, and looked where the first review didn't: layers that
+start at different values, reported flows, solutes, `:linear`, `:per_cell` and `:melting` starts, layers
+of one to three cells, and size. I ran 5,000 generated problems with values exactly at 0 or at a melting
+point, none of which radiated. None failed or stalled. I compared about 1,000 that melt with the same
+problem shifted by 273.15, and about 2,700 with a tolerance of 1e-7. The differences that I followed up
+were traces beside the range of values, slivers of a front, or a grazed threshold. Both bugs came from
+cases by hand. The conventions below are the first review's.
+
+### Bugs, worst first
+
+**5. Two layers that start at different temperatures cross, at time 0, a threshold that they never reach.**
+- Input: a hand on hot wood. It's 0.02 m of skin (0.37, 1100, 3400) at 33, and then 0.005 m of wood
+  (0.12, 500, 1500) at 80. Ask for `:rises_to(:outer_face(0), 48.0)` by 60 s.
+- Right: none. Two bodies in contact meet at the mean of their temperatures, weighted by
+  √(conductivity × density × specific heat). That's 42.55, and it only falls from there. The package's
+  own profile at 1 s reads 42.60.
+- Seen: 0, and the profile at time 0 has that face at 59.5. `:highest(0)` does the same. Both are
+  unchanged with 100 or 5,000 cells a layer and with tighter steps, so README.md's check confirms the
+  wrong answer. This breaks rule 5 of NOTES.md. Rule 7's exception is for a surface, and not an interface.
+- It also hides a real crossing. With the wood's outer surface held at 80, the skin rises to 44 at
+  112 s, going by dense profiles. The crossing is 0.
+- 0.05 m of ice at -18 (as in bug 2) against 0.01 m of steel at 2 never gets above -0.83, but
+  `:rises_to(:highest(0), 0.0)` is 0. 0.2 m of steel at 20 against 0.01 m of steel at 100 meets at 60, but
+  reads 96.2 and rises to 90 at 0. A solute does it too, reading 0.5 for 0.09.
+
+**6. While a source or a flux ramps, a profile's flow can be a quarter short, or go the wrong way.**
+- Input: a heated panel. It's 0.1 m of foam (0.03, 30, 1400) that starts at `:linear(-10.0, 20.0)`, and
+  then 0.001 m of aluminum (237, 2700, 900) at 20. The inner surface is held at -10, and the outer at 20.
+  The aluminum's source has straight lines through (0, 0) and (3600, 200,000). Ask for a profile at 3600 s.
+- Right: 191 W/m² flows out of the outer surface. The source makes 200, the foam takes 9, and the
+  aluminum stores next to nothing. A tolerance of 1e-9 gives that.
+- Seen: 141, with no warning. It's still 141 with twice the cells and a tenth of the tolerance, so
+  README.md's check confirms this one too.
+- With the ramp going down from 200,000 to 0, it's 41 outward, where 9 inward is right.
+- 0.005 m of steel starts at 800, with its outer surface held at 20. The flux into its inner surface has
+  straight lines through (600, 0) and (4200, 1000). At 4200 s, 1000 flows in and 833 out, for 999.7. Starting
+  at 20 gives 999.7, though the quench was over within a minute.
+- A film of 5000 in place of a held surface does it too. The temperatures are within their tolerance,
+  and the ledger's net heat is right. README.md only warns of ramps with fixed steps.
+
+### Named gaps, for the owner to decide
+
+- **A brief flash crosses a threshold that it never reaches.** README.md says that an early crossing may be
+  too early, but not that it may be invented. 0.3 m of wood at 20 gets a flux of 1,000,000 from 1 s to
+  1.001 s. Its surface peaks at 139, but reads 1881 and rises to 300 at 1 s. So it does with 100 and 200 cells.
+- **A brief pulse loosens the steps for the rest of the run,** since the tolerance is a share of the range
+  so far. 0.2 m of concrete at 20 takes 100,000 J/m² in 1 ms. At 600 s its surface has risen by 1.444,
+  for 1.368. If the pulse takes 1 µs, it's 1.715.
+- **A `:linear` start's own end values aren't met at time 0.** For 0.1 m of concrete at
+  `:linear(100.0, 20.0)`, `:rises_to(:highest(0), 100.0)` is none, since that face reads 99.94.
+- **Long fixed steps through many melting cells are slow,** as README.md warns. 1 m of water at 4 in
+  20,000 cells, freezing for ten steps of a week, hadn't ended after 100 s.
+
+These showed no harm: a drained solute's crossing down to 1e-13 of its start, a settled ledger at 1e20 s,
+20 million fixed steps, 20,000 thresholds (11 s), 10,000 layers, a year of hourly `Change`s, a year of
+freezing and thawing, carrying on a run by `:per_cell`, and cutting a freezing layer in two.
