@@ -1,9 +1,7 @@
 # Notes
 
 ## Open questions
-- What should happen once the clock is too coarse for a cycle, as it is for a pulse of a nanosecond
-  after a year? Cycles "never run out", but a float's time would then skip the pulse. I keep rules 4 and
-  12, and refuse the problem by that schedule's field.
+None.
 
 ## Rules that must always hold
 1. Every cell lies within exactly one layer, and the cells fill the layers that I gave, with no gaps.
@@ -26,6 +24,9 @@
 11. A problem that radiates names its scale, and is refused for any temperature that it gives below
     absolute zero. A run fails if a radiating face is dragged below that by more than rounding.
 12. A repeating schedule goes through the same values in every cycle, however many have passed.
+13. Layers that touch never cross a threshold clearly beyond the value at which they meet, unless
+    something else takes them there. "Clearly" is 2% of the starting difference. That doesn't cover a
+    contact that melts or freezes, or the starts given cell by cell that README.md leaves out.
 
 ## Other rules
 - "Within tolerance" is one part in 10^9 of the heat that the body holds and has exchanged. Heat held
@@ -42,6 +43,9 @@
   profiles, but are refused if there are thresholds.
 - A profile at the time of a jump shows the body just before it. One at time 0 has the starting
   cells, with the faces and flows that the first boundaries give them.
+- Where layers start out of step, both faces of their contact are moved by the same amount, so the drop
+  across it still goes with its flow. Across a resistance, a face may so begin at the mean, and not at
+  its own start. The cells and the ledger aren't touched.
 - Abrupt changes are the start, a `Change`, a jump in any schedule, and a ramp shorter than half a step.
   A cycle whose last value isn't its first jumps at the end of every period.
 - Steps end on every requested time and every point of a schedule, so no pulse is missed. A

@@ -96,6 +96,7 @@ pub fn solve(
   surroundings = Surroundings.new(problem, body)
   surroundings.check_until(horizon)
   var run = Run.new(
+    problem.layers,
     body,
     surroundings,
     Pace.new(steps, horizon, body.quickest_time()),

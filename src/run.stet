@@ -9,16 +9,19 @@ import ./events { has_corner_at, is_smooth }
 import ./failure { Failure }
 import ./ledger { Account, Ledger, close_ledger, enter_step }
 import ./pace { Pace }
+import ./problem { Layer }
 import ./profile { Profile, profile_of }
 import ./stage { Stage, solve_stage }
 import ./step { take_step }
 import ./surroundings { Conditions, Surroundings }
+import ./touch { Touch, find_touches }
 import ./watch { Passage, Watch, are_within }
 
 pub type Run {
   body: Frozen<Body>,
   pub readonly surroundings: Surroundings,
   corners: List<F64>,
+  touches: List<Touch>,
   pace: Pace,
   state: Stage,
   accounts: List<Account>,
@@ -43,6 +46,7 @@ pub type Run {
   claim every method { @watch.crossings.size == old @watch.crossings.size }
 
 pub fn Run.new(
+  layers: [Layer],
   take body: Body,
   take surroundings: Surroundings,
   pace: Pace,
@@ -53,11 +57,13 @@ pub fn Run.new(
   claim result.time == 0.0 and result.watch.crossings.size == (old watch).crossings.size
 
   accounts = List.filled(body.grid.layers.size, Account {})
+  state = solve_stage(body, body.initial, 0.0, surroundings.at(0.0, 0.0))
   var run = Run {
     accounts,
     radiated: List.filled(body.grid.layers.size + 1, 0.0),
     corners: surroundings.corners().sorted(),
-    state: solve_stage(body, body.initial, 0.0, surroundings.at(0.0, 0.0)),
+    touches: find_touches(layers, body, state),
+    state,
     body: Frozen.of(body),
     surroundings,
     pace,
@@ -95,10 +101,11 @@ fn Run.observe_instant(edit self) {
   @watch.look(Passage {
     body: @body,
     surroundings: @surroundings,
+    touches: @touches,
     start: @time,
     end: @time,
-    before: @state.levels,
-    after: @state.levels,
+    before: @state,
+    after: @state,
     noise: @noise,
   })
 }
@@ -148,10 +155,11 @@ fn Run.step_toward(edit self, stop: F64) fails Failure {
   @watch.look(Passage {
     body: @body,
     surroundings: @surroundings,
+    touches: @touches,
     start: @time,
     end,
-    before: @state.levels,
-    after: step.after.levels,
+    before: @state,
+    after: step.after,
     noise: @noise,
   })
 
@@ -188,6 +196,8 @@ fn Run.present(self, conditions: Conditions) -> Stage {
       now.flows[surface] = flow
     }
   }
+
+  for touch in @touches { touch.apply(@body, touch.shift(now, @time), edit now) }
 
   now
 }

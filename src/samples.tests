@@ -35,13 +35,13 @@ pub fn are_near(found: [F64], expected: [F64], tolerance: F64) -> Bool {
 }
 
 pub table Stuff | conductivity: F64 | density: F64 | specific_heat: F64 {
-  skin     | 0.37  | 1100.0 | 3400.0
-  wood     | 0.12  | 500.0  | 1500.0
-  steel    | 45.0  | 7850.0 | 480.0
-  glass    | 1.0   | 2500.0 | 750.0
-  foam     | 0.03  | 30.0   | 1400.0
-  aluminum | 237.0 | 2700.0 | 900.0
-  concrete | 1.4   | 2300.0 | 880.0
+  skin          | 0.37              | 1100.0       | 3400.0
+  wood          | 0.12              | 500.0        | 1500.0
+  steel         | 45.0              | 7850.0       | 480.0
+  glass         | 1.0               | 2500.0       | 750.0
+  foam          | 0.03              | 30.0         | 1400.0
+  aluminum      | 237.0             | 2700.0       | 900.0
+  concrete      | 1.4               | 2300.0       | 880.0
 }
 
 pub fn sheet(stuff: Stuff, thickness: F64, value: F64) -> Layer {

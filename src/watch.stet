@@ -8,6 +8,7 @@ import ./stage { Stage, solve_stage }
 import ./step { Step }
 import ./surroundings { Surroundings }
 import ./temperatures { check_temperature }
+import ./touch { Touch }
 
 // It's crossed as soon as the probe is at or past the number, which may be at time 0. After that,
 // creeping up to a melting point doesn't count: the probe has to pass it, or be where melting or
@@ -30,25 +31,37 @@ fn Threshold.is_at_melting_point(self, body: Body) -> Bool {
 pub data Passage {
   body: read Body,
   surroundings: read Surroundings,
+  touches: [Touch],
   start: F64,
   end: F64,
-  before: [F64],
-  after: [F64],
+  before: read Stage,
+  after: read Stage,
   // Values that are closer than this may differ only by rounding.
   noise: F64,
 }
 
 // Heat is interpolated, and not temperature, which has a corner wherever melting starts or ends.
 fn Passage.levels_at(self, time: F64) -> List<F64> {
-  if time == @end { return copy @after }
-  share = (time - @start) / (@end - @start)
-  List.filled_by(@before.size, i => @before[i] + share * (@after[i] - @before[i]))
+  if time == @end { return copy @after.levels }
+  (before, after, share) = (@before.levels[..], @after.levels[..], @share_at(time))
+  List.filled_by(before.size, i => before[i] + share * (after[i] - before[i]))
 }
+
+// A shift goes along the same straight line as the faces that it mends, and ends just as it is in a
+// profile.
+fn Passage.shift_at(self, touch: Touch, now: Stage, time: F64) -> F64 {
+  if time == @end { return touch.shift(now, time) }
+  (before, after) = (touch.shift(@before, @start), touch.shift(@after, @end))
+  before + @share_at(time) * (after - before)
+}
+
+fn Passage.share_at(self, time: F64) -> F64 { (time - @start) / (@end - @start) }
 
 fn Passage.which_are_met(self, thresholds: [Threshold], time: F64) -> List<Bool> {
   levels = @levels_at(time)
   conditions = @surroundings.at(@start, time)
-  now = solve_stage(@body, levels, 0.0, conditions)
+  var now = solve_stage(@body, levels, 0.0, conditions)
+  for touch in @touches { touch.apply(@body, @shift_at(touch, now, time), edit now) }
   (values, melted) = (@body.values(levels), @body.melted(levels))
   view = View { body: @body, values, melted, faces: now.faces }
   thresholds.map(threshold => {

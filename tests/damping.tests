@@ -1,6 +1,7 @@
 // Abrupt changes, met with steps that are far longer than a cell's own time scale.
 
 import diffusion { Boundary, Change, Layer, Problem, Schedule, Steps, solve }
+import ../src/bounds { Range }
 import ../src/samples { are_near, steel, unit_layer }
 import ./drawn { DrawnProblem, DrawnSteps }
 import ./radiant { DrawnRadiant }
@@ -131,10 +132,20 @@ fn expect_no_new_extreme(problem: Problem, steps: Steps, size: F64) {
   boundaries = problem.changes.map(change => change.boundary) + [problem.inner, problem.outer]
   given = (profiles[0].values + boundaries.flat_map(outside_values)).sorted()
   (low, high) = (given[0], given[given.size - 1])
+  ends = problem.layers.flat_map(layer => {
+    :linear(inner, outer) = layer.initial else panic("that's how a start is drawn")
+    [inner, outer]
+  })
+
   for profile in profiles {
     expect profile.values.all(value => low - 1e-11 * size <= value <= high + 1e-11 * size)
     faces = profile.faces.flat_map(each => [each.inner, each.outer])
-    expect faces.all(value => low - 1e-9 * size <= value <= high + 1e-9 * size)
+    for i, value in faces {
+      // Two layers meet between the ends of their starts, which lie beyond their cells' centers.
+      met = if 0 < i < faces.size - 1 { ends[(i - 1) / 2 * 2 + 1..][..2] } else { given[..] }
+      range = Range.of(given + met)
+      expect range.low - 1e-9 * size <= value <= range.high + 1e-9 * size
+    }
   }
 }
 
