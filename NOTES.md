@@ -27,6 +27,8 @@ None.
 13. Layers that touch never cross a threshold clearly beyond the value at which they meet, unless
     something else takes them there. "Clearly" is 2% of the starting difference. That doesn't cover a
     contact that melts or freezes, or the starts given cell by cell that README.md leaves out.
+14. My choice of scale never changes my answer, or leaves me without one. A body that settles at 0 °C
+    costs about what it does in kelvin.
 
 ## Other rules
 - "Within tolerance" is one part in 10^9 of the heat that the body holds and has exchanged. Heat held
@@ -36,6 +38,8 @@ None.
   from the step's length. Stopping one comes before accuracy.
 - The solver chooses the steps, unless the caller fixes their length. Fixed steps are the caller's
   choice, and aren't shortened where they mislead.
+- A value becomes 0 once it's both within 10^-100 of 0 and below one part in 10^100 of the largest so
+  far. So does a starting value that's within 10^-200 of 0.
 - `solve` puts no limit on the cells, so a problem can ask for all of the memory.
 - Melting happens at one temperature, with no change of density and no flow. No other property
   changes with temperature, and nor does an emissivity.

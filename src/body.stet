@@ -9,6 +9,10 @@ import ./radiation { Radiator }
 import ./shape { Shape }
 import ./temperatures { absolute_zero_of }
 
+// A start that's nearer to 0 is taken as 0. Runs that carry on from each other would otherwise die
+// away into floats that are too coarse to balance a ledger.
+const least_start = 1e-200
+
 // A cell's part in the chain. Each resistance is from the cell's center to that edge.
 pub data Node { volume: F64, capacity: F64, inner_resistance: F64, outer_resistance: F64 }
 
@@ -60,6 +64,10 @@ pub fn Body.new(problem: Problem) -> Body fails Failure {
     contacts.push(contact_of(layer, index, shape.area(span.inner)))
     gaps.push(gap_of(layer, "{field}.contact_emissivity", shape.area(span.inner), absolute_zero))
     initial.append(initial_levels(layer, "{field}.initial"))
+  }
+
+  for edit level in initial {
+    if level.abs() < least_start { level = 0.0 }
   }
 
   melts = problem.layers.map(layer => Melt.of(layer.material))

@@ -131,9 +131,10 @@ pub fn Emitter.miss(self, faces: [Faces]) -> F64 {
 }
 
 // A tangent's error is about the square of its miss, over the absolute temperature. This miss
-// leaves only the rounding that values of this size have anyway.
+// leaves only the rounding that values of this size have anyway, which stops shrinking near 0.
 pub fn Emitter.harmless_miss(self, size: F64) -> F64 {
-  (F64.epsilon() * size * @radiator.absolute(@value)).sqrt() + rounding * size
+  own_rounding = max(rounding * size, F64.smallest_normal())
+  (F64.epsilon() * size * @radiator.absolute(@value)).sqrt() + own_rounding
 }
 
 // Where to take the next tangent, if the one here gave these faces. A tangent overshoots on

@@ -10,6 +10,10 @@ import ./step { Step }
 // would shorten every step, since that distance is less than the range.
 const allowed_blur = 10.0
 
+// This is far below any rounding, and far above the least float. It's scaled down for a body whose
+// levels have all been less than 1.
+const trace = 1e-100
+
 pub type Steps =
   // Each step's estimated error is kept below this share of the range of values seen so far.
   | adaptive(F64)
@@ -23,6 +27,8 @@ pub type Pace {
   // The time scale of the body's quickest cell.
   quickest: F64,
   seen: Range = Range {},
+  // The furthest from 0 that any cell has been after a step.
+  greatest_level: F64 = 0.0,
 }
 
 pub fn Pace.new(steps: Steps, horizon: F64, quickest: F64) -> Pace fails Failure {
@@ -99,6 +105,15 @@ pub fn Pace.accepts(
 // Values that are closer than this may differ only by rounding.
 pub fn Pace.noise(self, body: Body) -> F64 {
   rounding * @seen.magnitude() + 16.0 * body.grain() + F64.smallest_normal()
+}
+
+// A level that's dying away toward 0 would end among the subnormal floats, and stay there. Those
+// are slow to work with, and so coarse that every step seems to overshoot. So it's put at 0 first.
+pub fn Pace.drop_traces(edit self, edit levels: [F64]) {
+  for edit level in levels {
+    if level.abs() > @greatest_level { @greatest_level = level.abs() }
+    if level.abs() < trace * min(@greatest_level, 1.0) { level = 0.0 }
+  }
 }
 
 // The worst estimated error, in a cell or in the ledger, over what it's allowed.

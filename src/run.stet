@@ -133,7 +133,7 @@ fn Run.step_toward(edit self, stop: F64) fails Failure {
   claim if succeeds { old @time <= @time <= stop }
 
   end = @pace.next_end(@time, stop)
-  step = take_step(@body, @surroundings, @state, @time, end)
+  var step = take_step(@body, @surroundings, @state, @time, end)
   if not are_finite(step.errors) { fail :overflow(@time) }
   blur = if @pace.is_adaptive() {
     @watch.blur(@body, @state, step, @pace.noise(@body))
@@ -144,6 +144,7 @@ fn Run.step_toward(edit self, stop: F64) fails Failure {
   if not @pace.accepts(@body, step, blur, @time, end, stop) { return }
 
   @pace.observe(step.values, step.after.faces)
+  @pace.drop_traces(edit step.after.levels)
   @observe_noise(end)
 
   // Only a damped step's first stage is a state that the body passes through.
