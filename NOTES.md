@@ -29,6 +29,8 @@ None.
     contact that melts or freezes, or the starts given cell by cell that README.md leaves out.
 14. My choice of scale never changes my answer, or leaves me without one. A body that settles at 0 °C
     costs about what it does in kelvin.
+15. With the default steps, a ramp in a source, a flux or an absorbed flux puts a profile's flows out by
+    at most 1% of the most that it supplies, in any cycle and whatever happened earlier in the run.
 
 ## Other rules
 - "Within tolerance" is one part in 10^9 of the heat that the body holds and has exchanged. Heat held
@@ -74,6 +76,8 @@ None.
   The edge of slush, and two fronts that share a cell, are only placed to within that cell.
 - `:at` on an interface reads the outer of the two layers.
 - Adaptive steps shorten near a threshold, so asking for one may change a profile within the tolerance.
+- "The most that a ramp supplies" is the larger end of its straight piece, for the whole layer or surface.
+  Only the part that's in force during the run counts. A jump with no ramp gets no such promise.
 - A threshold that's already met is crossed at time 0. One that's crossed and uncrossed inside a single
   step is missed. One that's only approached, such as the air's own temperature, may be met by rounding,
   unless it's a melting point.

@@ -4,6 +4,8 @@ import ./body { Body }
 import ./bounds { Range, clock_limit, rounding }
 import ./conduction { Faces }
 import ./failure { Failure, check, check_positive }
+import ./schedule { Ramp }
+import ./stage { Stage }
 import ./step { Step }
 
 // A probe may stray by this many tolerances of its distance from a threshold. At 1, any threshold
@@ -13,6 +15,15 @@ const allowed_blur = 10.0
 // This is far below any rounding, and far above the least float. It's scaled down for a body whose
 // levels have all been less than 1.
 const trace = 1e-100
+
+// While a ramp is felt, a flow may bend in an accurate step by this many tolerances of the ramp's
+// peak. By default that's 0.3%, and the flow is then out by less than that.
+const allowed_bend = 30.0
+
+// A step is short enough for a ramp if it's this share of the span, times the root of the tolerance.
+// By default that's 10%, or 2.5% for a damped step, whose flows lag by a quarter of its length.
+const accurate_share = 10.0
+const damped_share = 2.5
 
 pub type Steps =
   // Each step's estimated error is kept below this share of the range of values seen so far.
@@ -26,7 +37,12 @@ pub type Pace {
   wanted: F64,
   // The time scale of the body's quickest cell.
   quickest: F64,
+  pub readonly horizon: F64,
   seen: Range = Range {},
+  // Each supply's latest. It's empty until something has ramped.
+  ramps: List<Ramp?> = [],
+  // When the next profile is due.
+  pub due: F64 = 0.0,
   // The furthest from 0 that any cell has been after a step.
   greatest_level: F64 = 0.0,
 }
@@ -35,12 +51,12 @@ pub fn Pace.new(steps: Steps, horizon: F64, quickest: F64) -> Pace fails Failure
   match steps {
     :adaptive(tolerance) => {
       check_positive(tolerance, "steps.adaptive")
-      Pace { tolerance, wanted: F64.infinity(), quickest }
+      Pace { tolerance, wanted: F64.infinity(), quickest, horizon }
     }
     :fixed(length) => {
       check_positive(length, "steps.fixed")
       check(length >= clock_limit(horizon), "steps.fixed", :resolvable)
-      Pace { tolerance: none, wanted: length, quickest }
+      Pace { tolerance: none, wanted: length, quickest, horizon }
     }
   }
 }
@@ -68,10 +84,21 @@ pub fn Pace.observe(edit self, values: [F64], faces: [Faces]) {
   }
 }
 
+// A ramp is still felt after it has ended, though ever more slowly, since its span then grows.
+pub fn Pace.observe_ramps(edit self, ramps: [Ramp?]) {
+  for i, found in ramps {
+    ramp = found else continue
+    if ramp.peak == 0.0 { continue }
+    @ramps.grow_to(ramps.size, none)
+    @ramps[i] = Ramp { ..ramp, since: max(ramp.since, @ramps[i]?.since else ramp.since) }
+  }
+}
+
 // Decides whether to keep a step, and plans the next try.
 pub fn Pace.accepts(
   edit self,
   body: Body,
+  before: Stage,
   step: Step,
   blur: F64,
   start: F64,
@@ -87,6 +114,11 @@ pub fn Pace.accepts(
   if blur_ratio > ratio {
     ratio = @error_ratio(body, step, tolerance, stride(step)).clamp(ratio, blur_ratio)
   }
+
+  // After a damped step that lagged, the next looks like an overshoot unless it's longer. So one
+  // that passes is no reason to keep to its length.
+  ramp_ratio = @ramp_error(before, step, start, end) / tolerance
+  ratio = max(ratio, if step.is_damped and ramp_ratio <= 1.0 { ramp_ratio / 3.0 } else { ramp_ratio })
 
   // A body that starts at 0 all through has no range yet, so no step would ever be short enough.
   shortest = max(clock_limit(end), F64.epsilon() * min(@quickest, stop))
@@ -134,6 +166,38 @@ fn Pace.error_ratio(self, body: Body, step: Step, tolerance: F64, range: F64) ->
   }
 
   worst
+}
+
+// Cells that keep up with a supply show no error, and nor do those that it hardly warms beside the
+// range. So a step has to be short beside the ramp, or beside the time in which its error can die
+// away before a profile is due. An accurate one is let off if its flows kept to a straight line.
+fn Pace.ramp_error(self, before: Stage, step: Step, start: F64, end: F64) -> F64 {
+  if @ramps.is_empty() { return 0.0 }
+  (allowed, bend) = if step.is_damped {
+    (damped_share, F64.infinity())
+  } else {
+    (accurate_share, flow_bend(before, step))
+  }
+
+  var worst = 0.0
+  for found in @ramps {
+    ramp = found else continue
+    share = (end - start) / (allowed * max(start - ramp.since, @due - end))
+    worst = max(worst, min(bend / (allowed_bend * ramp.peak), share * share))
+  }
+
+  worst
+}
+
+// The most that a flow strayed from a straight line through the step.
+fn flow_bend(before: Stage, step: Step) -> F64 {
+  var bend = 0.0
+  for i, first in before.flows {
+    straight = first + step.share() * (step.after.flows[i] - first)
+    bend = max(bend, (step.midway.flows[i] - straight).abs())
+  }
+
+  bend
 }
 
 // The most that a flow changed between the stages, as a share of the largest flow.

@@ -78,6 +78,7 @@ pub fn Run.advance_to(edit self, time: F64, max_steps: Int) fails Failure {
   require @time <= time
   claim if succeeds { @time == time }
 
+  @pace.due = time
   while @time < time {
     corner = @corners.get(@corners.partition_point(each => each <= @time)) else time
     stop = min(min(corner, @surroundings.next_repeat(@time)), time)
@@ -141,7 +142,8 @@ fn Run.step_toward(edit self, stop: F64) fails Failure {
     0.0
   }
 
-  if not @pace.accepts(@body, step, blur, @time, end, stop) { return }
+  @pace.observe_ramps(@surroundings.ramps(@body, @time, @pace.horizon))
+  if not @pace.accepts(@body, @state, step, blur, @time, end, stop) { return }
 
   @pace.observe(step.values, step.after.faces)
   @pace.drop_traces(edit step.after.levels)

@@ -79,6 +79,12 @@ spec fn Schedule.jumps_at(self, number: Int, i: Int, duration: F64) -> Bool {
   from.1 != to.1 and (@is_stepped() or start == end or end - start < duration)
 }
 
+// The greatest size of a value that's changing. Its span is the time from `since` until now, which
+// is as long as it takes to change by that much, or as it has been since it jumped.
+pub data Ramp { peak: F64, since: F64 }
+
+pub fn Ramp.times(self, factor: F64) -> Ramp { Ramp { ..self, peak: factor * @peak } }
+
 data Point { time: F64, value: F64 }
 
 // The point with its time on the clock. With no lap, it already is.
@@ -280,6 +286,22 @@ inline fn Curve.value_on(self, lap: Lap?, start: F64, time: F64) -> F64 {
   after = @points[passed].on(lap)
   if time == after.time { return after.value }
   before.value + (after.value - before.value) * ((time - before.time) / (after.time - before.time))
+}
+
+// The straight piece that follows `start`, unless it's level. Only its part that's in force counts,
+// which is between `from` and `until`.
+pub fn Curve.ramp(self, start: F64, from: F64, until: F64) -> Ramp? {
+  if @points.size == 1 { return none }
+  lap = @period.map(period => Lap.new(period, lap_number(period, start)))
+  passed = @count_until(lap, start)
+  if passed == 0 or passed == @points.size { return none }
+  (before, after) = (@points[passed - 1].on(lap), @points[passed].on(lap))
+  if before.value == after.value { return none }
+  (first, last) = (max(before.time, from), min(after.time, until))
+  peak = max(@value_on(lap, start, first).abs(), @value_on(lap, start, last).abs())
+  since = start - peak / (after.value - before.value).abs() * (after.time - before.time)
+  is_abrupt = first == from or @has_jumped(first - clock_limit(first), first, 0.0)
+  Ramp { peak, since: if is_abrupt { max(since, first) } else { since } }
 }
 
 // Whether a change that took less than `duration` ended after `since`, and by `now`.

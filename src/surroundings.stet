@@ -6,7 +6,7 @@ import ./exposed { Exposed }
 import ./failure { Failure, check, check_not_negative, check_share }
 import ./problem { Boundary, Problem, Side }
 import ./radiation { Radiator }
-import ./schedule { Curve }
+import ./schedule { Curve, Ramp }
 
 // A boundary at one instant, for its whole surface.
 pub type Link =
@@ -371,6 +371,31 @@ pub fn Surroundings.during(self, start: F64, value_time: F64, supply_time: F64) 
 
 // The conditions at one time, within a step that begins at `start`.
 pub fn Surroundings.at(self, start: F64, time: F64) -> Conditions { @during(start, time, time) }
+
+// What's ramping just after `start`, among the sources and then the two sides' given or absorbed
+// fluxes. Each peak is for a whole layer or surface, and is reached by `horizon`.
+pub fn Surroundings.ramps(self, body: Body, start: F64, horizon: F64) -> List<Ramp?> {
+  var ramps = List<Ramp?>()
+  for layer, span in body.grid.layers {
+    found = @sources[layer].ramp(start, 0.0, horizon)
+    ramps.push(found.map(ramp => ramp.times(body.shape.volume(span.inner, span.outer))))
+  }
+
+  ramps.push(side_ramp(@inner, start, horizon))
+  ramps.push(side_ramp(@outer, start, horizon))
+  ramps
+}
+
+fn side_ramp(periods: [Period], start: F64, horizon: F64) -> Ramp? {
+  next = periods.partition_point(period => period.from <= start)
+  period = periods[next - 1]
+  until = min(periods.get(next)?.from else horizon, horizon)
+  match period.coupling {
+    :area(area) => (try period.curve.ramp(start, period.from, until)).times(area)
+    :exposed(area, _, _) => (try period.absorbed.ramp(start, period.from, until)).times(area)
+    :resistance(_) => none
+  }
+}
 
 // Whether a step of this length would be one of the first two after an abrupt change. That's the
 // start, a new boundary, a jump, or a ramp so much shorter than the step that it acts as a jump.
