@@ -27,8 +27,9 @@ None.
 13. Layers that touch never cross a threshold clearly beyond the value at which they meet, unless
     something else takes them there. "Clearly" is 2% of the starting difference. That doesn't cover a
     contact that melts or freezes, or the starts given cell by cell that README.md leaves out.
-14. My choice of scale never changes my answer, or leaves me without one. A body that settles at 0 °C
-    costs about what it does in kelvin.
+14. Neither my choice of scale nor a layer beyond a vacuum changes my answer, or leaves me without one.
+    A body that settles at 0 °C costs about what it does in kelvin. On either side of a vacuum, crossings
+    and the failure below absolute zero come when they would with an insulated surface there.
 15. With the default steps, a ramp in a source, a flux or an absorbed flux puts a profile's flows out by
     at most 1% of the most that it supplies, in any cycle and whatever happened earlier in the run.
 
@@ -93,4 +94,6 @@ None.
 - A radiating face is either face of a gap, or a surface while its emissivity is above 0. Only those
   fail a run, so a sink may still take any other part of the body below absolute zero.
 - The time of that failure is the end of the first step, or half of a damped step, that went below.
+- Both sides of a vacuum take the same steps, so their answers match an insulated surface's to within
+  the steps' own error, and not to the bit.
 - An absorbed flux isn't counted as radiation, even if it's sunshine.

@@ -99,7 +99,7 @@ pub fn solve(
     problem.layers,
     body,
     surroundings,
-    Pace.new(steps, horizon, body.quickest_time()),
+    Pace.new(steps, horizon, body),
     Watch.new(thresholds, body),
   )
 

@@ -108,8 +108,9 @@ fn Arrival.has_reached_face(self, layer: Size, side: Side, excess: F64) -> Bool 
   if is_surface and link.held_value() is not none { return excess >= 0.0 }
 
   // The next layer can make an interface creep, however much of the cell has changed. A front shows
-  // itself there by passing the point, so that only leaves a source.
-  if not is_surface and @power(cell) == 0.0 { return false }
+  // itself there by passing the point, so that only leaves a source. It can't across a vacuum.
+  is_free = is_surface or @view.body.has_vacuum(if side == :inner { layer } else { layer + 1 })
+  if not is_free and @power(cell) == 0.0 { return false }
 
   // A face that's kept cold hasn't begun to melt, even with slush behind it. But if the cell's
   // source makes up for all that the face draws off, the melting is within that cell of it.

@@ -13,6 +13,9 @@ import ./temperatures { absolute_zero_of }
 // away into floats that are too coarse to balance a ledger.
 const least_start = 1e-200
 
+// A contact that doesn't radiate is a vacuum if it resists this many times more than its two layers.
+const vacuum_ratio = 1e9
+
 // A cell's part in the chain. Each resistance is from the cell's center to that edge.
 pub data Node { volume: F64, capacity: F64, inner_resistance: F64, outer_resistance: F64 }
 
@@ -26,6 +29,8 @@ pub data Body {
   gaps: List<Radiator?>,
   // For each layer, the resistance to conduction from its inner face to the outer surface.
   onward: List<F64>,
+  // For each layer, which compartment it's in. Vacuums part them, and they count from 0.
+  compartments: List<Size>,
   melts: List<Melt?>,
   // Each cell's level at time 0.
   initial: List<F64>,
@@ -73,7 +78,8 @@ pub fn Body.new(problem: Problem) -> Body fails Failure {
   melts = problem.layers.map(layer => Melt.of(layer.material))
   if melts.any(each => each is some(melt) and not melt.is_representable()) { fail :overflow(0.0) }
   onward = onward_resistances(grid, nodes, contacts)
-  Body { shape, grid, nodes, contacts, gaps, onward, melts, initial, absolute_zero }
+  compartments = compartments_of(grid, nodes, contacts, gaps)
+  Body { shape, grid, nodes, contacts, gaps, onward, compartments, melts, initial, absolute_zero }
 }
 
 pub fn Body.values(self, levels: [F64]) -> List<F64> {
@@ -117,6 +123,13 @@ pub fn Body.grain(self) -> F64 {
 }
 
 pub fn Body.melt_of(self, cell: Size) -> Melt? { @melts[@grid.cells[cell].layer] }
+
+// Whether a vacuum lies between this layer and the one before it.
+pub fn Body.has_vacuum(self, layer: Size) -> Bool {
+  layer > 0 and @compartments[layer - 1] != @compartments[layer]
+}
+
+pub fn Body.compartment_count(self) -> Size { @compartments[@compartments.size - 1] + 1 }
 
 // How fast this power would change a cell's value, in the phase that has the least capacity.
 pub fn Body.fastest_rate(self, cell: Size, power: F64) -> F64 {
@@ -170,6 +183,18 @@ fn onward_resistances(grid: Grid, nodes: [Node], contacts: [F64]) -> List<F64> {
   }
 
   onward
+}
+
+fn compartments_of(grid: Grid, nodes: [Node], contacts: [F64], gaps: [Radiator?]) -> List<Size> {
+  var compartments: List<Size> = [0]
+  for layer in 1..grid.layers.size {
+    beside = nodes[grid.layers[layer - 1].first..grid.layers[layer].end]
+    resistance = beside.sum(node => node.inner_resistance + node.outer_resistance)
+    is_vacuum = gaps[layer] is none and contacts[layer] > vacuum_ratio * resistance
+    compartments.push(compartments[layer - 1] + if is_vacuum { 1 } else { 0 })
+  }
+
+  compartments
 }
 
 fn contact_of(layer: Layer, index: Size, area: F64) -> F64 fails Failure {

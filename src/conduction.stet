@@ -97,13 +97,18 @@ pub fn conduct(body: Body, linear: Linearized, duration: F64, conditions: Condit
 }
 
 // How far the value would drop if all that's supplied had to flow out through the whole body. The
-// ladder works with that drop, so values have its rounding even where the heat never gets to.
+// ladder works with that drop, so values have its rounding even where the heat never gets to. It
+// only carries heat over a plain contact if most of it really crosses, so that drop is in the values.
 pub fn supplied_drop(body: Body, conditions: Conditions) -> F64 {
   var supplied = if conditions.inner is :supplied(rate) { rate.abs() } else { 0.0 }
   var total = 0.0
   for layer, span in body.grid.layers {
-    drop = supplied * body.contacts[layer]
-    total += body.gaps[layer].map(gap => min(drop, gap.emitting(supplied))) else drop
+    if body.gaps[layer] is some(gap) {
+      total += min(supplied * body.contacts[layer], gap.emitting(supplied))
+    } else if body.has_vacuum(layer) {
+      supplied = 0.0
+    }
+
     ratio = body.melts[layer].map(melt => min(melt.conductivity_ratio, 1.0)) else 1.0
     for node in body.nodes[span.first..span.end] {
       supplied += conditions.sources[layer].abs() * node.volume
@@ -127,6 +132,7 @@ fn eliminate(body: Body, linear: Linearized, duration: F64, conditions: Conditio
   var gains = List<Gain>(), entries = List<Entry>()
   gains.reserve(linear.lines.size)
   for layer, span in body.grid.layers {
+    var shift = 0.0
     if body.gaps[layer] is some(gap) {
       upstream.cross(
         gap,
@@ -135,10 +141,10 @@ fn eliminate(body: Body, linear: Linearized, duration: F64, conditions: Conditio
         linear.guessed[layer].inner,
       )
     } else {
+      if body.contacts[layer] > upstream.resistance { shift = upstream.keep_supplied() }
       upstream.pass(body.contacts[layer])
     }
 
-    var shift = 0.0
     if radiates_into(body, conditions, layer) {
       face = linear.guessed[layer].inner
       if upstream.acts_as_flux(body, layer, face, duration) { shift = upstream.shift_to(face) }
@@ -199,6 +205,13 @@ fn Upstream.shift_to(edit self, value: F64) -> F64 {
   @value = value
   @supplied += shift
   shift
+}
+
+// Says the same of the point with nothing supplied, and returns the change. A resistance that turns
+// most of the flow back would otherwise magnify its rounding, and a vacuum would do so without limit.
+fn Upstream.keep_supplied(edit self) -> F64 {
+  @value += @resistance * @supplied
+  -replace(edit @supplied, 0.0)
 }
 
 fn Upstream.excess_into(self, value: F64, resistance: F64) -> F64 {

@@ -116,10 +116,9 @@ fn Emitter.radiated(self, loss: F64) -> F64 {
 // Counting from at least 1 K saves following a body for ever on its way to absolute zero.
 pub fn Emitter.drift(self, later: Emitter) -> F64 {
   (face, facing) = (@radiator.absolute(@value), @radiator.absolute(@facing))
-  moved = max(
-    (@radiator.absolute(later.value) - face).abs(),
-    (@radiator.absolute(later.facing) - facing).abs(),
-  )
+
+  // A move below absolute zero counts too, or one long step could take the face far past it.
+  moved = max((later.value - @value).abs(), (later.facing - @facing).abs())
   moved / max(max(face, facing), 1.0)
 }
 

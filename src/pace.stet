@@ -38,7 +38,8 @@ pub type Pace {
   // The time scale of the body's quickest cell.
   quickest: F64,
   pub readonly horizon: F64,
-  seen: Range = Range {},
+  // The values so far in each compartment, so that none excuses another's errors.
+  seen: List<Range>,
   // Each supply's latest. It's empty until something has ramped.
   ramps: List<Ramp?> = [],
   // When the next profile is due.
@@ -47,16 +48,17 @@ pub type Pace {
   greatest_level: F64 = 0.0,
 }
 
-pub fn Pace.new(steps: Steps, horizon: F64, quickest: F64) -> Pace fails Failure {
+pub fn Pace.new(steps: Steps, horizon: F64, body: Body) -> Pace fails Failure {
+  (quickest, seen) = (body.quickest_time(), List.filled(body.compartment_count(), Range {}))
   match steps {
     :adaptive(tolerance) => {
       check_positive(tolerance, "steps.adaptive")
-      Pace { tolerance, wanted: F64.infinity(), quickest, horizon }
+      Pace { tolerance, wanted: F64.infinity(), quickest, horizon, seen }
     }
     :fixed(length) => {
       check_positive(length, "steps.fixed")
       check(length >= clock_limit(horizon), "steps.fixed", :resolvable)
-      Pace { tolerance: none, wanted: length, quickest, horizon }
+      Pace { tolerance: none, wanted: length, quickest, horizon, seen }
     }
   }
 }
@@ -76,11 +78,12 @@ pub fn Pace.next_end(self, time: F64, stop: F64) -> F64 {
 
 // Only give this states that the body has really been in. A trial step that was far too long would
 // otherwise excuse its own error.
-pub fn Pace.observe(edit self, values: [F64], faces: [Faces]) {
-  for value in values { @seen.include(value) }
-  for each in faces {
-    @seen.include(each.inner)
-    @seen.include(each.outer)
+pub fn Pace.observe(edit self, body: Body, values: [F64], faces: [Faces]) {
+  for layer, span in body.grid.layers {
+    edit seen = @seen[body.compartments[layer]]
+    for value in values[span.first..span.end] { seen.include(value) }
+    seen.include(faces[layer].inner)
+    seen.include(faces[layer].outer)
   }
 }
 
@@ -106,13 +109,13 @@ pub fn Pace.accepts(
   stop: F64,
 ) -> Bool {
   tolerance = @tolerance else return true
-  var ratio = @error_ratio(body, step, tolerance, @seen.high - @seen.low)
+  var ratio = @error_ratio(body, step, tolerance, @seen.map(seen => seen.high - seen.low))
 
   // An error that's small beside the range can be all of a probe's distance from its threshold. So
   // a threshold may have it judged by the step's own stride. Stopping there bounds the work.
   blur_ratio = blur / (allowed_blur * tolerance)
   if blur_ratio > ratio {
-    ratio = @error_ratio(body, step, tolerance, stride(step)).clamp(ratio, blur_ratio)
+    ratio = @error_ratio(body, step, tolerance, strides(body, step)).clamp(ratio, blur_ratio)
   }
 
   // After a damped step that lagged, the next looks like an overshoot unless it's longer. So one
@@ -136,7 +139,9 @@ pub fn Pace.accepts(
 
 // Values that are closer than this may differ only by rounding.
 pub fn Pace.noise(self, body: Body) -> F64 {
-  rounding * @seen.magnitude() + 16.0 * body.grain() + F64.smallest_normal()
+  var magnitude = 0.0
+  for seen in @seen { magnitude = max(magnitude, seen.magnitude()) }
+  rounding * magnitude + 16.0 * body.grain() + F64.smallest_normal()
 }
 
 // A level that's dying away toward 0 would end among the subnormal floats, and stay there. Those
@@ -149,20 +154,24 @@ pub fn Pace.drop_traces(edit self, edit levels: [F64]) {
 }
 
 // The worst estimated error, in a cell or in the ledger, over what it's allowed.
-fn Pace.error_ratio(self, body: Body, step: Step, tolerance: F64, range: F64) -> F64 {
-  degrees = tolerance * range + @noise(body)
+fn Pace.error_ratio(self, body: Body, step: Step, tolerance: F64, ranges: [F64]) -> F64 {
+  noise = @noise(body)
+  widest = ranges.max() else panic("a body has a compartment")
 
   // A body that keeps up with a ramp shows no error in its cells, however long the step. But a bias
   // then sends too much heat through it, unless the flows hardly feel the ramp.
-  var worst = min(step.bias / degrees, max(flow_drift(step), step.radiant_drift) / tolerance)
+  var worst = min(step.bias / (tolerance * widest + noise), max(flow_drift(step), step.radiant_drift) / tolerance)
 
   // Nor do its cells show that radiation follows a curve, along a ramp that's straight.
   worst = max(worst, step.radiant_drift * step.radiant_drift / max(tolerance, rounding))
-  for i, error in step.errors {
-    allowed = body.melt_of(i)
-        .map(melt => melt.allowed_error(step.after.levels[i], degrees, tolerance))
-      else degrees
-    worst = max(worst, error / allowed)
+  for layer, span in body.grid.layers {
+    degrees = tolerance * ranges[body.compartments[layer]] + noise
+    for i in span.first..span.end {
+      allowed = body.melts[layer]
+          .map(melt => melt.allowed_error(step.after.levels[i], degrees, tolerance))
+        else degrees
+      worst = max(worst, step.errors[i] / allowed)
+    }
   }
 
   worst
@@ -211,12 +220,15 @@ fn flow_drift(step: Step) -> F64 {
   drift / largest
 }
 
-// The furthest that a cell moved between the stages.
-fn stride(step: Step) -> F64 {
-  var furthest = 0.0
-  for i, level in step.after.levels {
-    furthest = max(furthest, (level - step.midway.levels[i]).abs())
+// The furthest that a cell of each compartment moved between the stages.
+fn strides(body: Body, step: Step) -> List<F64> {
+  var strides = List.filled(body.compartment_count(), 0.0)
+  for layer, span in body.grid.layers {
+    edit furthest = strides[body.compartments[layer]]
+    for i in span.first..span.end {
+      furthest = max(furthest, (step.after.levels[i] - step.midway.levels[i]).abs())
+    }
   }
 
-  furthest
+  strides
 }

@@ -97,7 +97,7 @@ pub fn Run.advance_to(edit self, time: F64, max_steps: Int) fails Failure {
 // At a corner, a surface can jump before any cell has moved.
 fn Run.observe_instant(edit self) {
   @state = solve_stage(@body, @state.levels, 0.0, @surroundings.at(@time, @time))
-  @pace.observe(@body.values(@state.levels), @state.faces)
+  @pace.observe(@body, @body.values(@state.levels), @state.faces)
   @observe_noise(@time)
   @watch.look(Passage {
     body: @body,
@@ -145,7 +145,7 @@ fn Run.step_toward(edit self, stop: F64) fails Failure {
   @pace.observe_ramps(@surroundings.ramps(@body, @time, @pace.horizon))
   if not @pace.accepts(@body, @state, step, blur, @time, end, stop) { return }
 
-  @pace.observe(step.values, step.after.faces)
+  @pace.observe(@body, step.values, step.after.faces)
   @pace.drop_traces(edit step.after.levels)
   @observe_noise(end)
 
