@@ -1,7 +1,10 @@
 # Notes
 
 ## Open questions
-None.
+- Is a promise for coated surfaces that's a little narrower again acceptable? You accepted one "if it's
+  true", with the next layer counting once heat is more than half through. That's true of a flux on a slab.
+  But with a strong film, or at a small cavity, a crossing at just under a half can be 10% out when the next
+  layer is very thick. So for anything but a flux on a slab, rule 7 counts the next layer from two fifths.
 
 ## Rules that must always hold
 1. Every cell lies within exactly one layer, and the cells fill the layers that I gave, with no gaps.
@@ -16,7 +19,9 @@ None.
 6. A problem that makes no sense is refused, with the field that's wrong. I never get NaN as an answer.
 7. A surface that suddenly meets a flux or a film, or is suddenly exposed, crosses a threshold within 5%
    of the right time, with the default cells and steps, once heat has soaked in a 150th of its layer.
-   That doesn't cover one that melts or freezes before it crosses.
+   Once heat has soaked more than half through that layer, this also needs a 150th of the next, and so on
+   through the body, each by its own diffusivity. For anything but a flux on a slab, read two fifths for
+   that half. It doesn't cover a surface that melts or freezes before it crosses.
 8. Rounding never decides when a thawing or freezing core reaches its melting point.
 9. However long the steps, a profile's flows at exposed surfaces and gaps, and their radiation, follow
    their laws at the faces that it reports, to a millionth of the largest term, beyond rounding.
