@@ -51,6 +51,16 @@ test "a sink in a flask fails the run when it drags a radiating face below absol
   expect solve(problem, [1e4]) fails :below_absolute_zero(time) and time.is_near(2423.0, 24.23)
 }
 
+test "a furnace beyond a vacuum doesn't loosen the steps of a plate that cools by a degree" {
+  (plate, furnace) = (sheet(:steel, 0.05, 21.0), sheet(:steel, 0.05, 3000.0))
+  alone = Problem { layers: [plate], inner: :held(:constant(20.0)) }
+  beside = Problem { ..alone, layers: [plate, Layer { ..furnace, contact_resistance: 1e30 }] }
+  [expected, found] = [alone, beside].map(
+    problem => solve(problem, [100.0]).profiles[0].faces[0].outer
+  ) else panic("there are two")
+  expect found.is_near(expected, 1e-5)
+}
+
 type Vastness = Int where 12 <= it <= 300
 
 // What lies beyond the vacuum.
@@ -155,9 +165,11 @@ test "crossings beside a vacuum come when they would with an insulated surface" 
       continue
     }
 
-    // Both sides share their steps, so those differ. Whether one is damped can turn on a trace.
-    expect found[i] is some(other)
-      and other.is_near(time, if beyond.is_fixed { 50.0 } else { 0.01 * time })
+    // Both sides share their steps, so those differ. Whether one is damped can turn on a trace, and
+    // a front that enters a cell is only timed to within a step, which is long if the cell is wide.
+    share = 0.01 + if melts { 0.3 / F64(layer.cells).powi(2) } else { 0.0 }
+    allowed = if beyond.is_fixed { 100.0 } else { share * time }
+    expect found[i] is some(other) and other.is_near(time, allowed)
   }
 }
 
