@@ -13,7 +13,7 @@ import ./temperatures { absolute_zero_of }
 // away into floats that are too coarse to balance a ledger.
 const least_start = 1e-200
 
-// A contact that doesn't radiate is a vacuum if it resists this many times more than its two layers.
+// A contact with no gap is a vacuum if it resists this many times more than its two layers.
 const vacuum_ratio = 1e9
 
 // A cell's part in the chain. Each resistance is from the cell's center to that edge.

@@ -98,7 +98,8 @@ pub fn conduct(body: Body, linear: Linearized, duration: F64, conditions: Condit
 
 // How far the value would drop if all that's supplied had to flow out through the whole body. The
 // ladder works with that drop, so values have its rounding even where the heat never gets to. It
-// only carries heat over a plain contact if most of it really crosses, so that drop is in the values.
+// only carries heat over a plain contact if most of it really crosses, so the values show that
+// drop.
 pub fn supplied_drop(body: Body, conditions: Conditions) -> F64 {
   var supplied = if conditions.inner is :supplied(rate) { rate.abs() } else { 0.0 }
   var total = 0.0
@@ -207,8 +208,8 @@ fn Upstream.shift_to(edit self, value: F64) -> F64 {
   shift
 }
 
-// Says the same of the point with nothing supplied, and returns the change. A resistance that turns
-// most of the flow back would otherwise magnify its rounding, and a vacuum would do so without limit.
+// Says the same of the point with nothing supplied, and returns the change. A contact that turns
+// most of the flow back would otherwise magnify its rounding, and a vacuum without limit.
 fn Upstream.keep_supplied(edit self) -> F64 {
   @value += @resistance * @supplied
   -replace(edit @supplied, 0.0)

@@ -14,14 +14,14 @@ const allowed_blur = 10.0
 
 // This is far below any rounding, and far above the least float. It's scaled down for a body whose
 // levels have all been less than 1.
-const trace = 1e-100
+const least_trace = 1e-100
 
 // While a ramp is felt, a flow may bend in an accurate step by this many tolerances of the ramp's
 // peak. By default that's 0.3%, and the flow is then out by less than that.
 const allowed_bend = 30.0
 
-// A step is short enough for a ramp if it's this share of the span, times the root of the tolerance.
-// By default that's 10%, or 2.5% for a damped step, whose flows lag by a quarter of its length.
+// A step is short enough for a ramp if it's this share of the span, times the tolerance's root. By
+// default that's 10%, or 2.5% for a damped step, whose flows lag by a quarter of its length.
 const accurate_share = 10.0
 const damped_share = 2.5
 
@@ -120,8 +120,9 @@ pub fn Pace.accepts(
 
   // After a damped step that lagged, the next looks like an overshoot unless it's longer. So one
   // that passes is no reason to keep to its length.
-  ramp_ratio = @ramp_error(before, step, start, end) / tolerance
-  ratio = max(ratio, if step.is_damped and ramp_ratio <= 1.0 { ramp_ratio / 3.0 } else { ramp_ratio })
+  var ramp_ratio = @ramp_error(before, step, start, end) / tolerance
+  if step.is_damped and ramp_ratio <= 1.0 { ramp_ratio /= 3.0 }
+  ratio = max(ratio, ramp_ratio)
 
   // A body that starts at 0 all through has no range yet, so no step would ever be short enough.
   shortest = max(clock_limit(end), F64.epsilon() * min(@quickest, stop))
@@ -149,27 +150,27 @@ pub fn Pace.noise(self, body: Body) -> F64 {
 pub fn Pace.drop_traces(edit self, edit levels: [F64]) {
   for edit level in levels {
     if level.abs() > @greatest_level { @greatest_level = level.abs() }
-    if level.abs() < trace * min(@greatest_level, 1.0) { level = 0.0 }
+    if level.abs() < least_trace * min(@greatest_level, 1.0) { level = 0.0 }
   }
 }
 
 // The worst estimated error, in a cell or in the ledger, over what it's allowed.
 fn Pace.error_ratio(self, body: Body, step: Step, tolerance: F64, ranges: [F64]) -> F64 {
   noise = @noise(body)
-  widest = ranges.max() else panic("a body has a compartment")
+  allowed_bias = tolerance * (ranges.max() else panic("a body has a compartment")) + noise
 
   // A body that keeps up with a ramp shows no error in its cells, however long the step. But a bias
   // then sends too much heat through it, unless the flows hardly feel the ramp.
-  var worst = min(step.bias / (tolerance * widest + noise), max(flow_drift(step), step.radiant_drift) / tolerance)
+  var worst = min(step.bias / allowed_bias, max(flow_drift(step), step.radiant_drift) / tolerance)
 
   // Nor do its cells show that radiation follows a curve, along a ramp that's straight.
   worst = max(worst, step.radiant_drift * step.radiant_drift / max(tolerance, rounding))
   for layer, span in body.grid.layers {
     degrees = tolerance * ranges[body.compartments[layer]] + noise
     for i in span.first..span.end {
-      allowed = body.melts[layer]
-          .map(melt => melt.allowed_error(step.after.levels[i], degrees, tolerance))
-        else degrees
+      allowed = body.melts[layer].map(
+        melt => melt.allowed_error(step.after.levels[i], degrees, tolerance)
+      ) else degrees
       worst = max(worst, step.errors[i] / allowed)
     }
   }
