@@ -1,5 +1,8 @@
 # Reviews
 
+Bugs 1, 2, 4, 5 and 6 below have since been fixed, and their cases are in tests/. For bug 3, README.md
+now makes a narrower promise. The named gaps still stand.
+
 ## 2027-01-08, of commit 02e1283
 
 Four bugs. None needs a repeating schedule, and the ticket's six cases pass.
