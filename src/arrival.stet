@@ -6,20 +6,14 @@
 
 import ./probe { Probe, Site, View }
 import ./problem { Side }
+import ./rounding { least_arrival_share }
 import ./surroundings { Conditions }
-
-// A step can leave several roundings in a value before anything counts as an error.
-pub const roundings = 16.0
-
-// Rounding can add to a waiting cell's latent heat in every step. This allows for a long run of
-// them.
-const least_share = 1e-6
 
 pub data Arrival {
   view: View,
   conditions: read Conditions,
-  // Values that are closer than this may differ only by rounding.
-  noise: F64,
+  // The most that rounding can carry a value past the point.
+  margin: F64,
   // The body's `greatest_capacity`.
   capacity: F64,
   point: F64,
@@ -30,11 +24,11 @@ pub data Arrival {
 // Nothing has crept yet at time 0, so a probe that reads the point was put there by the caller. A
 // liquid's reading may be a rounding off what they gave.
 pub fn Arrival.is_met_at_start(self, probe: Probe) -> Bool {
-  @excess(@view.measure(probe)) >= -@margin()
+  @excess(@view.measure(probe)) >= -@margin
 }
 
 pub fn Arrival.is_met_later(self, probe: Probe) -> Bool {
-  if @excess(@view.measure(probe)) > @margin() { return true }
+  if @excess(@view.measure(probe)) > @margin { return true }
   match probe {
     :at(position) => {
       (before, after) = @view.sites_around(position)
@@ -63,9 +57,6 @@ fn Arrival.forward(self, rise: F64) -> F64 {
   if @is_rising { rise } else { -rise }
 }
 
-// The most that rounding can carry a value past the point.
-fn Arrival.margin(self) -> F64 { roundings * @noise }
-
 fn Arrival.cells_of(self, layer: Size) -> List<Site> {
   span = @view.body.grid.layers[layer]
   List.filled_by(span.end - span.first, i => Site.cell(span.first + i))
@@ -86,7 +77,7 @@ fn Arrival.has_reached_or_touches(self, site: Site) -> Bool {
 
 fn Arrival.has_reached(self, site: Site) -> Bool {
   excess = @excess(@view.value_of(site))
-  excess > @margin() or match site {
+  excess > @margin or match site {
     :cell(cell) => @has_begun(cell)
     :face(layer, side) => @has_reached_face(layer, side, excess)
   }
@@ -114,7 +105,7 @@ fn Arrival.has_reached_face(self, layer: Size, side: Side, excess: F64) -> Bool 
 
   // A face that's kept cold hasn't begun to melt, even with slush behind it. But if the cell's
   // source makes up for all that the face draws off, the melting is within that cell of it.
-  @has_begun(cell) and -excess <= @power(cell) * resistance + @margin()
+  @has_begun(cell) and -excess <= @power(cell) * resistance + @margin
 }
 
 // Whether a cell has begun to change phase at this point. One that a source is driving has begun
@@ -126,7 +117,7 @@ fn Arrival.has_begun(self, cell: Size) -> Bool {
   changed = if @is_rising { @view.melted[cell] } else { 1.0 - @view.melted[cell] }
   if @power(cell) > 0.0 { return changed > 0.0 }
   latent_heat = melt.latent * @view.body.nodes[cell].capacity
-  changed > least_share + @margin() * (@capacity / latent_heat)
+  changed > least_arrival_share + @margin * (@capacity / latent_heat)
 }
 
 // How hard a cell's source drives it toward the point.

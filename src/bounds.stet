@@ -1,29 +1,9 @@
 // The maximum principle: conduction alone never makes a new high or low.
 
 import ./body { Body }
+import ./range { Range }
+import ./rounding { rounding_share, step_noise }
 import ./surroundings { Conditions }
-
-// How far rounding can move a number in one step, as a share of its size.
-pub const rounding = 64.0 * F64.epsilon()
-
-// The clock's rounding would be a large part of any shorter step.
-pub fn clock_limit(time: F64) -> F64 { max(16.0 * F64.epsilon() * time, F64.smallest_normal()) }
-
-// The least and the greatest of the numbers that it has been given.
-pub data Range { low: F64 = F64.infinity(), high: F64 = -F64.infinity() }
-
-pub fn Range.of(numbers: [F64]) -> Range {
-  var range = Range {}
-  for number in numbers { range.include(number) }
-  range
-}
-
-pub fn Range.include(edit self, number: F64) {
-  if number < @low { @low = number }
-  if number > @high { @high = number }
-}
-
-pub fn Range.magnitude(self) -> F64 { max(@low.abs(), @high.abs()) }
 
 // Whether a step made a high or a low that the conditions at its two ends can't explain.
 pub fn overshoots(
@@ -47,10 +27,10 @@ pub fn overshoots(
     rates.include(supplied.high)
   }
 
-  low = allowed.low + rates.low * length * (1.0 + rounding)
-  high = allowed.high + rates.high * length * (1.0 + rounding)
-  slack = rounding * allowed.magnitude() + body.grain()
-  after.any(value => value < low - slack or value > high + slack)
+  low = allowed.low + rates.low * length * (1.0 + rounding_share)
+  high = allowed.high + rates.high * length * (1.0 + rounding_share)
+  noise = step_noise(allowed.magnitude(), body.grain())
+  after.any(value => value < low - noise or value > high + noise)
 }
 
 // The fastest that sources and given fluxes could cool and warm any cell, if none conducted.

@@ -1,10 +1,10 @@
 // The faces that radiate, at one instant.
 
 import ./body { Body }
-import ./bounds { rounding }
 import ./conduction { Faces }
 import ./problem { Side }
 import ./radiation { Radiator }
+import ./rounding { rounding_share }
 import ./stage { Stage }
 import ./surroundings { Conditions }
 
@@ -69,10 +69,10 @@ pub fn emitters(body: Body, conditions: Conditions, faces: [Faces]) -> List<Emit
   found
 }
 
-// Whether a radiating face is more than `slack` below absolute zero.
-pub fn is_below_zero(body: Body, conditions: Conditions, faces: [Faces], slack: F64) -> Bool {
+// Whether a radiating face is more than `margin` below absolute zero.
+pub fn is_below_zero(body: Body, conditions: Conditions, faces: [Faces], margin: F64) -> Bool {
   zero = body.absolute_zero else return false
-  emitters(body, conditions, faces).any(emitter => emitter.value < zero - slack)
+  emitters(body, conditions, faces).any(emitter => emitter.value < zero - margin)
 }
 
 // Whether any face clearly radiates one way in `found`, and doesn't in `other`.
@@ -84,7 +84,7 @@ pub fn has_reversed(found: [Emitter], other: [Emitter]) -> Bool {
 
 // This is 0 for a difference that may only be rounding.
 fn Emitter.direction(self) -> Int {
-  if @value.is_near(@facing, rounding * max(@value.abs(), @facing.abs())) { return 0 }
+  if @value.is_near(@facing, rounding_share * max(@value.abs(), @facing.abs())) { return 0 }
   if @value > @facing { 1 } else { -1 }
 }
 
@@ -132,7 +132,7 @@ pub fn Emitter.miss(self, faces: [Faces]) -> F64 {
 // A tangent's error is about the square of its miss, over the absolute temperature. This miss
 // leaves only the rounding that values of this size have anyway, which stops shrinking near 0.
 pub fn Emitter.harmless_miss(self, size: F64) -> F64 {
-  own_rounding = max(rounding * size, F64.smallest_normal())
+  own_rounding = max(rounding_share * size, F64.smallest_normal())
   (F64.epsilon() * size * @radiator.absolute(@value)).sqrt() + own_rounding
 }
 

@@ -3,9 +3,7 @@
 import ./body { Body }
 import ./conduction { Faces }
 import ./melt { Melt, Phase }
-
-// Rounding can melt or freeze a trace of a cell that waits at the melting point. That's no front.
-const least_share = 1e-9
+import ./rounding { least_front_share }
 
 pub data Front { layer: Size, position: F64 }
 
@@ -46,9 +44,9 @@ fn splits(inside: Phase, outside: Phase, liquid: F64) -> List<F64> {
 }
 
 fn phase_of_cell(melted: F64) -> Phase {
-  if melted <= least_share {
+  if melted <= least_front_share {
     :solid
-  } else if melted >= 1.0 - least_share {
+  } else if melted >= 1.0 - least_front_share {
     :liquid
   } else {
     :melting

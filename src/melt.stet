@@ -3,8 +3,8 @@
 // A cell's state is its "level": the temperature that its heat would give it if it stayed solid.
 // That's its enthalpy in degrees. In a layer that can't melt, the level is just the value.
 
-import ./bounds { rounding }
 import ./material { Material }
+import ./rounding { rounding_share }
 
 // Real phases' capacities differ by far less than this. It stops a capacity that was made tiny, to
 // leave it out of a model, from shortening every step in the other phase.
@@ -43,7 +43,7 @@ pub fn Melt.is_representable(self) -> Bool {
 pub fn Melt.top(self) -> F64 { @point + @latent }
 
 // Levels that are closer than this may differ only by rounding.
-pub fn Melt.slack(self) -> F64 { rounding * (@point.abs() + @latent) }
+pub fn Melt.slack(self) -> F64 { rounding_share * (@point.abs() + @latent) }
 
 // Temperatures are worked out from the melting point, and the liquid's from a level that includes
 // the latent heat. So they move in steps of about this size, even near 0.
@@ -57,7 +57,7 @@ pub fn Melt.level_noise(self, degrees: F64) -> F64 { degrees / max(@liquid_slope
 // A face this close to the melting point may be on either side of it. Guessing the wrong side
 // magnifies the distance by the ratio of the conductivities, so this is smaller by as much.
 pub fn Melt.face_slack(self) -> F64 {
-  (rounding * @point.abs() + @grain()) * min(@conductivity_ratio, 1.0 / @conductivity_ratio)
+  (rounding_share * @point.abs() + @grain()) * min(@conductivity_ratio, 1.0 / @conductivity_ratio)
 }
 
 pub fn Melt.phase(self, level: F64) -> Phase {
@@ -100,5 +100,5 @@ pub fn Melt.allowed_error(self, level: F64, degrees: F64, share: F64) -> F64 {
 
   // A stage may leave a cell one slack into the wrong phase, which the estimate then magnifies. And
   // a liquid of large capacity has a high level, with a rounding to match.
-  in_either + in_melting + 8.0 * @slack() + rounding * level.abs()
+  in_either + in_melting + 8.0 * @slack() + rounding_share * level.abs()
 }

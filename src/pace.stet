@@ -1,9 +1,10 @@
 // Chooses how long each step is.
 
 import ./body { Body }
-import ./bounds { Range, clock_limit, rounding }
 import ./conduction { Faces }
 import ./failure { Failure, check, check_positive }
+import ./range { Range }
+import ./rounding { clock_limit, estimate_noise, rounding_share }
 import ./schedule { Ramp }
 import ./stage { Stage }
 import ./step { Step }
@@ -138,11 +139,11 @@ pub fn Pace.accepts(
   is_accepted
 }
 
-// Values that are closer than this may differ only by rounding.
+// The `estimate_noise` of the values so far.
 pub fn Pace.noise(self, body: Body) -> F64 {
   var magnitude = 0.0
   for seen in @seen { magnitude = max(magnitude, seen.magnitude()) }
-  rounding * magnitude + 16.0 * body.grain() + F64.smallest_normal()
+  estimate_noise(magnitude, body.grain())
 }
 
 // A level that's dying away toward 0 would end among the subnormal floats, and stay there. Those
@@ -164,7 +165,7 @@ fn Pace.error_ratio(self, body: Body, step: Step, tolerance: F64, ranges: [F64])
   var worst = min(step.bias / allowed_bias, max(flow_drift(step), step.radiant_drift) / tolerance)
 
   // Nor do its cells show that radiation follows a curve, along a ramp that's straight.
-  worst = max(worst, step.radiant_drift * step.radiant_drift / max(tolerance, rounding))
+  worst = max(worst, step.radiant_drift * step.radiant_drift / max(tolerance, rounding_share))
   for layer, span in body.grid.layers {
     degrees = tolerance * ranges[body.compartments[layer]] + noise
     for i in span.first..span.end {

@@ -1,11 +1,12 @@
 // Numbers that can be measured on a body.
 
 import ./body { Body }
-import ./bounds { Range, rounding }
 import ./conduction { Faces }
 import ./failure { Failure, check }
 import ./grid { Span }
 import ./problem { Side }
+import ./range { Range }
+import ./rounding { rounding_share }
 
 // All but the first take a layer's index.
 pub type Probe =
@@ -40,7 +41,7 @@ pub fn check_probe(probe: Probe, body: Body, field: Str) fails Failure {
 // The caller's sum of the thicknesses up to a face may differ from the grid's by this much
 // rounding.
 fn slack_at(face: F64, spans: [Span]) -> F64 {
-  (rounding + F64(spans.size) * F64.epsilon()) * max(spans[0].inner.abs(), face.abs())
+  (rounding_share + F64(spans.size) * F64.epsilon()) * max(spans[0].inner.abs(), face.abs())
 }
 
 // What probes are measured on.

@@ -1,8 +1,6 @@
 // Carries a body forward in time.
 
-import ./arrival { roundings }
 import ./body { Body }
-import ./bounds { rounding }
 import ./conduction { Faces, supplied_drop }
 import ./emitter { is_below_zero, radiant_flows }
 import ./events { has_corner_at, is_smooth }
@@ -11,11 +9,12 @@ import ./ledger { Account, Ledger, close_ledger, enter_step }
 import ./pace { Pace }
 import ./problem { Layer }
 import ./profile { Profile, profile_of }
+import ./rounding { passing_margin }
 import ./stage { Stage, solve_stage }
 import ./step { take_step }
-import ./surroundings { Conditions, Surroundings }
 import ./touch { Touch, find_touches }
 import ./watch { Passage, Watch, are_within }
+import ./surroundings { Conditions, Surroundings }
 
 pub type Run {
   body: Frozen<Body>,
@@ -29,8 +28,8 @@ pub type Run {
   pub readonly watch: Watch,
   pub readonly time: F64 = 0.0,
   last_step_start: F64 = 0.0,
-  // The most rounding that the values have had. It's only kept for a body that melts or radiates.
-  noise: F64 = 0.0,
+  // The greatest `passing_margin` so far. It's only kept for a body that melts or radiates.
+  margin: F64 = 0.0,
   pub readonly step_count: Int = 0,
   pub readonly damped_step_count: Int = 0,
 }
@@ -98,7 +97,7 @@ pub fn Run.advance_to(edit self, time: F64, max_steps: Int) fails Failure {
 fn Run.observe_instant(edit self) {
   @state = solve_stage(@body, @state.levels, 0.0, @surroundings.at(@time, @time))
   @pace.observe(@body, @body.values(@state.levels), @state.faces)
-  @observe_noise(@time)
+  @widen_margin(@time)
   @watch.look(Passage {
     body: @body,
     surroundings: @surroundings,
@@ -107,22 +106,22 @@ fn Run.observe_instant(edit self) {
     end: @time,
     before: @state,
     after: @state,
-    noise: @noise,
+    margin: @margin,
   })
 }
 
 // Rounding stays in the values after whatever caused it has stopped.
-fn Run.observe_noise(edit self, time: F64) {
+fn Run.widen_margin(edit self, time: F64) {
   slack = @body.melts.filter_map(melt => melt.map(each => each.slack())).max()
   if slack is none and @body.absolute_zero is none { return }
   drop = supplied_drop(@body, @surroundings.at(@time, time))
-  @noise = max(@noise, @pace.noise(@body) + (slack else 0.0) + rounding * drop)
+  @margin = max(@margin, passing_margin(@pace.noise(@body), slack else 0.0, drop))
 }
 
 // The faces are at `time`, within a step that begins at `start`.
 fn Run.check_above_zero(self, faces: [Faces], start: F64, time: F64) fails Failure {
   if @body.absolute_zero is none { return }
-  if is_below_zero(@body, @surroundings.at(start, time), faces, roundings * @noise) {
+  if is_below_zero(@body, @surroundings.at(start, time), faces, @margin) {
     fail :below_absolute_zero(time)
   }
 }
@@ -147,7 +146,7 @@ fn Run.step_toward(edit self, stop: F64) fails Failure {
 
   @pace.observe(@body, step.values, step.after.faces)
   @pace.drop_traces(edit step.after.levels)
-  @observe_noise(end)
+  @widen_margin(end)
 
   // Only a damped step's first stage is a state that the body passes through.
   if step.is_damped {
@@ -163,7 +162,7 @@ fn Run.step_toward(edit self, stop: F64) fails Failure {
     end,
     before: @state,
     after: step.after,
-    noise: @noise,
+    margin: @margin,
   })
 
   enter_step(edit @accounts, step.passed, step.generated)

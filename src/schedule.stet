@@ -1,8 +1,8 @@
 // Quantities that change with time.
 
-import ./bounds { clock_limit }
 import ./failure { Failure, check, check_finite, check_positive }
 import ./lap { Lap, lap_number, laps_are_in_order, places_are_in_order }
+import ./rounding { clock_limit }
 
 // A point is `(time, value)`. The first value also holds before its time, and the last one after.
 pub type Schedule =

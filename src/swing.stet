@@ -6,8 +6,9 @@
 // away. So when something has turned, the body is followed a little past the end of the step.
 
 import ./body { Body }
-import ./bounds { Range, rounding }
 import ./emitter { emitters }
+import ./range { Range }
+import ./rounding { step_noise }
 import ./stage { Stage, solve_stage }
 import ./surroundings { Conditions, Surroundings }
 
@@ -100,7 +101,7 @@ fn Trial.turns(self, duration: F64) -> List<Turn> {
   turns = @turned_cells() + @turned_flows()
   if turns.is_empty() { return turns }
 
-  degrees = rounding * Range.of(@body.values(@after.levels)).magnitude() + @body.grain()
+  degrees = step_noise(Range.of(@body.values(@after.levels)).magnitude(), @body.grain())
   noises = @body.melts.map(melt => melt.map(each => each.level_noise(degrees)) else degrees)
   var heat_noise = 0.0
   for i, cell in @body.grid.cells { heat_noise += @body.nodes[i].capacity * noises[cell.layer] }

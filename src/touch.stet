@@ -6,10 +6,10 @@
 // read as nearer to it, by no more than that error can still be. No heat is moved.
 
 import ./body { Body }
-import ./bounds { rounding }
 import ./conduction { Faces }
 import ./melt { Melt }
 import ./problem { Layer, Side }
+import ./rounding { rounding_share }
 import ./stage { Stage }
 
 // Touching that moves a face by less than this share of the starting difference is left as it is.
@@ -111,7 +111,7 @@ pub fn find_touches(layers: [Layer], body: Body, start: Stage) -> List<Touch> {
 
 fn are_out_of_step(inner: End, outer: End, body: Body, start: Stage, layer: Size) -> Bool {
   difference = (outer.value - inner.value).abs()
-  doubt = inner.doubt + outer.doubt + rounding * max(inner.value.abs(), outer.value.abs())
+  doubt = inner.doubt + outer.doubt + rounding_share * max(inner.value.abs(), outer.value.abs())
   if difference <= doubt { return false }
 
   // In a steady wall, the contact's resistance explains the difference.

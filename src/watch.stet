@@ -36,8 +36,8 @@ pub data Passage {
   end: F64,
   before: read Stage,
   after: read Stage,
-  // Values that are closer than this may differ only by rounding.
-  noise: F64,
+  // The run's greatest `passing_margin` so far.
+  margin: F64,
 }
 
 // Heat is interpolated, and not temperature, which has a corner wherever melting starts or ends.
@@ -71,7 +71,7 @@ fn Passage.which_are_met(self, thresholds: [Threshold], time: F64) -> List<Bool>
     arrival = Arrival {
       view,
       conditions,
-      noise: @noise,
+      margin: @margin,
       capacity: @body.greatest_capacity(),
       point,
       is_rising,

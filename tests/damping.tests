@@ -1,7 +1,7 @@
 // Abrupt changes, met with steps that are far longer than a cell's own time scale.
 
 import diffusion { Boundary, Change, Layer, Problem, Schedule, Steps, solve }
-import ../src/bounds { Range }
+import ../src/range { Range }
 import ../src/samples { are_near, steel, unit_layer }
 import ./drawn { DrawnProblem, DrawnSteps }
 import ./radiant { DrawnRadiant }
