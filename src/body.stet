@@ -8,10 +8,7 @@ import ./problem { Layer, Problem }
 import ./radiation { Radiator }
 import ./shape { Shape }
 import ./temperatures { absolute_zero_of }
-
-// A start that's nearer to 0 is taken as 0. Runs that carry on from each other would otherwise die
-// away into floats that are too coarse to balance a ledger.
-const least_start = 1e-200
+import ./traces { drop_starting_traces }
 
 // A contact with no gap is a vacuum if it resists this many times more than its two layers.
 const vacuum_ratio = 1e9
@@ -71,10 +68,7 @@ pub fn Body.new(problem: Problem) -> Body fails Failure {
     initial.append(initial_levels(layer, "{field}.initial"))
   }
 
-  for edit level in initial {
-    if level.abs() < least_start { level = 0.0 }
-  }
-
+  drop_starting_traces(edit initial)
   melts = problem.layers.map(layer => Melt.of(layer.material))
   if melts.any(each => each is some(melt) and not melt.is_representable()) { fail :overflow(0.0) }
   onward = onward_resistances(grid, nodes, contacts)

@@ -13,10 +13,6 @@ import ./step { Step }
 // would shorten every step, since that distance is less than the range.
 const allowed_blur = 10.0
 
-// This is far below any rounding, and far above the least float. It's scaled down for a body whose
-// levels have all been less than 1.
-const least_trace = 1e-100
-
 // While a ramp is felt, a flow may bend in an accurate step by this many tolerances of the ramp's
 // peak. By default that's 0.3%, and the flow is then out by less than that.
 const allowed_bend = 30.0
@@ -45,8 +41,6 @@ pub type Pace {
   ramps: List<Ramp?> = [],
   // When the next profile is due.
   pub due: F64 = 0.0,
-  // The furthest from 0 that any cell has been after a step.
-  greatest_level: F64 = 0.0,
 }
 
 pub fn Pace.new(steps: Steps, horizon: F64, body: Body) -> Pace fails Failure {
@@ -144,15 +138,6 @@ pub fn Pace.noise(self, body: Body) -> F64 {
   var magnitude = 0.0
   for seen in @seen { magnitude = max(magnitude, seen.magnitude()) }
   estimate_noise(magnitude, body.grain())
-}
-
-// A level that's dying away toward 0 would end among the subnormal floats, and stay there. Those
-// are slow to work with, and so coarse that every step seems to overshoot. So it's put at 0 first.
-pub fn Pace.drop_traces(edit self, edit levels: [F64]) {
-  for edit level in levels {
-    if level.abs() > @greatest_level { @greatest_level = level.abs() }
-    if level.abs() < least_trace * min(@greatest_level, 1.0) { level = 0.0 }
-  }
 }
 
 // The worst estimated error, in a cell or in the ledger, over what it's allowed.

@@ -13,6 +13,7 @@ import ./rounding { passing_margin }
 import ./stage { Stage, solve_stage }
 import ./step { take_step }
 import ./touch { Touch, find_touches }
+import ./traces { TraceFilter }
 import ./watch { Passage, Watch, are_within }
 import ./surroundings { Conditions, Surroundings }
 
@@ -22,6 +23,7 @@ pub type Run {
   corners: List<F64>,
   touches: List<Touch>,
   pace: Pace,
+  trace_filter: TraceFilter = TraceFilter {},
   state: Stage,
   accounts: List<Account>,
   radiated: List<F64>,
@@ -145,7 +147,7 @@ fn Run.step_toward(edit self, stop: F64) fails Failure {
   if not @pace.accepts(@body, @state, step, blur, @time, end, stop) { return }
 
   @pace.observe(@body, step.values, step.after.faces)
-  @pace.drop_traces(edit step.after.levels)
+  @trace_filter.drop_traces(edit step.after.levels)
   @widen_margin(end)
 
   // Only a damped step's first stage is a state that the body passes through.
