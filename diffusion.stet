@@ -101,6 +101,7 @@ pub fn solve(
     surroundings,
     Pace.new(steps, horizon, body),
     Watch.new(thresholds, body),
+    horizon,
   )
 
   var slots: List<Profile?> = List.filled(times.size, none)

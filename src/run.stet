@@ -1,5 +1,6 @@
 // Carries a body forward in time.
 
+import ./accuracy { Accuracy }
 import ./body { Body }
 import ./conduction { Faces, supplied_drop }
 import ./emitter { is_below_zero, radiant_flows }
@@ -9,9 +10,11 @@ import ./ledger { Account, Ledger, close_ledger, enter_step }
 import ./pace { Pace }
 import ./problem { Layer }
 import ./profile { Profile, profile_of }
+import ./ramps { Ramps }
 import ./rounding { passing_margin }
+import ./seen { Seen }
 import ./stage { Stage, solve_stage }
-import ./step { take_step }
+import ./step { Step, take_step }
 import ./touch { Touch, find_touches }
 import ./traces { TraceFilter }
 import ./watch { Passage, Watch, are_within }
@@ -23,6 +26,8 @@ pub type Run {
   corners: List<F64>,
   touches: List<Touch>,
   pace: Pace,
+  seen: Seen,
+  ramps: Ramps,
   trace_filter: TraceFilter = TraceFilter {},
   state: Stage,
   accounts: List<Account>,
@@ -52,6 +57,7 @@ pub fn Run.new(
   take surroundings: Surroundings,
   pace: Pace,
   take watch: Watch,
+  horizon: F64,
 ) -> Run {
   proved require are_within(watch.crossings, 0.0)
   claim identical(result.surroundings, old surroundings)
@@ -64,6 +70,8 @@ pub fn Run.new(
     radiated: List.filled(body.grid.layers.size + 1, 0.0),
     corners: surroundings.corners().sorted(),
     touches: find_touches(layers, body, state),
+    seen: Seen.new(body),
+    ramps: Ramps.new(horizon),
     state,
     body: Frozen.of(body),
     surroundings,
@@ -79,7 +87,6 @@ pub fn Run.advance_to(edit self, time: F64, max_steps: Int) fails Failure {
   require @time <= time
   claim if succeeds { @time == time }
 
-  @pace.due = time
   while @time < time {
     corner = @corners.get(@corners.partition_point(each => each <= @time)) else time
     stop = min(min(corner, @surroundings.next_repeat(@time)), time)
@@ -90,7 +97,7 @@ pub fn Run.advance_to(edit self, time: F64, max_steps: Int) fails Failure {
       invariant is_smooth(@surroundings.given, @time, stop)
 
       if @step_count >= max_steps { fail :too_many_steps(@time) }
-      @step_toward(stop)
+      @step_toward(stop, due: time)
     }
   }
 }
@@ -98,7 +105,7 @@ pub fn Run.advance_to(edit self, time: F64, max_steps: Int) fails Failure {
 // At a corner, a surface can jump before any cell has moved.
 fn Run.observe_instant(edit self) {
   @state = solve_stage(@body, @state.levels, 0.0, @surroundings.at(@time, @time))
-  @pace.observe(@body, @body.values(@state.levels), @state.faces)
+  @seen.observe(@body, @body.values(@state.levels), @state.faces)
   @widen_margin(@time)
   @watch.look(Passage {
     body: @body,
@@ -117,7 +124,7 @@ fn Run.widen_margin(edit self, time: F64) {
   slack = @body.melts.filter_map(melt => melt.map(each => each.slack())).max()
   if slack is none and @body.absolute_zero is none { return }
   drop = supplied_drop(@body, @surroundings.at(@time, time))
-  @margin = max(@margin, passing_margin(@pace.noise(@body), slack else 0.0, drop))
+  @margin = max(@margin, passing_margin(@seen.noise(@body), slack else 0.0, drop))
 }
 
 // The faces are at `time`, within a step that begins at `start`.
@@ -128,8 +135,9 @@ fn Run.check_above_zero(self, faces: [Faces], start: F64, time: F64) fails Failu
   }
 }
 
-// Tries one step. If it isn't accurate enough, only the pace changes.
-fn Run.step_toward(edit self, stop: F64) fails Failure {
+// Tries one step. If it isn't accurate enough, the body stays as it was. The next profile is
+// `due` at the stop or later.
+fn Run.step_toward(edit self, stop: F64, due: F64) fails Failure {
   require @time < stop
   proved require is_smooth(@surroundings.given, @time, stop)
   claim if succeeds { old @time <= @time <= stop }
@@ -137,16 +145,9 @@ fn Run.step_toward(edit self, stop: F64) fails Failure {
   end = @pace.next_end(@time, stop)
   var step = take_step(@body, @surroundings, @state, @time, end)
   if not are_finite(step.errors) { fail :overflow(@time) }
-  blur = if @pace.is_adaptive() {
-    @watch.blur(@body, @state, step, @pace.noise(@body))
-  } else {
-    0.0
-  }
+  if not @accepts(step, stop, due) { return }
 
-  @pace.observe_ramps(@surroundings.ramps(@body, @time, @pace.horizon))
-  if not @pace.accepts(@body, @state, step, blur, @time, end, stop) { return }
-
-  @pace.observe(@body, step.values, step.after.faces)
+  @seen.observe(@body, step.values, step.after.faces)
   @trace_filter.drop_traces(edit step.after.levels)
   @widen_margin(end)
 
@@ -174,6 +175,18 @@ fn Run.step_toward(edit self, stop: F64) fails Failure {
   @time = end
   @step_count += 1
   if step.is_damped { @damped_step_count += 1 }
+}
+
+// A fixed step is always kept. An adaptive one is judged by the worst of its errors.
+fn Run.accepts(edit self, step: Step, stop: F64, due: F64) -> Bool {
+  tolerance = @pace.tolerance else return true
+  noise = @seen.noise(@body)
+  blur = @watch.blur(@body, @state, step, noise)
+  of_values = Accuracy { body: @body, step, tolerance, noise }.error_ratio(@seen.spreads(), blur)
+
+  @ramps.observe(@body, @surroundings, @time)
+  of_ramps = @ramps.error_ratio(@state, step, tolerance, due)
+  @pace.accepts(step, max(of_values, of_ramps), stop)
 }
 
 // At the time of an abrupt change, this shows the body just before it.

@@ -22,6 +22,8 @@ table Scheme | share: F64       | early_supply: F64 | late_supply: F64 {
 }
 
 pub data Step {
+  start: F64,
+  end: F64,
   is_damped: Bool,
   // The body after the first stage, and at the end.
   midway: Stage,
@@ -41,6 +43,8 @@ pub data Step {
   // radiates.
   radiated: List<F64>,
 }
+
+pub fn Step.length(self) -> F64 { @end - @start }
 
 // How far through the step `midway` is.
 pub fn Step.share(self) -> F64 {
@@ -155,6 +159,8 @@ fn step_by(
   }
 
   Step {
+    start,
+    end,
     is_damped: scheme == :damped,
     errors,
     bias: if scheme == :damped { bias_of_halves(early, late) } else { 0.0 },
