@@ -3,7 +3,7 @@
 import diffusion { Change, Layer, Material, Melting, Problem, Schedule, Steps, solve }
 import math { pi }
 import ../src/samples { are_near, material_of, unit_layer }
-import ./drawn { DrawnMelting, DrawnProblem, Level, Power }
+import ./helpers/drawn { DrawnMelting, DrawnProblem, Level, Power }
 
 fn quench(from: F64, to: F64) -> Problem {
   Problem { layers: [unit_layer(from)], outer: :held(:constant(to)) }

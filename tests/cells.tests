@@ -2,7 +2,7 @@
 
 import diffusion { Layer, Material, Melting, Problem, Spacing, solve }
 import ../src/samples { are_near, material_of, steel, unit_layer }
-import ./drawn { DrawnBoundary, DrawnProblem }
+import ./helpers/drawn { DrawnBoundary, DrawnProblem }
 
 type Cells = Int where 1 <= it <= 200
 

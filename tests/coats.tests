@@ -2,7 +2,7 @@
 
 import diffusion { Boundary, Layer, Problem, Shape, solve }
 import ../src/samples { material_of, sheet }
-import ./drawn { Power, Tick }
+import ./helpers/drawn { Power, Tick }
 
 test "foil on wood is on time once the wood's cells are fine enough for the depth" {
   (thickness, cells) = each((0.03, 50), (0.3, 500))

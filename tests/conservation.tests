@@ -3,8 +3,8 @@
 import diffusion { Layer, Material, Melting, Problem, Profile, Schedule, Solution, Steps, solve }
 import math { pi }
 import ../src/samples { material_of, unit_layer }
-import ./drawn { DrawnProblem, DrawnSteps }
-import ./radiant { DrawnRadiant }
+import ./helpers/drawn { DrawnProblem, DrawnSteps }
+import ./helpers/drawn_radiant { DrawnRadiant }
 
 // The terms are kept apart, since their sizes set the rounding even where their sum is 0.
 fn heat_terms(problem: Problem, solution: Solution, profile: Profile) -> List<F64> {

@@ -3,8 +3,8 @@
 import diffusion { Boundary, Change, Layer, Problem, Schedule, Steps, solve }
 import ../src/range { Range }
 import ../src/samples { are_near, steel, unit_layer }
-import ./drawn { DrawnProblem, DrawnSteps }
-import ./radiant { DrawnRadiant }
+import ./helpers/drawn { DrawnProblem, DrawnSteps }
+import ./helpers/drawn_radiant { DrawnRadiant }
 
 fn jump_at_one() -> Schedule { :steps([(0.0, 0.0), (1.0, 1.0)]) }
 

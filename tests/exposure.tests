@@ -15,7 +15,7 @@ fn slab(exposure: Exposure) -> Problem {
   Problem { layers: [unit_layer()], outer: :exposed(exposure), scale: :kelvin }
 }
 
-test "with only a film or only a flux, an exposed surface is the old boundary" {
+test "an exposed surface with only a film is :convective, and with only a flux is :flux" {
   ramp = Schedule.linear([(0.0, 3.0), (2.0, -1.0)])
   (exposure, plain) = each(
     (Exposure { ..filmed(), fluid: ramp }, Boundary.convective(2.0, ramp)),

@@ -3,7 +3,7 @@
 import diffusion { Boundary, Layer, Material, Melting, Problem, Shape, Steps, solve }
 import math { pi }
 import ../src/samples { are_near, ice, material_of, unit_layer }
-import ./drawn { Count, DrawnMelting, DrawnSteps, Power, Tick }
+import ./helpers/drawn { Count, DrawnMelting, DrawnSteps, Power, Tick }
 
 // A phase's conductivity and diffusivity, and how far it's driven from the melting point.
 data Region { conductivity: F64, diffusivity: F64, degrees: F64 }

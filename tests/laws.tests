@@ -3,8 +3,8 @@
 import diffusion { Boundary, Problem, Profile, Schedule, Shape, Side, Steps, solve }
 import math { pi }
 import ../src/samples { are_near }
-import ./drawn { DrawnSteps }
-import ./radiant { DrawnRadiant }
+import ./helpers/drawn { DrawnSteps }
+import ./helpers/drawn_radiant { DrawnRadiant }
 
 const sigma = 5.670374419e-8
 

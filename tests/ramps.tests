@@ -3,7 +3,7 @@
 import diffusion { Boundary, Change, Exposure, Layer, Problem, Schedule, Shape, solve }
 import math { pi }
 import ../src/samples { Stuff, are_near, sheet }
-import ./drawn { Count, Level, Power, Tick }
+import ./helpers/drawn { Count, Level, Power, Tick }
 
 test "a heated panel's flow is right at the top of a ramp, and at the bottom" {
   (from, to, expected) = each((0.0, 2e5, 191.0), (2e5, 0.0, -9.0))

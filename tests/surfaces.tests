@@ -5,7 +5,7 @@ import diffusion {
 }
 import math { pi }
 import ../src/samples { material_of, unit_layer }
-import ./drawn { Level, Power, Tick }
+import ./helpers/drawn { Level, Power, Tick }
 
 test "wood's surface gets to 300 when the closed form says, under a flux and in a hot gas" {
   wood = Material { conductivity: 0.12, density: 500.0, specific_heat: 1500.0 }

@@ -5,8 +5,8 @@ import diffusion {
 }
 import math { tau }
 import ../src/samples { material_of, steel, unit_layer }
-import ./drawn { DrawnProblem, Level, Power }
-import ./radiant { DrawnRadiant }
+import ./helpers/drawn { DrawnProblem, Level, Power }
+import ./helpers/drawn_radiant { DrawnRadiant }
 
 // How often the numbers change direction, leaving out moves of no more than `noise`.
 fn count_turns(numbers: [F64], noise: F64) -> Int {

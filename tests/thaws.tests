@@ -5,7 +5,7 @@ import diffusion {
   Spacing, Steps, Threshold, solve,
 }
 import ../src/samples { ice, material_of, steel }
-import ./drawn { Count, DrawnMelting, Power, Tick }
+import ./helpers/drawn { Count, DrawnMelting, Power, Tick }
 
 fn ice_layer(thickness: F64, value: F64) -> Layer {
   Layer { thickness, material: ice(), initial: :uniform(value) }

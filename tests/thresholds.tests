@@ -1,7 +1,7 @@
 import diffusion { Layer, Material, Melting, Probe, Problem, Profile, Steps, Threshold, solve }
 import math { pi }
 import ../src/samples { unit_layer }
-import ./drawn { DrawnProblem, DrawnSteps, Level, Tick }
+import ./helpers/drawn { DrawnProblem, DrawnSteps, Level, Tick }
 
 fn is_about(crossing: F64?, expected: F64, tolerance: F64) -> Bool {
   crossing is some(time) and time.is_near(expected, tolerance)

@@ -5,8 +5,8 @@ import diffusion {
   Boundary, Exposure, Layer, Ledger, Material, Problem, Profile, Schedule, Steps, Tally, solve,
 }
 import ../src/samples { steel, unit_layer }
-import ./drawn { DrawnProblem, Level, Power }
-import ./radiant { DrawnRadiant }
+import ./helpers/drawn { DrawnProblem, Level, Power }
+import ./helpers/drawn_radiant { DrawnRadiant }
 
 // It passes 5.917 W/(m² K) to a room at 20 °C, and lags the air outside by 265 s.
 fn window(dawn: F64, dusk: F64) -> Problem {

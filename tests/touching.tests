@@ -4,7 +4,7 @@ import diffusion {
   Initial, Layer, Material, Melting, Probe, Problem, Shape, Spacing, Steps, Threshold, solve,
 }
 import ../src/samples { are_near, Stuff, ice, material_of, sheet }
-import ./drawn { Level, Power, Tick }
+import ./helpers/drawn { Level, Power, Tick }
 
 fn hand_on_wood(contact_resistance: F64 = 0.0) -> Problem {
   Problem {

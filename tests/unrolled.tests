@@ -1,9 +1,9 @@
-// A repeating schedule against the same cycles written out, as a caller had to before. They agree
-// to the bit, so what other tests show of plain schedules holds for these too.
+// A repeating schedule against the same cycles written out point by point. They agree to the bit,
+// so what other tests show of plain schedules holds for these too.
 
 import diffusion { Boundary, Change, Exposure, Problem, Schedule, Threshold, solve }
-import ./drawn { DrawnSteps, Level, Tick }
-import ./radiant { DrawnRadiant }
+import ./helpers/drawn { DrawnSteps, Level, Tick }
+import ./helpers/drawn_radiant { DrawnRadiant }
 
 const horizon = 6.0
 

@@ -5,7 +5,7 @@ import diffusion {
   Steps, Threshold, solve,
 }
 import ../src/samples { Stuff, ice, sheet }
-import ./drawn { Count, Power, Tick }
+import ./helpers/drawn { Count, Power, Tick }
 
 fn flask(contact_resistance: F64, source: F64) -> Problem {
   Problem {

@@ -3,7 +3,7 @@
 import diffusion { Layer, Material, Melting, Probe, Problem, solve }
 import math { pi }
 import ../src/samples { steel, unit_layer }
-import ./drawn { DrawnProblem, Power, Tick }
+import ./helpers/drawn { DrawnProblem, Power, Tick }
 
 test "a slab loses all but a trace of its solute when the series says" {
   problem = Problem { layers: [unit_layer(1.0)], outer: :held(:constant(0.0)) }

@@ -4,7 +4,7 @@ import diffusion {
   Boundary, Exposure, Layer, Problem, Schedule, Shape, Steps, TemperatureScale, solve,
 }
 import ../src/samples { Stuff, are_near, sheet }
-import ./drawn { Count, Level }
+import ./helpers/drawn { Count, Level }
 
 fn is_at_zero(values: [F64]) -> Bool { values.all(value => value.abs() < 1e-6) }
 

@@ -3,7 +3,7 @@
 import diffusion {
   Boundary, Change, Layer, Material, Melting, Problem, Schedule, Shape, Side, Steps,
 }
-import ../src/samples { material_of }
+import ../../src/samples { material_of }
 
 pub type Level = Int where -5 <= it <= 5
 pub type Tick = Int where 0 <= it <= 8
