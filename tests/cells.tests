@@ -1,7 +1,7 @@
 // Where a layer's cells lie, and what's given for each of them.
 
 import diffusion { Layer, Material, Melting, Problem, Spacing, solve }
-import ../src/samples { are_near, material_of, steel, unit_layer }
+import ../src/samples { are_near, beef, material_of, sheet, steel, unit_layer }
 import ./helpers/drawn { DrawnBoundary, DrawnProblem }
 
 type Cells = Int where 1 <= it <= 200
@@ -29,8 +29,7 @@ test "equal cells take their values at equal distances" {
 }
 
 test "a roast is done on time, and can rest in a run of its own" {
-  beef = Material { conductivity: 0.48, density: 1050.0, specific_heat: 3500.0 }
-  meat = Layer { thickness: 0.06, material: beef, initial: :uniform(5.0) }
+  meat = sheet(beef, 0.06, 5.0)
   oven = Problem { shape: :sphere, layers: [meat], outer: :convective(15.0, :constant(160.0)) }
   roasted = solve(oven, [4200.0, 7200.0], [:rises_to(:at(0.0), 60.0)])
   expect roasted.crossings[0] is some(time) and time.is_near(5636.0, 0.002 * 5636.0)
@@ -73,8 +72,7 @@ test "a profile's values carry on the run, whatever the new boundaries are" (
 
 test "a linear start between held surfaces is already steady" {
   plate = Layer {
-    ..steel(0.0),
-    thickness: 0.1,
+    ..sheet(steel, 0.1, 0.0),
     initial: :linear(100.0, 0.0),
     spacing: each(Spacing.all),
   }

@@ -1,8 +1,8 @@
 // Thresholds that lie close to where the body settles, compared with the range that it has seen.
 
-import diffusion { Layer, Material, Melting, Probe, Problem, solve }
+import diffusion { Layer, Probe, Problem, solve }
 import math { pi }
-import ../src/samples { steel, unit_layer }
+import ../src/samples { ice, sheet, steel, unit_layer }
 import ./helpers/drawn { DrawnProblem, Power, Tick }
 
 test "a slab loses all but a trace of its solute when the series says" {
@@ -13,7 +13,11 @@ test "a slab loses all but a trace of its solute when the series says" {
 }
 
 test "a small change long after a large one is timed, however long the run" {
-  problem = Problem { layers: [steel(850.0)], outer: :held(:steps([(0.0, 30.0), (1e4, 29.95)])) }
+  problem = Problem {
+    layers: [sheet(steel, 0.05, 850.0)],
+    outer: :held(:steps([(0.0, 30.0), (1e4, 29.95)])),
+  }
+
   crossing = solve(problem, [each(2e4, 1e9)], [:falls_to(:at(0.0), 29.975)]).crossings[0]
 
   // A slab's far side is halfway there at a Fourier number of 0.3787.
@@ -43,16 +47,8 @@ test "a crossing is on time, however little of the way is left" (
 }
 
 test "a probe that waits a rounding away from its threshold doesn't slow the run" {
-  melting = Melting {
-    point: 0.0,
-    latent_heat: 334e3,
-    liquid_conductivity: 0.56,
-    liquid_specific_heat: 4200.0,
-  }
-
-  material = Material { conductivity: 2.2, density: 1000.0, specific_heat: 2100.0, melting }
   pond = Problem {
-    layers: [Layer { thickness: 0.1, material, initial: :uniform(4.0), cells: 100 }],
+    layers: [Layer { ..sheet(ice, 0.1, 4.0), cells: 100 }],
     outer: :held(:constant(-10.0)),
   }
 

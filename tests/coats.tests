@@ -1,13 +1,13 @@
 // Surfaces with a thin layer on them, whose crossings also depend on the cells behind it.
 
 import diffusion { Boundary, Layer, Problem, Shape, solve }
-import ../src/samples { material_of, sheet }
+import ../src/samples { aluminum, material_of, sheet, wood }
 import ./helpers/drawn { Power, Tick }
 
 test "foil on wood is on time once the wood's cells are fine enough for the depth" {
   (thickness, cells) = each((0.03, 50), (0.3, 500))
   problem = Problem {
-    layers: [sheet(:aluminum, 2e-5, 20.0), Layer { ..sheet(:wood, thickness, 20.0), cells }],
+    layers: [sheet(aluminum, 2e-5, 20.0), Layer { ..sheet(wood, thickness, 20.0), cells }],
     inner: :flux(:constant(40_000.0)),
   }
 

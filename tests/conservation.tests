@@ -2,7 +2,7 @@
 
 import diffusion { Layer, Material, Melting, Problem, Profile, Schedule, Solution, Steps, solve }
 import math { pi }
-import ../src/samples { material_of, unit_layer }
+import ../src/samples { copper, foam, material_of, sheet, unit_layer }
 import ./helpers/drawn { DrawnProblem, DrawnSteps }
 import ./helpers/drawn_radiant { DrawnRadiant }
 
@@ -159,12 +159,10 @@ test "a given flux and a source are counted exactly, however long the steps" {
 }
 
 test "a held foil on foam loses nothing to rounding in thirty years" {
-  copper = Material { conductivity: 400.0, density: 8960.0, specific_heat: 385.0 }
-  foam = Material { conductivity: 0.02, density: 30.0, specific_heat: 1400.0 }
   problem = Problem {
     layers: [
-      Layer { thickness: 1e-6, material: copper, initial: :uniform(300.0) },
-      Layer { thickness: 0.1, material: foam, initial: :uniform(300.0) },
+      sheet(copper, 1e-6, 300.0),
+      sheet(Material { ..foam, conductivity: 0.02 }, 0.1, 300.0),
     ],
     inner: :held(:constant(350.0)),
   }

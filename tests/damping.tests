@@ -2,7 +2,7 @@
 
 import diffusion { Boundary, Change, Layer, Problem, Schedule, Steps, solve }
 import ../src/range { Range }
-import ../src/samples { are_near, steel, unit_layer }
+import ../src/samples { are_near, sheet, steel, unit_layer }
 import ./helpers/drawn { DrawnProblem, DrawnSteps }
 import ./helpers/drawn_radiant { DrawnRadiant }
 
@@ -77,7 +77,11 @@ test "a body that's nearly settled doesn't swing past its surroundings" {
 
 test "a faint cooler or heater doesn't excuse a swing past the surroundings" {
   sign = each(1.0, -1.0)
-  plain = Problem { layers: [steel(850.0 * sign)], outer: :held(:constant(30.0 * sign)) }
+  plain = Problem {
+    layers: [sheet(steel, 0.05, 850.0 * sign)],
+    outer: :held(:constant(30.0 * sign)),
+  }
+
   faint = Schedule.constant(-1e-9 * sign)
   problem = each(
     Problem { ..plain, layers: [Layer { ..plain.layers[0], source: faint }] },
@@ -93,7 +97,11 @@ test "a faint cooler or heater doesn't excuse a swing past the surroundings" {
 
 test "the highs and lows that a source does explain aren't damped" {
   source = Schedule.linear([(0.0, each(1e5, 0.0, -1e5)), (3000.0, each(1e5, -1e5))])
-  problem = Problem { shape: each(diffusion.Shape.all), layers: [Layer { ..steel(0.0), source }] }
+  problem = Problem {
+    shape: each(diffusion.Shape.all),
+    layers: [Layer { ..sheet(steel, 0.05, 0.0), source }],
+  }
+
   expect solve(problem, [3000.0], steps: :fixed(70.0)).damped_step_count == 2
 }
 

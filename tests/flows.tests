@@ -1,13 +1,12 @@
 // Flows through layers that have next to no resistance.
 
-import diffusion { Boundary, Layer, Material, Problem, Steps, solve }
-import ../src/samples { are_near, material_of, unit_layer }
+import diffusion { Boundary, Layer, Problem, Steps, solve }
+import ../src/samples { aluminum, are_near, material_of, sheet, unit_layer }
 
 test "a vacuum panel's flow is the same at its metal skins as in its core" {
-  aluminum = Material { conductivity: 237.0, density: 2700.0, specific_heat: 900.0 }
-  skin = Layer { thickness: 3e-8, material: aluminum, initial: :uniform(293.15) }
+  foil = sheet(aluminum, 3e-8, 293.15)
   panel = Problem {
-    layers: [skin, Layer { ..skin, thickness: 0.04, material: material_of(0.004, 1.6e5) }, skin],
+    layers: [foil, Layer { ..foil, thickness: 0.04, material: material_of(0.004, 1.6e5) }, foil],
     inner: :held(:constant(293.15)),
     outer: :held(:constant(292.15)),
   }
@@ -23,10 +22,8 @@ test "a steady flow is the same at every surface, however unlike the layers are"
   sheets: [DrawnSheet; 3],
   base: u16,
 ) {
-  layers = sheets.map(sheet => Layer {
-    thickness: 10.0.powi(sheet.thickness),
-    material: material_of(10.0.powi(sheet.conductivity)),
-    initial: :uniform(F64(base)),
+  layers = sheets.map(drawn => Layer {
+    ..sheet(material_of(10.0.powi(drawn.conductivity)), 10.0.powi(drawn.thickness), F64(base)),
     cells: 5,
   })
 

@@ -2,7 +2,7 @@
 
 import diffusion { Boundary, Layer, Material, Melting, Problem, Shape, Steps, solve }
 import math { pi }
-import ../src/samples { are_near, ice, material_of, unit_layer }
+import ../src/samples { are_near, ice, material_of, sheet, unit_layer }
 import ./helpers/drawn { Count, DrawnMelting, DrawnSteps, Power, Tick }
 
 // A phase's conductivity and diffusivity, and how far it's driven from the melting point.
@@ -38,7 +38,7 @@ test "a pond freezes, and ice thaws, as Neumann says" {
     (40.0, -10.0, water(40.0), solid(10.0)),
     (40.0, 0.0, water(40.0), solid(0.0)),
   )
-  top = Layer { thickness: 0.1, material: ice(), initial: :uniform(start), cells: 100 }
+  top = Layer { ..sheet(ice, 0.1, start), cells: 100 }
   problem = Problem {
     layers: [top, Layer { ..top, thickness: 1.0 }],
     inner: :held(:constant(surface)),
@@ -95,7 +95,7 @@ test "a front can lie between two cells, and slush has none" {
 
 test "a front is still there when the ice and the water have both settled at 0" {
   problem = Problem {
-    layers: [Layer { thickness: 0.1, material: ice(), initial: :uniform(0.0) }],
+    layers: [sheet(ice, 0.1, 0.0)],
     inner: :flux(:steps([(0.0, 1000.0), (10_354.0, 0.0)])),
   }
 

@@ -1,10 +1,10 @@
 // Worked cases of radiation: a plate, a roast, a fire, a sunlit board, a frost and a cavity.
 
 import diffusion {
-  Boundary, Change, Exposure, Failure, Layer, Material, Need, Probe, Problem, Schedule, Steps,
+  Boundary, Change, Exposure, Failure, Layer, Need, Probe, Problem, Schedule, Steps,
   TemperatureScale, solve,
 }
-import ../src/samples { are_near, ice, steel }
+import ../src/samples { are_near, beef, concrete, copper, ice, sheet, steel, wood }
 
 fn is_about(found: F64?, expected: F64, share: F64) -> Bool {
   found is some(number) and number.is_near(expected, share * expected.abs())
@@ -16,9 +16,8 @@ fn bathed(coefficient: F64, emissivity: F64, fluid: Schedule) -> Exposure {
 }
 
 fn plate(start: F64, seen: F64, scale: TemperatureScale = :kelvin) -> Problem {
-  copper = Material { conductivity: 400.0, density: 8960.0, specific_heat: 385.0 }
   Problem {
-    layers: [Layer { thickness: 0.001, material: copper, initial: :uniform(start) }],
+    layers: [sheet(copper, 0.001, start)],
     outer: :exposed(bathed(0.0, 0.8, :constant(seen))),
     scale,
   }
@@ -55,11 +54,10 @@ test "a sink that drags a plate below absolute zero fails the run, in the step w
 }
 
 fn roast(emissivity: F64 = 0.9) -> Problem {
-  beef = Material { conductivity: 0.48, density: 1050.0, specific_heat: 3500.0 }
   room = Boundary.exposed(bathed(5.0, emissivity, :constant(22.0)))
   Problem {
     shape: :sphere,
-    layers: [Layer { thickness: 0.06, material: beef, initial: :uniform(5.0) }],
+    layers: [sheet(beef, 0.06, 5.0)],
     outer: :exposed(bathed(8.0, emissivity, :constant(160.0))),
     changes: [Change { time: 4200.0, side: :outer, boundary: room }],
     scale: :celsius,
@@ -99,9 +97,8 @@ test "a roast can't start below absolute zero, and a plate can't see anything th
 }
 
 test "a fire soaks through a concrete wall" {
-  concrete = Material { conductivity: 1.4, density: 2300.0, specific_heat: 880.0 }
   wall = Problem {
-    layers: [Layer { thickness: 0.1, material: concrete, initial: :uniform(20.0) }],
+    layers: [sheet(concrete, 0.1, 20.0)],
     inner: :exposed(bathed(25.0, 0.7, :linear([(0.0, 20.0), (600.0, 900.0)]))),
     outer: :exposed(bathed(4.0, 0.7, :constant(20.0))),
     scale: :celsius,
@@ -117,9 +114,8 @@ test "a fire soaks through a concrete wall" {
 }
 
 fn board(absorbed: F64) -> Problem {
-  wood = Material { conductivity: 0.12, density: 500.0, specific_heat: 1500.0 }
   Problem {
-    layers: [Layer { thickness: 0.1, material: wood, initial: :uniform(20.0) }],
+    layers: [sheet(wood, 0.1, 20.0)],
     inner: :exposed(Exposure {
       ..bathed(10.0, 0.9, :constant(20.0)),
       absorbed: :constant(absorbed),
@@ -138,7 +134,7 @@ test "wood only gets to 300 if it absorbs more than it can give back" {
 
 test "water freezes under a cold sky, though the air is above 0" {
   puddle = Problem {
-    layers: [Layer { thickness: 0.005, material: ice(), initial: :uniform(5.0) }],
+    layers: [sheet(ice, 0.005, 5.0)],
     outer: :exposed(Exposure { ..bathed(3.0, 0.95, :constant(2.0)), seen: :constant(-20.0) }),
     scale: :celsius,
   }
@@ -150,9 +146,9 @@ test "water freezes under a cold sky, though the air is above 0" {
 }
 
 fn cavity(inner: F64, outer: F64) -> Problem {
-  far = Layer { ..steel(outer), thickness: 0.01, contact_resistance: 0.2, contact_emissivity: 0.5 }
+  far = Layer { ..sheet(steel, 0.01, outer), contact_resistance: 0.2, contact_emissivity: 0.5 }
   Problem {
-    layers: [Layer { ..steel(inner), thickness: 0.01 }, far],
+    layers: [sheet(steel, 0.01, inner), far],
     inner: :held(:constant(inner)),
     outer: :held(:constant(outer)),
     scale: :celsius,
@@ -198,7 +194,7 @@ test "a gap needs a resistance, a layer before it, a share and a scale" {
 }
 
 test "a stack of shields in a vacuum shares out the fourth powers evenly, in one long step" {
-  shield = Layer { ..steel(each(0.0, 4.0, 3000.0)), thickness: 1e-6, cells: 2 }
+  shield = Layer { ..sheet(steel, 1e-6, each(0.0, 4.0, 3000.0)), cells: 2 }
   behind = Layer { ..shield, contact_resistance: 1e30, contact_emissivity: 0.02 }
   (inner, outer) = each((300.0, 0.0), (0.0, 300.0))
   stack = Problem {

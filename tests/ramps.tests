@@ -2,15 +2,15 @@
 
 import diffusion { Boundary, Change, Exposure, Layer, Problem, Schedule, Shape, solve }
 import math { pi }
-import ../src/samples { Stuff, are_near, sheet }
-import ./helpers/drawn { Count, Level, Power, Tick }
+import ../src/samples { aluminum, are_near, foam, sheet, steel }
+import ./helpers/drawn { Count, Level, Power, Stuff, Tick }
 
 test "a heated panel's flow is right at the top of a ramp, and at the bottom" {
   (from, to, expected) = each((0.0, 2e5, 191.0), (2e5, 0.0, -9.0))
   panel = Problem {
     layers: [
-      Layer { ..sheet(:foam, 0.1, 0.0), initial: :linear(-10.0, 20.0) },
-      Layer { ..sheet(:aluminum, 0.001, 20.0), source: :linear([(0.0, from), (3600.0, to)]) },
+      Layer { ..sheet(foam, 0.1, 0.0), initial: :linear(-10.0, 20.0) },
+      Layer { ..sheet(aluminum, 0.001, 20.0), source: :linear([(0.0, from), (3600.0, to)]) },
     ],
     inner: :held(:constant(-10.0)),
     outer: :held(:constant(20.0)),
@@ -21,7 +21,7 @@ test "a heated panel's flow is right at the top of a ramp, and at the bottom" {
 
 test "a ramped flux comes out of a plate that was quenched long before" {
   plate = Problem {
-    layers: [sheet(:steel, 0.005, 800.0)],
+    layers: [sheet(steel, 0.005, 800.0)],
     inner: :flux(:linear([(600.0, 0.0), (4200.0, 1000.0)])),
     outer: :held(:constant(20.0)),
   }
@@ -54,8 +54,8 @@ fn DrawnRamp.points(self, start: F64) -> List<(F64, F64)> {
 fn DrawnRamp.build(self, value: F64, schedule: Schedule) -> Problem {
   air = Schedule.constant(20.0)
   var layers: List<Layer> = [
-    Layer { ..sheet(@stuffs.0, 0.003 * 4.0.powi(@thicknesses.0), value), cells: 8 },
-    Layer { ..sheet(@stuffs.1, 0.003 * 4.0.powi(@thicknesses.1), value), cells: 8 },
+    Layer { ..sheet(@stuffs.0.material, 0.003 * 4.0.powi(@thicknesses.0), value), cells: 8 },
+    Layer { ..sheet(@stuffs.1.material, 0.003 * 4.0.powi(@thicknesses.1), value), cells: 8 },
   ]
 
   var inner = Boundary.convective(10.0, air)
@@ -155,7 +155,7 @@ test "nor do cycles that follow each other before the body can settle" (
 
 test "a ramp that the run only sees the start of is judged by that much of it" {
   plate = Problem {
-    layers: [sheet(:steel, 0.005, 800.0)],
+    layers: [sheet(steel, 0.005, 800.0)],
     inner: :flux(:linear([(600.0, 0.0), (600.0 + 3600e3, 1e6)])),
     outer: :held(:constant(20.0)),
   }

@@ -1,17 +1,12 @@
 // Worked cases of schedules that repeat: a daily wave, a roof, a heater and two fluxes.
 
-import diffusion { Boundary, Change, Exposure, Layer, Material, Need, Problem, Schedule, solve }
-import ../src/samples { are_near, steel }
+import diffusion { Boundary, Change, Exposure, Layer, Need, Problem, Schedule, solve }
+import ../src/samples { are_near, concrete, sheet, steel }
 
 const hour = 3600.0
 const day = 24.0 * hour
 
-fn concrete(thickness: F64, value: F64) -> Layer {
-  material = Material { conductivity: 1.4, density: 2300.0, specific_heat: 880.0 }
-  Layer { thickness, material, initial: :uniform(value) }
-}
-
-fn plate() -> Layer { Layer { ..steel(20.0), thickness: 0.01 } }
+fn plate() -> Layer { sheet(steel, 0.01, 20.0) }
 
 // Straight lines through points whose times are in hours.
 fn daily(points: [(F64, F64)], period: F64 = day) -> Schedule {
@@ -23,7 +18,7 @@ fn wave(period: F64 = day, first: F64 = 0.0) -> Schedule {
 }
 
 fn slab_held_at(schedule: Schedule) -> Problem {
-  Problem { layers: [concrete(0.2, 20.0)], outer: :held(schedule) }
+  Problem { layers: [sheet(concrete, 0.2, 20.0)], outer: :held(schedule) }
 }
 
 fn times_until(end: F64, gap: F64) -> List<F64> {
@@ -48,7 +43,7 @@ test "a roof settles into a design day" {
   }
 
   roof = Problem {
-    layers: [concrete(0.15, 24.0)],
+    layers: [sheet(concrete, 0.15, 24.0)],
     inner: :convective(8.0, :constant(24.0)),
     outer: :exposed(weather),
     scale: :celsius,
@@ -74,7 +69,7 @@ test "a heater is on for ten minutes in every hour" {
 
 test "cycles count from time 0, even inside a later change" {
   problem = Problem {
-    layers: [concrete(0.2, 20.0)],
+    layers: [sheet(concrete, 0.2, 20.0)],
     changes: [Change { time: 30.0 * hour, side: :outer, boundary: :held(wave()) }],
   }
 
@@ -115,7 +110,7 @@ test "a bad period or cycle is refused by its field" {
 
 test "a cycle that isn't in force, or that's ignored, ends no steps" {
   still = Boundary.held(:constant(10.0))
-  plain = Problem { layers: [concrete(0.2, 20.0)], outer: still }
+  plain = Problem { layers: [sheet(concrete, 0.2, 20.0)], outer: still }
   problem = each(
     Problem { ..plain, inner: :convective(0.0, wave()) },
     Problem { ..plain, changes: [Change { time: 2e12, side: :outer, boundary: :held(wave()) }] },

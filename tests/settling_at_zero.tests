@@ -3,13 +3,13 @@
 import diffusion {
   Boundary, Exposure, Layer, Problem, Schedule, Shape, Steps, TemperatureScale, solve,
 }
-import ../src/samples { Stuff, are_near, sheet }
-import ./helpers/drawn { Count, Level }
+import ../src/samples { are_near, glass, sheet, steel }
+import ./helpers/drawn { Count, Level, Stuff }
 
 fn is_at_zero(values: [F64]) -> Bool { values.all(value => value.abs() < 1e-6) }
 
 test "a double window settles in air at 0 °C, with a month of hourly profiles" {
-  pane = sheet(:glass, 0.004, 20.0)
+  pane = sheet(glass, 0.004, 20.0)
   window = Problem {
     layers: [pane, Layer { ..pane, contact_resistance: 0.17, contact_emissivity: 0.8 }],
     inner: :convective(8.0, :constant(0.0)),
@@ -24,7 +24,7 @@ test "a double window settles in air at 0 °C, with a month of hourly profiles" 
 test "so does an exposed plate, with fixed steps" {
   air = Schedule.constant(0.0)
   outer = Boundary.exposed(Exposure { coefficient: 25.0, fluid: air, emissivity: 0.9, seen: air })
-  plate = Problem { layers: [sheet(:steel, 0.01, 20.0)], outer, scale: :celsius }
+  plate = Problem { layers: [sheet(steel, 0.01, 20.0)], outer, scale: :celsius }
   expect is_at_zero(solve(plate, [720.0 * 3600.0], steps: :fixed(1800.0)).profiles[0].values)
 }
 
@@ -42,9 +42,13 @@ data DrawnRest {
 
 fn DrawnRest.build(self, scale: TemperatureScale, rest: F64) -> Problem {
   air = Schedule.constant(rest)
-  core = Layer { ..sheet(@stuffs.0, 0.004, rest + 4.0 * F64(@warmth.0).abs()), cells: @cells }
+  core = Layer {
+    ..sheet(@stuffs.0.material, 0.004, rest + 4.0 * F64(@warmth.0).abs()),
+    cells: @cells,
+  }
+
   shell = Layer {
-    ..sheet(@stuffs.1, 0.002, rest + 4.0 * F64(@warmth.1).abs()),
+    ..sheet(@stuffs.1.material, 0.002, rest + 4.0 * F64(@warmth.1).abs()),
     cells: @cells,
     contact_resistance: 0.1,
     contact_emissivity: if @has_gap { 0.8 } else { 0.0 },

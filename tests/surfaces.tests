@@ -1,29 +1,27 @@
 // Surfaces that meet a flux or a film, and cross a threshold before heat has soaked far in.
 
 import diffusion {
-  Boundary, Change, Exposure, Layer, Material, Probe, Problem, Shape, Side, Threshold, solve,
+  Boundary, Change, Exposure, Layer, Probe, Problem, Shape, Side, Threshold, solve,
 }
 import math { pi }
-import ../src/samples { material_of, unit_layer }
+import ../src/samples { concrete, material_of, sheet, unit_layer, wood }
 import ./helpers/drawn { Level, Power, Tick }
 
 test "wood's surface gets to 300 when the closed form says, under a flux and in a hot gas" {
-  wood = Material { conductivity: 0.12, density: 500.0, specific_heat: 1500.0 }
   (inner, expected) = each(
     (Boundary.flux(:constant(40_000.0)), 3.464),
     (Boundary.convective(50.0, :constant(800.0)), 7.363),
   )
 
-  layer = Layer { thickness: 0.1, material: wood, initial: :uniform(20.0) }
+  layer = sheet(wood, 0.1, 20.0)
   threshold = Threshold.rises_to(:inner_face(0), 300.0)
   crossing = solve(Problem { layers: [layer], inner }, [each(10.0, 1e6)], [threshold]).crossings[0]
   expect crossing is some(time) and time.is_near(expected, 0.05 * expected)
 }
 
 test "concrete's outer surface takes its time over a flux that comes later" {
-  concrete = Material { conductivity: 1.4, density: 2300.0, specific_heat: 880.0 }
   problem = Problem {
-    layers: [Layer { thickness: 0.3, material: concrete, initial: :uniform(20.0) }],
+    layers: [sheet(concrete, 0.3, 20.0)],
     changes: [Change { time: 100.0, side: :outer, boundary: :flux(:constant(50_000.0)) }],
   }
 

@@ -4,7 +4,7 @@ import diffusion {
   Boundary, Exposure, Layer, Material, Melting, Problem, Profile, Schedule, Shape, solve,
 }
 import math { tau }
-import ../src/samples { material_of, steel, unit_layer }
+import ../src/samples { foam, material_of, sheet, steel, unit_layer }
 import ./helpers/drawn { DrawnProblem, Level, Power }
 import ./helpers/drawn_radiant { DrawnRadiant }
 
@@ -29,13 +29,12 @@ fn each_five_minutes(problem: Problem) -> List<Profile> {
 
 test "quenched steel doesn't oscillate behind colder foam" {
   sign = each(1.0, -1.0)
-  material = Material { conductivity: 0.03, density: 30.0, specific_heat: 1400.0 }
-  foam = Layer { thickness: 0.5, material, initial: :uniform(0.0) }
+  lagging = sheet(foam, 0.5, 0.0)
   bath = Boundary.held(:constant(30.0 * sign))
   flows = each(
-    each_five_minutes(Problem { layers: [foam, steel(850.0 * sign)], outer: bath })
+    each_five_minutes(Problem { layers: [lagging, sheet(steel, 0.05, 850.0 * sign)], outer: bath })
       .map(profile => profile.flows[2] * sign),
-    each_five_minutes(Problem { layers: [steel(850.0 * sign), foam], inner: bath })
+    each_five_minutes(Problem { layers: [sheet(steel, 0.05, 850.0 * sign), lagging], inner: bath })
       .map(profile => -profile.flows[0] * sign),
   )
 
@@ -45,14 +44,19 @@ test "quenched steel doesn't oscillate behind colder foam" {
 }
 
 test "quenched steel doesn't oscillate about where a source holds it" {
-  plate = Layer { ..steel(850.0), source: :constant(each(-1e5, -1e-9, 1e5)), cells: each(1, 50) }
+  plate = Layer {
+    ..sheet(steel, 0.05, 850.0),
+    source: :constant(each(-1e5, -1e-9, 1e5)),
+    cells: each(1, 50),
+  }
+
   profiles = each_five_minutes(Problem { layers: [plate], outer: :held(:constant(30.0)) })
   expect count_turns(profiles.map(profile => profile.faces[0].inner), 1e-10) == 0
 }
 
 test "a flow doesn't oscillate on a ramp, where no value need turn" {
   bath = Schedule.linear([(0.0, 30.0), (3600.0, each(-270.0, 29.0, 31.0, 330.0))])
-  profiles = each_five_minutes(Problem { layers: [steel(850.0)], outer: :held(bath) })
+  profiles = each_five_minutes(Problem { layers: [sheet(steel, 0.05, 850.0)], outer: :held(bath) })
   expect count_turns(profiles.map(profile => profile.flows[1]), 1e-6) == 0
 }
 
@@ -151,8 +155,8 @@ fn radiating(seen: Schedule, emissivity: F64 = 1.0) -> Boundary {
 // Radiation is far weaker once the plate has cooled, so an overshoot would be slow to come back.
 test "a plate isn't carried below what it sees, though a colder layer widens the range" {
   (seen, length) = (each(10.0, 100.0, 300.0, 600.0), 10.0 * 1.2.powi(each(0..50)))
-  colder = Layer { ..steel(0.0), cells: 1 }
-  plate = Layer { ..steel(1000.0), thickness: 0.002, cells: 2, contact_resistance: 1e30 }
+  colder = Layer { ..sheet(steel, 0.05, 0.0), cells: 1 }
+  plate = Layer { ..sheet(steel, 0.002, 1000.0), cells: 2, contact_resistance: 1e30 }
 
   // The fire dies down slowly enough that this isn't an abrupt change.
   fire = Schedule.linear([(2.0 * length, 1000.0), (each(2.6, 3.0) * length, seen)])
@@ -193,7 +197,7 @@ test "a radiating body at rest only follows what it sees, up or down" (
 
 test "a hot plate never ends up colder than the one that it warms across a gap" {
   (cold, ratio, length) = (each(0.0, 300.0), each(0.01, 1.0, 100.0), 1.3.powi(each(0..50)))
-  plate = Layer { ..steel(cold), thickness: 0.002, cells: 2 }
+  plate = Layer { ..sheet(steel, 0.002, cold), cells: 2 }
 
   // The heater fades slowly enough that this isn't an abrupt change.
   fading = Schedule.linear([(2.0 * length, 1e9 / length), (2.6 * length, 0.0)])

@@ -1,15 +1,11 @@
 // Thresholds at a melting point, which a core creeps up to long before it melts or freezes.
 
 import diffusion {
-  Boundary, Exposure, Layer, Material, Melting, Probe, Problem, Schedule, TemperatureScale, Shape,
-  Spacing, Steps, Threshold, solve,
+  Boundary, Exposure, Layer, Material, Melting, Probe, Problem, Schedule, Shape, Spacing, Steps,
+  TemperatureScale, Threshold, solve,
 }
-import ../src/samples { ice, material_of, steel }
+import ../src/samples { ice, material_of, sheet, steel }
 import ./helpers/drawn { Count, DrawnMelting, Power, Tick }
-
-fn ice_layer(thickness: F64, value: F64) -> Layer {
-  Layer { thickness, material: ice(), initial: :uniform(value) }
-}
 
 fn ball_in_air(layers: [Layer], air: F64) -> Problem {
   Problem { shape: :sphere, layers, outer: :convective(20.0, :constant(air)) }
@@ -29,7 +25,7 @@ test "an ice ball's middle rises to 0 when the melting gets there, whatever the 
     (:rises_to(:lowest(0), 0.0), 9086.0),
     (:rises_to(:outer_face(0), 0.0), 439.0),
   ]
-  expect_crossings(ball_in_air([ice_layer(0.02, -18.0)], 20.0), expected, 0.01)
+  expect_crossings(ball_in_air([sheet(ice, 0.02, -18.0)], 20.0), expected, 0.01)
 }
 
 test "a water ball's middle falls to 0 when the freezing gets there" {
@@ -37,23 +33,23 @@ test "a water ball's middle falls to 0 when the freezing gets there" {
     (:falls_to(:at(0.0), 0.0), 7359.0),
     (:falls_to(:highest(0), 0.0), 7359.0),
   ]
-  expect_crossings(ball_in_air([ice_layer(0.02, 18.0)], -20.0), expected, 0.01)
+  expect_crossings(ball_in_air([sheet(ice, 0.02, 18.0)], -20.0), expected, 0.01)
 }
 
 test "a steel core rises to 0 when the ice around it has gone" {
-  layers = [Layer { ..steel(-18.0), thickness: 0.005 }, ice_layer(0.015, -18.0)]
+  layers = [sheet(steel, 0.005, -18.0), sheet(ice, 0.015, -18.0)]
   expect_crossings(ball_in_air(layers, 20.0), [(:rises_to(:at(0.0), 0.0), 8392.0)], 0.01)
 }
 
 test "ice that's heated all through rises to 0 when it begins to melt, and not when it ends" {
   (start, time) = each((-18.0, 378.0), (0.0, 0.0))
-  problem = Problem { layers: [Layer { ..ice_layer(0.02, start), source: :constant(1e5) }] }
+  problem = Problem { layers: [Layer { ..sheet(ice, 0.02, start), source: :constant(1e5) }] }
   probes: List<Probe> = [:at(0.0), :at(0.007), :outer_face(0), :lowest(0), :highest(0), :mean(0)]
   expect_crossings(problem, probes.map(probe => (Threshold.rises_to(probe, 0.0), time)), 0.001)
 }
 
 test "a sink mirrors that, in water" {
-  problem = Problem { layers: [Layer { ..ice_layer(0.02, 18.0), source: :constant(-1e5) }] }
+  problem = Problem { layers: [Layer { ..sheet(ice, 0.02, 18.0), source: :constant(-1e5) }] }
   probes: List<Probe> = [:at(0.0), :at(0.007), :outer_face(0), :lowest(0), :highest(0), :mean(0)]
   expect_crossings(problem, probes.map(probe => (Threshold.falls_to(probe, 0.0), 756.0)), 0.001)
 }
@@ -63,7 +59,7 @@ fn crossing_of(problem: Problem, threshold: Threshold, end: F64 = 2e4) -> F64? {
 }
 
 test "a probe partway in is reached when the front is within a cell of it" {
-  (ball, radius) = (ball_in_air([ice_layer(0.02, -18.0)], 20.0), each(0.0199, 0.015, 0.01, 0.002))
+  (ball, radius) = (ball_in_air([sheet(ice, 0.02, -18.0)], 20.0), each(0.0199, 0.015, 0.01, 0.002))
   time = crossing_of(ball, :rises_to(:at(radius), 0.0)) else panic("it thaws")
   solution = solve(ball, [time])
   cell = solution.grid.cells.first_where(each => each.outer > radius) else panic("it's in the ball")
@@ -71,7 +67,7 @@ test "a probe partway in is reached when the front is within a cell of it" {
 }
 
 test "the highest value and the mean pass 0 long before the core does" {
-  ball = ball_in_air([ice_layer(0.02, -18.0)], 20.0)
+  ball = ball_in_air([sheet(ice, 0.02, -18.0)], 20.0)
   probe = each(Probe.highest(0), Probe.mean(0))
   time = crossing_of(ball, :rises_to(probe, 0.0)) else panic("it thaws")
   around = solve(ball, [0.999 * time, 1.001 * time]).profiles
@@ -79,18 +75,18 @@ test "the highest value and the mean pass 0 long before the core does" {
 }
 
 test "other values keep their meaning, and so does a melted share of 0" {
-  ball = ball_in_air([ice_layer(0.02, -18.0)], 20.0)
+  ball = ball_in_air([sheet(ice, 0.02, -18.0)], 20.0)
   time = crossing_of(ball, :rises_to(:at(0.0), -1e-3)) else panic("it thaws")
   expect solve(ball, [time]).profiles[0].measure(:at(0.0)).is_near(-1e-3, 1e-4)
 
-  water = ball_in_air([ice_layer(0.02, 18.0)], -20.0)
+  water = ball_in_air([sheet(ice, 0.02, 18.0)], -20.0)
   expect crossing_of(water, :falls_to(:melted(0), 0.0)) is some(frozen)
     and frozen.is_near(7359.0, 74.0)
 }
 
 test "passing the melting point by a billionth of a degree is enough" {
   problem = Problem {
-    layers: [ice_layer(0.02, -18.0), steel(-18.0)],
+    layers: [sheet(ice, 0.02, -18.0), sheet(steel, 0.05, -18.0)],
     outer: :convective(1e3, :constant(1e-9)),
   }
 
@@ -99,7 +95,7 @@ test "passing the melting point by a billionth of a degree is enough" {
 
 test "a surface reaches the melting point when it's held there, wherever rounding puts it" {
   problem = Problem {
-    layers: [ice_layer(0.1, -18.0), ice_layer(0.2, -18.0)],
+    layers: [sheet(ice, 0.1, -18.0), sheet(ice, 0.2, -18.0)],
     outer: :held(:linear([(0.0, -18.0), (100.0, 0.0), (200.0, -18.0)])),
   }
 
@@ -108,9 +104,9 @@ test "a surface reaches the melting point when it's held there, wherever roundin
 }
 
 test "a surface that's held there doesn't keep the rest of its layer from counting" {
-  plate = Layer { ..steel(-18.0), source: :constant(1e6) }
+  plate = Layer { ..sheet(steel, 0.05, -18.0), source: :constant(1e6) }
   problem = Problem {
-    layers: [plate, Layer { ..ice_layer(0.02, -18.0), contact_resistance: 1e6 }],
+    layers: [plate, Layer { ..sheet(ice, 0.02, -18.0), contact_resistance: 1e6 }],
     inner: :held(:constant(0.0)),
   }
 
@@ -119,7 +115,7 @@ test "a surface that's held there doesn't keep the rest of its layer from counti
 
 test "a face that's kept cold hasn't reached the point, though there's slush behind it" {
   slush = Layer {
-    ..ice_layer(0.02, 0.0),
+    ..sheet(ice, 0.02, 0.0),
     initial: :melting(0.5),
     source: :constant(each(0.0, 1e3)),
   }
@@ -127,7 +123,7 @@ test "a face that's kept cold hasn't reached the point, though there's slush beh
   problem = each(
     Problem { layers: [slush], outer: :held(:constant(-10.0)) },
     Problem { layers: [slush], outer: :convective(1.0, :constant(-10.0)) },
-    Problem { layers: [slush, steel(-18.0)] },
+    Problem { layers: [slush, sheet(steel, 0.05, -18.0)] },
   )
 
   probe = each(Probe.outer_face(0), Probe.at(0.02), Probe.lowest(0))
@@ -136,15 +132,15 @@ test "a face that's kept cold hasn't reached the point, though there's slush beh
 
 test "a warm plate that only creeps down to 0 on a cold pack doesn't get there" {
   // The least of these melts only a part of the cell that it touches.
-  plate = Layer { ..steel(each(0.1, 20.0)), thickness: 0.002 }
-  problem = Problem { layers: [plate, ice_layer(0.02, 0.0)] }
+  plate = sheet(steel, 0.002, each(0.1, 20.0))
+  problem = Problem { layers: [plate, sheet(ice, 0.02, 0.0)] }
   probe = each(Probe.at(0.0), Probe.outer_face(0), Probe.inner_face(1), Probe.highest(1))
   expect crossing_of(problem, :falls_to(probe, 0.0), 1e9) is none
 }
 
 test "heated ice begins to melt against its tray at one time, whichever face is named" {
-  heated = Layer { ..ice_layer(0.02, -18.0), source: :constant(1e5) }
-  tray = Layer { ..steel(-18.0), thickness: 0.002 }
+  heated = Layer { ..sheet(ice, 0.02, -18.0), source: :constant(1e5) }
+  tray = sheet(steel, 0.002, -18.0)
   (layers, of_ice) = each(([heated, tray], 0), ([tray, heated], 1))
   problem = Problem { layers }
 
@@ -156,18 +152,13 @@ test "heated ice begins to melt against its tray at one time, whichever face is 
 }
 
 test "foam behind ice isn't warmed to 0 by the rounding of a strong flux" {
-  foam = Layer {
-    thickness: 1.0,
-    material: material_of(each(1e-2, 1e-4), 1e-3),
-    initial: :uniform(-1.0),
-  }
-
+  lagging = sheet(material_of(each(1e-2, 1e-4), 1e-3), 1.0, -1.0)
   flux = each(3e2, 7e3, 1e5)
 
   // It pauses when a third of the ice has melted.
   pause = 1e5 / flux
   heater = diffusion.Schedule.steps([(0.0, flux), (pause, 0.0), (2.0 * pause, flux)])
-  problem = Problem { layers: [ice_layer(0.001, -1.0), foam], inner: :flux(heater) }
+  problem = Problem { layers: [sheet(ice, 0.001, -1.0), lagging], inner: :flux(heater) }
   thresholds: List<Threshold> = [:rises_to(:outer_face(1), 0.0), :rises_to(:melted(0), 0.99)]
   crossings = solve(problem, [2e4], thresholds).crossings
   expect crossings[0] is some(time) and crossings[1] is some(melted) and time > melted
@@ -414,14 +405,14 @@ test "seeing the melting point brings nothing to it" (thaw: DrawnThaw, length: T
 
 test "nor does it in one vast step, at a surface or across a gap" {
   (scale, point) = each((TemperatureScale.celsius, 0.0), (TemperatureScale.kelvin, 273.15))
-  melting = ice().melting.map(plain => Melting { ..plain, point, latent_heat: 1.0 })
+  melting = ice.melting.map(plain => Melting { ..plain, point, latent_heat: 1.0 })
   cold = Layer {
-    ..ice_layer(0.001, point - 1e-6 * 1.5.powi(each(0..46))),
-    material: Material { ..ice(), melting },
+    ..sheet(ice, 0.001, point - 1e-6 * 1.5.powi(each(0..46))),
+    material: Material { ..ice, melting },
     cells: 3,
   }
 
-  (mild, wall) = (Schedule.constant(point), Layer { ..steel(point), cells: 1 })
+  (mild, wall) = (Schedule.constant(point), Layer { ..sheet(steel, 0.05, point), cells: 1 })
   exposed =
     Boundary.exposed(Exposure { coefficient: 0.0, fluid: mild, emissivity: 1.0, seen: mild })
   problem = each(

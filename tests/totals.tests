@@ -4,15 +4,14 @@
 import diffusion {
   Boundary, Exposure, Layer, Ledger, Material, Problem, Profile, Schedule, Steps, Tally, solve,
 }
-import ../src/samples { steel, unit_layer }
+import ../src/samples { glass, sheet, steel, unit_layer }
 import ./helpers/drawn { DrawnProblem, Level, Power }
 import ./helpers/drawn_radiant { DrawnRadiant }
 
 // It passes 5.917 W/(m² K) to a room at 20 °C, and lags the air outside by 265 s.
 fn window(dawn: F64, dusk: F64) -> Problem {
-  glass = Material { conductivity: 1.0, density: 2500.0, specific_heat: 840.0 }
   Problem {
-    layers: [Layer { thickness: 0.004, material: glass, initial: :uniform(20.0) }],
+    layers: [sheet(Material { ..glass, specific_heat: 840.0 }, 0.004, 20.0)],
     inner: :convective(8.0, :constant(20.0)),
     outer: :convective(25.0, :linear([(0.0, dawn), (43_200.0, dusk)])),
   }
@@ -110,7 +109,7 @@ test "a flux or a source that turns round is split exactly, however long the ste
 }
 
 test "a flow that only dies away isn't said to turn round" {
-  problem = Problem { layers: [steel(850.0)], outer: :held(:constant(30.0)) }
+  problem = Problem { layers: [sheet(steel, 0.05, 850.0)], outer: :held(:constant(30.0)) }
   steps = each(Steps.adaptive(1e-4), Steps.fixed(100.0), Steps.fixed(1000.0))
   expect solve(problem, [1000.0], steps: steps).profiles[0].ledger.outer().gained == 0.0
 }
@@ -119,7 +118,7 @@ test "a flow that only dies away isn't said to turn round" {
 test "a foil radiates the area under the fourth power, whichever side of it ramps" {
   ramp = Schedule.linear([(0.0, 300.0), (1e6, 1300.0)])
   (still, fixed) = (Schedule.constant(300.0), Boundary.held(:constant(300.0)))
-  foil = Layer { ..steel(300.0), thickness: 1e-7, cells: 3 }
+  foil = Layer { ..sheet(steel, 1e-7, 300.0), cells: 3 }
   exposed = Exposure { coefficient: 0.0, fluid: still, emissivity: 1.0, seen: still }
   behind = Layer { ..foil, contact_resistance: 1.0, contact_emissivity: 1.0 }
   (layers, inner, outer, sign) = each(

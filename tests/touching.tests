@@ -3,12 +3,12 @@
 import diffusion {
   Initial, Layer, Material, Melting, Probe, Problem, Shape, Spacing, Steps, Threshold, solve,
 }
-import ../src/samples { are_near, Stuff, ice, material_of, sheet }
-import ./helpers/drawn { Level, Power, Tick }
+import ../src/samples { are_near, concrete, foam, ice, material_of, sheet, skin, steel, wood }
+import ./helpers/drawn { Level, Power, Stuff, Tick }
 
 fn hand_on_wood(contact_resistance: F64 = 0.0) -> Problem {
   Problem {
-    layers: [sheet(:skin, 0.02, 33.0), Layer { ..sheet(:wood, 0.005, 80.0), contact_resistance }],
+    layers: [sheet(skin, 0.02, 33.0), Layer { ..sheet(wood, 0.005, 80.0), contact_resistance }],
   }
 }
 
@@ -31,23 +31,23 @@ test "wood that's kept hot does burn it, later" {
 }
 
 test "a thick plate and a thin one of the same steel meet halfway" {
-  plates = Problem { layers: [sheet(:steel, 0.2, 20.0), sheet(:steel, 0.01, 100.0)] }
+  plates = Problem { layers: [sheet(steel, 0.2, 20.0), sheet(steel, 0.01, 100.0)] }
   solution = solve(plates, [0.0, 1e5], [:rises_to(:highest(0), 62.0)])
   expect solution.profiles[0].measure(:at(0.2)).is_near(60.0, 1.6)
   expect solution.crossings[0] is none
 }
 
 test "steel that's just above 0 doesn't bring cold ice to its melting point" {
-  block = Layer { thickness: 0.05, material: ice(), initial: :uniform(-18.0) }
-  problem = Problem { layers: [block, sheet(:steel, 0.01, 2.0)] }
+  block = sheet(ice, 0.05, -18.0)
+  problem = Problem { layers: [block, sheet(steel, 0.01, 2.0)] }
   expect solve(problem, [1e5], [:rises_to(:highest(0), 0.0)]).crossings[0] is none
 }
 
 test "a wall that starts steady stays so" {
   wall = Problem {
     layers: [
-      Layer { ..sheet(:concrete, 0.1, 0.0), initial: :linear(20.0, 18.5) },
-      Layer { ..sheet(:foam, 0.03, 0.0), initial: :linear(18.5, -2.5) },
+      Layer { ..sheet(concrete, 0.1, 0.0), initial: :linear(20.0, 18.5) },
+      Layer { ..sheet(foam, 0.03, 0.0), initial: :linear(18.5, -2.5) },
     ],
     inner: :held(:constant(20.0)),
     outer: :held(:constant(-2.5)),
@@ -216,17 +216,18 @@ test "a warm sheet, however thin, never takes a deep block past the mean" (
   quarterings: Tick,
   spacing: Spacing,
 ) {
-  [block, thin] = [stuffs.0, stuffs.1].map(stuff => {
-    capacity = stuff.density * stuff.specific_heat
-    (stuff.conductivity * capacity).sqrt()
+  (of_block, of_sheet) = (stuffs.0.material, stuffs.1.material)
+  [block, thin] = [of_block, of_sheet].map(material => {
+    capacity = material.density * material.specific_heat
+    (material.conductivity * capacity).sqrt()
   }) else panic("there are two")
 
   // Heat takes at least as long to soak through the block.
-  ratio = (stuffs.1.conductivity / thin) / (stuffs.0.conductivity / block)
+  ratio = (of_sheet.conductivity / thin) / (of_block.conductivity / block)
   problem = Problem {
     layers: [
-      Layer { ..sheet(stuffs.0, 0.1, 0.0), spacing },
-      Layer { ..sheet(stuffs.1, 0.1 * ratio / 4.0.powi(quarterings), 1.0), spacing },
+      Layer { ..sheet(of_block, 0.1, 0.0), spacing },
+      Layer { ..sheet(of_sheet, 0.1 * ratio / 4.0.powi(quarterings), 1.0), spacing },
     ],
   }
 

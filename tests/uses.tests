@@ -1,7 +1,7 @@
 // Whole problems as a user would pose them, each with its known answer.
 
 import diffusion { Layer, Material, Problem, Schedule, solve }
-import ../src/samples { are_near, ice, sheet, unit_layer }
+import ../src/samples { are_near, foam, ice, sheet, skin, steel, unit_layer, wood }
 
 test "a solute passes through a membrane, and fills it by its partition" {
   material = Material.for_solute(1e-10, partition: 2.0)
@@ -21,7 +21,7 @@ test "a lagged pipe settles between the water and the air" {
   pipe = Problem {
     shape: :cylinder,
     inner_position: 0.05,
-    layers: [sheet(:steel, 0.005, 20.0), sheet(:foam, 0.03, 20.0)],
+    layers: [sheet(steel, 0.005, 20.0), sheet(foam, 0.03, 20.0)],
     inner: :convective(1000.0, :constant(90.0)),
     outer: :convective(10.0, :constant(20.0)),
   }
@@ -34,7 +34,7 @@ test "a lagged pipe settles between the water and the air" {
 
 test "all the heat that leaks into a flask crosses its gap as radiation" {
   jacket = Layer {
-    ..sheet(:steel, 0.002, 293.0),
+    ..sheet(steel, 0.002, 293.0),
     contact_resistance: 1e30,
     contact_emissivity: 0.02,
   }
@@ -42,7 +42,7 @@ test "all the heat that leaks into a flask crosses its gap as radiation" {
   flask = Problem {
     shape: :sphere,
     inner_position: 0.1,
-    layers: [sheet(:steel, 0.002, 77.0), jacket],
+    layers: [sheet(steel, 0.002, 77.0), jacket],
     inner: :held(:constant(77.0)),
     outer: :held(:constant(293.0)),
     scale: :kelvin,
@@ -55,7 +55,7 @@ test "all the heat that leaks into a flask crosses its gap as radiation" {
 }
 
 test "a hand on hot wood reads the same when its run is carried on" {
-  var problem = Problem { layers: [sheet(:skin, 0.02, 33.0), sheet(:wood, 0.005, 80.0)] }
+  var problem = Problem { layers: [sheet(skin, 0.02, 33.0), sheet(wood, 0.005, 80.0)] }
   first = solve(problem, [60.0])
   reading = first.profiles[0].measure(:outer_face(0))
   expect reading.is_near(42.21, 0.02)
@@ -71,7 +71,7 @@ test "a hand on hot wood reads the same when its run is carried on" {
 
 test "a pulsed source turns ice to slush, with no front" {
   source = Schedule.repeating(400.0, :steps([(0.0, 334e3), (100.0, 0.0)]))
-  block = Layer { thickness: 0.01, material: ice(), initial: :uniform(0.0), source }
+  block = Layer { ..sheet(ice, 0.01, 0.0), source }
   solution = solve(Problem { layers: [block] }, [1200.0], [:rises_to(:melted(0), 0.25)])
   expect solution.crossings[0] is some(time) and time.is_near(850.0, 0.001)
 
@@ -98,7 +98,7 @@ test "a start that's tinier still is exactly 0" {
 }
 
 test "a failure says in words what's wrong" {
-  plate = sheet(:steel, 0.01, 20.0)
+  plate = sheet(steel, 0.01, 20.0)
   expect solve(Problem { layers: [plate, Layer { ..plate, thickness: 0.0 }] }, [4.0]) fails refusal
     and "{refusal}" == "layers[1].thickness must be finite and above 0"
   expect solve(Problem { layers: [plate] }, [4.0], steps: :fixed(1.0), max_steps: 3) fails failure
@@ -106,5 +106,5 @@ test "a failure says in words what's wrong" {
 }
 
 test "a run whose only time is 0 needs no steps" {
-  expect solve(Problem { layers: [sheet(:steel, 0.01, 20.0)] }, [0.0], max_steps: 0) succeeds
+  expect solve(Problem { layers: [sheet(steel, 0.01, 20.0)] }, [0.0], max_steps: 0) succeeds
 }

@@ -4,19 +4,14 @@ import diffusion {
   Boundary, Change, Exposure, Layer, Material, Melting, Probe, Problem, Schedule, Shape, Side,
   Steps, Threshold, solve,
 }
-import ../src/samples { Stuff, ice, sheet }
-import ./helpers/drawn { Count, Power, Tick }
+import ../src/samples { ice, sheet, steel }
+import ./helpers/drawn { Count, Power, Stuff, Tick }
 
 fn flask(contact_resistance: F64, source: F64) -> Problem {
   Problem {
     layers: [
-      Layer {
-        thickness: 0.02,
-        material: ice(),
-        initial: :uniform(-18.0),
-        source: :constant(source),
-      },
-      Layer { ..sheet(:steel, 0.001, -18.0), contact_resistance },
+      Layer { ..sheet(ice, 0.02, -18.0), source: :constant(source) },
+      Layer { ..sheet(steel, 0.001, -18.0), contact_resistance },
     ],
   }
 }
@@ -41,8 +36,8 @@ test "a sink in a flask fails the run when it drags a radiating face below absol
   seen = Schedule.constant(300.0)
   problem = Problem {
     layers: [
-      Layer { ..sheet(:steel, 0.01, 300.0), source: :constant(-5e5) },
-      Layer { ..sheet(:steel, 0.001, 300.0), contact_resistance: 1e30 },
+      Layer { ..sheet(steel, 0.01, 300.0), source: :constant(-5e5) },
+      Layer { ..sheet(steel, 0.001, 300.0), contact_resistance: 1e30 },
     ],
     inner: Boundary.exposed(Exposure { coefficient: 0.0, fluid: seen, emissivity: 0.9, seen }),
     scale: :kelvin,
@@ -52,7 +47,7 @@ test "a sink in a flask fails the run when it drags a radiating face below absol
 }
 
 test "a furnace beyond a vacuum doesn't loosen the steps of a plate that cools by a degree" {
-  (plate, furnace) = (sheet(:steel, 0.05, 21.0), sheet(:steel, 0.05, 3000.0))
+  (plate, furnace) = (sheet(steel, 0.05, 21.0), sheet(steel, 0.05, 3000.0))
   alone = Problem { layers: [plate], inner: :held(:constant(20.0)) }
   beside = Problem { ..alone, layers: [plate, Layer { ..furnace, contact_resistance: 1e30 }] }
   [expected, found] = [alone, beside].map(
@@ -88,8 +83,8 @@ fn DrawnBeyond.alone(self, layer: Layer, boundary: Boundary) -> Problem {
 }
 
 fn DrawnBeyond.beside(self, layer: Layer, boundary: Boundary) -> Problem {
-  var other = sheet(@stuff else Stuff.steel, 0.001 * 30.0.powi(@thickness), 3.0.powi(@start))
-  if @stuff is none { other.material = kelvin_ice() }
+  material = @stuff?.material else kelvin_ice()
+  var other = sheet(material, 0.001 * 30.0.powi(@thickness), 3.0.powi(@start))
   other.cells = 10
   other.source = :constant(@source.map(power => 10.0.powi(power)) else 0.0)
   far = Boundary.flux(:constant(@flux.map(power => 4.0.powi(power)) else 0.0))
@@ -116,7 +111,7 @@ fn DrawnBeyond.steps(self) -> Steps {
 }
 
 fn kelvin_ice() -> Material {
-  Material { ..ice(), melting: ice().melting.map(melting => Melting { ..melting, point: 273.15 }) }
+  Material { ..ice, melting: ice.melting.map(melting => Melting { ..melting, point: 273.15 }) }
 }
 
 fn thresholds_in(layer: Int) -> List<Threshold> {
@@ -143,7 +138,7 @@ test "crossings beside a vacuum come when they would with an insulated surface" 
 ) {
   layer = Layer {
     thickness: 0.02,
-    material: if melts { kelvin_ice() } else { Material { ..ice(), melting: none } },
+    material: if melts { kelvin_ice() } else { Material { ..ice, melting: none } },
     initial: :uniform(255.0),
     cells: 3 * cells,
     source: :constant(if heater == :source { 1e5 } else { 0.0 }),
@@ -185,7 +180,7 @@ test "so does the failure below absolute zero, and only then" (
 ) {
   value = if is_at_zero { 0.0 } else { 300.0 }
   layer = Layer {
-    ..sheet(:steel, 0.01, value),
+    ..sheet(steel, 0.01, value),
     cells: 5,
     source: :constant(-2e5 * F64(sink else 0)),
   }

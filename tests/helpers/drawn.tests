@@ -3,7 +3,7 @@
 import diffusion {
   Boundary, Change, Layer, Material, Melting, Problem, Schedule, Shape, Side, Steps,
 }
-import ../../src/samples { material_of }
+import ../../src/samples { aluminum, concrete, foam, glass, material_of, skin, steel, wood }
 
 pub type Level = Int where -5 <= it <= 5
 pub type Tick = Int where 0 <= it <= 8
@@ -11,6 +11,17 @@ pub type Count = Int where 1 <= it <= 6
 pub type Power = Int where -2 <= it <= 2
 
 fn decade(power: Power) -> F64 { 10.0.powi(power) }
+
+// A real material that doesn't melt.
+pub table Stuff | material: Material {
+  skin          | skin
+  wood          | wood
+  steel         | steel
+  glass         | glass
+  foam          | foam
+  aluminum      | aluminum
+  concrete      | concrete
+}
 
 pub type DrawnSteps = adaptive | loosely_adaptive | fixed(Power)
 
