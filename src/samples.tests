@@ -41,7 +41,20 @@ pub fn sheet(material: Material, thickness: F64, value: F64) -> Layer {
   Layer { thickness, material, initial: :uniform(value) }
 }
 
-pub fn are_near(found: [F64], expected: [F64], tolerance: F64) -> Bool {
+// Whether there's a number, such as a crossing, and it's within this distance of what's expected.
+pub fn is_near(found: F64?, expected: F64, distance: F64) -> Bool {
+  found is some(number) and number.is_near(expected, distance)
+}
+
+// The same, for a distance that's a share of what's expected.
+pub fn is_near_by_share(found: F64?, expected: F64, share: F64) -> Bool {
+  is_near(found, expected, share * expected.abs())
+}
+
+expect is_near(11.0, 10.0, 1.0) and not is_near(11.5, 10.0, 1.0) and not is_near(none, 0.0, 1.0)
+expect is_near_by_share(-9.0, -8.0, 0.125) and not is_near_by_share(-9.5, -8.0, 0.125)
+
+pub fn are_near(found: [F64], expected: [F64], distance: F64) -> Bool {
   found.size == expected.size
-    and every i in 0..found.size { found[i].is_near(expected[i], tolerance) }
+    and every i in 0..found.size { found[i].is_near(expected[i], distance) }
 }

@@ -1,7 +1,7 @@
 // Where a layer's cells lie, and what's given for each of them.
 
 import diffusion { Layer, Material, Melting, Problem, Spacing, solve }
-import ../src/samples { are_near, beef, material_of, sheet, steel, unit_layer }
+import ../src/samples { are_near, beef, is_near_by_share, material_of, sheet, steel, unit_layer }
 import ./helpers/drawn { DrawnBoundary, DrawnProblem }
 
 type Cells = Int where 1 <= it <= 200
@@ -32,7 +32,7 @@ test "a roast is done on time, and can rest in a run of its own" {
   meat = sheet(beef, 0.06, 5.0)
   oven = Problem { shape: :sphere, layers: [meat], outer: :convective(15.0, :constant(160.0)) }
   roasted = solve(oven, [4200.0, 7200.0], [:rises_to(:at(0.0), 60.0)])
-  expect roasted.crossings[0] is some(time) and time.is_near(5636.0, 0.002 * 5636.0)
+  expect is_near_by_share(roasted.crossings[0], 5636.0, 0.002)
 
   resting = Problem {
     shape: :sphere,

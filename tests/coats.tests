@@ -1,7 +1,7 @@
 // Surfaces with a thin layer on them, whose crossings also depend on the cells behind it.
 
 import diffusion { Boundary, Layer, Problem, Shape, solve }
-import ../src/samples { aluminum, material_of, sheet, wood }
+import ../src/samples { aluminum, is_near, is_near_by_share, material_of, sheet, wood }
 import ./helpers/drawn { Power, Tick }
 
 test "foil on wood is on time once the wood's cells are fine enough for the depth" {
@@ -12,7 +12,7 @@ test "foil on wood is on time once the wood's cells are fine enough for the dept
   }
 
   crossing = solve(problem, [10.0], [:rises_to(:inner_face(0), 100.0)]).crossings[0]
-  expect crossing is some(time) and time.is_near(0.43, 0.05 * 0.43)
+  expect is_near_by_share(crossing, 0.43, 0.05)
 }
 
 data DrawnCoat { effusivity: Power, diffusivity: Power, soak: Tick }
@@ -54,5 +54,5 @@ test "a coated surface's crossing is within 5% wherever that's promised" (
   for edit layer in fine.layers { layer.cells = 400 }
   target = solve(fine, [1.0], steps: :fixed(0.01)).profiles[0].faces[0].inner
   crossing = solve(problem, [10.0], [:rises_to(:inner_face(0), target)]).crossings[0]
-  expect crossing is some(time) and time.is_near(1.0, 0.05)
+  expect is_near(crossing, 1.0, 0.05)
 }

@@ -4,10 +4,8 @@ import diffusion {
   Boundary, Change, Exposure, Failure, Layer, Need, Probe, Problem, Schedule, Steps,
   TemperatureScale, solve,
 }
-import ../src/samples { are_near, beef, concrete, copper, ice, sheet, steel, wood }
-
-fn is_about(found: F64?, expected: F64, share: F64) -> Bool {
-  found is some(number) and number.is_near(expected, share * expected.abs())
+import ../src/samples {
+  are_near, beef, concrete, copper, ice, is_near_by_share, sheet, steel, wood,
 }
 
 // It sees the fluid's own temperature.
@@ -26,7 +24,7 @@ fn plate(start: F64, seen: F64, scale: TemperatureScale = :kelvin) -> Problem {
 test "a plate cools into the void in the same time in either scale" {
   (problem, target) = each((plate(1000.0, 0.0), 500.0), (plate(726.85, -273.15, :celsius), 226.85))
   crossings = solve(problem, [each(200.0, 1e12)], [:falls_to(:outer_face(0), target)]).crossings
-  expect is_about(crossings[0], 177.44, 0.002)
+  expect is_near_by_share(crossings[0], 177.44, 0.002)
 }
 
 test "long steps bring a plate steadily down to what it sees" {
@@ -69,9 +67,9 @@ test "a roast is done while it rests" {
   profile = solution.profiles[0]
   expect profile.measure(:at(0.0)).is_near(45.57, 0.15)
   expect profile.faces[0].outer.is_near(117.60, 0.15)
-  expect is_about(profile.ledger.outer().net(), 285.35e3, 0.003)
-  expect is_about(profile.ledger.radiated[1], -174.09e3, 0.003)
-  expect is_about(solution.crossings[0], 5035.0, 0.003)
+  expect is_near_by_share(profile.ledger.outer().net(), 285.35e3, 0.003)
+  expect is_near_by_share(profile.ledger.radiated[1], -174.09e3, 0.003)
+  expect is_near_by_share(solution.crossings[0], 5035.0, 0.003)
 }
 
 test "a roast needs a scale just when it has an emissivity" {
@@ -83,7 +81,7 @@ test "a roast needs a scale just when it has an emissivity" {
   dull = Problem { ..roast(0.0), scale: none }
   expect solve(dull, [1e4]) succeeds
   crossings = solve(Problem { ..dull, changes: [] }, [1e4], [:rises_to(:at(0.0), 60.0)]).crossings
-  expect is_about(crossings[0], 7577.0, 0.002)
+  expect is_near_by_share(crossings[0], 7577.0, 0.002)
 }
 
 test "a roast can't start below absolute zero, and a plate can't see anything there" {
@@ -105,12 +103,12 @@ test "a fire soaks through a concrete wall" {
   }
 
   solution = solve(wall, [3600.0], [:rises_to(:at(0.025), 500.0), :rises_to(:outer_face(0), 160.0)])
-  expect is_about(solution.crossings[0], 2258.0, 0.005)
-  expect is_about(solution.crossings[1], 3323.0, 0.005)
+  expect is_near_by_share(solution.crossings[0], 2258.0, 0.005)
+  expect is_near_by_share(solution.crossings[1], 3323.0, 0.005)
   profile = solution.profiles[0]
   expect profile.faces[0].inner.is_near(844.3, 0.5) and profile.faces[0].outer.is_near(179.1, 0.5)
-  expect is_about(profile.ledger.inner().net(), 84.93e6, 0.005)
-  expect is_about(profile.ledger.radiated[0], 73.76e6, 0.005)
+  expect is_near_by_share(profile.ledger.inner().net(), 84.93e6, 0.005)
+  expect is_near_by_share(profile.ledger.radiated[0], 73.76e6, 0.005)
 }
 
 fn board(absorbed: F64) -> Problem {
@@ -126,7 +124,7 @@ fn board(absorbed: F64) -> Problem {
 
 test "wood only gets to 300 if it absorbs more than it can give back" {
   ignition = diffusion.Threshold.rises_to(:inner_face(0), 300.0)
-  expect is_about(solve(board(20_000.0), [1e7], [ignition]).crossings[0], 29.04, 0.05)
+  expect is_near_by_share(solve(board(20_000.0), [1e7], [ignition]).crossings[0], 29.04, 0.05)
   solution = solve(board(7000.0), [1e7], [ignition])
   expect solution.crossings[0] is none
   expect solution.profiles[0].values.all(value => value.is_near(279.98, 0.01))
@@ -140,8 +138,8 @@ test "water freezes under a cold sky, though the air is above 0" {
   }
 
   solution = solve(puddle, [1e5], [:falls_to(:melted(0), 0.5), :falls_to(:melted(0), 0.0)])
-  expect is_about(solution.crossings[0], 12_720.0, 0.01)
-  expect is_about(solution.crossings[1], 24_360.0, 0.01)
+  expect is_near_by_share(solution.crossings[0], 12_720.0, 0.01)
+  expect is_near_by_share(solution.crossings[1], 24_360.0, 0.01)
   expect solution.profiles[0].values.all(value => value.is_near(-10.156, 0.01))
 }
 
@@ -230,7 +228,7 @@ test "a face that's kept far colder than what it sees keeps its digits, however 
 
   steps = each(Steps.adaptive(1e-4), Steps.fixed(1e19))
   found = solve(problem, [1e20], steps: steps, max_steps: 5000).profiles[0].measure(probe)
-  expect is_about(found, 0.8 * 5.670374419e-8 * 1e12 * 0.001 / 400.0, 1e-9)
+  expect is_near_by_share(found, 0.8 * 5.670374419e-8 * 1e12 * 0.001 / 400.0, 1e-9)
 }
 
 test "a body at rest radiates no more, however long the run" {
@@ -241,7 +239,7 @@ test "a body at rest radiates no more, however long the run" {
   )
   profiles = solve(problem, [1e7, 1e20]).profiles
   for i, heat in profiles[0].ledger.radiated {
-    expect is_about(profiles[1].ledger.radiated[i], heat, 1e-6)
+    expect is_near_by_share(profiles[1].ledger.radiated[i], heat, 1e-6)
   }
 }
 

@@ -1,7 +1,7 @@
 // Worked cases of schedules that repeat: a daily wave, a roof, a heater and two fluxes.
 
 import diffusion { Boundary, Change, Exposure, Layer, Need, Problem, Schedule, solve }
-import ../src/samples { are_near, concrete, sheet, steel }
+import ../src/samples { are_near, concrete, is_near, is_near_by_share, sheet, steel }
 
 const hour = 3600.0
 const day = 24.0 * hour
@@ -53,8 +53,8 @@ test "a roof settles into a design day" {
   faces = solution.profiles[181].faces[0]
   expect are_near([faces.inner, faces.outer], [30.286, 44.913], 0.02)
   taken = [168, 192].map(hours => solution.profiles[hours].ledger.inner().net())
-  expect (taken[0] - taken[1]).is_near(2.107e6, 0.002 * 2.107e6)
-  expect solution.crossings[0] is some(time) and time.is_near(54_305.0, 0.002 * 54_305.0)
+  expect is_near_by_share(taken[0] - taken[1], 2.107e6, 0.002)
+  expect is_near_by_share(solution.crossings[0], 54_305.0, 0.002)
 }
 
 test "a heater is on for ten minutes in every hour" {
@@ -64,7 +64,7 @@ test "a heater is on for ten minutes in every hour" {
   expect solution.profiles[6].values.all(value => value.is_near(30.0, 1e-6))
   expect solution.profiles[30].values.all(value => value.is_near(70.0, 1e-6))
   expect solution.profiles[30].ledger.generated().is_near(1_884_000.0, 1e-6)
-  expect solution.crossings[0] is some(time) and time.is_near(8100.0, 0.01)
+  expect is_near(solution.crossings[0], 8100.0, 0.01)
 }
 
 test "cycles count from time 0, even inside a later change" {

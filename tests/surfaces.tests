@@ -4,7 +4,7 @@ import diffusion {
   Boundary, Change, Exposure, Layer, Probe, Problem, Shape, Side, Threshold, solve,
 }
 import math { pi }
-import ../src/samples { concrete, material_of, sheet, unit_layer, wood }
+import ../src/samples { concrete, is_near, is_near_by_share, material_of, sheet, unit_layer, wood }
 import ./helpers/drawn { Level, Power, Tick }
 
 test "wood's surface gets to 300 when the closed form says, under a flux and in a hot gas" {
@@ -16,7 +16,7 @@ test "wood's surface gets to 300 when the closed form says, under a flux and in 
   layer = sheet(wood, 0.1, 20.0)
   threshold = Threshold.rises_to(:inner_face(0), 300.0)
   crossing = solve(Problem { layers: [layer], inner }, [each(10.0, 1e6)], [threshold]).crossings[0]
-  expect crossing is some(time) and time.is_near(expected, 0.05 * expected)
+  expect is_near_by_share(crossing, expected, 0.05)
 }
 
 test "concrete's outer surface takes its time over a flux that comes later" {
@@ -26,7 +26,7 @@ test "concrete's outer surface takes its time over a flux that comes later" {
   }
 
   crossing = solve(problem, [each(200.0, 1e6)], [:rises_to(:outer_face(0), 100.0)]).crossings[0]
-  expect crossing is some(time) and time.is_near(105.70, 0.29)
+  expect is_near(crossing, 105.70, 0.29)
 }
 
 test "a surface keeps to the closed form at the earliest time that's promised, behind any film" {
@@ -39,7 +39,7 @@ test "a surface keeps to the closed form at the earliest time that's promised, b
 
   problem = Problem { layers: [unit_layer()], outer }
   crossing = solve(problem, [1.0], [:rises_to(:outer_face(0), target)]).crossings[0]
-  expect crossing is some(time) and (time / depth.powi(2)).is_near(1.0, 0.05)
+  expect is_near_by_share(crossing, depth.powi(2), 0.05)
 }
 
 // A body at one value, one of whose surfaces is suddenly warmed or cooled.
@@ -128,7 +128,7 @@ fn DrawnShock.expect_on_time(self, problem: Problem, target: F64, run_length: Ti
 
   end = @start() + 2.0 * @duration() * 10.0.powi(run_length)
   crossing = solve(problem, [end], [threshold]).crossings[0]
-  expect crossing is some(time) and ((time - @start()) / @duration()).is_near(1.0, 0.05)
+  expect is_near(crossing, @start() + @duration(), 0.05 * @duration())
 }
 
 test "a surface's crossing is within 5% once heat has soaked in a 150th of its layer" (
@@ -172,7 +172,7 @@ test "a faint flux is timed though a layer far behind the surface is doing much 
   problem = Problem { layers: [hot, unit_layer()], outer: :flux(:constant(flux)) }
   threshold = Threshold.rises_to(:outer_face(1), 2.0 * flux * depth / pi.sqrt())
   crossing = solve(problem, [1e3], [threshold]).crossings[0]
-  expect crossing is some(time) and (time / depth.powi(2)).is_near(1.0, 0.05)
+  expect is_near_by_share(crossing, depth.powi(2), 0.05)
 }
 
 test "a faint flux is timed long after a great quench" {
@@ -185,7 +185,7 @@ test "a faint flux is timed long after a great quench" {
 
   threshold = Threshold.rises_to(:outer_face(0), 20.0 + 2.0 * flux * depth / pi.sqrt())
   crossing = solve(problem, [1e3], [threshold]).crossings[0]
-  expect crossing is some(time) and ((time - 100.0) / depth.powi(2)).is_near(1.0, 0.05)
+  expect is_near(crossing, 100.0 + depth.powi(2), 0.05 * depth.powi(2))
 }
 
 test "the wall of a tiny cavity is timed too" {
@@ -200,5 +200,5 @@ test "the wall of a tiny cavity is timed too" {
   ratio = 1e4 / 150.0
   target = 1.0 - (1.0 - 0.5 / ratio.powi(2)) / (ratio * pi.sqrt())
   crossing = solve(problem, [1.0], [:rises_to(:inner_face(0), target)]).crossings[0]
-  expect crossing is some(time) and (time * 150.0.powi(2)).is_near(1.0, 0.05)
+  expect is_near_by_share(crossing, 1.0 / 150.0.powi(2), 0.05)
 }

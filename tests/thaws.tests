@@ -4,7 +4,7 @@ import diffusion {
   Boundary, Exposure, Layer, Material, Melting, Probe, Problem, Schedule, Shape, Spacing, Steps,
   TemperatureScale, Threshold, solve,
 }
-import ../src/samples { ice, material_of, sheet, steel }
+import ../src/samples { ice, is_near, is_near_by_share, material_of, sheet, steel }
 import ./helpers/drawn { Count, DrawnMelting, Power, Tick }
 
 fn ball_in_air(layers: [Layer], air: F64) -> Problem {
@@ -14,9 +14,7 @@ fn ball_in_air(layers: [Layer], air: F64) -> Problem {
 fn expect_crossings(problem: Problem, expected: [(Threshold, F64)], share: F64) {
   steps = Steps.adaptive(each(1e-3, 1e-4, 1e-6))
   crossings = solve(problem, [2e4], expected.map(pair => pair.0), steps).crossings
-  for i, (_, time) in expected {
-    expect crossings[i] is some(found) and found.is_near(time, share * time)
-  }
+  for i, (_, time) in expected { expect is_near_by_share(crossings[i], time, share) }
 }
 
 test "an ice ball's middle rises to 0 when the melting gets there, whatever the tolerance" {
@@ -80,8 +78,7 @@ test "other values keep their meaning, and so does a melted share of 0" {
   expect solve(ball, [time]).profiles[0].measure(:at(0.0)).is_near(-1e-3, 1e-4)
 
   water = ball_in_air([sheet(ice, 0.02, 18.0)], -20.0)
-  expect crossing_of(water, :falls_to(:melted(0), 0.0)) is some(frozen)
-    and frozen.is_near(7359.0, 74.0)
+  expect is_near(crossing_of(water, :falls_to(:melted(0), 0.0)), 7359.0, 74.0)
 }
 
 test "passing the melting point by a billionth of a degree is enough" {
@@ -100,7 +97,7 @@ test "a surface reaches the melting point when it's held there, wherever roundin
   }
 
   probe = each(Probe.outer_face(1), Probe.at(0.3), Probe.highest(1))
-  expect crossing_of(problem, :rises_to(probe, 0.0)) is some(time) and time.is_near(100.0, 1e-9)
+  expect is_near(crossing_of(problem, :rises_to(probe, 0.0)), 100.0, 1e-9)
 }
 
 test "a surface that's held there doesn't keep the rest of its layer from counting" {

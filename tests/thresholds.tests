@@ -1,11 +1,7 @@
 import diffusion { Layer, Material, Melting, Probe, Problem, Profile, Steps, Threshold, solve }
 import math { pi }
-import ../src/samples { unit_layer }
+import ../src/samples { is_near, unit_layer }
 import ./helpers/drawn { DrawnProblem, DrawnSteps, Level, Tick }
-
-fn is_about(crossing: F64?, expected: F64, tolerance: F64) -> Bool {
-  crossing is some(time) and time.is_near(expected, tolerance)
-}
 
 test "a ball's middle gets there when the series says, however long the run" {
   ball = Problem {
@@ -19,7 +15,7 @@ test "a ball's middle gets there when the series says, however long the run" {
     [each(1.0, 1e12)],
     [:rises_to(:at(0.0), 99.0), :rises_to(:at(0.0), 100.1)],
   ).crossings
-  expect is_about(crossings[0], 200.0.ln() / (pi * pi), 1e-3)
+  expect is_near(crossings[0], 200.0.ln() / (pi * pi), 1e-3)
   expect crossings[1] is none
 }
 
@@ -33,7 +29,7 @@ test "the first of several crossings is kept, in each direction" {
   ]
   crossings =
     solve(problem, [20.0], thresholds, each(Steps.adaptive(1e-4), Steps.fixed(50.0))).crossings
-  expect is_about(crossings[0], 7.5, 1e-9) and is_about(crossings[1], 2.0, 1e-9)
+  expect is_near(crossings[0], 7.5, 1e-9) and is_near(crossings[1], 2.0, 1e-9)
   expect crossings[2] == 0.0
 }
 
@@ -63,7 +59,7 @@ test "melting's start and end are found inside one long step" {
   ]
   crossings =
     solve(problem, [100.0], thresholds, each(Steps.adaptive(1e-4), Steps.fixed(100.0))).crossings
-  for i, expected in [2.0, 6.0, 8.0] { expect is_about(crossings[i], expected, 1e-9) }
+  for i, expected in [2.0, 6.0, 8.0] { expect is_near(crossings[i], expected, 1e-9) }
 }
 
 test "no profile shows a threshold met before its crossing" (drawn: DrawnProblem, level: Level) {

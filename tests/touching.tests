@@ -3,7 +3,9 @@
 import diffusion {
   Initial, Layer, Material, Melting, Probe, Problem, Shape, Spacing, Steps, Threshold, solve,
 }
-import ../src/samples { are_near, concrete, foam, ice, material_of, sheet, skin, steel, wood }
+import ../src/samples {
+  are_near, concrete, foam, ice, is_near_by_share, material_of, sheet, skin, steel, wood,
+}
 import ./helpers/drawn { Level, Power, Stuff, Tick }
 
 fn hand_on_wood(contact_resistance: F64 = 0.0) -> Problem {
@@ -27,7 +29,7 @@ test "the wood doesn't burn it, whatever the contact" {
 test "wood that's kept hot does burn it, later" {
   problem = Problem { ..hand_on_wood(), outer: :held(:constant(80.0)) }
   crossing = solve(problem, [600.0], [:rises_to(:outer_face(0), 44.0)]).crossings[0]
-  expect crossing is some(time) and time.is_near(111.9, 0.02 * 111.9)
+  expect is_near_by_share(crossing, 111.9, 0.02)
 }
 
 test "a thick plate and a thin one of the same steel meet halfway" {
@@ -270,8 +272,7 @@ test "a source still takes the contact past the mean, on time" (
     sides.all(side => time * side.diffusivity() > 9.0 * (side.width() / F64(side.cells)).powi(2))
   threshold = Threshold.rises_to(:outer_face(0), touch.mean() + rise)
   crossing = solve(problem, [2.0 * time], [threshold]).crossings[0]
-  expect crossing is some(found)
-    and (found / time).is_near(1.0, if is_soaked { 0.002 } else { 0.1 })
+  expect is_near_by_share(crossing, time, if is_soaked { 0.002 } else { 0.1 })
 }
 
 test "a contact's faces differ by its resistance times its flow" (drawn: DrawnTouch) {

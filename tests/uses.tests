@@ -1,7 +1,9 @@
 // Whole problems as a user would pose them, each with its known answer.
 
 import diffusion { Layer, Material, Problem, Schedule, solve }
-import ../src/samples { are_near, foam, ice, sheet, skin, steel, unit_layer, wood }
+import ../src/samples {
+  are_near, foam, ice, is_near, is_near_by_share, sheet, skin, steel, unit_layer, wood,
+}
 
 test "a solute passes through a membrane, and fills it by its partition" {
   material = Material.for_solute(1e-10, partition: 2.0)
@@ -13,8 +15,8 @@ test "a solute passes through a membrane, and fills it by its partition" {
 
   profile = solve(membrane, [50_000.0]).profiles[0]
   expect are_near(profile.flows, [2e-7, 2e-7], 1e-4 * 2e-7)
-  expect profile.ledger.stored().is_near(0.001, 1e-4 * 0.001)
-  expect profile.ledger.outer().lost.is_near(0.0096667, 1e-4 * 0.0096667)
+  expect is_near_by_share(profile.ledger.stored(), 0.001, 1e-4)
+  expect is_near_by_share(profile.ledger.outer().lost, 0.0096667, 1e-4)
 }
 
 test "a lagged pipe settles between the water and the air" {
@@ -73,7 +75,7 @@ test "a pulsed source turns ice to slush, with no front" {
   source = Schedule.repeating(400.0, :steps([(0.0, 334e3), (100.0, 0.0)]))
   block = Layer { ..sheet(ice, 0.01, 0.0), source }
   solution = solve(Problem { layers: [block] }, [1200.0], [:rises_to(:melted(0), 0.25)])
-  expect solution.crossings[0] is some(time) and time.is_near(850.0, 0.001)
+  expect is_near(solution.crossings[0], 850.0, 0.001)
 
   profile = solution.profiles[0]
   expect profile.measure(:melted(0)).is_near(0.3, 1e-6)
@@ -90,7 +92,7 @@ fn drained_from(start: F64) -> Problem {
 test "a tiny start halves in the same time as any other" {
   start = each(1.0, 1e-150)
   crossing = solve(drained_from(start), [1.0], [:falls_to(:at(0.0), start / 2.0)]).crossings[0]
-  expect crossing is some(time) and time.is_near(0.3787, 0.0002)
+  expect is_near(crossing, 0.3787, 0.0002)
 }
 
 test "a start that's tinier still is exactly 0" {

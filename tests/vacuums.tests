@@ -4,7 +4,7 @@ import diffusion {
   Boundary, Change, Exposure, Layer, Material, Melting, Probe, Problem, Schedule, Shape, Side,
   Steps, Threshold, solve,
 }
-import ../src/samples { ice, sheet, steel }
+import ../src/samples { ice, is_near, is_near_by_share, sheet, steel }
 import ./helpers/drawn { Count, Power, Stuff, Tick }
 
 fn flask(contact_resistance: F64, source: F64) -> Problem {
@@ -19,7 +19,7 @@ fn flask(contact_resistance: F64, source: F64) -> Problem {
 test "heated ice in a flask reaches its melting point on time" {
   problem = flask(each(1e30, 1e12), 1e5)
   crossing = solve(problem, [5000.0], [:rises_to(:at(0.0), 0.0)]).crossings[0]
-  expect crossing is some(time) and time.is_near(378.0, 0.378)
+  expect is_near_by_share(crossing, 378.0, 0.001)
 }
 
 test "so does its middle, under a flux that comes later" {
@@ -29,7 +29,7 @@ test "so does its middle, under a flux that comes later" {
   }
 
   crossing = solve(problem, [1e4], [:rises_to(:at(0.01), 0.0)]).crossings[0]
-  expect crossing is some(time) and time.is_near(2454.0, 24.54)
+  expect is_near_by_share(crossing, 2454.0, 0.01)
 }
 
 test "a sink in a flask fails the run when it drags a radiating face below absolute zero" {
@@ -43,7 +43,8 @@ test "a sink in a flask fails the run when it drags a radiating face below absol
     scale: :kelvin,
   }
 
-  expect solve(problem, [1e4]) fails :below_absolute_zero(time) and time.is_near(2423.0, 24.23)
+  expect solve(problem, [1e4]) fails :below_absolute_zero(time)
+    and is_near_by_share(time, 2423.0, 0.01)
 }
 
 test "a furnace beyond a vacuum doesn't loosen the steps of a plate that cools by a degree" {
@@ -164,7 +165,7 @@ test "crossings beside a vacuum come when they would with an insulated surface" 
     // a front that enters a cell is only timed to within a step, which is long if the cell is wide.
     share = 0.01 + if melts { 0.3 / F64(layer.cells).powi(2) } else { 0.0 }
     allowed = if beyond.is_fixed { 100.0 } else { share * time }
-    expect found[i] is some(other) and other.is_near(time, allowed)
+    expect is_near(found[i], time, allowed)
   }
 }
 
@@ -194,6 +195,5 @@ test "so does the failure below absolute zero, and only then" (
   }
 
   // The time is the end of a step, and the first half of a damped one counts.
-  expect found is some(other)
-    and other.is_near(time, if beyond.is_fixed { 50.0 } else { 0.015 * time + 0.3 })
+  expect is_near(found, time, if beyond.is_fixed { 50.0 } else { 0.015 * time + 0.3 })
 }
