@@ -1,6 +1,6 @@
-import ./material { Material, Melting }
+import ./material { Material }
 import ./problem { Layer, Problem }
-import ./samples { unit_layer }
+import ./samples { melting_at, unit_layer }
 
 test "supplies excuse what they could add to a cell in the step, and no more" {
   sign = each(1.0, -1.0)
@@ -14,7 +14,7 @@ test "supplies excuse what they could add to a cell in the step, and no more" {
 
 test "a source is allowed for in the phase that it warms fastest" {
   (liquid_specific_heat, most) = each((0.125, 4.0), (2.0, 1.0))
-  melting = Melting { point: 0.0, latent_heat: 1.0, liquid_conductivity: 1.0, liquid_specific_heat }
+  melting = melting_at(0.0, liquid_specific_heat: liquid_specific_heat)
   layer = unit_layer(cells: 1)
   body = Body.new(Problem {
     layers: [Layer { ..layer, material: Material { ..layer.material, melting } }],

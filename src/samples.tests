@@ -7,6 +7,16 @@ pub fn material_of(conductivity: F64, capacity: F64 = 1.0) -> Material {
   Material { conductivity, density: 2.0, specific_heat: capacity / 2.0 }
 }
 
+// Whatever isn't given is 1.
+pub fn melting_at(
+  point: F64,
+  latent_heat: F64 = 1.0,
+  liquid_conductivity: F64 = 1.0,
+  liquid_specific_heat: F64 = 1.0,
+) -> Melting {
+  Melting { point, latent_heat, liquid_conductivity, liquid_specific_heat }
+}
+
 // A layer whose thickness, conductivity and heat capacity are all 1.
 pub fn unit_layer(value: F64 = 0.0, cells: Int = 50) -> Layer {
   Layer { thickness: 1.0, material: material_of(1.0), initial: :uniform(value), cells }
@@ -28,12 +38,7 @@ pub const ice = Material {
   conductivity: 2.2,
   density: 1000.0,
   specific_heat: 2100.0,
-  melting: Melting {
-    point: 0.0,
-    latent_heat: 334e3,
-    liquid_conductivity: 0.56,
-    liquid_specific_heat: 4200.0,
-  },
+  melting: melting_at(0.0, 334e3, liquid_conductivity: 0.56, liquid_specific_heat: 4200.0),
 }
 
 // A layer that starts at one value all through.

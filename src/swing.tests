@@ -1,7 +1,7 @@
 import ./conduction { Faces }
-import ./material { Material, Melting }
+import ./material { Material }
 import ./problem { Layer, Problem }
-import ./samples { material_of, unit_layer }
+import ./samples { material_of, melting_at, unit_layer }
 
 fn stage_of(levels: [F64], inner: F64 = 0.0, outer: F64 = 0.0) -> Stage {
   Stage { levels, faces: [Faces { inner, outer }], flows: [0.0, 0.0] }
@@ -9,13 +9,7 @@ fn stage_of(levels: [F64], inner: F64 = 0.0, outer: F64 = 0.0) -> Stage {
 
 test "a change of phase is seen in a cell and at each face, in both directions" {
   // The cell melts between the levels 1 and 3.
-  melting = Melting {
-    point: 1.0,
-    latent_heat: 1.0,
-    liquid_conductivity: 1.0,
-    liquid_specific_heat: 1.0,
-  }
-
+  melting = melting_at(1.0)
   layer = Layer { ..unit_layer(cells: 1), material: Material { ..material_of(1.0), melting } }
   body = Body.new(Problem { layers: [layer] })
   (cold, warm, is_change) = each(

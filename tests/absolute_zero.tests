@@ -1,10 +1,10 @@
 // Absolute zero, in what's given and in what a run comes to.
 
 import diffusion {
-  Boundary, Change, Exposure, Initial, Layer, Material, Melting, Problem, Schedule, Side,
-  TemperatureScale, Threshold, solve,
+  Boundary, Change, Exposure, Initial, Layer, Material, Problem, Schedule, Side, TemperatureScale,
+  Threshold, solve,
 }
-import ../src/samples { unit_layer }
+import ../src/samples { melting_at, unit_layer }
 
 fn exposure(emissivity: F64) -> Exposure {
   Exposure { coefficient: 0.0, fluid: :constant(1.0), emissivity, seen: :constant(1.0) }
@@ -14,13 +14,7 @@ fn exposure(emissivity: F64) -> Exposure {
 // returned.
 fn giving(value: F64, plain: Problem) -> (Problem, Text) {
   layer = plain.layers[0]
-  melting = Melting {
-    point: value,
-    latent_heat: 1.0,
-    liquid_conductivity: 1.0,
-    liquid_specific_heat: 1.0,
-  }
-
+  melting = melting_at(value)
   initial = each(
     Initial.uniform(value),
     Initial.linear(value, 900.0),

@@ -1,8 +1,8 @@
 // Steps that the solver chooses for itself.
 
-import diffusion { Change, Layer, Material, Melting, Problem, Schedule, Steps, solve }
+import diffusion { Change, Layer, Material, Problem, Schedule, Steps, solve }
 import math { pi }
-import ../src/samples { are_near, material_of, unit_layer }
+import ../src/samples { are_near, material_of, melting_at, unit_layer }
 import ./helpers/drawn { DrawnMelting, DrawnProblem, Level, Power }
 
 fn quench(from: F64, to: F64) -> Problem {
@@ -63,13 +63,7 @@ test "asking for more times hardly changes the answer" (drawn: DrawnProblem) {
 }
 
 test "an error that the liquid's large capacity hides doesn't spoil the solid" {
-  melting = Melting {
-    point: -1.0,
-    latent_heat: 0.01,
-    liquid_conductivity: 1.0,
-    liquid_specific_heat: 100.0,
-  }
-
+  melting = melting_at(-1.0, latent_heat: 0.01, liquid_specific_heat: 100.0)
   layer = Layer {
     ..unit_layer(cells: 6),
     material: Material { ..material_of(1.0), melting },
@@ -91,13 +85,7 @@ test "a bad tolerance is refused" {
 }
 
 test "a step doesn't skip the moment when a surface melts" {
-  melting = Melting {
-    point: -1.0,
-    latent_heat: 1.0,
-    liquid_conductivity: 0.1,
-    liquid_specific_heat: 1.0,
-  }
-
+  melting = melting_at(-1.0, liquid_conductivity: 0.1)
   layer = Layer {
     ..unit_layer(cells: 1),
     thickness: 100.0,
@@ -111,13 +99,7 @@ test "a step doesn't skip the moment when a surface melts" {
 }
 
 test "a step doesn't skip the moment when a cell begins to melt" {
-  melting = Melting {
-    point: -1.0,
-    latent_heat: 1.0,
-    liquid_conductivity: 100.0,
-    liquid_specific_heat: 1.0,
-  }
-
+  melting = melting_at(-1.0, liquid_conductivity: 100.0)
   layer = Layer {
     thickness: 100.0,
     material: Material { ..material_of(1.0, 0.1), melting },
@@ -136,13 +118,8 @@ test "a step doesn't skip the moment when a cell begins to melt" {
 }
 
 test "a body that rests at its melting point gets going when it's heated" {
-  melting = Melting {
-    point: 2.0,
-    latent_heat: 100.0,
-    liquid_conductivity: 100.0,
-    liquid_specific_heat: 10.0,
-  }
-
+  melting =
+    melting_at(2.0, latent_heat: 100.0, liquid_conductivity: 100.0, liquid_specific_heat: 10.0)
   wax = Layer {
     ..unit_layer(2.0, 2),
     thickness: 100.0,
@@ -162,13 +139,7 @@ test "a body that rests at its melting point gets going when it's heated" {
 }
 
 test "a step doesn't skip the quick warming that comes before a slow melt" {
-  melting = Melting {
-    point: 1.0,
-    latent_heat: 1.0,
-    liquid_conductivity: 0.1,
-    liquid_specific_heat: 1.0,
-  }
-
+  melting = melting_at(1.0, liquid_conductivity: 0.1)
   core = Layer { ..unit_layer(cells: 1), thickness: 100.0 }
   shell = Layer { ..unit_layer(-1.5, 1), material: Material { ..material_of(10.0, 0.01), melting } }
   problem = Problem { shape: :cylinder, layers: [core, shell], outer: :held(:constant(4.0)) }
@@ -199,13 +170,7 @@ test "a change of phase is followed, however early in the run it comes" (
 }
 
 test "a step doesn't skip quick cooling that ends just short of freezing" {
-  melting = Melting {
-    point: 1.0,
-    latent_heat: 10.0,
-    liquid_conductivity: 1.0,
-    liquid_specific_heat: 0.01,
-  }
-
+  melting = melting_at(1.0, latent_heat: 10.0, liquid_specific_heat: 0.01)
   layer = Layer { ..unit_layer(4.0, 1), material: Material { ..material_of(1.0, 0.1), melting } }
   problem = Problem { layers: [layer], outer: :held(:constant(-1.0)) }
 
@@ -216,13 +181,8 @@ test "a step doesn't skip quick cooling that ends just short of freezing" {
 }
 
 test "a liquid at rest gets going on a slow ramp, though its solid has next to no capacity" {
-  melting = Melting {
-    point: -5.0,
-    latent_heat: 0.01,
-    liquid_conductivity: 100.0,
-    liquid_specific_heat: 100.0,
-  }
-
+  melting =
+    melting_at(-5.0, latent_heat: 0.01, liquid_conductivity: 100.0, liquid_specific_heat: 100.0)
   material = Material { ..material_of(0.01, 0.01), melting }
   problem = Problem {
     layers: [Layer { ..unit_layer(cells: 4), thickness: 0.01, material }],

@@ -1,7 +1,9 @@
 // Where a layer's cells lie, and what's given for each of them.
 
-import diffusion { Layer, Material, Melting, Problem, Spacing, solve }
-import ../src/samples { are_near, beef, is_near_by_share, material_of, sheet, steel, unit_layer }
+import diffusion { Layer, Material, Problem, Spacing, solve }
+import ../src/samples {
+  are_near, beef, is_near_by_share, material_of, melting_at, sheet, steel, unit_layer,
+}
 import ./helpers/drawn { DrawnBoundary, DrawnProblem }
 
 type Cells = Int where 1 <= it <= 200
@@ -90,13 +92,7 @@ test "a linear start between held surfaces is already steady" {
 }
 
 test "rounding doesn't melt the middle cell of a linear start" (pairs: Cells, spacing: Spacing) {
-  melting = Melting {
-    point: 0.0,
-    latent_heat: 1.0,
-    liquid_conductivity: 1.0,
-    liquid_specific_heat: 1.0,
-  }
-
+  melting = melting_at(0.0)
   layer = Layer {
     thickness: 0.3,
     material: Material { ..material_of(1.0), melting },

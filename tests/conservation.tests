@@ -1,8 +1,8 @@
 // Checks the ledger against heat that's counted here, from the profiles alone.
 
-import diffusion { Layer, Material, Melting, Problem, Profile, Schedule, Solution, Steps, solve }
+import diffusion { Layer, Material, Problem, Profile, Schedule, Solution, Steps, solve }
 import math { pi }
-import ../src/samples { copper, foam, material_of, sheet, unit_layer }
+import ../src/samples { copper, foam, material_of, melting_at, sheet, unit_layer }
 import ./helpers/drawn { DrawnProblem, DrawnSteps }
 import ./helpers/drawn_radiant { DrawnRadiant }
 
@@ -71,13 +71,7 @@ test "each layer's account is of its own cells, and the tolerance is no wider th
 
 test "a layer that waits at its melting point is credited with no more than rounding" {
   layers = [10.0, 1.0].map(latent_heat => {
-    melting = Melting {
-      point: 0.0,
-      latent_heat,
-      liquid_conductivity: 1.0,
-      liquid_specific_heat: 1.0,
-    }
-
+    melting = melting_at(0.0, latent_heat: latent_heat)
     Layer { ..unit_layer(cells: 1), material: Material { ..material_of(1.0), melting } }
   })
 

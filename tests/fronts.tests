@@ -1,8 +1,8 @@
 // Compares melting fronts with Neumann's solution, and with the limit of a very large latent heat.
 
-import diffusion { Boundary, Layer, Material, Melting, Problem, Shape, Steps, solve }
+import diffusion { Boundary, Layer, Material, Problem, Shape, Steps, solve }
 import math { pi }
-import ../src/samples { are_near, ice, material_of, sheet, unit_layer }
+import ../src/samples { are_near, ice, material_of, melting_at, sheet, unit_layer }
 import ./helpers/drawn { Count, DrawnMelting, DrawnSteps, Power, Tick }
 
 // A phase's conductivity and diffusivity, and how far it's driven from the melting point.
@@ -52,13 +52,7 @@ test "a pond freezes, and ice thaws, as Neumann says" {
 }
 
 fn slow_melter() -> Layer {
-  melting = Melting {
-    point: 0.0,
-    latent_heat: 1e4,
-    liquid_conductivity: 1.0,
-    liquid_specific_heat: 1.0,
-  }
-
+  melting = melting_at(0.0, latent_heat: 1e4)
   Layer {
     ..unit_layer(),
     material: Material { conductivity: 3.0, density: 1.0, specific_heat: 1.0, melting },

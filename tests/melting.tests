@@ -1,15 +1,10 @@
-import diffusion { Layer, Material, Melting, Problem, Steps, solve }
-import ../src/samples { material_of, unit_layer }
+import diffusion { Layer, Material, Problem, Steps, solve }
+import ../src/samples { material_of, melting_at, unit_layer }
 
 // It melts at 10.
-fn wax(liquid_specific_heat: F64 = 1.0) -> Material {
-  melting = Melting {
-    point: 10.0,
-    latent_heat: 4.0,
-    liquid_conductivity: 0.25,
-    liquid_specific_heat,
-  }
-
+fn wax(liquid_heat: F64 = 1.0) -> Material {
+  melting =
+    melting_at(10.0, latent_heat: 4.0, liquid_conductivity: 0.25, liquid_specific_heat: liquid_heat)
   Material { conductivity: 1.0, density: 1.0, specific_heat: 1.0, melting }
 }
 
@@ -83,13 +78,7 @@ test "a steady flow passes through liquid and solid by their own conductivities"
 }
 
 test "a liquid that conducts poorly doesn't pass its surroundings by rounding" {
-  melting = Melting {
-    point: -5.0,
-    latent_heat: 1.0,
-    liquid_conductivity: 0.01,
-    liquid_specific_heat: 1.0,
-  }
-
+  melting = melting_at(-5.0, liquid_conductivity: 0.01)
   layer = Layer {
     ..unit_layer(cells: 4),
     thickness: 0.01,

@@ -1,10 +1,8 @@
 // False oscillations that stay inside the body's range of values.
 
-import diffusion {
-  Boundary, Exposure, Layer, Material, Melting, Problem, Profile, Schedule, Shape, solve,
-}
+import diffusion { Boundary, Exposure, Layer, Material, Problem, Profile, Schedule, Shape, solve }
 import math { tau }
-import ../src/samples { foam, material_of, sheet, steel, unit_layer }
+import ../src/samples { foam, material_of, melting_at, sheet, steel, unit_layer }
 import ./helpers/drawn { DrawnProblem, Level, Power }
 import ./helpers/drawn_radiant { DrawnRadiant }
 
@@ -99,13 +97,7 @@ fn melter(
   liquid: (F64, F64),
   solid: Material = material_of(1.0),
 ) -> Layer {
-  melting = Melting {
-    point,
-    latent_heat,
-    liquid_conductivity: liquid.0,
-    liquid_specific_heat: liquid.1,
-  }
-
+  melting = melting_at(point, latent_heat, liquid.0, liquid.1)
   Layer { ..unit_layer(cells: 1), material: Material { ..solid, melting } }
 }
 

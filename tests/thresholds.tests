@@ -1,6 +1,6 @@
-import diffusion { Layer, Material, Melting, Probe, Problem, Profile, Steps, Threshold, solve }
+import diffusion { Layer, Material, Probe, Problem, Profile, Steps, Threshold, solve }
 import math { pi }
-import ../src/samples { is_near, unit_layer }
+import ../src/samples { is_near, melting_at, unit_layer }
 import ./helpers/drawn { DrawnProblem, DrawnSteps, Level, Tick }
 
 test "a ball's middle gets there when the series says, however long the run" {
@@ -43,13 +43,7 @@ test "a surface that jumps past a threshold crosses it then, even if it's back w
 }
 
 test "melting's start and end are found inside one long step" {
-  melting = Melting {
-    point: 2.0,
-    latent_heat: 4.0,
-    liquid_conductivity: 1.0,
-    liquid_specific_heat: 2.0,
-  }
-
+  melting = melting_at(2.0, latent_heat: 4.0, liquid_specific_heat: 2.0)
   material = Material { conductivity: 1.0, density: 1.0, specific_heat: 1.0, melting }
   problem = Problem { layers: [Layer { ..unit_layer(), material, source: :constant(1.0) }] }
   thresholds: List<Threshold> = [

@@ -4,7 +4,8 @@ import diffusion {
   Initial, Layer, Material, Melting, Probe, Problem, Shape, Spacing, Steps, Threshold, solve,
 }
 import ../src/samples {
-  are_near, concrete, foam, ice, is_near_by_share, material_of, sheet, skin, steel, wood,
+  are_near, concrete, foam, ice, is_near_by_share, material_of, melting_at, sheet, skin, steel,
+  wood,
 }
 import ./helpers/drawn { Level, Power, Stuff, Tick }
 
@@ -85,13 +86,8 @@ fn DrawnSide.width(self) -> F64 { 3.0.powi(@thickness) }
 fn DrawnSide.material(self) -> Material {
   (conductivity, capacity) = (3.0.powi(@conductivity), 3.0.powi(@capacity))
   own = material_of(conductivity, capacity)
-  melting = Melting {
-    point: 100.0,
-    latent_heat: 1.0,
-    liquid_conductivity: conductivity,
-    liquid_specific_heat: own.specific_heat,
-  }
-
+  melting =
+    melting_at(100.0, liquid_conductivity: conductivity, liquid_specific_heat: own.specific_heat)
   match @medium {
     :plain => own
     :solute => Material.for_solute(@diffusivity(), capacity)
