@@ -1,5 +1,6 @@
 // Pieces of problems that many tests use.
 
+import ./grid { Grid }
 import ./material { Material, Melting }
 import ./problem { Layer }
 
@@ -44,6 +45,14 @@ pub const ice = Material {
 // A layer that starts at one value all through.
 pub fn sheet(material: Material, thickness: F64, value: F64) -> Layer {
   Layer { thickness, material, initial: :uniform(value) }
+}
+
+// The same layers, starting cell by cell from a profile's values.
+pub fn carried_on(layers: [Layer], grid: Grid, values: [F64]) -> List<Layer> {
+  List.filled_by(layers.size, i => {
+    span = grid.layers[i]
+    Layer { ..layers[i], initial: :per_cell(copy values[span.first..span.end]) }
+  })
 }
 
 // Whether there's a number, such as a crossing, and it's within this distance of what's expected.

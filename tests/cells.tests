@@ -2,7 +2,7 @@
 
 import diffusion { Layer, Material, Problem, Spacing, solve }
 import ../src/samples {
-  are_near, beef, is_near_by_share, material_of, melting_at, sheet, steel, unit_layer,
+  are_near, beef, carried_on, is_near_by_share, material_of, melting_at, sheet, steel, unit_layer,
 }
 import ./helpers/drawn { DrawnBoundary, DrawnProblem }
 
@@ -63,11 +63,7 @@ test "a profile's values carry on the run, whatever the new boundaries are" (
 
   before = solve(first, [1.0], steps: :fixed(0.5))
   values = before.profiles[0].values
-  second.layers = first.layers
-  for i, span in before.grid.layers {
-    second.layers[i].initial = :per_cell(copy values[span.first..span.end])
-  }
-
+  second.layers = carried_on(first.layers, before.grid, values)
   after = solve(second, [0.0])
   expect after.grid.cells == before.grid.cells and after.profiles[0].values == values
 }

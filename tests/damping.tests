@@ -1,7 +1,6 @@
 // Abrupt changes, met with steps that are far longer than a cell's own time scale.
 
-import diffusion { Boundary, Change, Layer, Problem, Schedule, Steps, solve }
-import ../src/range { Range }
+import diffusion { Boundary, Change, Faces, Layer, Problem, Schedule, Steps, solve }
 import ../src/samples { are_near, sheet, steel, unit_layer }
 import ./helpers/drawn { DrawnProblem, DrawnSteps }
 import ./helpers/drawn_radiant { DrawnRadiant }
@@ -138,23 +137,29 @@ test "nor does radiation make one, even at absolute zero" (drawn: DrawnRadiant, 
 fn expect_no_new_extreme(problem: Problem, steps: Steps, size: F64) {
   profiles = solve(problem, List.filled_by(12, i => F64(i)), steps: steps).profiles
   boundaries = problem.changes.map(change => change.boundary) + [problem.inner, problem.outer]
-  given = (profiles[0].values + boundaries.flat_map(outside_values)).sorted()
-  (low, high) = (given[0], given[given.size - 1])
-  ends = problem.layers.flat_map(layer => {
+  given = profiles[0].values + boundaries.flat_map(outside_values)
+  starts = problem.layers.map(layer => {
     :linear(inner, outer) = layer.initial else panic("that's how a start is drawn")
-    [inner, outer]
+    Faces { inner, outer }
   })
 
   for profile in profiles {
-    expect profile.values.all(value => low - 1e-11 * size <= value <= high + 1e-11 * size)
-    faces = profile.faces.flat_map(each => [each.inner, each.outer])
-    for i, value in faces {
-      // Two layers meet between the ends of their starts, which lie beyond their cells' centers.
-      met = if 0 < i < faces.size - 1 { ends[(i - 1) / 2 * 2 + 1..][..2] } else { given[..] }
-      range = Range.of(given + met)
-      expect range.low - 1e-9 * size <= value <= range.high + 1e-9 * size
+    faces = profile.faces
+    expect are_among(profile.values, given, 1e-11 * size)
+    expect are_among([faces[0].inner, faces[faces.size - 1].outer], given, 1e-9 * size)
+
+    // Two layers meet between the ends of their starts, which lie beyond their cells' centers.
+    for layer in 1..faces.size {
+      ends = [starts[layer - 1].outer, starts[layer].inner]
+      expect are_among([faces[layer - 1].outer, faces[layer].inner], given + ends, 1e-9 * size)
     }
   }
+}
+
+// Whether none of the values is more than `slack` beyond the least or the greatest that's given.
+fn are_among(values: [F64], given: [F64], slack: F64) -> Bool {
+  sorted = given.sorted()
+  values.all(value => sorted[0] - slack <= value <= sorted[sorted.size - 1] + slack)
 }
 
 // How fast a layer's source could change its value, at each point of its schedule and in each

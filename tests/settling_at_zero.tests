@@ -3,7 +3,7 @@
 import diffusion {
   Boundary, Exposure, Layer, Problem, Schedule, Shape, Steps, TemperatureScale, solve,
 }
-import ../src/samples { are_near, glass, sheet, steel }
+import ../src/samples { are_near, carried_on, glass, sheet, steel }
 import ./helpers/drawn { Count, Level, Stuff }
 
 fn is_at_zero(values: [F64]) -> Bool { values.all(value => value.abs() < 1e-6) }
@@ -94,9 +94,7 @@ test "it gets to 0 °C in runs that each carry on from the last" (drawn: DrawnRe
   var problem = DrawnRest { ..drawn, skin: :exposed }.build(:celsius, 0.0)
   for _ in 0..200 {
     solution = solve(problem, [1e5], steps: :fixed(1e5))
-    for i, span in solution.grid.layers {
-      problem.layers[i].initial = :per_cell(copy solution.profiles[0].values[span.first..span.end])
-    }
+    problem.layers = carried_on(problem.layers, solution.grid, solution.profiles[0].values)
   }
 
   expect is_at_zero(solve(problem, [1e5]).profiles[0].values)

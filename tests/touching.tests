@@ -4,8 +4,8 @@ import diffusion {
   Initial, Layer, Material, Melting, Probe, Problem, Shape, Spacing, Steps, Threshold, solve,
 }
 import ../src/samples {
-  are_near, concrete, foam, ice, is_near_by_share, material_of, melting_at, sheet, skin, steel,
-  wood,
+  are_near, carried_on, concrete, foam, ice, is_near_by_share, material_of, melting_at, sheet, skin,
+  steel, wood,
 }
 import ./helpers/drawn { Level, Power, Stuff, Tick }
 
@@ -281,13 +281,9 @@ test "a contact's faces differ by its resistance times its flow" (drawn: DrawnTo
 }
 
 // The same start, given cell by cell.
-fn carried_on(take problem: Problem) -> Problem {
+fn cell_by_cell(problem: Problem) -> Problem {
   start = solve(problem, [0.0])
-  for i, span in start.grid.layers {
-    problem.layers[i].initial = :per_cell(copy start.profiles[0].values[span.first..span.end])
-  }
-
-  problem
+  Problem { ..problem, layers: carried_on(problem.layers, start.grid, start.profiles[0].values) }
 }
 
 test "a steady wall reads the same as it does cell by cell, when it's then disturbed" (
@@ -304,7 +300,7 @@ test "a steady wall reads the same as it does cell by cell, when it's then distu
   }
 
   problem.layers[0].source = :constant(F64(push) / touch.duration())
-  given = solve(carried_on(problem), touch.times()).profiles
+  given = solve(cell_by_cell(problem), touch.times()).profiles
   for i, profile in solve(problem, touch.times()).profiles {
     expect profile.faces[0].outer.is_near(given[i].faces[0].outer, 1e-7)
     expect profile.faces[1].inner.is_near(given[i].faces[1].inner, 1e-7)

@@ -2,7 +2,7 @@
 
 import diffusion { Layer, Material, Problem, Schedule, solve }
 import ../src/samples {
-  are_near, foam, ice, is_near, is_near_by_share, sheet, skin, steel, unit_layer, wood,
+  are_near, carried_on, foam, ice, is_near, is_near_by_share, sheet, skin, steel, unit_layer, wood,
 }
 
 test "a solute passes through a membrane, and fills it by its partition" {
@@ -62,10 +62,7 @@ test "a hand on hot wood reads the same when its run is carried on" {
   reading = first.profiles[0].measure(:outer_face(0))
   expect reading.is_near(42.21, 0.02)
 
-  for i, span in first.grid.layers {
-    problem.layers[i].initial = :per_cell(copy first.profiles[0].values[span.first..span.end])
-  }
-
+  problem.layers = carried_on(problem.layers, first.grid, first.profiles[0].values)
   later = solve(problem, [0.0, 240.0]).profiles
   expect later[0].measure(:outer_face(0)).is_near(reading, 1e-6)
   expect later[1].measure(:outer_face(0)).is_near(38.23, 0.02)
