@@ -35,7 +35,7 @@ fn Accuracy.ratio_beside(self, sizes: [F64]) -> F64 {
       allowed = @body.melts[layer].map(
         melt => melt.allowed_error(@step.after.levels[i], degrees, @tolerance)
       ) else degrees
-      worst = max(worst, @step.errors[i] / allowed)
+      worst = max(worst, @step.estimate.errors[i] / allowed)
     }
   }
 
@@ -45,9 +45,11 @@ fn Accuracy.ratio_beside(self, sizes: [F64]) -> F64 {
 // A body that keeps up with a ramp shows no error in its cells, however long the step.
 fn Accuracy.ledger_ratio(self, size: F64) -> F64 {
   // But a bias then sends too much heat through it, unless the flows hardly feel the ramp.
-  drift = @step.radiant_drift
-  of_bias =
-    min(@step.bias / (@tolerance * size + @noise), max(flow_drift(@step), drift) / @tolerance)
+  drift = @step.estimate.radiant_drift
+  of_bias = min(
+    @step.estimate.bias / (@tolerance * size + @noise),
+    max(flow_drift(@step), drift) / @tolerance,
+  )
 
   // And radiation follows a curve, along a ramp that's straight.
   max(of_bias, drift * drift / max(@tolerance, rounding_share))

@@ -144,7 +144,7 @@ fn Run.step_toward(edit self, stop: F64, due: F64) fails Failure {
 
   end = @pace.next_end(@time, stop)
   var step = take_step(@body, @surroundings, @state, @time, end)
-  if not are_finite(step.errors) { fail :overflow(@time) }
+  if not are_finite(step.estimate.errors) { fail :overflow(@time) }
   if not @accepts(step, stop, due) { return }
 
   @seen.observe(@body, step.values, step.after.faces)
@@ -168,8 +168,8 @@ fn Run.step_toward(edit self, stop: F64, due: F64) fails Failure {
     margin: @margin,
   })
 
-  enter_step(edit @accounts, step.passed, step.generated)
-  for surface, heat in step.radiated { @radiated[surface] += heat }
+  enter_step(edit @accounts, step.exchange.passed, step.exchange.generated)
+  for surface, heat in step.exchange.radiated { @radiated[surface] += heat }
   @state = take step.after
   @last_step_start = @time
   @time = end
