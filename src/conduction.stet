@@ -133,24 +133,7 @@ fn eliminate(body: Body, linear: Linearized, duration: F64, conditions: Conditio
   var gains = List<Gain>(), entries = List<Entry>()
   gains.reserve(linear.lines.size)
   for layer, span in body.grid.layers {
-    var shift = 0.0
-    if body.gaps[layer] is some(gap) {
-      upstream.cross(
-        gap,
-        body.contacts[layer],
-        linear.guessed[layer - 1].outer,
-        linear.guessed[layer].inner,
-      )
-    } else {
-      if body.contacts[layer] > upstream.resistance { shift = upstream.keep_supplied() }
-      upstream.pass(body.contacts[layer])
-    }
-
-    if radiates_into(body, conditions, layer) {
-      face = linear.guessed[layer].inner
-      if upstream.acts_as_flux(body, layer, face, duration) { shift = upstream.shift_to(face) }
-    }
-
+    shift = upstream.reach_layer(body, linear, conditions, layer, duration)
     entries.push(Entry { supplied: upstream.supplied, shift })
     upstream.enter_layer(linear.scales[2 * layer])
     for i in span.first..span.end {
@@ -185,6 +168,28 @@ fn eliminate(body: Body, linear: Linearized, duration: F64, conditions: Conditio
   Elimination { gains, entries, outermost: upstream }
 }
 
+// Goes on to a layer's inner face, and returns how much more of the flow is then counted as
+// supplied. A vacuum makes that less, and radiation into a cold face makes it more. They never meet
+// at one face, since a contact that radiates is a gap, and the first layer has no contact.
+fn Upstream.reach_layer(
+  edit self,
+  body: Body,
+  linear: Linearized,
+  conditions: Conditions,
+  layer: Size,
+  duration: F64,
+) -> F64 {
+  contact = body.contacts[layer]
+  if not radiates_into(body, conditions, layer) { return @cross_contact(contact) }
+
+  face = linear.guessed[layer].inner
+  if body.gaps[layer] is some(gap) {
+    @cross_gap(gap, contact, linear.guessed[layer - 1].outer, face)
+  }
+
+  if @acts_as_flux(body, layer, face, duration) { @shift_to(face) } else { 0.0 }
+}
+
 fn radiates_into(body: Body, conditions: Conditions, layer: Size) -> Bool {
   if layer > 0 { return body.gaps[layer] is not none }
   conditions.inner is :exposed(exposed) and exposed.radiator is not none
@@ -208,11 +213,18 @@ fn Upstream.shift_to(edit self, value: F64) -> F64 {
   shift
 }
 
-// Says the same of the point with nothing supplied, and returns the change. A contact that turns
-// most of the flow back would otherwise magnify its rounding, and a vacuum without limit.
-fn Upstream.keep_supplied(edit self) -> F64 {
-  @value += @resistance * @supplied
-  -replace(edit @supplied, 0.0)
+// Crosses a contact that doesn't radiate, and returns the change in what's supplied. One that turns
+// most of that flow back would magnify its rounding, and a vacuum without limit. So the point
+// before it is first described with nothing supplied.
+fn Upstream.cross_contact(edit self, contact: F64) -> F64 {
+  var shift = 0.0
+  if contact > @resistance {
+    @value += @resistance * @supplied
+    shift = -replace(edit @supplied, 0.0)
+  }
+
+  @pass(contact)
+  shift
 }
 
 fn Upstream.excess_into(self, value: F64, resistance: F64) -> F64 {
@@ -225,7 +237,7 @@ fn Upstream.pass(edit self, resistance: F64) {
 }
 
 // A gap's flow follows a tangent at each of its faces, which are guessed to be at `from` and `to`.
-fn Upstream.cross(edit self, gap: Radiator, contact: F64, from: F64, to: F64) {
+fn Upstream.cross_gap(edit self, gap: Radiator, contact: F64, from: F64, to: F64) {
   (inner, outer) = (gap.tangent(from, 1.0 / contact), gap.tangent(to, 1.0 / contact))
   flow = (from - to) / contact + gap.flow(from, to)
   @value = to + (inner * (@value - from) + (flow - @supplied)) / outer

@@ -214,6 +214,7 @@ fn Run.present(self, conditions: Conditions) -> Stage {
     }
   }
 
+  // Only what the caller reads is mended. The run goes on from its own faces.
   for touch in @touches { touch.apply(@body, touch.shift(now, @time), edit now) }
 
   now

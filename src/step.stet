@@ -30,6 +30,8 @@ pub fn Step.share(self) -> F64 {
   if @is_damped { Scheme.damped.share } else { Scheme.accurate.share }
 }
 
+// The step is accurate unless there's one of three reasons to damp it: it follows an abrupt change,
+// it would oscillate, or it would falsely reverse radiation.
 pub fn take_step(
   body: Body,
   surroundings: Surroundings,
@@ -43,38 +45,40 @@ pub fn take_step(
   proved require is_smooth(surroundings.given, start, end)
   claim if follows_abrupt_change(surroundings.given, start, end - start) { result.is_damped }
 
-  if not surroundings.is_unsettled(start, end - start) {
-    step = step_by(:accurate, body, surroundings, before, start, end)
-    limits = [surroundings.at(start, start), surroundings.at(start, end)]
-    trial = Trial {
-      body,
-      before,
-      midway: step.midway,
-      after: step.after,
-      share: Scheme.accurate.share,
-    }
-
-    oscillates = overshoots(body, body.values(before.levels), step.values, limits, end - start)
-      or is_below_zero(body, limits[1], step.after.faces, 0.0)
-      or trial.changes_phase()
-      or trial.swings(surroundings, start, end)
-    if not oscillates {
-      if body.absolute_zero is none { return step }
-
-      // A face can be carried past what warms it with no turn to show for it. So radiation only
-      // changes its direction if it does in a damped step too.
-      found = emitters(body, limits[1], step.after.faces)
-      if not has_reversed(found, emitters(body, limits[0], before.faces)) { return step }
-      damped = step_by(:damped, body, surroundings, before, start, end)
-      return if has_reversed(found, emitters(body, limits[1], damped.after.faces)) {
-        damped
-      } else {
-        step
-      }
-    }
+  if surroundings.is_unsettled(start, end - start) {
+    return step_by(:damped, body, surroundings, before, start, end)
   }
 
-  step_by(:damped, body, surroundings, before, start, end)
+  accurate = step_by(:accurate, body, surroundings, before, start, end)
+  ends = [surroundings.at(start, start), surroundings.at(start, end)]
+  if accurate.oscillates(body, surroundings, before, ends) {
+    return step_by(:damped, body, surroundings, before, start, end)
+  }
+
+  // A face can be carried past what warms it with no turn to show for it. So radiation only changes
+  // its direction if it does in a damped step too.
+  if body.absolute_zero is none { return accurate }
+  found = emitters(body, ends[1], accurate.after.faces)
+  if not has_reversed(found, emitters(body, ends[0], before.faces)) { return accurate }
+  damped = step_by(:damped, body, surroundings, before, start, end)
+  is_false_reversal = has_reversed(found, emitters(body, ends[1], damped.after.faces))
+  if is_false_reversal { damped } else { accurate }
+}
+
+// Whether an accurate step shows any sign of having gone too far. `ends` are the conditions at its
+// start and at its end.
+fn Step.oscillates(
+  self,
+  body: Body,
+  surroundings: Surroundings,
+  before: Stage,
+  ends: [Conditions],
+) -> Bool {
+  trial = Trial { body, before, midway: @midway, after: @after, share: @share() }
+  overshoots(body, body.values(before.levels), @values, ends, @length())
+    or is_below_zero(body, ends[1], @after.faces, 0.0)
+    or trial.changes_phase()
+    or trial.swings(surroundings, @start, @end)
 }
 
 fn step_by(

@@ -61,7 +61,10 @@ fn Passage.which_are_met(self, thresholds: [Threshold], time: F64) -> List<Bool>
   levels = @levels_at(time)
   conditions = @surroundings.at(@start, time)
   var now = solve_stage(@body, levels, 0.0, conditions)
+
+  // Touching faces are mended as in a profile, so that the two agree on whether a threshold is met.
   for touch in @touches { touch.apply(@body, @shift_at(touch, now, time), edit now) }
+
   (values, melted) = (@body.values(levels), @body.melted(levels))
   view = View { body: @body, values, melted, faces: now.faces }
   thresholds.map(threshold => {
@@ -153,9 +156,9 @@ pub fn Watch.blur(self, body: Body, before: Stage, step: Step, noise: F64) -> F6
   }
 
   if waiting.is_empty() { return 0.0 }
-  (first, last) = (gaps(waiting, body, before), gaps(waiting, body, step.after))
+  (first, last) = (distances(waiting, body, before), distances(waiting, body, step.after))
   var worst = 0.0
-  for i, midway in gaps(waiting, body, step.midway) {
+  for i, midway in distances(waiting, body, step.midway) {
     bend = (midway - (first[i] + step.share() * (last[i] - first[i]))).abs() - noise
     if bend > 0.0 { worst = max(worst, bend / first[i].abs()) }
   }
@@ -164,7 +167,11 @@ pub fn Watch.blur(self, body: Body, before: Stage, step: Step, noise: F64) -> F6
 }
 
 // How far each probe is above its threshold.
-fn gaps(thresholds: [Threshold], body: Body, stage: Stage) -> List<F64> {
+//
+// Unlike a profile or a crossing, this doesn't mend touching faces. It's only used to judge a step,
+// and mending is a way to read a face that mustn't change the steps or the cells. Nor does it bend
+// the line that a crossing is looked for on, since `shift_at` is straight too.
+fn distances(thresholds: [Threshold], body: Body, stage: Stage) -> List<F64> {
   (values, melted) = (body.values(stage.levels), body.melted(stage.levels))
   view = View { body, values, melted, faces: stage.faces }
   thresholds.map(threshold => {

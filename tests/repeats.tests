@@ -21,9 +21,9 @@ fn slab_held_at(schedule: Schedule) -> Problem {
   Problem { layers: [sheet(concrete, 0.2, 20.0)], outer: :held(schedule) }
 }
 
-fn times_until(end: F64, gap: F64) -> List<F64> {
-  count = (end / gap).to_int() else panic("it's small")
-  List.filled_by(count + 1, i => F64(i) * gap)
+fn times_until(end: F64, interval: F64) -> List<F64> {
+  count = (end / interval).to_int() else panic("it's small")
+  List.filled_by(count + 1, i => F64(i) * interval)
 }
 
 test "a slab follows a daily wave for ten days" {
