@@ -5,7 +5,7 @@
 // away before a profile is due. An accurate one is let off if its flows kept to a straight line.
 
 import ./body { Body }
-import ./schedule { Ramp }
+import ./curve { Ramp }
 import ./stage { Stage }
 import ./step { Step }
 import ./surroundings { Surroundings }

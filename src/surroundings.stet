@@ -1,12 +1,12 @@
 // What drives the body at each time: its two boundaries and its sources.
 
 import ./body { Body }
+import ./curve { Curve, Ramp }
 import ./events
 import ./exposed { Exposed }
 import ./failure { Failure, check, check_not_negative, check_share }
 import ./problem { Boundary, Problem, Side }
 import ./radiation { Radiator }
-import ./schedule { Curve, Ramp }
 
 // A boundary at one instant, for its whole surface.
 pub type Link =
