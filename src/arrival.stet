@@ -4,10 +4,10 @@
 // short by less and less, until rounding closes the gap. A probe has to pass the point by more than
 // rounding could, or be where the change of phase has begun.
 
+import ./conditions { Conditions }
 import ./probe { Probe, Site, View }
 import ./problem { Side }
 import ./rounding { least_arrival_share }
-import ./surroundings { Conditions }
 
 pub data Arrival {
   view: View,

@@ -1,9 +1,9 @@
 // The maximum principle: conduction alone never makes a new high or low.
 
 import ./body { Body }
+import ./conditions { Conditions }
 import ./range { Range }
 import ./rounding { rounding_share, step_noise }
-import ./surroundings { Conditions }
 
 // Whether a step made a high or a low that the conditions at its two ends can't explain.
 pub fn overshoots(

@@ -11,9 +11,9 @@
 // front needs no average of two conductivities.
 
 import ./body { Body }
+import ./conditions { Conditions }
 import ./problem { Side }
 import ./radiation { Radiator }
-import ./surroundings { Conditions }
 
 // A flux has a rounding of its own, so it only stands in for what's this many times too large.
 const vast_ratio = 1024.0

@@ -1,12 +1,12 @@
 // The faces that radiate, at one instant.
 
 import ./body { Body }
+import ./conditions { Conditions }
 import ./conduction { Faces }
 import ./problem { Side }
 import ./radiation { Radiator }
 import ./rounding { rounding_share }
 import ./stage { Stage }
-import ./surroundings { Conditions }
 
 pub data Emitter {
   layer: Size,

@@ -1,11 +1,12 @@
 // Estimates a step's errors from its stages.
 
 import ./body { Body }
+import ./conditions { Conditions }
 import ./emitter { emitters }
 import ./melt { Melt }
 import ./scheme { Stages }
 import ./stage { solve_stage }
-import ./surroundings { Conditions, Surroundings }
+import ./surroundings { Surroundings }
 
 // A glance is a stage that's this many times shorter than a step's own.
 const glances_per_stage = 8.0

@@ -2,6 +2,7 @@
 
 import ./accuracy { Accuracy }
 import ./body { Body }
+import ./conditions { Conditions }
 import ./conduction { Faces, supplied_drop }
 import ./emitter { is_below_zero, radiant_flows }
 import ./events { has_corner_at, is_smooth }
@@ -15,10 +16,10 @@ import ./rounding { passing_margin }
 import ./seen { Seen }
 import ./stage { Stage, solve_stage }
 import ./step { Step, take_step }
+import ./surroundings { Surroundings }
 import ./touch { Touch, find_touches }
 import ./traces { TraceFilter }
 import ./watch { Passage, Watch, are_within }
-import ./surroundings { Conditions, Surroundings }
 
 pub type Run {
   body: Frozen<Body>,

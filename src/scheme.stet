@@ -1,8 +1,9 @@
 // The two ways to take a step. Each is made of two implicit stages of equal length.
 
 import ./body { Body }
+import ./conditions { Conditions }
 import ./stage { Stage, solve_stage }
-import ./surroundings { Conditions, Surroundings }
+import ./surroundings { Surroundings }
 import ./trend { Trend }
 
 // `share` is each stage's length, as a part of the step. Fluxes and sources are read at the other

@@ -12,11 +12,11 @@
 // flows move one way in each loop.
 
 import ./body { Body }
+import ./conditions { Conditions }
 import ./conduction { Conducted, Faces, Line, Linearized, Scale, conduct }
 import ./emitter { emitters }
 import ./melt { Melt, Phase }
 import ./problem { Side }
-import ./surroundings { Conditions }
 
 // Moving every face at once is quickest, and nearly always takes far fewer rounds than this.
 const eager_rounds = 24

@@ -1,11 +1,11 @@
 import ./body { Node }
+import ./conditions { Link }
 import ./exposed { Exposed }
 import ./material { Material, Melting }
 import ./problem { Layer, Problem }
 import ./radiation { Radiator }
 import ./samples { are_near, material_of, unit_layer }
 import ./shape { Shape }
-import ./surroundings { Link }
 
 type Small = Int where -9 <= it <= 9
 type Positive = Int where 1 <= it <= 5

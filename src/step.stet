@@ -2,13 +2,14 @@
 
 import ./body { Body }
 import ./bounds { overshoots }
+import ./conditions { Conditions }
 import ./emitter { emitters, has_reversed, is_below_zero }
 import ./estimate { Estimate }
 import ./events { follows_abrupt_change, is_smooth }
 import ./exchange { Exchange }
 import ./scheme { Scheme }
 import ./stage { Stage }
-import ./surroundings { Conditions, Surroundings }
+import ./surroundings { Surroundings }
 import ./swing { Trial }
 
 pub data Step {

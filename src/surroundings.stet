@@ -1,6 +1,7 @@
 // What drives the body at each time: its two boundaries and its sources.
 
 import ./body { Body }
+import ./conditions { Conditions, Link }
 import ./curve { Curve, Ramp }
 import ./events
 import ./exposed { Exposed }
@@ -8,50 +9,18 @@ import ./failure { Failure, check, check_not_negative, check_share }
 import ./problem { Boundary, Problem, Side }
 import ./radiation { Radiator }
 
-// A boundary at one instant, for its whole surface.
-pub type Link =
-  // The rate at which heat enters the body.
-  | supplied(F64)
-  // A value outside, and the resistance between it and the surface.
-  | resisted(F64, F64)
-  | exposed(Exposed)
-
-pub fn Link.held_value(self) -> F64? {
-  if self is :resisted(value, resistance) and resistance == 0.0 { value } else { none }
-}
-
-// The heat that enters whatever the surface's value is.
-pub fn Link.supply(self) -> F64 {
-  match self {
-    :supplied(rate) => rate
-    :resisted(_, _) => 0.0
-    :exposed(exposed) => exposed.absorbed
-  }
-}
-
-// There's a source for each layer, per unit of volume.
-pub data Conditions { inner: Link, outer: Link, sources: List<F64> }
-
-// Surfaces are numbered as flows are, from the inner one through the interfaces to the outer one.
-pub fn Conditions.gives_flux_at(self, surface: Int) -> Bool {
-  (surface == 0 and @inner is :supplied(_)) or (surface == @sources.size and @outer is :supplied(_))
-}
-
-pub fn Conditions.is_exposed_at(self, surface: Int) -> Bool {
-  (surface == 0 and @inner is :exposed(_)) or (surface == @sources.size and @outer is :exposed(_))
-}
-
 // What a boundary's curve stands for.
 type Coupling =
-  // A flux through an area.
-  | area(F64)
-  // A value behind a resistance.
-  | resistance(F64)
+  // A flux, through this area.
+  | flux(F64)
+  // A value, behind this resistance.
+  | value(F64)
   // The fluid at an exposed surface, which has this area, film conductance and radiator.
   | exposed(F64, F64, Radiator?)
 
-// A boundary, from a time until the next period begins. Entries are numbered in events.stet.
-data Period {
+// A boundary's time in force, which lasts until the next on its side takes over. Entries are
+// numbered in events.stet.
+data Stint {
   from: F64,
   coupling: Coupling,
   curve: Curve,
@@ -61,37 +30,37 @@ data Period {
 }
 
 pub type Surroundings {
-  inner: List<Period>,
-  outer: List<Period>,
+  inner: List<Stint>,
+  outer: List<Stint>,
   sources: List<Curve>,
   pub readonly given: ProofOnly<Problem>,
 }
-  claim are_periods_of(@inner, @given, :inner) and are_periods_of(@outer, @given, :outer)
+  claim are_stints_of(@inner, @given, :inner) and are_stints_of(@outer, @given, :outer)
   claim @sources.size == @given.layers.size
     and every i, curve in @sources { identical(curve.given, @given.layers[i].source) }
 
-// There's a period for each of the side's boundaries, in the order that they take over.
-spec fn are_periods_of(periods: [Period], problem: Problem, side: Side) -> Bool {
-  (every period in periods { period.is_from(problem, side) })
+// There's a stint for each of the side's boundaries, in the order that they take over.
+spec fn are_stints_of(stints: [Stint], problem: Problem, side: Side) -> Bool {
+  (every stint in stints { stint.is_from(problem, side) })
     and (every entry in 0..=problem.changes.size {
-      if events.is_on(problem, side, entry) { has_entry(periods, entry) }
+      if events.is_on(problem, side, entry) { has_entry(stints, entry) }
     })
-    and every j in 0..periods.size {
-      every i in 0..j { events.precedes(problem, periods[i].entry, periods[j].entry) }
+    and every j in 0..stints.size {
+      every i in 0..j { events.precedes(problem, stints[i].entry, stints[j].entry) }
     }
 }
 
-spec fn has_entry(periods: [Period], entry: Int) -> Bool {
-  any period in periods { period.entry == entry }
+spec fn has_entry(stints: [Stint], entry: Int) -> Bool {
+  any stint in stints { stint.entry == entry }
 }
 
-spec fn Period.is_from(self, problem: Problem, side: Side) -> Bool {
+spec fn Stint.is_from(self, problem: Problem, side: Side) -> Bool {
   events.is_on(problem, side, @entry)
     and @from == events.start_of(problem, @entry)
     and @follows(events.boundary_of(problem, side, @entry))
 }
 
-spec fn Period.follows(self, boundary: Boundary) -> Bool {
+spec fn Stint.follows(self, boundary: Boundary) -> Bool {
   opaque
 
   identical(@curve.given, events.driver_of(boundary))
@@ -109,37 +78,36 @@ pub fn Surroundings.new(problem: Problem, body: Body) -> Surroundings fails Fail
 
   spans = body.grid.layers
   Surroundings {
-    inner: periods_of(problem, body, :inner, spans[0].inner),
-    outer: periods_of(problem, body, :outer, spans[spans.size - 1].outer),
+    inner: stints_of(problem, body, :inner, spans[0].inner),
+    outer: stints_of(problem, body, :outer, spans[spans.size - 1].outer),
     sources,
     given: proof_only(problem),
   }
 }
 
-fn periods_of(problem: Problem, body: Body, side: Side, position: F64) -> List<Period>
-    fails Failure {
-  claim if succeeds { are_periods_of(result, problem, side) }
+fn stints_of(problem: Problem, body: Body, side: Side, position: F64) -> List<Stint> fails Failure {
+  claim if succeeds { are_stints_of(result, problem, side) }
 
   first = match side {
     :inner => problem.inner
     :outer => problem.outer
   }
 
-  var periods: List<Period> = [period_of(0.0, first, body, position, side.name, proof_only(0))]
+  var stints: List<Stint> = [stint_of(0.0, first, body, position, side.name, proof_only(0))]
   for index, change in problem.changes {
-    invariant every period in periods {
-      period.is_from(problem, side) and period.entry <= index and period.from.is_finite()
+    invariant every stint in stints {
+      stint.is_from(problem, side) and stint.entry <= index and stint.from.is_finite()
     }
 
     invariant every entry in 0..=index {
-      if events.is_on(problem, side, entry) { has_entry(periods, entry) }
+      if events.is_on(problem, side, entry) { has_entry(stints, entry) }
     }
 
     if change.side != side { continue }
     field = "changes[{index}]"
     check_not_negative(change.time, "{field}.time")
-    periods.push(
-      period_of(
+    stints.push(
+      stint_of(
         change.time,
         change.boundary,
         body,
@@ -150,42 +118,42 @@ fn periods_of(problem: Problem, body: Body, side: Side, position: F64) -> List<P
     )
   }
 
-  sort_by_start(edit periods)
-  periods
+  sort_by_start(edit stints)
+  stints
 }
 
-// Of two periods that begin together, the one that was listed first stays first.
-fn sort_by_start(edit periods: List<Period>) {
-  proved require every period in periods { period.from.is_finite() }
-  proved require every j in 0..periods.size {
-    every i in 0..j { periods[i].entry < periods[j].entry }
+// Of two stints that begin together, the one that was listed first stays first.
+fn sort_by_start(edit stints: List<Stint>) {
+  proved require every stint in stints { stint.from.is_finite() }
+  proved require every j in 0..stints.size {
+    every i in 0..j { stints[i].entry < stints[j].entry }
   }
 
-  claim every period in periods {
-    any given in old periods { identical(period, given) }
+  claim every stint in stints {
+    any given in old stints { identical(stint, given) }
   }
 
-  claim every given in old periods { has_entry(periods, given.entry) }
-  claim every j in 0..periods.size {
+  claim every given in old stints { has_entry(stints, given.entry) }
+  claim every j in 0..stints.size {
     every i in 0..j {
-      periods[i].from < periods[j].from
-        or (periods[i].from == periods[j].from and periods[i].entry < periods[j].entry)
+      stints[i].from < stints[j].from
+        or (stints[i].from == stints[j].from and stints[i].entry < stints[j].entry)
     }
   }
 
-  // Adding 0 turns -0 into 0, which would otherwise sort before the first period.
-  periods.sort_by(period => period.from + 0.0)
-  prove every period in periods { period.from.is_finite() and period.from + 0.0 == period.from }
+  // Adding 0 turns -0 into 0, which would otherwise sort before the first stint.
+  stints.sort_by(stint => stint.from + 0.0)
+  prove every stint in stints { stint.from.is_finite() and stint.from + 0.0 == stint.from }
 }
 
-fn period_of(
+fn stint_of(
   from: F64,
   boundary: Boundary,
   body: Body,
   position: F64,
   field: Str,
   entry: ProofOnly<Int>,
-) -> Period fails Failure {
+) -> Stint fails Failure {
   claim if succeeds {
     identical(result.from, from) and result.entry == entry and result.follows(boundary)
   }
@@ -193,10 +161,10 @@ fn period_of(
   check(boundary is :insulated or not body.shape.is_center(position), field, :insulated_center)
   area = body.shape.area(position)
   still = Curve.new(:constant(0.0), field)
-  insulated = Period {
+  insulated = Stint {
     from,
     entry,
-    coupling: :area(area),
+    coupling: :flux(area),
     curve: still,
     seen: still,
     absorbed: still,
@@ -204,17 +172,13 @@ fn period_of(
 
   match boundary {
     :insulated => insulated
-    :flux(flux) => Period { ..insulated, curve: Curve.new(flux, field) }
-    :held(value) => Period {
-      ..insulated,
-      coupling: :resistance(0.0),
-      curve: Curve.new(value, field),
-    }
+    :flux(flux) => Stint { ..insulated, curve: Curve.new(flux, field) }
+    :held(value) => Stint { ..insulated, coupling: :value(0.0), curve: Curve.new(value, field) }
     :convective(coefficient, fluid) => {
       check_not_negative(coefficient, "{field}.coefficient")
       curve = Curve.new(fluid, field)
       if coefficient == 0.0 { return insulated }
-      Period { ..insulated, coupling: :resistance(1.0 / (coefficient * area)), curve }
+      Stint { ..insulated, coupling: :value(1.0 / (coefficient * area)), curve }
     }
     :exposed(exposure) => {
       check_not_negative(exposure.coefficient, "{field}.coefficient")
@@ -222,7 +186,7 @@ fn period_of(
       check_share(exposure.emissivity, "{field}.emissivity")
       seen = Curve.new(exposure.seen, "{field}.seen")
       radiator = Radiator.of(exposure.emissivity, area, body.absolute_zero)
-      Period {
+      Stint {
         from,
         entry,
         coupling: :exposed(area, exposure.coefficient * area, radiator),
@@ -237,17 +201,17 @@ fn period_of(
 // Refuses a cycle that's too fine for the clock, at any time that it's in force before `horizon`.
 pub fn Surroundings.check_until(self, horizon: F64) fails Failure {
   for curve in @sources { curve.check_until(horizon) }
-  check_periods(@inner, horizon)
-  check_periods(@outer, horizon)
+  check_stints(@inner, horizon)
+  check_stints(@outer, horizon)
 }
 
-fn check_periods(periods: [Period], horizon: F64) fails Failure {
-  for i, period in periods {
-    end = min(periods.get(i + 1)?.from else horizon, horizon)
-    if end <= period.from { continue }
-    period.curve.check_until(end)
-    period.seen.check_until(end)
-    period.absorbed.check_until(end)
+fn check_stints(stints: [Stint], horizon: F64) fails Failure {
+  for i, stint in stints {
+    end = min(stints.get(i + 1)?.from else horizon, horizon)
+    if end <= stint.from { continue }
+    stint.curve.check_until(end)
+    stint.seen.check_until(end)
+    stint.absorbed.check_until(end)
   }
 }
 
@@ -273,23 +237,23 @@ pub fn Surroundings.corners(self) -> List<F64> {
   corners
 }
 
-fn corners_of(periods: [Period]) -> List<F64> {
+fn corners_of(stints: [Stint]) -> List<F64> {
   claim every time: F64 {
-    if any period in periods { period.has_corner_at(time) } { result.has(time) }
+    if any stint in stints { stint.has_corner_at(time) } { result.has(time) }
   }
 
   var corners = List<F64>()
-  for period in periods {
-    corners.append(period.curve.corners())
-    corners.append(period.seen.corners())
-    corners.append(period.absorbed.corners())
-    corners.push(period.from)
+  for stint in stints {
+    corners.append(stint.curve.corners())
+    corners.append(stint.seen.corners())
+    corners.append(stint.absorbed.corners())
+    corners.push(stint.from)
   }
 
   corners
 }
 
-spec fn Period.has_corner_at(self, time: F64) -> Bool {
+spec fn Stint.has_corner_at(self, time: F64) -> Bool {
   @from == time
     or @curve.given.has_point_at(time)
     or @seen.given.has_point_at(time)
@@ -329,23 +293,23 @@ pub fn Surroundings.next_repeat(self, now: F64) -> F64 {
 }
 
 fn side_repeat(
-  periods: [Period],
+  stints: [Stint],
   now: F64,
   problem: ProofOnly<Problem>,
   side: ProofOnly<Side>,
 ) -> F64 {
-  proved require now >= 0.0 and are_periods_of(periods, problem, side)
+  proved require now >= 0.0 and are_stints_of(stints, problem, side)
   claim now <= result
   claim every time: F64 {
     if events.side_repeats_at(problem, side, time) and now < time {
-      result <= time or any period in periods { now < period.from <= time }
+      result <= time or any stint in stints { now < stint.from <= time }
     }
   }
 
-  period_at(periods, now).next_repeat(now)
+  stint_at(stints, now).next_repeat(now)
 }
 
-fn Period.next_repeat(self, now: F64) -> F64 {
+fn Stint.next_repeat(self, now: F64) -> F64 {
   proved require now >= 0.0
   claim now <= result
   claim every time: F64 {
@@ -355,7 +319,7 @@ fn Period.next_repeat(self, now: F64) -> F64 {
   min(@curve.next_repeat(now), min(@seen.next_repeat(now), @absorbed.next_repeat(now)))
 }
 
-spec fn Period.repeats_at(self, time: F64) -> Bool {
+spec fn Stint.repeats_at(self, time: F64) -> Bool {
   @curve.given.repeats_at(time) or @seen.given.repeats_at(time) or @absorbed.given.repeats_at(time)
 }
 
@@ -363,8 +327,8 @@ spec fn Period.repeats_at(self, time: F64) -> Bool {
 // sources at another, so that a scheme can add those up exactly.
 pub fn Surroundings.during(self, start: F64, value_time: F64, supply_time: F64) -> Conditions {
   Conditions {
-    inner: period_at(@inner, start).link(start, value_time, supply_time),
-    outer: period_at(@outer, start).link(start, value_time, supply_time),
+    inner: stint_at(@inner, start).link(start, value_time, supply_time),
+    outer: stint_at(@outer, start).link(start, value_time, supply_time),
     sources: @sources.map(curve => curve.value(start, supply_time)),
   }
 }
@@ -386,14 +350,14 @@ pub fn Surroundings.ramps(self, body: Body, start: F64, horizon: F64) -> List<Ra
   ramps
 }
 
-fn side_ramp(periods: [Period], start: F64, horizon: F64) -> Ramp? {
-  next = periods.partition_point(period => period.from <= start)
-  period = periods[next - 1]
-  until = min(periods.get(next)?.from else horizon, horizon)
-  match period.coupling {
-    :area(area) => (try period.curve.ramp(start, period.from, until)).times(area)
-    :exposed(area, _, _) => (try period.absorbed.ramp(start, period.from, until)).times(area)
-    :resistance(_) => none
+fn side_ramp(stints: [Stint], start: F64, horizon: F64) -> Ramp? {
+  next = stints.partition_point(stint => stint.from <= start)
+  stint = stints[next - 1]
+  until = min(stints.get(next)?.from else horizon, horizon)
+  match stint.coupling {
+    :flux(area) => (try stint.curve.ramp(start, stint.from, until)).times(area)
+    :exposed(area, _, _) => (try stint.absorbed.ramp(start, stint.from, until)).times(area)
+    :value(_) => none
   }
 }
 
@@ -406,25 +370,25 @@ pub fn Surroundings.is_unsettled(self, start: F64, length: F64) -> Bool {
   since = start - 1.5 * length
   has_jumped = @sources.any(curve => curve.has_jumped(since, start, length / 2.0))
   has_jumped
-    or period_at(@inner, start).is_unsettled(since, start, length)
-    or period_at(@outer, start).is_unsettled(since, start, length)
+    or stint_at(@inner, start).is_unsettled(since, start, length)
+    or stint_at(@outer, start).is_unsettled(since, start, length)
 }
 
-fn Period.is_unsettled(self, since: F64, start: F64, length: F64) -> Bool {
+fn Stint.is_unsettled(self, since: F64, start: F64, length: F64) -> Bool {
   @from > since
     or @curve.has_jumped(since, start, length / 2.0)
     or @seen.has_jumped(since, start, length / 2.0)
     or @absorbed.has_jumped(since, start, length / 2.0)
 }
 
-fn period_at(periods: [Period], time: F64) -> read Period {
-  periods[periods.partition_point(period => period.from <= time) - 1]
+fn stint_at(stints: [Stint], time: F64) -> read Stint {
+  stints[stints.partition_point(stint => stint.from <= time) - 1]
 }
 
-fn Period.link(self, start: F64, value_time: F64, supply_time: F64) -> Link {
+fn Stint.link(self, start: F64, value_time: F64, supply_time: F64) -> Link {
   match @coupling {
-    :area(area) => :supplied(area * @curve.value(start, supply_time))
-    :resistance(resistance) => :resisted(@curve.value(start, value_time), resistance)
+    :flux(area) => :supplied(area * @curve.value(start, supply_time))
+    :value(resistance) => :resisted(@curve.value(start, value_time), resistance)
     :exposed(area, film, radiator) => {
       absorbed = area * @absorbed.value(start, supply_time)
       if film == 0.0 and radiator is none { return :supplied(absorbed) }

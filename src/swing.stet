@@ -6,11 +6,12 @@
 // away. So when something has turned, the body is followed a little past the end of the step.
 
 import ./body { Body }
+import ./conditions { Conditions }
 import ./emitter { emitters }
 import ./range { Range }
 import ./rounding { step_noise }
 import ./stage { Stage, solve_stage }
-import ./surroundings { Conditions, Surroundings }
+import ./surroundings { Surroundings }
 
 // Whatever the accurate scheme overshoots keeps less than 2 - √2 of its speed from stage to stage.
 const dying_share = 0.6
