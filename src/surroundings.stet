@@ -1,33 +1,12 @@
 // What drives the body at each time: its two boundaries and its sources.
 
 import ./body { Body }
-import ./conditions { Conditions, Link }
+import ./conditions { Conditions }
 import ./curve { Curve, Ramp }
 import ./events
-import ./exposed { Exposed }
-import ./failure { Failure, check, check_not_negative, check_share }
-import ./problem { Boundary, Problem, Side }
-import ./radiation { Radiator }
-
-// What a boundary's curve stands for.
-type Coupling =
-  // A flux, through this area.
-  | flux(F64)
-  // A value, behind this resistance.
-  | value(F64)
-  // The fluid at an exposed surface, which has this area, film conductance and radiator.
-  | exposed(F64, F64, Radiator?)
-
-// A boundary's time in force, which lasts until the next on its side takes over. Entries are
-// numbered in events.stet.
-data Stint {
-  from: F64,
-  coupling: Coupling,
-  curve: Curve,
-  seen: Curve,
-  absorbed: Curve,
-  entry: ProofOnly<Int>,
-}
+import ./failure { Failure, check_not_negative }
+import ./problem { Problem, Side }
+import ./stint { Stint }
 
 pub type Surroundings {
   inner: List<Stint>,
@@ -52,20 +31,6 @@ spec fn are_stints_of(stints: [Stint], problem: Problem, side: Side) -> Bool {
 
 spec fn has_entry(stints: [Stint], entry: Int) -> Bool {
   any stint in stints { stint.entry == entry }
-}
-
-spec fn Stint.is_from(self, problem: Problem, side: Side) -> Bool {
-  events.is_on(problem, side, @entry)
-    and @from == events.start_of(problem, @entry)
-    and @follows(events.boundary_of(problem, side, @entry))
-}
-
-spec fn Stint.follows(self, boundary: Boundary) -> Bool {
-  opaque
-
-  identical(@curve.given, events.driver_of(boundary))
-    and identical(@seen.given, events.seen_by(boundary))
-    and identical(@absorbed.given, events.absorbed_by(boundary))
 }
 
 pub fn Surroundings.new(problem: Problem, body: Body) -> Surroundings fails Failure {
@@ -93,7 +58,7 @@ fn stints_of(problem: Problem, body: Body, side: Side, position: F64) -> List<St
     :outer => problem.outer
   }
 
-  var stints: List<Stint> = [stint_of(0.0, first, body, position, side.name, proof_only(0))]
+  var stints: List<Stint> = [Stint.new(0.0, first, body, position, side.name, proof_only(0))]
   for index, change in problem.changes {
     invariant every stint in stints {
       stint.is_from(problem, side) and stint.entry <= index and stint.from.is_finite()
@@ -107,7 +72,7 @@ fn stints_of(problem: Problem, body: Body, side: Side, position: F64) -> List<St
     field = "changes[{index}]"
     check_not_negative(change.time, "{field}.time")
     stints.push(
-      stint_of(
+      Stint.new(
         change.time,
         change.boundary,
         body,
@@ -146,58 +111,6 @@ fn sort_by_start(edit stints: List<Stint>) {
   prove every stint in stints { stint.from.is_finite() and stint.from + 0.0 == stint.from }
 }
 
-fn stint_of(
-  from: F64,
-  boundary: Boundary,
-  body: Body,
-  position: F64,
-  field: Str,
-  entry: ProofOnly<Int>,
-) -> Stint fails Failure {
-  claim if succeeds {
-    identical(result.from, from) and result.entry == entry and result.follows(boundary)
-  }
-
-  check(boundary is :insulated or not body.shape.is_center(position), field, :insulated_center)
-  area = body.shape.area(position)
-  still = Curve.new(:constant(0.0), field)
-  insulated = Stint {
-    from,
-    entry,
-    coupling: :flux(area),
-    curve: still,
-    seen: still,
-    absorbed: still,
-  }
-
-  match boundary {
-    :insulated => insulated
-    :flux(flux) => Stint { ..insulated, curve: Curve.new(flux, field) }
-    :held(value) => Stint { ..insulated, coupling: :value(0.0), curve: Curve.new(value, field) }
-    :convective(coefficient, fluid) => {
-      check_not_negative(coefficient, "{field}.coefficient")
-      curve = Curve.new(fluid, field)
-      if coefficient == 0.0 { return insulated }
-      Stint { ..insulated, coupling: :value(1.0 / (coefficient * area)), curve }
-    }
-    :exposed(exposure) => {
-      check_not_negative(exposure.coefficient, "{field}.coefficient")
-      fluid = Curve.new(exposure.fluid, "{field}.fluid")
-      check_share(exposure.emissivity, "{field}.emissivity")
-      seen = Curve.new(exposure.seen, "{field}.seen")
-      radiator = Radiator.of(exposure.emissivity, area, body.absolute_zero)
-      Stint {
-        from,
-        entry,
-        coupling: :exposed(area, exposure.coefficient * area, radiator),
-        curve: if exposure.coefficient == 0.0 { still } else { fluid },
-        seen: if exposure.emissivity == 0.0 { still } else { seen },
-        absorbed: Curve.new(exposure.absorbed, "{field}.absorbed"),
-      }
-    }
-  }
-}
-
 // Refuses a cycle that's too fine for the clock, at any time that it's in force before `horizon`.
 pub fn Surroundings.check_until(self, horizon: F64) fails Failure {
   for curve in @sources { curve.check_until(horizon) }
@@ -207,11 +120,8 @@ pub fn Surroundings.check_until(self, horizon: F64) fails Failure {
 
 fn check_stints(stints: [Stint], horizon: F64) fails Failure {
   for i, stint in stints {
-    end = min(stints.get(i + 1)?.from else horizon, horizon)
-    if end <= stint.from { continue }
-    stint.curve.check_until(end)
-    stint.seen.check_until(end)
-    stint.absorbed.check_until(end)
+    end = end_of(stints, i, horizon)
+    if stint.from < end { stint.check_until(end) }
   }
 }
 
@@ -243,21 +153,8 @@ fn corners_of(stints: [Stint]) -> List<F64> {
   }
 
   var corners = List<F64>()
-  for stint in stints {
-    corners.append(stint.curve.corners())
-    corners.append(stint.seen.corners())
-    corners.append(stint.absorbed.corners())
-    corners.push(stint.from)
-  }
-
+  for stint in stints { corners.append(stint.corners()) }
   corners
-}
-
-spec fn Stint.has_corner_at(self, time: F64) -> Bool {
-  @from == time
-    or @curve.given.has_point_at(time)
-    or @seen.given.has_point_at(time)
-    or @absorbed.given.has_point_at(time)
 }
 
 // The first time after `now` that a repeating schedule bends or jumps, or infinity. Only the
@@ -309,20 +206,6 @@ fn side_repeat(
   stint_at(stints, now).next_repeat(now)
 }
 
-fn Stint.next_repeat(self, now: F64) -> F64 {
-  proved require now >= 0.0
-  claim now <= result
-  claim every time: F64 {
-    if @repeats_at(time) and now < time { result <= time }
-  }
-
-  min(@curve.next_repeat(now), min(@seen.next_repeat(now), @absorbed.next_repeat(now)))
-}
-
-spec fn Stint.repeats_at(self, time: F64) -> Bool {
-  @curve.given.repeats_at(time) or @seen.given.repeats_at(time) or @absorbed.given.repeats_at(time)
-}
-
 // The conditions within a step that begins at `start`. Values are read at one time, and fluxes and
 // sources at another, so that a scheme can add those up exactly.
 pub fn Surroundings.during(self, start: F64, value_time: F64, supply_time: F64) -> Conditions {
@@ -351,14 +234,8 @@ pub fn Surroundings.ramps(self, body: Body, start: F64, horizon: F64) -> List<Ra
 }
 
 fn side_ramp(stints: [Stint], start: F64, horizon: F64) -> Ramp? {
-  next = stints.partition_point(stint => stint.from <= start)
-  stint = stints[next - 1]
-  until = min(stints.get(next)?.from else horizon, horizon)
-  match stint.coupling {
-    :flux(area) => (try stint.curve.ramp(start, stint.from, until)).times(area)
-    :exposed(area, _, _) => (try stint.absorbed.ramp(start, stint.from, until)).times(area)
-    :value(_) => none
-  }
+  index = index_at(stints, start)
+  stints[index].ramp(start, end_of(stints, index, horizon))
 }
 
 // Whether a step of this length would be one of the first two after an abrupt change. That's the
@@ -367,33 +244,20 @@ fn side_ramp(stints: [Stint], start: F64, horizon: F64) -> Ramp? {
 pub fn Surroundings.is_unsettled(self, start: F64, length: F64) -> Bool {
   claim if events.follows_abrupt_change(@given, start, length) { result }
 
-  since = start - 1.5 * length
-  has_jumped = @sources.any(curve => curve.has_jumped(since, start, length / 2.0))
-  has_jumped
-    or stint_at(@inner, start).is_unsettled(since, start, length)
-    or stint_at(@outer, start).is_unsettled(since, start, length)
+  (since, duration) = (start - 1.5 * length, length / 2.0)
+  @sources.any(curve => curve.has_jumped(since, start, duration))
+    or stint_at(@inner, start).has_jumped(since, start, duration)
+    or stint_at(@outer, start).has_jumped(since, start, duration)
 }
 
-fn Stint.is_unsettled(self, since: F64, start: F64, length: F64) -> Bool {
-  @from > since
-    or @curve.has_jumped(since, start, length / 2.0)
-    or @seen.has_jumped(since, start, length / 2.0)
-    or @absorbed.has_jumped(since, start, length / 2.0)
+fn stint_at(stints: [Stint], time: F64) -> read Stint { stints[index_at(stints, time)] }
+
+// Which stint is in force just after this time.
+fn index_at(stints: [Stint], time: F64) -> Int {
+  stints.partition_point(stint => stint.from <= time) - 1
 }
 
-fn stint_at(stints: [Stint], time: F64) -> read Stint {
-  stints[stints.partition_point(stint => stint.from <= time) - 1]
-}
-
-fn Stint.link(self, start: F64, value_time: F64, supply_time: F64) -> Link {
-  match @coupling {
-    :flux(area) => :supplied(area * @curve.value(start, supply_time))
-    :value(resistance) => :resisted(@curve.value(start, value_time), resistance)
-    :exposed(area, film, radiator) => {
-      absorbed = area * @absorbed.value(start, supply_time)
-      if film == 0.0 and radiator is none { return :supplied(absorbed) }
-      (fluid, seen) = (@curve.value(start, value_time), @seen.value(start, value_time))
-      :exposed(Exposed { film, fluid, radiator, seen, absorbed })
-    }
-  }
+// When the next stint takes over from this one, or else the run ends.
+fn end_of(stints: [Stint], index: Int, horizon: F64) -> F64 {
+  min(stints.get(index + 1)?.from else horizon, horizon)
 }

@@ -1,5 +1,5 @@
 import math { pi }
-import ./problem { Change, Layer }
+import ./problem { Boundary, Change, Layer }
 import ./samples { unit_layer }
 
 fn around(problem: Problem) -> Surroundings { Surroundings.new(problem, Body.new(problem)) }
