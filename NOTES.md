@@ -41,9 +41,6 @@
 ### Layers and melting
 - A solid cylinder's or sphere's inner boundary must be insulated, and the first layer can't have a
   contact resistance.
-- `solve` puts no limit on the cells, so a problem can ask for all of the memory.
-- Melting happens at one temperature, with no change of density and no flow. No other property
-  changes with temperature, and nor does an emissivity.
 - A cell that starts exactly at its melting point is solid, unless `:melting` says otherwise.
 - A value becomes 0 once it's both within 10^-100 of 0 and below one part in 10^100 of the largest so
   far. So does a starting value that's within 10^-200 of 0.
@@ -55,7 +52,7 @@
 - A schedule whose film coefficient or emissivity is 0 is still checked, though it's then ignored.
 - If a cycle's point is later than the period, the refusal names that point, and not the period.
 - A cycle's point never falls after the next cycle has begun. One at the period falls just where the next
-  begins, so a step there lasts no time. One that's within 16 roundings of the period may last none either.
+  begins, so its value lasts no time. That may also go for a point within 16 roundings of the period.
 - When a cycle is judged too brief for the clock, a pulse counts with its ramps. A quick ramp alone isn't
   refused, and may become a jump.
 
