@@ -135,8 +135,6 @@ proof fn Curve.jumps_are_on_laps(
       laps_are_in_order(period, number + 1, first)
       laps_are_in_order(period, 1, first)
       prove F64(1) * period > 0.0
-      prove since >= 0.0 or since < 0.0
-      prove F64(first) * period <= since
     }
 
     if number > last { laps_are_in_order(period, last + 1, number) }
